@@ -1,0 +1,63 @@
+// Arithmetic in the field of 256 elements, whose elements are bytes. Addition is XOR.
+
+// The low bits of x^8 + x^4 + x^3 + x^2 + 1. Saved parity depends on this choice.
+const polynomial: u8 = 0x1d
+
+pub fn multiply(a: u8, b: u8) -> u8 {
+  var product: u8 = 0, power = a
+  for bit in 0..8 {
+    if ((b >> bit) & 1) == 1 { product ^= power }
+    power = (power <<% 1) ^ (if power >= 0x80 { polynomial } else { 0 })
+  }
+
+  product
+}
+
+// Every nonzero element has a^255 = 1, so its inverse is a^254 = a^2 * a^4 * … * a^128.
+pub fn inverse(a: u8) -> u8 {
+  require a != 0
+  claim multiply(a, result) == 1 by bits
+
+  var product: u8 = 1, square = a
+  for _ in 0..7 {
+    square = multiply(square, square)
+    product = multiply(product, square)
+  }
+
+  product
+}
+
+// Adds `factor` times each byte of `source` to the same byte of `sum`. This is the inner loop of
+// all encoding and decoding. It looks up each half of a byte, since a table of 16 fits in a vector.
+pub simd fn add_scaled(edit sum: [u8], source: [u8], factor: u8) {
+  require sum.size == source.size
+  tested claim every at in 0..sum.size { sum[at] == (old sum)[at] ^ multiply(factor, source[at]) }
+
+  var low = [u8(0); 16], high = [u8(0); 16]
+  for half in 0..16 {
+    low[half] = multiply(factor, u8(half))
+    high[half] = multiply(factor, u8(half * 16))
+  }
+
+  for at in 0..sum.size {
+    byte = source[at]
+    sum[at] ^= low[Int(byte & 15)] ^ high[Int(byte >> 4)]
+  }
+}
+
+test multiply {
+  0, 77   => 0
+  1, 77   => 77
+  2, 0x80 => 0x1d
+  3, 7    => 9
+  0x8e, 2 => 1
+}
+
+test "add_scaled agrees with multiply for every pair of bytes" {
+  source = List.filled_by(256, byte => u8(byte))
+  for factor in source {
+    var sum = List.filled(256, u8(0x5a))
+    add_scaled(edit sum, source, factor)
+    expect sum == source.map(byte => multiply(factor, byte) ^ 0x5a)
+  }
+}
