@@ -1,0 +1,93 @@
+// The record of what a pool holds and where. Every drive keeps a whole copy.
+import bytes { Bytes }
+import xxh
+import ./reed_solomon { Code }
+import ./spread { DriveName, Spread }
+
+pub type ByteCount = Int where 1 <= it <= 1 << 56
+
+// A volume is sealed once it has `volume_size` bytes. Each block of a piece has its own checksum.
+pub data Settings { code: Code, volume_size: ByteCount, block_size: ByteCount }
+
+// A retired drive may still be read, but isn't counted on or written to.
+pub data Drive { name: DriveName, capacity: ByteCount?, is_retired: Bool = false }
+
+pub type Digest = [u8; 32]
+
+// `is_replaced` marks a photo that was lost from this item, and has been added again in another.
+pub data Photo { wedding: Text, name: Text, size: Size, digest: Digest, is_replaced: Bool = false }
+
+pub type Kind = mirror | volume
+
+// What's kept on several drives as a unit: one new photo in mirrors, or a sealed volume in pieces.
+pub data Item { kind: Kind, number: Int, photos: List<Photo>, spread: Spread }
+
+// The newest copy is the one with the highest `version`.
+pub data Catalog {
+  pool_id: u64,
+  version: Int = 0,
+  settings: Settings,
+  drives: List<Drive> = [],
+  items: List<Item> = [],
+  photos_added: Int = 0,
+  volumes_sealed: Int = 0,
+}
+
+pub Catalog is Bytes { is_saved = true }
+
+// With this many mirrors, a new photo survives as many failures as a sealed one.
+pub fn Settings.mirrors(self) -> Size { @code.parity + 1 }
+
+pub fn Photo.title(self) -> Text { "{@wedding}/{@name}" }
+
+// Returns how many of its parts it takes to read an item.
+pub fn Item.needed(self, settings: Settings) -> Size {
+  match @kind {
+    :mirror => 1
+    :volume => settings.code.data
+  }
+}
+
+// All of an item's parts have one name, so a drive has no place for a second.
+pub fn Item.file_name(self) -> Text { "{@kind.name}-{@number.zero_pad(6)}" }
+
+pub fn Item.size(self) -> Size { @photos.sum(photo => photo.size) }
+
+pub fn Item.title(self) -> Text {
+  match @kind {
+    :mirror => @photos[0].title()
+    :volume => "volume {@number}"
+  }
+}
+
+pub fn Item.part_title(self, part: Int) -> Text {
+  word = match @kind {
+    :mirror => "mirror"
+    :volume => "piece"
+  }
+
+  "{word} {part + 1} of {@title()}"
+}
+
+const magic = "stripes1"
+
+// A copy is the magic word, a checksum of the rest, and the catalog.
+pub fn Catalog.to_copy(self) -> List<u8> {
+  body = bytes.encode(self)
+  concat([magic, xxh.xxh64(body).be_bytes(), body])
+}
+
+// The copy is whole, but this build can't read it. An older one mustn't be used in its place.
+pub data UnknownFormat {}
+
+UnknownFormat is Shown {
+  fn text(self) -> LogLine { "the catalog was written by a newer version of this program" }
+}
+
+// Returns none if the copy is damaged.
+pub fn from_copy(saved: [u8]) -> Catalog? {
+  rest = try saved.strip_prefix(magic)
+  checksum = try rest.be64(0)
+  if xxh.xxh64(rest[8..]) != checksum { return none }
+  bytes.try_decode<Catalog>(rest[8..]) else fail UnknownFormat {}
+}
