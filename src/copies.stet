@@ -1,0 +1,43 @@
+// Finding the newest of the catalog's copies. The drives have the only ones, so a pool needs
+// nothing from the computer that they were last plugged into.
+import io
+import ./catalog { Catalog }
+import ./drive
+import ./messages { Refusal }
+import ./spread { DriveName }
+
+// One version of the catalog, and the drives that have a whole copy of it.
+pub data Version { catalog: Catalog, drives: List<DriveName> }
+
+// Returns the versions that can be read, newest first. A copy that can't be read is left out, and
+// the pool decides whether too many were.
+pub fn read_versions(root: Path) -> List<Version> {
+  var by_bytes = Map<List<u8>, Version>()
+  for name in io.list_names(root) {
+    saved = io.read(drive.catalog_path(root, name)) catch _ { continue }
+    if edit by_bytes.get(saved) is some(version) {
+      version.drives.push(name)
+    } else if catalog.from_copy(saved) is some(found) {
+      by_bytes[saved] = Version { catalog: found, drives: [name] }
+    }
+  }
+
+  versions = by_bytes.values().sorted_by(version => -version.catalog.version)
+  for version in versions {
+    if version.catalog.pool_id != versions[0].catalog.pool_id {
+      fail Refusal {
+        message: "the drives {versions[0].drives[0]} and {version.drives[0]} are from different pools",
+      }
+    }
+  }
+
+  versions
+}
+
+// Versions follow the clock where they can. So if a crash leaves one on a drive that's then
+// unplugged, it doesn't tie with the next one that's saved without it.
+pub fn next_version(current: Int, now: Moment) -> Int {
+  claim result > current
+
+  max(current + 1, now.micros())
+}

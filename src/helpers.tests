@@ -1,0 +1,44 @@
+// Helpers for the tests that run the whole program. The pool is the folder p, and a drive that's
+// unplugged is moved to the folder away.
+import io
+import server/scenarios { CommandResult, main_host, run_command }
+
+pub fn stripes(arguments: Str) -> CommandResult { run_command("p {arguments}") }
+
+// Runs a command that has to succeed, and returns what it printed.
+pub fn ok(arguments: Str) -> Text {
+  result = stripes(arguments)
+  expect (result.exit_code, result.stderr) == (0, "")
+  result.stdout
+}
+
+pub fn refused(message: Str) -> CommandResult {
+  CommandResult { exit_code: 1, stderr: "stripes: {message}\n" }
+}
+
+pub fn make_folder(path: Str) {
+  main_host().run_function(() => io.make_folders(inside(path)))
+}
+
+fn inside(path: Str) -> Path {
+  Path.inside(".", path) else panic("it's a plain relative path")
+}
+
+pub fn move(from: Str, to: Str) {
+  main_host().run_function(() => io.rename(inside(from), inside(to)))
+}
+
+pub fn unplug(drive: Str) {
+  make_folder("away")
+  move("p/{drive}", "away/{drive}")
+}
+
+pub fn plug_in(drive: Str) { move("away/{drive}", "p/{drive}") }
+
+pub fn catalog_path(drive: Str) -> Text { "p/{drive}/{drive}.stripes/catalog" }
+
+// Starts a pool with 2 data and 2 parity pieces, whose volumes fill at 100 bytes.
+pub fn start_pool(drives: Str) {
+  for drive in drives.words() { make_folder("p/{drive.cut('=').0}") }
+  _ = ok("init --data 2 --parity 2 --volume-size 100 --block-size 16 {drives}")
+}

@@ -1,0 +1,106 @@
+// An open pool: its catalog, and what's on the drives that are plugged in.
+import io
+import ./catalog { Catalog }
+import ./copies
+import ./drive
+import ./messages { Refusal, warn }
+import ./spread { DriveName, Room }
+
+// A drive that's in service and plugged in. After a failed write, it gets no more in this run.
+data Attached { files: Map<Text, Int>, has_catalog: Bool, is_writable: Bool = true }
+
+pub type Pool {
+  pub readonly root: Path,
+  pub catalog: Catalog,
+  attached: Map<DriveName, Attached>,
+  catalog_bytes: Int,
+  lock: io.Lock,
+}
+
+// Readers share the pool, and any other run waits for its turn.
+pub fn open(root: Path, is_read_only: Bool) -> Pool {
+  lock = io.lock("{root}/", shared: is_read_only)
+  versions = copies.read_versions(root)
+  newest = versions.first() else fail Refusal {
+    message: "no drive here has a catalog. Plug one in, or start a pool with init",
+  }
+
+  var pool = Pool.new(root, lock, newest.catalog)
+  for each in newest.catalog.drives {
+    if each.is_retired { continue }
+    has_catalog = versions.any(version => version.drives.has(each.name))
+    pool.attach(each.name, has_catalog) catch e {
+      if e.reason is not :missing { warn("drive {each.name} can't be read: {e.unquoted()}") }
+    }
+  }
+
+  pool
+}
+
+pub fn Pool.new(root: Path, take lock: io.Lock, take catalog: Catalog) -> Pool {
+  Pool { root, catalog_bytes: catalog.to_copy().size, catalog, attached: Map(), lock }
+}
+
+pub fn Pool.attach(edit self, name: Str, has_catalog: Bool) {
+  @attached[name] = Attached { files: drive.list_parts(@root, name), has_catalog }
+}
+
+pub fn Pool.is_attached(self, name: Str) -> Bool { @attached.has(name) }
+
+// Returns the bytes of mirrors and pieces on a drive, or none if it isn't attached.
+pub fn Pool.used_bytes(self, name: Str) -> Int? { (try @attached.get(name)).files.values().sum() }
+
+// Returns the drives that can take more. The emptiest come first, to break ties in free space.
+pub fn Pool.rooms(self) -> List<Room> {
+  var rooms = List<(Int, Room)>()
+  for each in @catalog.drives {
+    if not (@attached.get(each.name)?.is_writable else false) { continue }
+    used = @used_bytes(each.name) else panic("the drive is attached")
+    available = drive.available_bytes(@root, each.name) catch e {
+      warn("drive {each.name} can't say how much space it has: {e.unquoted()}")
+      continue
+    }
+
+    // The next catalog has to fit beside this one, or a full drive could never be cleared.
+    on_disk = available.map(bytes => bytes - 2 * @catalog_bytes - 1_000_000) else Int.max_value()
+    in_capacity = each.capacity.map(bytes => bytes - used) else Int.max_value()
+    rooms.push((used, Room { drive: each.name, free: min(on_disk, in_capacity) }))
+  }
+
+  rooms.sorted_by(((used, _)) => used).map(((_, room)) => room)
+}
+
+pub fn Pool.stop_writing_to(edit self, name: Str, cause: io.Error) {
+  warn("drive {name} can't be written to: {cause.unquoted()}")
+  edit attached = @attached.get(name) else panic("only attached drives are written to")
+  attached.is_writable = false
+}
+
+// The catalog has to survive as many failures as the photos do.
+fn Pool.copies_needed(self) -> Int {
+  min(@catalog.settings.mirrors(), @catalog.drives.count(each => not each.is_retired))
+}
+
+// Saves the catalog on every drive that takes it, and fails if too few do.
+pub fn Pool.save_catalog(edit self) {
+  @catalog.version = copies.next_version(@catalog.version, Clock.now())
+  saved = @catalog.to_copy()
+  @catalog_bytes = saved.size
+
+  var written = 0
+  for name in @attached.keys() {
+    if not (@attached.get(name)?.is_writable else false) { continue }
+    io.save(drive.catalog_path(@root, name), saved) catch e {
+      @stop_writing_to(name, e)
+      continue
+    }
+
+    written += 1
+  }
+
+  if written < @copies_needed() {
+    fail Refusal {
+      message: "the catalog reached {written} of the {@copies_needed()} drives it needs",
+    }
+  }
+}
