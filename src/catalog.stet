@@ -49,7 +49,9 @@ pub fn Item.needed(self, settings: Settings) -> Size {
 }
 
 // All of an item's parts have one name, so a drive has no place for a second.
-pub fn Item.file_name(self) -> Text { "{@kind.name}-{@number.zero_pad(6)}" }
+pub fn Kind.file_name(self, number: Int) -> Text { "{@name}-{number.zero_pad(6)}" }
+
+pub fn Item.file_name(self) -> Text { @kind.file_name(@number) }
 
 pub fn Item.size(self) -> Size { @photos.sum(photo => photo.size) }
 
@@ -67,6 +69,17 @@ pub fn Item.part_title(self, part: Int) -> Text {
   }
 
   "{word} {part + 1} of {@title()}"
+}
+
+pub fn Catalog.photos_of(self, wedding: Str) -> List<Photo> {
+  @items.flat_map(item => {
+    item.photos.filter(photo => photo.wedding == wedding and not photo.is_replaced)
+  })
+}
+
+pub fn Catalog.add_mirrored(edit self, take item: Item) {
+  @items.push(item)
+  @photos_added += 1
 }
 
 const magic = "stripes1"

@@ -52,3 +52,35 @@ pub fn prepare(root: Path, name: Str, is_new: Bool) {
     fail Refusal { message: "the folder {name} already holds photos" }
   }
 }
+
+pub data WriteFailed { drive: Text, cause: io.Error }
+
+// A part that's being written. It only takes its name once it's whole, so the damaged part that it
+// may replace can be read until then.
+pub type Draft { drive: Text, file: io.File, draft_path: Path, final_path: Path }
+
+pub fn Draft.new(root: Path, drive: Str, file_name: Str) -> Draft {
+  draft_path = part_path(root, drive, "{file_name}.draft")
+  file = {
+    io.remove(draft_path, durable: false)
+    io.create_new(draft_path, replacing: none)
+  } catch cause {
+    fail WriteFailed { drive, cause }
+  }
+
+  Draft { drive, file, draft_path, final_path: part_path(root, drive, file_name) }
+}
+
+pub fn Draft.add(self, bytes: [u8]) {
+  @file.add(bytes) catch cause { fail WriteFailed { drive: @drive, cause } }
+}
+
+// The part is durable when this returns.
+pub fn Draft.finish(self) {
+  {
+    @file.sync()
+    io.rename(@draft_path, @final_path)
+  } catch cause {
+    fail WriteFailed { drive: @drive, cause }
+  }
+}

@@ -1,7 +1,8 @@
 // Helpers for the tests that run the whole program. The pool is the folder p, and a drive that's
 // unplugged is moved to the folder away.
 import io
-import server/scenarios { CommandResult, main_host, run_command }
+import random
+import server/scenarios { CommandResult, main_host, run_command, write_file }
 
 pub fn stripes(arguments: Str) -> CommandResult { run_command("p {arguments}") }
 
@@ -41,4 +42,33 @@ pub fn catalog_path(drive: Str) -> Text { "p/{drive}/{drive}.stripes/catalog" }
 pub fn start_pool(drives: Str) {
   for drive in drives.words() { make_folder("p/{drive.cut('=').0}") }
   _ = ok("init --data 2 --parity 2 --volume-size 100 --block-size 16 {drives}")
+}
+
+// A photo's bytes depend only on its name and size.
+pub fn photo(name: Str, size: Int) -> List<u8> {
+  var rng = random.new(name.bytes.sum(byte => Int(byte)))
+  List.filled_by(size, _ => u8(rng.below(256)))
+}
+
+// Writes the photos 0.jpg, 1.jpg and so on, in a folder that's named after the wedding.
+pub fn shoot(wedding: Str, sizes: [Int]) {
+  for number, size in sizes {
+    write_file("{wedding}/{number}.jpg", photo("{wedding}/{number}", size))
+  }
+}
+
+// Returns the files of parts on a drive that's plugged in.
+pub fn parts_on(drive: Str) -> List<Text> {
+  main_host().run_function(() => io.list_names(inside("p/{drive}/{drive}.stripes/parts")))
+}
+
+pub fn part_path(drive: Str, file: Str) -> Text { "p/{drive}/{drive}.stripes/parts/{file}" }
+
+// Returns those of `drives` that have this file.
+pub fn holders(file: Str, drives: Str) -> Text {
+  drives.words().filter(drive => parts_on(drive).has(file)).join(" ")
+}
+
+pub fn deny(paths: [Text]) {
+  main_host().edit_disk((edit disk) => { disk.denied = paths })
 }

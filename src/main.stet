@@ -5,6 +5,7 @@
 import cli
 import io
 import settings
+import ./adding
 import ./catalog { ByteCount, Drive, Settings }
 import ./messages { Refusal, warn }
 import ./pool
@@ -17,8 +18,12 @@ data Options { pool: cli.File, command: Command }
 
 type Command =
   | init(drives: Names, Init)  // start a pool. Each drive is NAME, or NAME=CAPACITY as in red=2T
-  | drives                     // list the drives and their space
+  | add(wedding: Wedding, paths: Files)  // store photos, or the folders that they're in
+  | list(wedding: Wedding)  // list a wedding's photos
+  | drives  // list the drives and their space
 
+type Wedding = Text where not it.is_empty(), "can't be empty"
+type Files = List<cli.File> where it.size > 0
 type Names = List<Text> where it.size > 0
 
 data Init {
@@ -57,6 +62,14 @@ fn run(root: Path, command: Command) -> Bool {
   match command {
     :init(drives, init) => {
       roster.init(root, init.settings(), drives.map(text => parse_drive(text)))
+      true
+    }
+    :add(wedding, paths) => {
+      var opened = pool.open(root, is_read_only: false)
+      adding.add(edit opened, wedding, paths)
+    }
+    :list(wedding) => {
+      report.print_photos(pool.open(root, is_read_only: true), wedding)
       true
     }
     :drives => {

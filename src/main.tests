@@ -1,6 +1,9 @@
 // These tests run the real main on a simulated machine.
 import server/scenarios { CommandResult, read_file_bytes, remove_file, write_file }
-import ./helpers { catalog_path, make_folder, move, ok, refused, start_pool, stripes, unplug }
+import ./helpers {
+  catalog_path, deny, holders, make_folder, move, ok, part_path, photo, refused, shoot, start_pool,
+  stripes, unplug,
+}
 
 fn scene(body: fn()) { scenarios.run(main, autostart: false, body) }
 
@@ -57,5 +60,52 @@ test "drives from two pools aren't mixed" with scenarios {
     start_pool("e f g h")
     move("first/a", "p/a")
     expect stripes("drives") == refused("the drives e and a are from different pools")
+  })
+}
+
+test "a new photo is mirrored on the three drives with the most space" with scenarios {
+  scene(() => {
+    start_pool("a=500 b=530 c=490 d=540")
+    shoot("lee", [20, 30])
+    expect ok("add lee lee") == "lee: 2 added, 0 already stored, 0 not stored\n"
+    expect holders("mirror-000001", "a b c d") == "a b d"
+    expect holders("mirror-000002", "a b c d") == "b c d"
+    expect read_file_bytes(part_path("c", "mirror-000002")) == photo("lee/1", 30)
+    expect ok("list lee") == "PHOTO  SIZE  KEPT IN\n0.jpg  20 B  mirrors\n1.jpg  30 B  mirrors\n"
+    expect stripes("list kim") == refused("there's no wedding called kim")
+  })
+}
+
+test "a stored photo is never replaced, and each one that's left out is named" with scenarios {
+  scene(() => {
+    start_pool("a=50 b=50 c=50 d=50")
+    for name in ["same", "other", "x", "y/1"] { write_file("first/{name}", "old") }
+    _ = ok("add lee first")
+    write_file("second/same", "old")
+    write_file("second/huge", photo("huge", 51))
+    for name in ["other", "x/1", "y", "z"] { write_file("second/{name}", "new") }
+    expect stripes("add lee second nowhere first/x") == CommandResult {
+      exit_code: 1,
+      stdout: "lee: 1 added, 2 already stored, 5 not stored\n",
+      stderr: """
+        stripes: not stored: nowhere: no such file or folder
+        stripes: not stored: huge: fewer than 3 drives have room for it
+        stripes: not stored: other: the wedding has a different photo by that name
+        stripes: not stored: x/1: a photo and a folder can't have the same name
+        stripes: not stored: y: a photo and a folder can't have the same name
+
+        """,
+    }
+  })
+}
+
+test "a mirror goes elsewhere if its drive won't take it" with scenarios {
+  scene(() => {
+    start_pool("a=900 b=800 c=700 d=600")
+    shoot("lee", [20])
+    write_file(part_path("b", "mirror-000001.draft/in the way"), "")
+    result = stripes("add lee lee")
+    expect result.exit_code == 0 and result.stderr.contains("drive b can't be written to")
+    expect holders("mirror-000001", "a b c d") == "a c d"
   })
 }

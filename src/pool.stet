@@ -1,6 +1,6 @@
 // An open pool: its catalog, and what's on the drives that are plugged in.
 import io
-import ./catalog { Catalog }
+import ./catalog { Catalog, Item }
 import ./copies
 import ./drive
 import ./messages { Refusal, warn }
@@ -74,6 +74,14 @@ pub fn Pool.stop_writing_to(edit self, name: Str, cause: io.Error) {
   warn("drive {name} can't be written to: {cause.unquoted()}")
   edit attached = @attached.get(name) else panic("only attached drives are written to")
   attached.is_writable = false
+}
+
+// Records that all of a new item's parts are on their drives.
+pub fn Pool.note_written(edit self, item: Item) {
+  for home in item.spread.homes {
+    edit attached = @attached.get(home.drive) else panic("only attached drives are written to")
+    attached.files[item.file_name()] = item.size()
+  }
 }
 
 // The catalog has to survive as many failures as the photos do.

@@ -1,7 +1,7 @@
 // The commands that only describe a pool.
 import printf
 import unicode
-import ./messages { say, size_text }
+import ./messages { Refusal, say, size_text }
 import ./pool { Pool }
 
 fn print_table(rows: [List<Text>], alignments: [unicode.Align]) {
@@ -28,4 +28,23 @@ pub fn print_drives(pool: Pool) {
   }
 
   print_table(rows, [:left, :left, :right, :right])
+}
+
+pub fn print_photos(pool: Pool, wedding: Str) {
+  var rows: List<List<Text>> = [["PHOTO", "SIZE", "KEPT IN"]]
+  for item in pool.catalog.items {
+    kept_in = if item.kind is :mirror { "mirrors" } else { item.title() }
+    for photo in item.photos {
+      if photo.wedding == wedding and not photo.is_replaced {
+        rows.push([photo.name, size_text(photo.size), kept_in])
+      }
+    }
+  }
+
+  if rows.size == 1 {
+    fail Refusal { message: "there's no wedding called {wedding}" }
+  }
+
+  rows[1..].sort()
+  print_table(rows, [:left, :right, :left])
 }

@@ -1,0 +1,107 @@
+// The command that stores new photos.
+import cli
+import io
+import ./catalog { Digest, Item, Photo }
+import ./drive { WriteFailed }
+import ./messages { Refusal, say, warn }
+import ./mirrors
+import ./pool { Pool }
+import ./sources { Source }
+import ./spread
+
+// The names that a wedding has used, for photos and for the folders that they're in.
+type Album { digests: Map<Text, Digest> = Map(), folders: Set<Text> = Set() }
+
+// For a/b/c, these are a and a/b.
+fn folders_of(name: Str) -> List<Text> {
+  var folders = List<Text>()
+  for at, byte in name.bytes {
+    if byte == '/' { folders.push(name[..at]) }
+  }
+
+  folders
+}
+
+fn Album.add(edit self, photo: Photo) {
+  @digests[photo.name] = photo.digest
+  @folders.extend(folders_of(photo.name))
+}
+
+// A file and a folder with one name couldn't both be restored.
+fn Album.clashes_with(self, name: Str) -> Bool {
+  @folders.has(name) or folders_of(name).any(folder => @digests.has(folder))
+}
+
+// Returns true if every photo is now stored.
+pub fn add(edit pool: Pool, wedding: Str, named: [cli.File]) -> Bool {
+  var album = Album {}, added = 0, already = 0, skipped = 0
+  for photo in pool.catalog.photos_of(wedding) { album.add(photo) }
+  found = sources.gather(named, cause => {
+    warn("not stored: {cause.unquoted()}")
+    skipped += 1
+  })
+
+  for source in found {
+    is_new = add_photo(edit pool, edit album, wedding, source) catch e {
+      match e {
+        Refusal(refusal) => warn("not stored: {source.name}: {refusal.message}")
+        io.Error(cause) => warn("not stored: {cause.unquoted()}")
+      }
+
+      skipped += 1
+      continue
+    }
+
+    if is_new { added += 1 } else { already += 1 }
+  }
+
+  pool.save_catalog()
+  say("{wedding}: {added} added, {already} already stored, {skipped} not stored")
+  skipped == 0
+}
+
+// Returns false if the pool had this photo already.
+fn add_photo(edit pool: Pool, edit album: Album, wedding: Str, source: Source) -> Bool {
+  file = io.open(source.path)
+  if album.clashes_with(source.name) {
+    fail Refusal { message: "a photo and a folder can't have the same name" }
+  }
+
+  if album.digests.get(source.name) is some(digest) {
+    if mirrors.read_hashing(file, _ => {}) != digest {
+      fail Refusal { message: "the wedding has a different photo by that name" }
+    }
+
+    return false
+  }
+
+  item = mirror(edit pool, file, wedding, source.name)
+  album.add(item.photos[0])
+  pool.note_written(item)
+  pool.catalog.add_mirrored(item)
+  true
+}
+
+// Writes a photo's mirrors, and tries other drives for as long as one of them fails.
+fn mirror(edit pool: Pool, file: io.File, wedding: Str, name: Str) -> Item {
+  size = file.size()
+  count = pool.catalog.settings.mirrors()
+  number = pool.catalog.photos_added + 1
+  loop {
+    homes = spread.place(pool.rooms(), count, size)
+      else fail Refusal { message: "fewer than {count} drives have room for it" }
+    digest = mirrors.write(
+      pool.root,
+      file,
+      size,
+      homes,
+      catalog.Kind.mirror.file_name(number),
+    ) catch WriteFailed(failure) {
+      pool.stop_writing_to(failure.drive, failure.cause)
+      continue
+    }
+
+    photo = Photo { wedding, name, size, digest }
+    return Item { kind: :mirror, number, photos: [photo], spread: homes }
+  }
+}
