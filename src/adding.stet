@@ -6,6 +6,7 @@ import ./drive { WriteFailed }
 import ./messages { Refusal, say, warn }
 import ./mirrors
 import ./pool { Pool }
+import ./sealing
 import ./sources { Source }
 import ./spread
 
@@ -33,7 +34,7 @@ fn Album.clashes_with(self, name: Str) -> Bool {
 }
 
 // Returns true if every photo is now stored.
-pub fn add(edit pool: Pool, wedding: Str, named: [cli.File]) -> Bool {
+pub fn add(take pool: Pool, wedding: Str, named: [cli.File]) -> Bool {
   var album = Album {}, added = 0, already = 0, skipped = 0
   for photo in pool.catalog.photos_of(wedding) { album.add(photo) }
   found = sources.gather(named, cause => {
@@ -41,6 +42,7 @@ pub fn add(edit pool: Pool, wedding: Str, named: [cli.File]) -> Bool {
     skipped += 1
   })
 
+  var can_seal = true
   for source in found {
     is_new = add_photo(edit pool, edit album, wedding, source) catch e {
       match e {
@@ -53,9 +55,12 @@ pub fn add(edit pool: Pool, wedding: Str, named: [cli.File]) -> Bool {
     }
 
     if is_new { added += 1 } else { already += 1 }
+    if can_seal {
+      can_seal = sealing.seal_volumes(edit pool, even_unfilled: false)
+    }
   }
 
-  pool.save_catalog()
+  pool.commit()
   say("{wedding}: {added} added, {already} already stored, {skipped} not stored")
   skipped == 0
 }
@@ -97,7 +102,7 @@ fn mirror(edit pool: Pool, file: io.File, wedding: Str, name: Str) -> Item {
       homes,
       catalog.Kind.mirror.file_name(number),
     ) catch WriteFailed(failure) {
-      pool.stop_writing_to(failure.drive, failure.cause)
+      pool.stop_writing_to(failure.drive, failure.why)
       continue
     }
 

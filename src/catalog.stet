@@ -82,6 +82,33 @@ pub fn Catalog.add_mirrored(edit self, take item: Item) {
   @photos_added += 1
 }
 
+pub fn Catalog.position_of(self, kind: Kind, number: Int) -> Size {
+  @items.find_where(item => item.kind == kind and item.number == number)
+    else panic("the item came from this catalog")
+}
+
+// Puts a volume in place of the mirrors of its photos.
+pub fn Catalog.seal(edit self, volume: Item) {
+  sealed = Set.of(volume.photos)
+  @items.retain(item => item.kind is :volume or not item.photos.all(photo => sealed.has(photo)))
+  @items.push(volume)
+  @volumes_sealed += 1
+}
+
+pub fn Catalog.set_damaged(edit self, position: Size, part: Size, is_damaged: Bool) {
+  @items[position].spread.set_damaged(part, is_damaged)
+}
+
+// Returns the names of the parts that belong on a drive.
+pub fn Catalog.files_on(self, drive: Str) -> Set<Text> {
+  var files = Set<Text>()
+  for item in @items {
+    if item.spread.uses_drive(drive) { files.add(item.file_name()) }
+  }
+
+  files
+}
+
 const magic = "stripes1"
 
 // A copy is the magic word, a checksum of the rest, and the catalog.

@@ -24,6 +24,15 @@ pub fn list_parts(root: Path, name: Str) -> Map<Text, Int> {
   Map.of(files, entry => (entry.name, entry.stat.size))
 }
 
+pub fn list_part_names(root: Path, name: Str) -> List<Text> {
+  io.list_names(parts_folder(root, name))
+}
+
+// If a power cut brings the file back, it's just removed again.
+pub fn remove_part(root: Path, name: Str, file: Str) {
+  io.remove(part_path(root, name, file), durable: false)
+}
+
 // Returns the bytes that the file system has free, or none if it doesn't say.
 pub fn available_bytes(root: Path, name: Str) -> Int? {
   folder = parts_folder(root, name)
@@ -53,7 +62,7 @@ pub fn prepare(root: Path, name: Str, is_new: Bool) {
   }
 }
 
-pub data WriteFailed { drive: Text, cause: io.Error }
+pub data WriteFailed { drive: Text, why: Text }
 
 // A part that's being written. It only takes its name once it's whole, so the damaged part that it
 // may replace can be read until then.
@@ -65,14 +74,14 @@ pub fn Draft.new(root: Path, drive: Str, file_name: Str) -> Draft {
     io.remove(draft_path, durable: false)
     io.create_new(draft_path, replacing: none)
   } catch cause {
-    fail WriteFailed { drive, cause }
+    fail WriteFailed { drive, why: cause.unquoted() }
   }
 
   Draft { drive, file, draft_path, final_path: part_path(root, drive, file_name) }
 }
 
 pub fn Draft.add(self, bytes: [u8]) {
-  @file.add(bytes) catch cause { fail WriteFailed { drive: @drive, cause } }
+  @file.add(bytes) catch cause { fail WriteFailed { drive: @drive, why: cause.unquoted() } }
 }
 
 // The part is durable when this returns.
@@ -81,6 +90,6 @@ pub fn Draft.finish(self) {
     @file.sync()
     io.rename(@draft_path, @final_path)
   } catch cause {
-    fail WriteFailed { drive: @drive, cause }
+    fail WriteFailed { drive: @drive, why: cause.unquoted() }
   }
 }

@@ -2,7 +2,7 @@
 // unplugged is moved to the folder away.
 import io
 import random
-import server/scenarios { CommandResult, main_host, run_command, write_file }
+import server/scenarios { CommandResult, main_host, read_file_bytes, run_command, write_file }
 
 pub fn stripes(arguments: Str) -> CommandResult { run_command("p {arguments}") }
 
@@ -69,6 +69,9 @@ pub fn holders(file: Str, drives: Str) -> Text {
   drives.words().filter(drive => parts_on(drive).has(file)).join(" ")
 }
 
-pub fn deny(paths: [Text]) {
-  main_host().edit_disk((edit disk) => { disk.denied = paths })
+// Changes a byte of a file, as silent damage does.
+pub fn damage(path: Str, at: Size) {
+  var bytes = read_file_bytes(path) else panic("there's no file {path}")
+  bytes[at] ^= 0x10
+  write_file(path, bytes)
 }

@@ -5,21 +5,21 @@
 // in order, each followed by a checksum. So a photo can be read without the rest of its volume, and
 // damage to one block costs only that block.
 import xxh
-import ./catalog { ByteCount, Catalog, Item }
+import ./catalog { ByteCount, Catalog, Photo }
 import ./reed_solomon { Code }
 
 pub const checksum_size = 8
 
 pub data Layout { code: Code, block_size: ByteCount, volume_size: Size, seed: u64 }
 
-pub fn Layout.of(catalog: Catalog, volume: Item) -> Layout {
+pub fn Layout.of(catalog: Catalog, number: Int, photos: [Photo]) -> Layout {
   var identity = xxh.Xxh64.new(catalog.pool_id)
-  identity.add(volume.file_name())
-  for photo in volume.photos { identity.add(photo.digest) }
+  identity.add(u64(number).be_bytes())
+  for photo in photos { identity.add(photo.digest) }
   Layout {
     code: catalog.settings.code,
     block_size: catalog.settings.block_size,
-    volume_size: volume.size(),
+    volume_size: photos.sum(photo => photo.size),
     seed: identity.digest(),
   }
 }

@@ -12,6 +12,7 @@ import ./pool
 import ./reed_solomon { Code, Count }
 import ./report
 import ./roster
+import ./sealing
 
 // Keeps photos on several drives, with parity. The drives are folders in the folder POOL.
 data Options { pool: cli.File, command: Command }
@@ -19,6 +20,7 @@ data Options { pool: cli.File, command: Command }
 type Command =
   | init(drives: Names, Init)  // start a pool. Each drive is NAME, or NAME=CAPACITY as in red=2T
   | add(wedding: Wedding, paths: Files)  // store photos, or the folders that they're in
+  | seal  // seal the mirrored photos now, without waiting for a volume to fill
   | list(wedding: Wedding)  // list a wedding's photos
   | drives  // list the drives and their space
 
@@ -64,16 +66,14 @@ fn run(root: Path, command: Command) -> Bool {
       roster.init(root, init.settings(), drives.map(text => parse_drive(text)))
       true
     }
-    :add(wedding, paths) => {
-      var opened = pool.open(root, is_read_only: false)
-      adding.add(edit opened, wedding, paths)
-    }
+    :add(wedding, paths) => adding.add(pool.open_to_change(root), wedding, paths)
+    :seal => sealing.seal_all(pool.open_to_change(root))
     :list(wedding) => {
-      report.print_photos(pool.open(root, is_read_only: true), wedding)
+      report.print_photos(pool.open_to_read(root), wedding)
       true
     }
     :drives => {
-      report.print_drives(pool.open(root, is_read_only: true))
+      report.print_drives(pool.open_to_read(root))
       true
     }
   }

@@ -1,8 +1,8 @@
 // These tests run the real main on a simulated machine.
 import server/scenarios { CommandResult, read_file_bytes, remove_file, write_file }
 import ./helpers {
-  catalog_path, deny, holders, make_folder, move, ok, part_path, photo, refused, shoot, start_pool,
-  stripes, unplug,
+  catalog_path, damage, holders, make_folder, move, ok, part_path, parts_on, photo, refused, shoot,
+  start_pool, stripes, unplug,
 }
 
 fn scene(body: fn()) { scenarios.run(main, autostart: false, body) }
@@ -107,5 +107,50 @@ test "a mirror goes elsewhere if its drive won't take it" with scenarios {
     result = stripes("add lee lee")
     expect result.exit_code == 0 and result.stderr.contains("drive b can't be written to")
     expect holders("mirror-000001", "a b c d") == "a c d"
+  })
+}
+
+test "a volume is sealed when it fills, and its mirrors go" with scenarios {
+  scene(() => {
+    start_pool("a=200 b=900 c=900 d=900 e=900")
+    shoot("lee", [60, 0, 40, 7])
+    expect ok("add lee lee")
+      == "sealed volume 1: 3 photos, 100 B\nlee: 4 added, 0 already stored, 0 not stored\n"
+    expect holders("volume-000001", "a b c d e") == "b c d e"
+    expect ["a", "b", "c", "d", "e"].sum(drive => parts_on(drive).size) == 4 + 3
+    expect ok("list lee").contains("2.jpg  40 B  volume 1\n3.jpg   7 B  mirrors\n")
+    expect ok("seal") == "sealed volume 2: 1 photo, 7 B\n"
+    expect parts_on("b") == ["volume-000001", "volume-000002"]
+    expect ok("seal") == ""
+  })
+}
+
+test "mirrors stay while too few drives have room for the pieces" with scenarios {
+  scene(() => {
+    start_pool("a=10 b=9000 c=9000 d=9000")
+    shoot("lee", [100, 100])
+    warning = "photos stay in mirrors for now: fewer than 4 drives have room for a piece"
+    expect stripes("add lee lee") == CommandResult {
+      stdout: "lee: 2 added, 0 already stored, 0 not stored\n",
+      stderr: "stripes: {warning}\n",
+    }
+
+    expect stripes("seal") == refused(warning)
+    expect parts_on("b") == ["mirror-000001", "mirror-000002"]
+  })
+}
+
+test "a damaged mirror isn't sealed in, and a lost photo doesn't hold up the rest" with scenarios {
+  scene(() => {
+    start_pool("a=900 b=900 c=900 d=200")
+    shoot("lee", [20, 30])
+    _ = ok("add lee lee")
+    damage(part_path("a", "mirror-000001"), 19)
+    for drive in ["a", "b", "c"] { damage(part_path(drive, "mirror-000002"), 0) }
+    result = stripes("seal")
+    expect (result.exit_code, result.stdout) == (1, "sealed volume 1: 1 photo, 20 B\n")
+    expect result.stderr.starts_with("stripes: mirror 1 of lee/0.jpg is damaged, on drive a\n")
+    expect result.stderr.ends_with("stripes: not sealed: lee/1.jpg has no sound mirror\n")
+    expect parts_on("a") == ["mirror-000002", "volume-000001"]
   })
 }

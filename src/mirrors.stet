@@ -1,7 +1,7 @@
 // A mirror is a plain copy of a photo.
 import io
 import sha256 { Sha256 }
-import ./catalog { Digest }
+import ./catalog { Digest, Item }
 import ./drive { Draft }
 import ./spread { Spread }
 
@@ -28,4 +28,27 @@ pub fn write(root: Path, source: io.File, size: Size, spread: Spread, file_name:
   if copied != size { fail source.error(:changed) }
   for draft in drafts { draft.finish() }
   digest
+}
+
+// This mirror of the photo with this number is missing, unreadable or changed.
+pub data BadMirror { number: Int, part: Size }
+
+const chunk_size = 1 << 18
+
+// Passes a mirror on in chunks. They can't be trusted until this has succeeded.
+pub fn read<E>(root: Path, item: Item, part: Size, emit: fn([u8]) fails E) {
+  photo = item.photos[0]
+  bad = BadMirror { number: item.number, part }
+  path = drive.part_path(root, item.spread.homes[part].drive, item.file_name())
+  file = io.open(path) catch _ { fail bad }
+  if (file.size() catch _ { fail bad }) != photo.size { fail bad }
+
+  var hash = Sha256.new()
+  for at in 0..photo.size by chunk_size {
+    chunk = (file.read_exact(at, min(chunk_size, photo.size - at)) catch _ { none }) else fail bad
+    hash.add(chunk)
+    emit(chunk)
+  }
+
+  if hash.digest() != photo.digest { fail bad }
 }

@@ -1,7 +1,8 @@
 // Writing and reading the pieces of a sealed volume, a row at a time.
 import io
+import sha256 { Sha256 }
 import ./catalog { Item }
-import ./drive { Draft }
+import ./drive { Draft, WriteFailed }
 import ./layout { Layout, checksum_size }
 import ./reed_solomon { Block }
 
@@ -112,4 +113,35 @@ pub fn Reader.read<E>(edit self, from: Size, size: Size, emit: fn([u8]) fails E)
     emit(chunk)
     at += chunk.size
   }
+}
+
+// Reads all of a new volume back. Returns true if its parity matches its data, and its data gives
+// every photo exactly. A piece that doesn't read back as it was written is its drive's failure.
+pub fn verify(root: Path, layout: Layout, volume: Item) -> Bool {
+  var reader = Reader.new(root, layout, volume)
+  code = layout.code
+  for row in 0..layout.rows() {
+    var blocks = List<Block>()
+    for piece, home in volume.spread.homes {
+      blocks.push(reader.block(piece, row) else fail bad_write(home.drive, volume, piece))
+    }
+
+    for piece in code.data..code.pieces() {
+      if blocks[piece] != code.encode(piece, blocks[..code.data]) { return false }
+    }
+  }
+
+  var at = 0
+  for photo in volume.photos {
+    var hash = Sha256.new()
+    reader.read(at, photo.size, chunk => hash.add(chunk)) catch _ { return false }
+    if hash.digest() != photo.digest { return false }
+    at += photo.size
+  }
+
+  true
+}
+
+fn bad_write(drive: Str, volume: Item, piece: Int) -> WriteFailed {
+  WriteFailed { drive, why: "{volume.part_title(piece)} didn't read back" }
 }

@@ -1,4 +1,5 @@
 import random
+import sha256
 import system { FakeDisk }
 import ./catalog { Photo }
 import ./reed_solomon { Code }
@@ -18,7 +19,9 @@ fn write_volume(layout: Layout, contents: [u8], split: Size) -> Item {
   volume = Item {
     kind: :volume,
     number: 1,
-    photos: [Photo { wedding: "lee", name: "1", size: contents.size, digest: [0; 32] }],
+    photos: [
+      Photo { wedding: "lee", name: "1", size: contents.size, digest: sha256.sha256(contents) },
+    ],
     spread: spread.place(rooms, rooms.size, 0) else panic("there's room"),
   }
 
@@ -87,4 +90,24 @@ test "a piece in another's place is damaged, and one more loss is too many" {
   reader = Reader.new("p", two_and_one, volume)
   expect read_range(edit reader, 0, 8) == "abcdefgh".bytes
   expect read_range(edit reader, 8, 1) fails TooFewPieces {}
+}
+
+test "a volume doesn't verify if any byte of any piece is wrong" {
+  volume = write_volume(two_and_one, "abcdefghijk", 0)
+  expect verify("p", two_and_one, volume)
+  for piece in 0..3 {
+    for at in 0..two_and_one.file_size() {
+      Fs.files[path_of(piece)][at] ^= 1
+      expect verify("p", two_and_one, volume) fails bad_write("d{piece}", volume, piece)
+      Fs.files[path_of(piece)][at] ^= 1
+    }
+  }
+}
+
+test "a volume doesn't verify if wrong parity or wrong photos were given good checksums" {
+  volume = write_volume(two_and_one, "abcdefghijk", 0)
+  Fs.files[path_of(2)][..12].copy_from(concat(["oops", two_and_one.checksum(2, 0, "oops")]))
+  expect not verify("p", two_and_one, volume)
+  _ = write_volume(two_and_one, "abcdefghijK", 0)
+  expect not verify("p", two_and_one, volume)
 }

@@ -3,6 +3,7 @@ import io
 import ./catalog { Catalog, Item }
 import ./copies
 import ./drive
+import ./layout { Layout }
 import ./messages { Refusal, warn }
 import ./spread { DriveName, Room }
 
@@ -18,7 +19,7 @@ pub type Pool {
 }
 
 // Readers share the pool, and any other run waits for its turn.
-pub fn open(root: Path, is_read_only: Bool) -> Pool {
+fn open(root: Path, is_read_only: Bool) -> Pool {
   lock = io.lock("{root}/", shared: is_read_only)
   versions = copies.read_versions(root)
   newest = versions.first() else fail Refusal {
@@ -34,6 +35,16 @@ pub fn open(root: Path, is_read_only: Bool) -> Pool {
     }
   }
 
+  pool
+}
+
+pub fn open_to_read(root: Path) -> Pool { open(root, is_read_only: true) }
+
+// The commit finishes whatever an earlier run left half done, so that nothing is built on a catalog
+// that only one drive has.
+pub fn open_to_change(root: Path) -> Pool {
+  var pool = open(root, is_read_only: false)
+  pool.commit()
   pool
 }
 
@@ -70,17 +81,46 @@ pub fn Pool.rooms(self) -> List<Room> {
   rooms.sorted_by(((used, _)) => used).map(((_, room)) => room)
 }
 
-pub fn Pool.stop_writing_to(edit self, name: Str, cause: io.Error) {
-  warn("drive {name} can't be written to: {cause.unquoted()}")
+pub fn Pool.stop_writing_to(edit self, name: Str, why: Str) {
+  warn("drive {name} can't be written to: {why}")
   edit attached = @attached.get(name) else panic("only attached drives are written to")
   attached.is_writable = false
 }
 
+pub fn Pool.layout(self, volume: Item) -> Layout {
+  Layout.of(@catalog, volume.number, volume.photos)
+}
+
+pub fn Pool.part_size(self, item: Item) -> Int {
+  match item.kind {
+    :mirror => item.size()
+    :volume => @layout(item).file_size()
+  }
+}
+
+// Returns the attached drives that have a file of the right name and size for this item.
+pub fn Pool.holders(self, item: Item) -> List<DriveName> {
+  (name, size) = (item.file_name(), @part_size(item))
+  @attached.keys().filter(each => @attached.get(each)?.files.get(name) == size)
+}
+
+// Returns how many more drives can fail before this item can't be read.
+pub fn Pool.margin(self, item: Item) -> Int {
+  item.spread.margin(@holders(item), item.needed(@catalog.settings))
+}
+
+pub fn Pool.note_damage(edit self, position: Size, part: Size) {
+  item = @catalog.items[position]
+  warn("{item.part_title(part)} is damaged, on drive {item.spread.homes[part].drive}")
+  @catalog.set_damaged(position, part, true)
+}
+
 // Records that all of a new item's parts are on their drives.
 pub fn Pool.note_written(edit self, item: Item) {
+  size = @part_size(item)
   for home in item.spread.homes {
     edit attached = @attached.get(home.drive) else panic("only attached drives are written to")
-    attached.files[item.file_name()] = item.size()
+    attached.files[item.file_name()] = size
   }
 }
 
@@ -90,7 +130,7 @@ fn Pool.copies_needed(self) -> Int {
 }
 
 // Saves the catalog on every drive that takes it, and fails if too few do.
-pub fn Pool.save_catalog(edit self) {
+fn Pool.save_catalog(edit self) {
   @catalog.version = copies.next_version(@catalog.version, Clock.now())
   saved = @catalog.to_copy()
   @catalog_bytes = saved.size
@@ -99,7 +139,7 @@ pub fn Pool.save_catalog(edit self) {
   for name in @attached.keys() {
     if not (@attached.get(name)?.is_writable else false) { continue }
     io.save(drive.catalog_path(@root, name), saved) catch e {
-      @stop_writing_to(name, e)
+      @stop_writing_to(name, e.unquoted())
       continue
     }
 
@@ -109,6 +149,26 @@ pub fn Pool.save_catalog(edit self) {
   if written < @copies_needed() {
     fail Refusal {
       message: "the catalog reached {written} of the {@copies_needed()} drives it needs",
+    }
+  }
+}
+
+// Saves the catalog, and only then removes the files that it no longer lists: the mirrors of sealed
+// photos, parts that were rebuilt elsewhere, and what a failed run left behind.
+pub fn Pool.commit(edit self) {
+  @save_catalog()
+  for name in @attached.keys() {
+    @sweep(name) catch e { warn("drive {name} can't be tidied: {e.unquoted()}") }
+  }
+}
+
+fn Pool.sweep(edit self, name: Str) {
+  wanted = @catalog.files_on(name)
+  edit attached = @attached.get(name) else panic("only attached drives are swept")
+  for file in drive.list_part_names(@root, name) {
+    if not wanted.has(file) {
+      drive.remove_part(@root, name, file)
+      _ = attached.files.swap_remove(file)
     }
   }
 }

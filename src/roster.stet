@@ -35,7 +35,7 @@ pub fn init(root: Path, settings: Settings, drives: [Drive]) {
     started.attach(each.name, has_catalog: false)
   }
 
-  started.save_catalog()
+  started.commit()
   say(
     "started a pool of {drives.size} drives, with {code.data} data and {code.parity} parity pieces in a volume"
   )

@@ -1,0 +1,85 @@
+// Turning mirrored photos into a sealed volume.
+import ./catalog { Item }
+import ./drive { WriteFailed }
+import ./layout { Layout }
+import ./messages { Refusal, say, size_text, warn }
+import ./mirrors { BadMirror }
+import ./pieces
+import ./pool { Pool }
+import ./spread
+
+pub fn seal_all(take pool: Pool) -> Bool {
+  is_sealed = seal_volumes(edit pool, even_unfilled: true)
+  pool.commit()
+  unreadable = pool.catalog.items.filter(item => item.kind is :mirror and pool.margin(item) < 0)
+  for item in unreadable { warn("not sealed: {item.title()} has no sound mirror") }
+  is_sealed and unreadable.is_empty()
+}
+
+// Seals every volume that's full, and with `even_unfilled` the rest of the photos too. Returns
+// false if one has to stay in mirrors.
+pub fn seal_volumes(edit pool: Pool, even_unfilled: Bool) -> Bool {
+  loop {
+    batch = next_batch(pool, even_unfilled) else return true
+    volume = write_volume(pool, batch) catch e {
+      match e {
+        WriteFailed(failure) => pool.stop_writing_to(failure.drive, failure.why)
+        BadMirror(bad) => pool.note_damage(pool.catalog.position_of(:mirror, bad.number), bad.part)
+        Refusal(refusal) => {
+          warn("photos stay in mirrors for now: {refusal.message}")
+          return false
+        }
+      }
+
+      continue
+    }
+
+    pool.catalog.seal(volume)
+    pool.note_written(volume)
+    pool.commit()
+    say(
+      "sealed {volume.title()}: {volume.photos.size.with_noun("photo", "photos")}, {size_text(volume.size())}"
+    )
+  }
+}
+
+// Returns the oldest mirrored photos that fill a volume. One that has no sound mirror is passed
+// over, so that it doesn't hold up the others.
+fn next_batch(pool: Pool, even_unfilled: Bool) -> List<Item>? {
+  var batch = List<Item>(), size = 0
+  for item in pool.catalog.items {
+    if item.kind is :mirror and pool.margin(item) >= 0 {
+      batch.push(item)
+      size += item.size()
+      if size >= pool.catalog.settings.volume_size { return batch }
+    }
+  }
+
+  if even_unfilled and not batch.is_empty() { batch } else { none }
+}
+
+// Returns the volume only once its pieces have been read back and verified.
+fn write_volume(pool: Pool, batch: [Item]) -> Item {
+  number = pool.catalog.volumes_sealed + 1
+  photos = batch.flat_map(item => item.photos)
+  layout = Layout.of(pool.catalog, number, photos)
+  count = layout.code.pieces()
+  homes = spread.place(pool.rooms(), count, layout.file_size())
+    else fail Refusal { message: "fewer than {count} drives have room for a piece" }
+  volume = Item { kind: :volume, number, photos, spread: homes }
+
+  var writer = pieces.Writer.new(pool.root, layout, volume)
+  for item in batch {
+    holders = pool.holders(item)
+    part = item.spread.homes.find_where(home => home.is_sound(holders))
+      else panic("a photo in the batch has a sound mirror")
+    mirrors.read(pool.root, item, part, chunk => writer.add(chunk))
+  }
+
+  writer.finish()
+  if not pieces.verify(pool.root, layout, volume) {
+    fail Refusal { message: "the pieces of {volume.title()} don't give its photos back" }
+  }
+
+  volume
+}
