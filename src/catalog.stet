@@ -71,6 +71,10 @@ pub fn Item.part_title(self, part: Int) -> Text {
   "{word} {part + 1} of {@title()}"
 }
 
+pub fn Item.damage_text(self, part: Size) -> Text {
+  "{@part_title(part)} is damaged, on drive {@spread.homes[part].drive}"
+}
+
 pub fn Catalog.photos_of(self, wedding: Str) -> List<Photo> {
   @items.flat_map(item => {
     item.photos.filter(photo => photo.wedding == wedding and not photo.is_replaced)

@@ -75,3 +75,14 @@ pub fn damage(path: Str, at: Size) {
   bytes[at] ^= 0x10
   write_file(path, bytes)
 }
+
+// Restores a wedding that `shoot` made to a new folder, and compares every photo.
+pub fn expect_restores(wedding: Str, sizes: [Int]) {
+  main_host().run_function(() => io.remove_tree("out"))
+  result = stripes("restore {wedding} --to out")
+  expect (result.exit_code, result.stdout)
+    == (0, "{wedding}: {sizes.size} restored, 0 not restored\n")
+  for number, size in sizes {
+    expect read_file_bytes("out/{number}.jpg") == photo("{wedding}/{number}", size)
+  }
+}

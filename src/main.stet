@@ -11,6 +11,7 @@ import ./messages { Refusal, warn }
 import ./pool
 import ./reed_solomon { Code, Count }
 import ./report
+import ./restoring
 import ./roster
 import ./sealing
 
@@ -21,6 +22,7 @@ type Command =
   | init(drives: Names, Init)  // start a pool. Each drive is NAME, or NAME=CAPACITY as in red=2T
   | add(wedding: Wedding, paths: Files)  // store photos, or the folders that they're in
   | seal  // seal the mirrored photos now, without waiting for a volume to fill
+  | restore(wedding: Wedding, photos: List<Text>, Restore)  // copy out a wedding, or some photos
   | list(wedding: Wedding)  // list a wedding's photos
   | drives  // list the drives and their space
 
@@ -35,7 +37,13 @@ data Init {
   block_size: Text = "256Ki",  // how much of a piece each checksum covers
 } where data + parity <= 256, "a volume can have at most 256 pieces"
 
+data Restore {
+  to: cli.File,  // where the photos go
+}
+
 Options is cli.Cli { pool as "POOL", command as "COMMAND" }
+
+Restore is cli.Cli { to as "--to FOLDER" }
 
 Init is cli.Cli {
   volume_size as "--volume-size SIZE", block_size as "--block-size SIZE"
@@ -68,6 +76,9 @@ fn run(root: Path, command: Command) -> Bool {
     }
     :add(wedding, paths) => adding.add(pool.open_to_change(root), wedding, paths)
     :seal => sealing.seal_all(pool.open_to_change(root))
+    :restore(wedding, photos, restore) => {
+      restoring.restore(pool.open_to_read(root), wedding, photos, restore.to.path())
+    }
     :list(wedding) => {
       report.print_photos(pool.open_to_read(root), wedding)
       true

@@ -1,8 +1,8 @@
 // These tests run the real main on a simulated machine.
 import server/scenarios { CommandResult, read_file_bytes, remove_file, write_file }
 import ./helpers {
-  catalog_path, damage, holders, make_folder, move, ok, part_path, parts_on, photo, refused, shoot,
-  start_pool, stripes, unplug,
+  catalog_path, damage, expect_restores, plug_in, holders, make_folder, move, ok, part_path,
+  parts_on, photo, refused, shoot, start_pool, stripes, unplug,
 }
 
 fn scene(body: fn()) { scenarios.run(main, autostart: false, body) }
@@ -152,5 +152,65 @@ test "a damaged mirror isn't sealed in, and a lost photo doesn't hold up the res
     expect result.stderr.starts_with("stripes: mirror 1 of lee/0.jpg is damaged, on drive a\n")
     expect result.stderr.ends_with("stripes: not sealed: lee/1.jpg has no sound mirror\n")
     expect parts_on("a") == ["mirror-000002", "volume-000001"]
+  })
+}
+
+test "every photo restores with any two drives gone" with scenarios {
+  scene(() => {
+    start_pool("a=900 b=900 c=900 d=900 e=900")
+    sizes = [33, 0, 70, 250, 1, 20]
+    shoot("lee", sizes)
+    _ = ok("add lee lee")
+    drives = ["a", "b", "c", "d", "e"]
+    for first in 0..5 {
+      for second in 0..first {
+        for at in [first, second] { unplug(drives[at]) }
+        expect_restores("lee", sizes)
+        for at in [first, second] { plug_in(drives[at]) }
+      }
+    }
+  })
+}
+
+test "a restore works around damage, and leaves no file for a photo it can't give" with scenarios {
+  scene(() => {
+    start_pool("a=900 b=900 c=900 d=900")
+    shoot("lee", [32, 68, 9])
+    _ = ok("add lee lee")
+    for drive in ["a", "b"] {
+      damage(part_path(drive, "volume-000001"), 3)
+      damage(part_path(drive, "mirror-000003"), 3)
+    }
+
+    expect_restores("lee", [32, 68, 9])
+    damage(part_path("c", "volume-000001"), 3)
+    damage(part_path("c", "mirror-000003"), 3)
+    result = stripes("restore lee --to again")
+    expect (result.exit_code, result.stdout) == (1, "lee: 1 restored, 2 not restored\n")
+    expect result.stderr.contains("0.jpg: too many of its pieces are missing or damaged")
+    expect result.stderr.contains("2.jpg: all of its mirrors are missing or damaged")
+    expect read_file_bytes("again/1.jpg") == photo("lee/1", 68)
+    for name in ["0.jpg", "2.jpg"] { expect read_file_bytes("again/{name}") is none }
+  })
+}
+
+test "a restore takes names, makes folders and replaces no file" with scenarios {
+  scene(() => {
+    start_pool("a b c d")
+    for name in ["church/day/1", "2", "3"] { write_file("card/{name}", name) }
+    _ = ok("add lee card")
+    expect ok("restore lee church/day/1 --to out") == "lee: 1 restored, 0 not restored\n"
+    expect read_file_bytes("out/church/day/1") == "church/day/1".bytes
+    expect read_file_bytes("out/2") is none
+
+    write_file("out/2", "retouched")
+    expect stripes("restore lee --to out") == CommandResult {
+      ..refused("not restored: 2: a different file is in the way"),
+      stdout: "lee: 2 restored, 1 not restored\n",
+    }
+
+    expect read_file_bytes("out/2") == "retouched".bytes
+    expect stripes("restore lee 4 --to out") == refused("lee has no photo called 4")
+    expect stripes("restore kim --to out") == refused("there's no wedding called kim")
   })
 }

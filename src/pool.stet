@@ -110,8 +110,7 @@ pub fn Pool.margin(self, item: Item) -> Int {
 }
 
 pub fn Pool.note_damage(edit self, position: Size, part: Size) {
-  item = @catalog.items[position]
-  warn("{item.part_title(part)} is damaged, on drive {item.spread.homes[part].drive}")
+  warn(@catalog.items[position].damage_text(part))
   @catalog.set_damaged(position, part, true)
 }
 
