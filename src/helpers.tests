@@ -86,3 +86,10 @@ pub fn expect_restores(wedding: Str, sizes: [Int]) {
     expect read_file_bytes("out/{number}.jpg") == photo("{wedding}/{number}", size)
   }
 }
+
+// Returns what the report says that a wedding can survive.
+pub fn outlook(wedding: Str) -> Text {
+  line = stripes("report").stdout.lines().first_where(line => line.starts_with("{wedding} "))
+    else panic("the report has no {wedding}")
+  line.words().list()[5..].join(" ")
+}

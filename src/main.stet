@@ -23,6 +23,7 @@ type Command =
   | add(wedding: Wedding, paths: Files)  // store photos, or the folders that they're in
   | seal  // seal the mirrored photos now, without waiting for a volume to fill
   | restore(wedding: Wedding, photos: List<Text>, Restore)  // copy out a wedding, or some photos
+  | report  // show how many more failures each wedding can survive
   | list(wedding: Wedding)  // list a wedding's photos
   | drives  // list the drives and their space
 
@@ -79,6 +80,7 @@ fn run(root: Path, command: Command) -> Bool {
     :restore(wedding, photos, restore) => {
       restoring.restore(pool.open_to_read(root), wedding, photos, restore.to.path())
     }
+    :report => report.print_weddings(pool.open_to_read(root))
     :list(wedding) => {
       report.print_photos(pool.open_to_read(root), wedding)
       true

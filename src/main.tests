@@ -1,8 +1,8 @@
 // These tests run the real main on a simulated machine.
 import server/scenarios { CommandResult, read_file_bytes, remove_file, write_file }
 import ./helpers {
-  catalog_path, damage, expect_restores, plug_in, holders, make_folder, move, ok, part_path,
-  parts_on, photo, refused, shoot, start_pool, stripes, unplug,
+  catalog_path, damage, expect_restores, plug_in, holders, make_folder, move, ok, outlook,
+  part_path, parts_on, photo, refused, shoot, start_pool, stripes, unplug,
 }
 
 fn scene(body: fn()) { scenarios.run(main, autostart: false, body) }
@@ -212,5 +212,36 @@ test "a restore takes names, makes folders and replaces no file" with scenarios 
     expect read_file_bytes("out/2") == "retouched".bytes
     expect stripes("restore lee 4 --to out") == refused("lee has no photo called 4")
     expect stripes("restore kim --to out") == refused("there's no wedding called kim")
+  })
+}
+
+test "the report gives each wedding the margin of its weakest photo" with scenarios {
+  scene(() => {
+    start_pool("a=900 b=900 c=900 d=900 e=900")
+    shoot("lee", [60, 60])
+    shoot("kim", [5])
+    shoot("ada", [5, 5])
+    for wedding in ["lee", "kim", "ada"] { _ = ok("add {wedding} {wedding}") }
+    expect holders("volume-000001", "a b c d e") == "b c d e"
+    _ = ok("report")
+
+    unplug("b")
+    remove_file(part_path("d", "volume-000001"))
+    expect stripes("report") == CommandResult {
+      exit_code: 1,
+      stdout: """
+        WEDDING  PHOTOS  MIRRORED   SIZE  CAN SURVIVE
+        lee           2         0  120 B  no more failures
+        ada           2         2   10 B  1 more failure
+        kim           1         1    5 B  1 more failure
+        missing drives: b
+
+        """,
+    }
+
+    write_file(part_path("e", "volume-000001"), "cut short")
+    expect outlook("lee") == "2 photos may be lost"
+    plug_in("b")
+    expect (outlook("lee"), outlook("kim")) == ("no more failures", "2 more failures")
   })
 }

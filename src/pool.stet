@@ -58,6 +58,12 @@ pub fn Pool.attach(edit self, name: Str, has_catalog: Bool) {
 
 pub fn Pool.is_attached(self, name: Str) -> Bool { @attached.has(name) }
 
+pub fn Pool.missing_drives(self) -> List<DriveName> {
+  @catalog.drives
+    .filter(each => not each.is_retired and not @is_attached(each.name))
+    .map(each => each.name)
+}
+
 // Returns the bytes of mirrors and pieces on a drive, or none if it isn't attached.
 pub fn Pool.used_bytes(self, name: Str) -> Int? { (try @attached.get(name)).files.values().sum() }
 

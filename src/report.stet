@@ -48,3 +48,54 @@ pub fn print_photos(pool: Pool, wedding: Str) {
   rows[1..].sort()
   print_table(rows, [:left, :right, :left])
 }
+
+// A wedding is as safe as the least safe of its photos.
+data Standing { margin: Int, photos: Int = 0, size: Int = 0, mirrored: Int = 0, lost: Int = 0 }
+
+fn standings(pool: Pool) -> Map<Text, Standing> {
+  var weddings = Map<Text, Standing>()
+  for item in pool.catalog.items {
+    margin = pool.margin(item)
+    for photo in item.photos {
+      if photo.is_replaced { continue }
+      edit standing = weddings.get_or_insert(photo.wedding, Standing { margin })
+      standing.margin = min(standing.margin, margin)
+      standing.photos += 1
+      standing.size += photo.size
+      if item.kind is :mirror { standing.mirrored += 1 }
+      if margin < 0 { standing.lost += 1 }
+    }
+  }
+
+  weddings
+}
+
+// Damage may spare a photo in a volume that has too few sound pieces, so only a restore can tell.
+fn Standing.outlook(self) -> Text {
+  if @lost > 0 { return "{@lost.with_noun("photo", "photos")} may be lost" }
+  if @margin == 0 { return "no more failures" }
+  @margin.with_noun("more failure", "more failures")
+}
+
+// Lists the most endangered wedding first. Returns true if all have their full margin.
+pub fn print_weddings(pool: Pool) -> Bool {
+  weddings = standings(pool)
+  var rows: List<List<Text>> = [["WEDDING", "PHOTOS", "MIRRORED", "SIZE", "CAN SURVIVE"]]
+  for entry in weddings.entry_list().sorted_by(entry => (entry.value.margin, entry.key[..])) {
+    standing = entry.value
+    rows.push([
+      entry.key,
+      "{standing.photos}",
+      "{standing.mirrored}",
+      size_text(standing.size),
+      standing.outlook(),
+    ])
+  }
+
+  print_table(rows, [:left, :right, :right, :right, :left])
+  if not pool.missing_drives().is_empty() {
+    say("missing drives: {pool.missing_drives().join(", ")}")
+  }
+
+  weddings.all((_, standing) => standing.margin == pool.catalog.settings.code.parity)
+}
