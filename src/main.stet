@@ -13,6 +13,7 @@ import ./reed_solomon { Code, Count }
 import ./report
 import ./restoring
 import ./roster
+import ./scrubbing
 import ./sealing
 
 // Keeps photos on several drives, with parity. The drives are folders in the folder POOL.
@@ -23,6 +24,7 @@ type Command =
   | add(wedding: Wedding, paths: Files)  // store photos, or the folders that they're in
   | seal  // seal the mirrored photos now, without waiting for a volume to fill
   | restore(wedding: Wedding, photos: List<Text>, Restore)  // copy out a wedding, or some photos
+  | scrub  // read everything, and mark what is damaged
   | report  // show how many more failures each wedding can survive
   | list(wedding: Wedding)  // list a wedding's photos
   | drives  // list the drives and their space
@@ -80,6 +82,7 @@ fn run(root: Path, command: Command) -> Bool {
     :restore(wedding, photos, restore) => {
       restoring.restore(pool.open_to_read(root), wedding, photos, restore.to.path())
     }
+    :scrub => scrubbing.scrub(pool.open_to_change(root))
     :report => report.print_weddings(pool.open_to_read(root))
     :list(wedding) => {
       report.print_photos(pool.open_to_read(root), wedding)

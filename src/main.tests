@@ -245,3 +245,34 @@ test "the report gives each wedding the margin of its weakest photo" with scenar
     expect (outlook("lee"), outlook("kim")) == ("no more failures", "2 more failures")
   })
 }
+
+test "a scrub finds silent damage, and the report counts it until it's gone" with scenarios {
+  scene(() => {
+    start_pool("a=900 b=900 c=900 d=900")
+    shoot("lee", [100])
+    shoot("kim", [9])
+    for wedding in ["lee", "kim"] { _ = ok("add {wedding} {wedding}") }
+    expect ok("scrub") == "checked 7 pieces and mirrors (355 B): 0 damaged\n"
+
+    damage(part_path("d", "volume-000001"), 81)
+    damage(part_path("c", "mirror-000002"), 8)
+    remove_file(part_path("a", "mirror-000002"))
+    expect outlook("lee") == "2 more failures"
+    expect stripes("scrub") == CommandResult {
+      exit_code: 1,
+      stdout: "checked 7 pieces and mirrors (355 B): 3 damaged\n",
+      stderr: """
+        stripes: piece 1 of volume 1 is damaged, on drive d
+        stripes: mirror 1 of kim/0.jpg is damaged, on drive a
+        stripes: mirror 3 of kim/0.jpg is damaged, on drive c
+
+        """,
+    }
+
+    expect (outlook("lee"), outlook("kim")) == ("1 more failure", "no more failures")
+
+    damage(part_path("d", "volume-000001"), 81)  // This flips the bit back.
+    _ = stripes("scrub")
+    expect outlook("lee") == "2 more failures"
+  })
+}

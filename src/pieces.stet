@@ -145,3 +145,15 @@ pub fn verify(root: Path, layout: Layout, volume: Item) -> Bool {
 fn bad_write(drive: Str, volume: Item, piece: Int) -> WriteFailed {
   WriteFailed { drive, why: "{volume.part_title(piece)} didn't read back" }
 }
+
+// Returns true if a piece has its full size, and every block passes its checksum.
+pub fn is_intact(root: Path, layout: Layout, volume: Item, piece: Size) -> Bool {
+  path = drive.part_path(root, volume.spread.homes[piece].drive, volume.file_name())
+  file = io.open(path) catch _ { return false }
+  if (file.size() catch _ { return false }) != layout.file_size() { return false }
+  for row in 0..layout.rows() {
+    if read_block(file, layout, piece, row) is none { return false }
+  }
+
+  true
+}

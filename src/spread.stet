@@ -16,6 +16,7 @@ pub type Spread { pub readonly homes: List<Home> }
   }
 
 pub Spread is Bytes
+Spread is Equal
 
 // A drive that can be written to, and its free bytes.
 pub data Room { drive: DriveName, free: Int }
