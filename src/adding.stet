@@ -82,7 +82,7 @@ fn add_photo(edit pool: Pool, edit album: Album, wedding: Str, source: Source) -
 
   item = mirror(edit pool, file, wedding, source.name)
   album.add(item.photos[0])
-  pool.note_written(item)
+  pool.note_all_written(item)
   pool.catalog.add_mirrored(item)
   true
 }

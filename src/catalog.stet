@@ -103,6 +103,10 @@ pub fn Catalog.set_damaged(edit self, position: Size, part: Size, is_damaged: Bo
   @items[position].spread.set_damaged(part, is_damaged)
 }
 
+pub fn Catalog.rehome(edit self, position: Size, part: Size, drive: Str) {
+  @items[position].spread.rehome(part, drive)
+}
+
 // Returns the names of the parts that belong on a drive.
 pub fn Catalog.files_on(self, drive: Str) -> Set<Text> {
   var files = Set<Text>()

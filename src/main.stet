@@ -10,6 +10,7 @@ import ./catalog { ByteCount, Drive, Settings }
 import ./messages { Refusal, warn }
 import ./pool
 import ./reed_solomon { Code, Count }
+import ./repairing
 import ./report
 import ./restoring
 import ./roster
@@ -25,6 +26,7 @@ type Command =
   | seal  // seal the mirrored photos now, without waiting for a volume to fill
   | restore(wedding: Wedding, photos: List<Text>, Restore)  // copy out a wedding, or some photos
   | scrub  // read everything, and mark what is damaged
+  | repair(Repair)  // rebuild what is missing or damaged, the most endangered first
   | report  // show how many more failures each wedding can survive
   | list(wedding: Wedding)  // list a wedding's photos
   | drives  // list the drives and their space
@@ -42,6 +44,10 @@ data Init {
 
 data Restore {
   to: cli.File,  // where the photos go
+}
+
+data Repair {
+  limit: Size?,  // stop after rebuilding this many pieces or mirrors
 }
 
 Options is cli.Cli { pool as "POOL", command as "COMMAND" }
@@ -83,6 +89,7 @@ fn run(root: Path, command: Command) -> Bool {
       restoring.restore(pool.open_to_read(root), wedding, photos, restore.to.path())
     }
     :scrub => scrubbing.scrub(pool.open_to_change(root))
+    :repair(repair) => repairing.repair(pool.open_to_change(root), repair.limit)
     :report => report.print_weddings(pool.open_to_read(root))
     :list(wedding) => {
       report.print_photos(pool.open_to_read(root), wedding)

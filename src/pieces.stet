@@ -115,6 +115,16 @@ pub fn Reader.read<E>(edit self, from: Size, size: Size, emit: fn([u8]) fails E)
   }
 }
 
+// Calculates all of a piece's blocks into `draft`. Returns false if some row has lost too many.
+pub fn Reader.rebuild(edit self, piece: Int, draft: Draft) -> Bool {
+  for row in 0..@layout.rows() {
+    @load(row) catch TooFewPieces(_) { return false }
+    add_block(draft, @layout, piece, row, @loaded)
+  }
+
+  true
+}
+
 // Reads all of a new volume back. Returns true if its parity matches its data, and its data gives
 // every photo exactly. A piece that doesn't read back as it was written is its drive's failure.
 pub fn verify(root: Path, layout: Layout, volume: Item) -> Bool {

@@ -10,6 +10,8 @@ import ./spread { DriveName, Room }
 // A drive that's in service and plugged in. After a failed write, it gets no more in this run.
 data Attached { files: Map<Text, Int>, has_catalog: Bool, is_writable: Bool = true }
 
+fn Attached.used_bytes(self) -> Int { @files.values().sum() }
+
 pub type Pool {
   pub readonly root: Path,
   pub catalog: Catalog,
@@ -65,14 +67,17 @@ pub fn Pool.missing_drives(self) -> List<DriveName> {
 }
 
 // Returns the bytes of mirrors and pieces on a drive, or none if it isn't attached.
-pub fn Pool.used_bytes(self, name: Str) -> Int? { (try @attached.get(name)).files.values().sum() }
+pub fn Pool.used_bytes(self, name: Str) -> Int? { @attached.get(name)?.used_bytes() }
 
 // Returns the drives that can take more. The emptiest come first, to break ties in free space.
-pub fn Pool.rooms(self) -> List<Room> {
+// A file called `replacing` is about to be written over, so it doesn't count against a capacity.
+pub fn Pool.rooms(self, replacing: Str? = none) -> List<Room> {
   var rooms = List<(Int, Room)>()
   for each in @catalog.drives {
-    if not (@attached.get(each.name)?.is_writable else false) { continue }
-    used = @used_bytes(each.name) else panic("the drive is attached")
+    attached = @attached.get(each.name) else continue
+    if not attached.is_writable { continue }
+    replaced = if replacing is some(file) { attached.files.get(file) else 0 } else { 0 }
+    used = attached.used_bytes() - replaced
     available = drive.available_bytes(@root, each.name) catch e {
       warn("drive {each.name} can't say how much space it has: {e.unquoted()}")
       continue
@@ -120,13 +125,16 @@ pub fn Pool.note_damage(edit self, position: Size, part: Size) {
   @catalog.set_damaged(position, part, true)
 }
 
-// Records that all of a new item's parts are on their drives.
-pub fn Pool.note_written(edit self, item: Item) {
+// Records that a part is now on its drive.
+pub fn Pool.note_written(edit self, item: Item, part: Size) {
   size = @part_size(item)
-  for home in item.spread.homes {
-    edit attached = @attached.get(home.drive) else panic("only attached drives are written to")
-    attached.files[item.file_name()] = size
-  }
+  edit attached =
+    @attached.get(item.spread.homes[part].drive) else panic("only attached drives are written to")
+  attached.files[item.file_name()] = size
+}
+
+pub fn Pool.note_all_written(edit self, item: Item) {
+  for part in 0..item.spread.homes.size { @note_written(item, part) }
 }
 
 // The catalog has to survive as many failures as the photos do.

@@ -35,7 +35,7 @@ pub fn seal_volumes(edit pool: Pool, even_unfilled: Bool) -> Bool {
     }
 
     pool.catalog.seal(volume)
-    pool.note_written(volume)
+    pool.note_all_written(volume)
     pool.commit()
     say(
       "sealed {volume.title()}: {volume.photos.size.with_noun("photo", "photos")}, {size_text(volume.size())}"
