@@ -9,8 +9,11 @@ pub type ByteCount = Int where 1 <= it <= 1 << 56
 // A volume is sealed once it has `volume_size` bytes. Each block of a piece has its own checksum.
 pub data Settings { code: Code, volume_size: ByteCount, block_size: ByteCount }
 
+// `retired_after` is the catalog's last version before the drive was retired.
+pub data Drive { name: DriveName, capacity: ByteCount?, retired_after: Int? = none }
+
 // A retired drive may still be read, but isn't counted on or written to.
-pub data Drive { name: DriveName, capacity: ByteCount?, is_retired: Bool = false }
+pub fn Drive.is_retired(self) -> Bool { @retired_after is not none }
 
 pub type Digest = [u8; 32]
 
@@ -39,6 +42,8 @@ pub Catalog is Bytes { is_saved = true }
 pub fn Settings.mirrors(self) -> Size { @code.parity + 1 }
 
 pub fn Photo.title(self) -> Text { "{@wedding}/{@name}" }
+
+pub fn Photo.identity(self) -> (Text, Text, Digest) { (@wedding, @name, @digest) }
 
 // Returns how many of its parts it takes to read an item.
 pub fn Item.needed(self, settings: Settings) -> Size {
@@ -74,6 +79,8 @@ pub fn Item.part_title(self, part: Int) -> Text {
 pub fn Item.damage_text(self, part: Size) -> Text {
   "{@part_title(part)} is damaged, on drive {@spread.homes[part].drive}"
 }
+
+pub fn Catalog.drives_in_service(self) -> Int { @drives.count(drive => not drive.is_retired()) }
 
 pub fn Catalog.photos_of(self, wedding: Str) -> List<Photo> {
   @items.flat_map(item => {

@@ -41,3 +41,16 @@ pub fn next_version(current: Int, now: Moment) -> Int {
 
   max(current + 1, now.micros())
 }
+
+// Returns the drives whose copy isn't just an older version of `newest`: it has a photo that
+// `newest` lacks, or the drive was retired by a run that hadn't seen it.
+pub fn Version.diverged_drives(self, newest: Catalog) -> List<DriveName> {
+  known = Set.of(newest.items.flat_map(item => item.photos.map(photo => photo.identity())))
+  if @catalog.items.any(item => item.photos.any(photo => not known.has(photo.identity()))) {
+    return @drives
+  }
+
+  @drives.filter(name => newest.drives.any(each => {
+    each.name == name and each.retired_after is some(seen) and seen < @catalog.version
+  }))
+}

@@ -29,6 +29,8 @@ type Command =
   | repair(Repair)  // rebuild what is missing or damaged, the most endangered first
   | report  // show how many more failures each wedding can survive
   | list(wedding: Wedding)  // list a wedding's photos
+  | add_drive(drive: Text)  // put a drive in service: NAME, or NAME=CAPACITY
+  | retire(drives: Names)  // stop counting on drives that are gone or failing
   | drives  // list the drives and their space
 
 type Wedding = Text where not it.is_empty(), "can't be empty"
@@ -93,6 +95,14 @@ fn run(root: Path, command: Command) -> Bool {
     :report => report.print_weddings(pool.open_to_read(root))
     :list(wedding) => {
       report.print_photos(pool.open_to_read(root), wedding)
+      true
+    }
+    :add_drive(drive) => {
+      roster.add_drive(root, parse_drive(drive))
+      true
+    }
+    :retire(drives) => {
+      roster.retire(root, drives)
       true
     }
     :drives => {

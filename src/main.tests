@@ -12,7 +12,10 @@ test "a pool is known from any one of its drives" with scenarios {
     start_pool("a=1K b=2K c=3K d=4M")
     for drive in ["a", "b", "c"] { unplug(drive) }
     make_folder("p/a")  // An empty mount point isn't the drive.
-    expect ok("drives") == """
+    result = stripes("drives")
+    expect result.stderr
+      == "stripes: so many drives are missing that the catalog may be out of date\n"
+    expect result.stdout == """
       DRIVE  STATE    USED    FREE
       a      missing     -       -
       b      missing     -       -
@@ -384,5 +387,116 @@ test "repair mends the damage that it meets on its way" with scenarios {
     expect stripes("repair").stdout
       .ends_with("2 rebuilt, 0 still short of full margin, 0 beyond repair\n")
     expect ok("scrub").ends_with(" 0 damaged\n")
+  })
+}
+
+const too_many_missing =
+  "too many drives are missing to change the pool. Plug them in, or retire the ones that are gone"
+
+test "after two drives die, new ones take their place" with scenarios {
+  scene(() => {
+    start_pool("a b c d")
+    shoot("lee", [100, 9])
+    _ = ok("add lee lee")
+    for drive in ["a", "b"] { unplug(drive) }
+    expect stripes("repair") == refused(too_many_missing)
+    expect stripes("retire z") == refused("the pool has no drive called z")
+    expect stripes("retire a b c d") == refused("a pool needs a drive")
+    _ = ok("retire a b")
+    for drive in ["a", "e"] {
+      make_folder("p/{drive}")
+      _ = ok("add-drive {drive}=1K")
+    }
+
+    _ = ok("repair")
+    expect ok("drives").contains("b      retired")
+    for drive in ["c", "d"] { unplug(drive) }
+    expect_restores("lee", [100, 9])
+  })
+}
+
+test "a retired drive adds no margin, but a repair still reads it" with scenarios {
+  scene(() => {
+    start_pool("a b c d")
+    shoot("lee", [100])
+    _ = ok("add lee lee")
+    _ = ok("retire a b c")
+    expect outlook("lee") == "1 photo may be lost"
+    for drive in ["e", "f", "g"] {
+      make_folder("p/{drive}")
+      _ = ok("add-drive {drive}")
+    }
+
+    _ = ok("repair")
+    for drive in ["a", "b", "c", "d"] { unplug(drive) }
+    expect_restores("lee", [100])
+  })
+}
+
+test "drives that were away catch up, and can't change the pool by themselves" with scenarios {
+  scene(() => {
+    start_pool("a b c d e f")
+    shoot("lee", [9])
+    for drive in ["a", "b"] { unplug(drive) }
+    _ = ok("add lee lee")
+    for drive in ["c", "d", "e"] { unplug(drive) }
+    for drive in ["a", "b"] { plug_in(drive) }
+    expect stripes("scrub") == refused(too_many_missing)
+
+    for drive in ["c", "d", "e"] { plug_in(drive) }
+    damage(catalog_path("f"), 20)
+    expect stripes("scrub").stderr == "stripes: drive f has no sound copy of the catalog\n"
+    for drive in ["a", "f"] {
+      expect read_file_bytes(catalog_path(drive)) == read_file_bytes(catalog_path("c"))
+    }
+
+    expect_restores("lee", [9])
+  })
+}
+
+test "retiring the wrong drives by mistake erases nothing, and can be undone" with scenarios {
+  scene(() => {
+    start_pool("a b c d e f")
+    shoot("lee", [9])
+    for drive in ["e", "f"] { unplug(drive) }
+    _ = ok("add lee lee")
+    for drive in ["e", "f"] { plug_in(drive) }
+    _ = ok("scrub")
+
+    // e and f miss the sealing, and then are all that a run can see.
+    for drive in ["e", "f"] { unplug(drive) }
+    _ = ok("seal")
+    for drive in ["a", "b", "c", "d"] { unplug(drive) }
+    for drive in ["e", "f"] { plug_in(drive) }
+    _ = ok("retire a b c d")
+    for drive in ["a", "b", "c", "d"] { plug_in(drive) }
+    expect stripes("add-drive a") == refused(left_alone("a"))
+
+    for drive in ["e", "f"] { unplug(drive) }
+    _ = stripes("scrub")
+    for drive in ["e", "f"] { plug_in(drive) }
+    _ = ok("scrub")
+    expect_restores("lee", [9])
+  })
+}
+
+fn left_alone(drive: Str) -> Text {
+  "drive {drive} has changes that the newest catalog lacks, so it's left alone"
+}
+
+test "a drive keeps the photos that were added while it was apart from the rest" with scenarios {
+  scene(() => {
+    start_pool("a b c d e f")
+    shoot("lee", [9])
+    for drive in ["a", "b", "c"] { unplug(drive) }
+    _ = ok("retire a b c")
+    _ = ok("add lee lee")
+    for drive in ["d", "e", "f"] { unplug(drive) }
+    for drive in ["a", "b", "c"] { plug_in(drive) }
+    _ = ok("retire e f")
+
+    plug_in("d")
+    expect stripes("scrub").stderr.contains(left_alone("d"))
+    expect parts_on("d") == ["mirror-000001"]
   })
 }

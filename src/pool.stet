@@ -16,6 +16,7 @@ pub type Pool {
   pub readonly root: Path,
   pub catalog: Catalog,
   attached: Map<DriveName, Attached>,
+  diverged: Set<DriveName> = Set(),
   catalog_bytes: Int,
   lock: io.Lock,
 }
@@ -29,32 +30,81 @@ fn open(root: Path, is_read_only: Bool) -> Pool {
   }
 
   var pool = Pool.new(root, lock, newest.catalog)
+  for version in versions[1..] {
+    pool.diverged.extend(version.diverged_drives(newest.catalog))
+  }
+
   for each in newest.catalog.drives {
-    if each.is_retired { continue }
+    if each.is_retired() { continue }
     has_catalog = versions.any(version => version.drives.has(each.name))
     pool.attach(each.name, has_catalog) catch e {
-      if e.reason is not :missing { warn("drive {each.name} can't be read: {e.unquoted()}") }
+      match e {
+        Refusal(refusal) => warn(refusal.message)
+        io.Error(cause) => if cause.reason is not :missing {
+          warn("drive {each.name} can't be read: {cause.unquoted()}")
+        }
+      }
+
+      continue
     }
+
+    if not has_catalog { warn("drive {each.name} has no sound copy of the catalog") }
   }
 
   pool
 }
 
-pub fn open_to_read(root: Path) -> Pool { open(root, is_read_only: true) }
+pub fn open_to_read(root: Path) -> Pool {
+  pool = open(root, is_read_only: true)
+  if not pool.has_newest_catalog() {
+    warn("so many drives are missing that the catalog may be out of date")
+  }
+
+  pool
+}
 
 // The commit finishes whatever an earlier run left half done, so that nothing is built on a catalog
-// that only one drive has.
-pub fn open_to_change(root: Path) -> Pool {
+// that only one drive has. `retiring` are drives that are given up, and so aren't waited for.
+pub fn open_to_change(root: Path, retiring: [DriveName] = []) -> Pool {
   var pool = open(root, is_read_only: false)
+  version = pool.catalog.version
+  for name in retiring {
+    edit retired = pool.catalog.drives.first_where(each => each.name == name)
+      else fail Refusal { message: "the pool has no drive called {name}" }
+    retired.retired_after = retired.retired_after else version
+    _ = pool.attached.swap_remove(name)
+  }
+
+  if pool.catalog.drives_in_service() == 0 { fail Refusal { message: "a pool needs a drive" } }
+  if not pool.has_newest_catalog() or pool.attached.size < pool.copies_needed() {
+    fail Refusal {
+      message: "too many drives are missing to change the pool. Plug them in, or retire the ones that are gone",
+    }
+  }
+
   pool.commit()
   pool
+}
+
+// Every commit reaches one more drive than there are parity pieces. So unless that many copies are
+// unseen, the last commit is among those that were read.
+fn Pool.has_newest_catalog(self) -> Bool {
+  seen = @attached.count((_, attached) => attached.has_catalog)
+  @catalog.drives_in_service() - seen <= @catalog.settings.code.parity
 }
 
 pub fn Pool.new(root: Path, take lock: io.Lock, take catalog: Catalog) -> Pool {
   Pool { root, catalog_bytes: catalog.to_copy().size, catalog, attached: Map(), lock }
 }
 
+// A drive that was used apart from the others is kept out, or a commit would sweep its photos away.
 pub fn Pool.attach(edit self, name: Str, has_catalog: Bool) {
+  if @diverged.has(name) {
+    fail Refusal {
+      message: "drive {name} has changes that the newest catalog lacks, so it's left alone",
+    }
+  }
+
   @attached[name] = Attached { files: drive.list_parts(@root, name), has_catalog }
 }
 
@@ -62,7 +112,7 @@ pub fn Pool.is_attached(self, name: Str) -> Bool { @attached.has(name) }
 
 pub fn Pool.missing_drives(self) -> List<DriveName> {
   @catalog.drives
-    .filter(each => not each.is_retired and not @is_attached(each.name))
+    .filter(each => not each.is_retired() and not @is_attached(each.name))
     .map(each => each.name)
 }
 
@@ -139,7 +189,7 @@ pub fn Pool.note_all_written(edit self, item: Item) {
 
 // The catalog has to survive as many failures as the photos do.
 fn Pool.copies_needed(self) -> Int {
-  min(@catalog.settings.mirrors(), @catalog.drives.count(each => not each.is_retired))
+  min(@catalog.settings.mirrors(), @catalog.drives_in_service())
 }
 
 // Saves the catalog on every drive that takes it, and fails if too few do.

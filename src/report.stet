@@ -13,7 +13,7 @@ pub fn print_drives(pool: Pool) {
   rooms = pool.rooms()
   var rows: List<List<Text>> = [["DRIVE", "STATE", "USED", "FREE"]]
   for each in pool.catalog.drives {
-    state = if each.is_retired {
+    state = if each.is_retired() {
       "retired"
     } else if pool.is_attached(each.name) {
       "ok"

@@ -40,3 +40,26 @@ pub fn init(root: Path, settings: Settings, drives: [Drive]) {
     "started a pool of {drives.size} drives, with {code.data} data and {code.parity} parity pieces in a volume"
   )
 }
+
+// This also takes a blank drive in place of one with the same name, puts a retired one back in
+// service, or changes a capacity.
+pub fn add_drive(root: Path, added: Drive) {
+  var opened = pool.open_to_change(root)
+  known = opened.catalog.drives.find_where(each => each.name == added.name)
+  drive.prepare(root, added.name, is_new: known is none)
+  opened.attach(added.name, has_catalog: false)
+  if known is some(at) {
+    opened.catalog.drives[at] = added
+  } else {
+    opened.catalog.drives.push(added)
+  }
+
+  opened.commit()
+  say("drive {added.name} is in service")
+}
+
+// Nothing on a retired drive is removed, so a repair can still read it if it's plugged in.
+pub fn retire(root: Path, names: [Text]) {
+  _opened = pool.open_to_change(root, retiring: names)
+  say("retired {names.join(", ")}. Run repair to restore the margin")
+}
