@@ -10,8 +10,26 @@ import ./sealing
 import ./sources { Source }
 import ./spread
 
-// The names that a wedding has used, for photos and for the folders that they're in.
-type Album { digests: Map<Text, Digest> = Map(), folders: Set<Text> = Set() }
+// The names that a wedding has used, for photos and for the folders that they're in. `lost` are the
+// photos that the pool can't count on restoring.
+type Album {
+  digests: Map<Text, Digest> = Map(),
+  folders: Set<Text> = Set(),
+  lost: Set<Text> = Set(),
+}
+
+fn Album.of(pool: Pool, wedding: Str) -> Album {
+  var album = Album {}
+  for item in pool.catalog.items {
+    photos = item.photos_of(wedding)
+    for photo in photos { album.add(photo) }
+    if not photos.is_empty() and pool.margin(item) < 0 {
+      album.lost.extend(photos.map(photo => photo.name))
+    }
+  }
+
+  album
+}
 
 // For a/b/c, these are a and a/b.
 fn folders_of(name: Str) -> List<Text> {
@@ -35,8 +53,7 @@ fn Album.clashes_with(self, name: Str) -> Bool {
 
 // Returns true if every photo is now stored.
 pub fn add(take pool: Pool, wedding: Str, named: [cli.File]) -> Bool {
-  var album = Album {}, added = 0, already = 0, skipped = 0
-  for photo in pool.catalog.photos_of(wedding) { album.add(photo) }
+  var album = Album.of(pool, wedding), added = 0, already = 0, skipped = 0
   found = sources.gather(named, cause => {
     warn("not stored: {cause.unquoted()}")
     skipped += 1
@@ -65,7 +82,7 @@ pub fn add(take pool: Pool, wedding: Str, named: [cli.File]) -> Bool {
   skipped == 0
 }
 
-// Returns false if the pool had this photo already.
+// Returns false if the pool had this photo already. One that it has lost is stored again.
 fn add_photo(edit pool: Pool, edit album: Album, wedding: Str, source: Source) -> Bool {
   file = io.open(source.path)
   if album.clashes_with(source.name) {
@@ -77,13 +94,20 @@ fn add_photo(edit pool: Pool, edit album: Album, wedding: Str, source: Source) -
       fail Refusal { message: "the wedding has a different photo by that name" }
     }
 
-    return false
+    if not album.lost.has(source.name) { return false }
   }
 
   item = mirror(edit pool, file, wedding, source.name)
+  if album.lost.has(source.name) {
+    if album.digests[source.name] != item.photos[0].digest { fail file.error(:changed) }
+    _ = album.lost.swap_remove(source.name)
+    pool.catalog.add_again(item)
+  } else {
+    pool.catalog.add_mirrored(item)
+  }
+
   album.add(item.photos[0])
   pool.note_all_written(item)
-  pool.catalog.add_mirrored(item)
   true
 }
 

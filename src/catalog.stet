@@ -82,15 +82,26 @@ pub fn Item.damage_text(self, part: Size) -> Text {
 
 pub fn Catalog.drives_in_service(self) -> Int { @drives.count(drive => not drive.is_retired()) }
 
-pub fn Catalog.photos_of(self, wedding: Str) -> List<Photo> {
-  @items.flat_map(item => {
-    item.photos.filter(photo => photo.wedding == wedding and not photo.is_replaced)
-  })
+pub fn Item.photos_of(self, wedding: Str) -> List<Photo> {
+  @photos.filter(photo => photo.wedding == wedding and not photo.is_replaced)
 }
 
 pub fn Catalog.add_mirrored(edit self, take item: Item) {
   @items.push(item)
   @photos_added += 1
+}
+
+// Adds a photo in place of its lost self, and drops an item that no photo needs any more.
+pub fn Catalog.add_again(edit self, take item: Item) {
+  added = item.photos[0]
+  for edit earlier in @items {
+    for edit photo in earlier.photos {
+      if photo == added { photo.is_replaced = true }
+    }
+  }
+
+  @items.retain(earlier => earlier.photos.any(photo => not photo.is_replaced))
+  @add_mirrored(item)
 }
 
 pub fn Catalog.position_of(self, kind: Kind, number: Int) -> Size {

@@ -500,3 +500,21 @@ test "a drive keeps the photos that were added while it was apart from the rest"
     expect parts_on("d") == ["mirror-000001"]
   })
 }
+
+test "a photo that the pool has lost is stored again, and not called stored" with scenarios {
+  scene(() => {
+    start_pool("a=900 b=900 c=900 d=900")
+    shoot("lee", [50, 50, 9])
+    _ = ok("add lee lee")
+    for drive in ["a", "b", "c"] {
+      for file in parts_on(drive) { remove_file(part_path(drive, file)) }
+    }
+
+    expect ok("add lee lee/0.jpg lee/0.jpg") == "lee: 1 added, 1 already stored, 0 not stored\n"
+    expect outlook("lee") == "2 photos may be lost"
+    expect ok("add lee lee").ends_with("lee: 2 added, 1 already stored, 0 not stored\n")
+    expect outlook("lee") == "2 more failures"
+    expect not parts_on("d").has("volume-000001")
+    expect_restores("lee", [50, 50, 9])
+  })
+}

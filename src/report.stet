@@ -34,11 +34,7 @@ pub fn print_photos(pool: Pool, wedding: Str) {
   var rows: List<List<Text>> = [["PHOTO", "SIZE", "KEPT IN"]]
   for item in pool.catalog.items {
     kept_in = if item.kind is :mirror { "mirrors" } else { item.title() }
-    for photo in item.photos {
-      if photo.wedding == wedding and not photo.is_replaced {
-        rows.push([photo.name, size_text(photo.size), kept_in])
-      }
-    }
+    for photo in item.photos_of(wedding) { rows.push([photo.name, size_text(photo.size), kept_in]) }
   }
 
   if rows.size == 1 {

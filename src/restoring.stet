@@ -19,7 +19,8 @@ fn Job.wants(self, photo: Photo) -> Bool {
 
 // Returns true if every photo that was asked for is now in the folder.
 pub fn restore(pool: Pool, wedding: Str, names: [Text], folder: Path) -> Bool {
-  known = Set.of(pool.catalog.photos_of(wedding).map(photo => photo.name))
+  known =
+    Set.of(pool.catalog.items.flat_map(item => item.photos_of(wedding)).map(photo => photo.name))
   if known.is_empty() {
     fail Refusal { message: "there's no wedding called {wedding}" }
   }
