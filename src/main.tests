@@ -1,5 +1,7 @@
 // These tests run the real main on a simulated machine.
-import server/scenarios { CommandResult, read_file_bytes, remove_file, write_file }
+import server/scenarios {
+  CommandResult, check_concurrent, power_loss, read_file_bytes, remove_file, write_file,
+}
 import ./helpers {
   catalog_path, damage, expect_restores, plug_in, holders, make_folder, move, ok, outlook,
   part_path, parts_on, photo, refused, shoot, start_pool, stripes, unplug,
@@ -516,5 +518,168 @@ test "a photo that the pool has lost is stored again, and not called stored" wit
     expect outlook("lee") == "2 more failures"
     expect not parts_on("d").has("volume-000001")
     expect_restores("lee", [50, 50, 9])
+  })
+}
+
+// Unplugs each pair of drives that together cover them all.
+fn expect_survives_two_failures(wedding: Str, sizes: [Int]) {
+  for pair in [["a", "b"], ["c", "d"], ["e", "a"]] {
+    for drive in pair { unplug(drive) }
+    expect_restores(wedding, sizes)
+    for drive in pair { plug_in(drive) }
+  }
+}
+
+test "whatever fails during an add, stored photos keep their margin" with scenarios {
+  set_time_limit(300s)
+  scene(() => {
+    start_pool("a=900 b=900 c=900 d=900 e=900")
+    shoot("lee", [70])
+    shoot("kim", [40, 5])
+    _ = ok("add lee lee")
+    result = simulate(() => stripes("add kim kim"))
+    power_loss()
+    expect_survives_two_failures("lee", [70])
+    if result.exit_code != 0 { expect stripes("add kim kim").exit_code == 0 }
+    expect_survives_two_failures("kim", [40, 5])
+  })
+}
+
+test "whatever fails during a repair, nothing more is lost, and the next one finishes"
+    with scenarios {
+  set_time_limit(300s)
+  scene(() => {
+    start_pool("a=900 b=900 c=900 d=900 e=800")
+    shoot("lee", [100, 5])
+    _ = ok("add lee lee")
+    damage(part_path("a", "volume-000001"), 0)
+    _ = stripes("scrub")
+    unplug("b")
+    result = simulate(() => stripes("repair"))
+    power_loss()
+    expect_restores("lee", [100, 5])
+    if result.exit_code != 0 {
+      _ = stripes("scrub")
+      expect stripes("repair").exit_code == 0
+    }
+
+    plug_in("b")
+    expect_survives_two_failures("lee", [100, 5])
+  })
+}
+
+test "whatever fails during an init, the next one finishes it" with scenarios {
+  scene(() => {
+    for drive in ["a", "b", "c", "d"] { make_folder("p/{drive}") }
+    result =
+      simulate(() => stripes("init --data 2 --parity 2 --volume-size 100 --block-size 16 a b c d"))
+    power_loss()
+    if result.exit_code != 0 { start_pool("a b c d") }
+    shoot("lee", [5])
+    expect stripes("add lee lee").exit_code == 0
+  })
+}
+
+test "two commands at once act as if one ran after the other" with scenarios {
+  set_time_limit(300s)
+  scene(() => {
+    for drive in ["a", "b"] { make_folder("p/{drive}") }
+    _ = ok("init --data 1 --parity 1 a=900 b=900")
+    shoot("lee", [70])
+    shoot("kim", [20])
+    _ = ok("add lee lee")
+    first = each("p seal", "p restore lee --to out")
+    check_concurrent(first, each("p add kim kim", "p seal"), reads: ["p report", "p list lee"])
+  })
+}
+
+type Bay = a | b | c | d | e
+
+type Step =
+  | add(size: u8)
+  | seal
+  | mend
+  | repair_one
+  | rot(bay: Bay, pick: u8)
+  | wipe(bay: Bay)
+  | unplug(bay: Bay)
+
+type Steps = List<Step> where it.size <= 12
+
+// The model is the spec's promise. It only knows the photos, and which drives have been harmed
+// since the last full repair. It lets any two be.
+data History { sizes: List<Int> = [], harmed: Set<Bay> = Set(), away: Set<Bay> = Set() }
+
+fn History.may_harm(edit self, bay: Bay) -> Bool {
+  if @away.has(bay) or (@harmed.size == 2 and not @harmed.has(bay)) { return false }
+  @harmed.add(bay)
+  true
+}
+
+fn History.add_photo(edit self, size: Int) {
+  @sizes.push(size)
+  shoot("lee", @sizes)
+  expect stripes("add lee lee/{@sizes.size - 1}.jpg").exit_code == 0
+}
+
+fn History.take_step(edit self, step: Step) {
+  match step {
+    :add(size) => @add_photo(size)
+    :seal => _ = stripes("seal")
+    :repair_one => _ = stripes("repair --limit 1")
+    :mend => {
+      for bay in @away { plug_in(bay.name) }
+      _ = stripes("scrub")
+      _ = ok("repair")
+      expect outlook("lee") == "2 more failures"
+      self = History { sizes: @sizes }
+    }
+    :rot(bay, pick) => if @may_harm(bay) {
+      for file in parts_on(bay.name) {
+        size = read_file_bytes(part_path(bay.name, file))?.size else 0
+        if size > 0 { damage(part_path(bay.name, file), Int(pick) % size) }
+      }
+    }
+    :wipe(bay) => if @may_harm(bay) {
+      for file in parts_on(bay.name) { remove_file(part_path(bay.name, file)) }
+      remove_file(catalog_path(bay.name))
+    }
+    :unplug(bay) => if @may_harm(bay) {
+      unplug(bay.name)
+      @away.add(bay)
+    }
+  }
+}
+
+test "through any history, every photo restores, and the report's promise is kept" (
+  steps: Steps,
+  doomed: List<Bay>,
+) with scenarios {
+  set_time_limit(300s)
+  scene(() => {
+    start_pool("a=9K b=9100 c=20K d=9200 e=9K")
+    var history = History {}
+    for size in [130, 40] { history.add_photo(size) }
+    for step in steps {
+      history.take_step(step)
+      expect_restores("lee", history.sizes)
+    }
+
+    _ = stripes("scrub")
+    var promised = match outlook("lee")[..] {
+      "2 more failures" => 2
+      "1 more failure" => 1
+      "no more failures" => 0
+      else => -1
+    }
+
+    expect promised >= 2 - history.harmed.size
+    for bay in Set.of(doomed).difference(history.away) {
+      if promised == 0 { break }
+      unplug(bay.name)
+      promised -= 1
+    }
+
+    expect_restores("lee", history.sizes)
   })
 }
