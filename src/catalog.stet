@@ -26,17 +26,29 @@ pub type Kind = mirror | volume
 pub data Item { kind: Kind, number: Int, photos: List<Photo>, spread: Spread }
 
 // The newest copy is the one with the highest `version`.
-pub data Catalog {
-  pool_id: u64,
-  version: Int = 0,
-  settings: Settings,
-  drives: List<Drive> = [],
-  items: List<Item> = [],
-  photos_added: Int = 0,
-  volumes_sealed: Int = 0,
+pub type Catalog {
+  pub readonly pool_id: u64,
+  pub version: Int = 0,
+  pub readonly settings: Settings,
+  pub drives: List<Drive> = [],
+  pub readonly items: List<Item> = [],
+  pub readonly photos_added: Int = 0,
+  pub readonly volumes_sealed: Int = 0,
 }
+  // Only sealing a photo, or adding it again, takes an item off the list.
+  claim every method except [seal, add_again] {
+    (old @items).size <= @items.size and every at, was in old @items {
+      @items[at].kind == was.kind
+        and @items[at].number == was.number
+        and @items[at].photos == was.photos
+    }
+  }
 
 pub Catalog is Bytes { is_saved = true }
+
+pub fn Catalog.new(pool_id: u64, settings: Settings, take drives: List<Drive>) -> Catalog {
+  Catalog { pool_id, settings, drives }
+}
 
 // With this many mirrors, a new photo survives as many failures as a sealed one.
 pub fn Settings.mirrors(self) -> Size { @code.parity + 1 }
@@ -93,6 +105,17 @@ pub fn Catalog.add_mirrored(edit self, take item: Item) {
 
 // Adds a photo in place of its lost self, and drops an item that no photo needs any more.
 pub fn Catalog.add_again(edit self, take item: Item) {
+  // Every other photo stays in the item that had it.
+  claim every was in old @items {
+    every photo in was.photos {
+      photo.is_replaced
+        or photo == (old item).photos[0]
+        or @items.any(
+          now => now.kind == was.kind and now.number == was.number and now.photos.has(photo)
+        )
+    }
+  }
+
   added = item.photos[0]
   for edit earlier in @items {
     for edit photo in earlier.photos {
@@ -111,6 +134,13 @@ pub fn Catalog.position_of(self, kind: Kind, number: Int) -> Size {
 
 // Puts a volume in place of the mirrors of its photos.
 pub fn Catalog.seal(edit self, volume: Item) {
+  // Nothing goes but the mirrors of photos that the volume has.
+  claim @items.has(volume)
+  claim every item in old @items {
+    @items.has(item)
+      or (item.kind is :mirror and every photo in item.photos { volume.photos.has(photo) })
+  }
+
   sealed = Set.of(volume.photos)
   @items.retain(item => item.kind is :volume or not item.photos.all(photo => sealed.has(photo)))
   @items.push(volume)
@@ -127,6 +157,10 @@ pub fn Catalog.rehome(edit self, position: Size, part: Size, drive: Str) {
 
 // Returns the names of the parts that belong on a drive.
 pub fn Catalog.files_on(self, drive: Str) -> Set<Text> {
+  claim every item in @items {
+    if item.spread.uses_drive(drive) { result.has(item.file_name()) }
+  }
+
   var files = Set<Text>()
   for item in @items {
     if item.spread.uses_drive(drive) { files.add(item.file_name()) }

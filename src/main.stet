@@ -7,6 +7,8 @@ import io
 import settings
 import ./adding
 import ./catalog { ByteCount, Drive, Settings }
+import ./drive
+import ./pieces
 import ./messages { Refusal, warn }
 import ./pool
 import ./reed_solomon { Code, Count }
@@ -16,6 +18,15 @@ import ./restoring
 import ./roster
 import ./scrubbing
 import ./sealing
+
+// A volume only takes the place of its mirrors once it has been read back and verified.
+claim before catalog.Catalog.seal(_, volume) {
+  last pieces.verify(_, _, checked) returned true and checked == volume
+}
+
+// Apart from drafts, only the sweep that follows a saved catalog removes anything.
+claim never uses io.remove except [drive.remove_part, drive.Draft.new]
+claim never uses drive.remove_part except [pool.Pool.commit]
 
 // Keeps photos on several drives, with parity. The drives are folders in the folder POOL.
 data Options { pool: cli.File, command: Command }
@@ -97,8 +108,8 @@ fn run(root: Path, command: Command) -> Bool {
       report.print_photos(pool.open_to_read(root), wedding)
       true
     }
-    :add_drive(drive) => {
-      roster.add_drive(root, parse_drive(drive))
+    :add_drive(text) => {
+      roster.add_drive(root, parse_drive(text))
       true
     }
     :retire(drives) => {

@@ -219,6 +219,8 @@ fn Pool.save_catalog(edit self) {
 // Saves the catalog, and only then removes the files that it no longer lists: the mirrors of sealed
 // photos, parts that were rebuilt elsewhere, and what a failed run left behind.
 pub fn Pool.commit(edit self) {
+  claim before Pool.sweep(_, _) { Pool.save_catalog returned _ }
+
   @save_catalog()
   for name in @attached.keys() {
     @sweep(name) catch e { warn("drive {name} can't be tidied: {e.unquoted()}") }
@@ -226,6 +228,13 @@ pub fn Pool.commit(edit self) {
 }
 
 fn Pool.sweep(edit self, name: Str) {
+  // No file is removed from a drive that the catalog expects it on.
+  claim before drive.remove_part(_, from, file) {
+    every item in (old @catalog).items {
+      not (item.spread.uses_drive(from) and item.file_name() == file)
+    }
+  }
+
   wanted = @catalog.files_on(name)
   edit attached = @attached.get(name) else panic("only attached drives are swept")
   for file in drive.list_part_names(@root, name) {

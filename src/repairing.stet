@@ -19,6 +19,13 @@ type Outcome = rebuilt | try_again | no_room | beyond_repair
 
 // Returns true if everything has its full margin again. `limit` is the most parts to rebuild.
 pub fn repair(take pool: Pool, limit: Size?) -> Bool {
+  // No item is worked on while one with less margin is waiting.
+  claim before rebuild_one_part(_, chosen) {
+    last most_endangered(queue) returned some(first)
+      and queue[first].position == chosen
+      and queue.all(other => queue[first].margin <= other.margin)
+  }
+
   full_margin = pool.catalog.settings.code.parity
   var waiting = List<Patient>(), rebuilt = 0, without_room = 0, lost = 0
   for position, item in pool.catalog.items {

@@ -19,10 +19,10 @@ pub fn init(root: Path, settings: Settings, drives: [Drive]) {
     }
   }
 
-  var first = Catalog { pool_id: Random.bytes(8).load_le64(0), settings, drives }
+  var first = Catalog.new(Random.bytes(8).load_le64(0), settings, drives)
   if copies.read_versions(root).first()?.catalog is some(found) {
     // The same command may have been cut short, before every drive had its copy.
-    if found != (Catalog { ..first, pool_id: found.pool_id, version: found.version }) {
+    if found.photos_added > 0 or found.settings != settings or found.drives != drives {
       fail Refusal { message: "there's a pool here already" }
     }
 

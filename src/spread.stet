@@ -26,6 +26,11 @@ pub fn Spread.uses_drive(self, drive: Str) -> Bool { @homes.any(home => home.dri
 // Chooses a drive for each of `count` parts of `size` bytes, by free space.
 pub fn place(rooms: [Room], count: Size, size: Int) -> Spread? {
   claim if result is some(spread) { spread.homes.size == count }
+  claim if result is some(spread) {
+    every home in spread.homes {
+      rooms.any(room => room.drive == home.drive and room.free >= size)
+    }
+  }
 
   var spread = Spread { homes: [] }
   for number in 0..count {
