@@ -1,7 +1,68 @@
 #!/bin/sh
-# Runs the built program, $PROGRAM, on real folders. It starts in an empty folder.
+# Takes the built program, $PROGRAM, through the life of a pool on real folders, with the default
+# code and block size. It starts in an empty folder.
 set -eu
 
-mkdir -p pool/a pool/b pool/c pool/d pool/e pool/f pool/g
-"$PROGRAM" pool init --volume-size 8M a=20M b=40M c=40M d=80M e=80M f=160M g
-"$PROGRAM" pool drives | grep -q '^f  *ok'
+# Runs a command on the pool, keeps what it prints in the file log, and checks its exit code.
+stripes() {
+  expected_code=$1
+  shift
+  code=0
+  "$PROGRAM" pool "$@" > log 2>&1 || code=$?
+  if [ "$code" != "$expected_code" ]; then
+    echo "$*: expected exit code $expected_code, but got $code: $(cat log)"
+    exit 1
+  fi
+}
+
+printed() {
+  grep -q -- "$1" log || { echo "expected '$1', but got: $(cat log)"; exit 1; }
+}
+
+restores() {
+  rm -rf out
+  stripes 0 restore "$1" --to out
+  diff -r "$1" out
+}
+
+mkdir -p pool/a pool/b pool/c pool/d pool/e pool/f pool/g lee/church kim
+for number in 1 2 3 4 5 6 7 8 9; do
+  head -c $((number * 1000003)) /dev/urandom > "lee/church/photo $number.raw"
+done
+head -c 40000001 /dev/urandom > lee/video.mov
+: > lee/empty
+printf x > "lee/$(printf 'not\377utf8')"
+head -c 300000 /dev/urandom > kim/1.jpg
+
+stripes 0 init --volume-size 8M a=20M b=100M c=100M d=200M e=200M f=400M g=400M
+stripes 0 add lee lee &
+"$PROGRAM" pool add kim kim > /dev/null
+wait $!
+stripes 0 report
+printed '^lee .* 2 more failures'
+
+# Every piece on g rots, and f dies.
+for piece in pool/g/g.stripes/parts/*; do
+  printf 'bit rot' | dd of="$piece" bs=1 seek=1000 conv=notrunc 2> /dev/null
+done
+rm -rf pool/f
+restores lee
+restores kim
+stripes 1 scrub
+stripes 1 report
+printed '^lee .* no more failures'
+
+stripes 0 retire f
+mkdir pool/h
+stripes 0 add-drive h=400M
+stripes 0 repair
+stripes 0 scrub
+rm -rf pool/d pool/e
+restores lee
+restores kim
+
+# A link or a pipe among the photos is named, and isn't followed or waited on.
+ln -s ../lee kim/link
+mkfifo kim/pipe
+stripes 1 add kim kim kim/pipe
+printed '0 added, 1 already stored, 3 not stored'
