@@ -66,3 +66,11 @@ ln -s ../lee kim/link
 mkfifo kim/pipe
 stripes 1 add kim kim kim/pipe
 printed '0 added, 1 already stored, 3 not stored'
+
+# A drive can be a link to a disk that STRIPES_DRIVES allows.
+mkdir -p mounted/usb
+ln -s "$PWD/mounted/usb" pool/usb
+stripes 1 add-drive usb
+export STRIPES_DRIVES="$PWD/mounted"
+stripes 0 add-drive usb
+test -f mounted/usb/usb.stripes/catalog
