@@ -251,6 +251,20 @@ test "the report gives each wedding the margin of its weakest photo" with scenar
   })
 }
 
+test "a wedding is no safer than the catalog that lists it" with scenarios {
+  scene(() => {
+    start_pool("a b c d")
+    shoot("lee", [100])
+    _ = ok("add lee lee")
+    for drive in ["a", "b"] { damage(catalog_path(drive), 30) }
+    expect outlook("lee") == "1 more failure"
+    expect stripes("report").stdout
+      .ends_with("the newest catalog is on only 2 drives. Run repair\n")
+    expect stripes("repair").exit_code == 0
+    expect outlook("lee") == "2 more failures"
+  })
+}
+
 test "a scrub finds silent damage, and the report counts it until it's gone" with scenarios {
   scene(() => {
     start_pool("a=900 b=900 c=900 d=900")

@@ -17,6 +17,7 @@ pub type Pool {
   pub catalog: Catalog,
   attached: Map<DriveName, Attached>,
   diverged: Set<DriveName> = Set(),
+  pub readonly catalog_copies: Int = 0,  // how many drives have this version
   catalog_bytes: Int,
   lock: io.Lock,
 }
@@ -30,6 +31,7 @@ fn open(root: Path, is_read_only: Bool) -> Pool {
   }
 
   var pool = Pool.new(root, lock, newest.catalog)
+  pool.catalog_copies = newest.drives.size
   for version in versions[1..] {
     pool.diverged.extend(version.diverged_drives(newest.catalog))
   }
@@ -209,6 +211,7 @@ fn Pool.save_catalog(edit self) {
     written += 1
   }
 
+  @catalog_copies = written
   if written < @copies_needed() {
     fail Refusal {
       message: "the catalog reached {written} of the {@copies_needed()} drives it needs",

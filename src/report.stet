@@ -45,13 +45,14 @@ pub fn print_photos(pool: Pool, wedding: Str) {
   print_table(rows, [:left, :right, :left])
 }
 
-// A wedding is as safe as the least safe of its photos.
+// A wedding is as safe as the least safe of its photos, and no safer than the catalog that lists
+// them.
 data Standing { margin: Int, photos: Int = 0, size: Int = 0, mirrored: Int = 0, lost: Int = 0 }
 
 fn standings(pool: Pool) -> Map<Text, Standing> {
   var weddings = Map<Text, Standing>()
   for item in pool.catalog.items {
-    margin = pool.margin(item)
+    margin = min(pool.margin(item), pool.catalog_copies - 1)
     for photo in item.photos {
       if photo.is_replaced { continue }
       edit standing = weddings.get_or_insert(photo.wedding, Standing { margin })
@@ -91,6 +92,12 @@ pub fn print_weddings(pool: Pool) -> Bool {
   print_table(rows, [:left, :right, :right, :right, :left])
   if not pool.missing_drives().is_empty() {
     say("missing drives: {pool.missing_drives().join(", ")}")
+  }
+
+  if pool.catalog_copies < pool.catalog.settings.mirrors() {
+    say(
+      "the newest catalog is on only {pool.catalog_copies.with_noun("drive", "drives")}. Run repair"
+    )
   }
 
   weddings.all((_, standing) => standing.margin == pool.catalog.settings.code.parity)
