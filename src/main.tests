@@ -1,4 +1,5 @@
 // These tests run the real main on a simulated machine.
+import codec
 import server/scenarios {
   CommandResult, check_concurrent, power_loss, read_file_bytes, remove_file, write_file,
 }
@@ -695,5 +696,25 @@ test "through any history, every photo restores, and the report's promise is kep
     }
 
     expect_restores("lee", history.sizes)
+  })
+}
+
+fn write_hex(path: Str, hex: Str) {
+  write_file(path, codec.from_hex(hex.words().list().join("")) else panic("it's hex"))
+}
+
+// These files are from the first version, with 2 data pieces, 1 parity piece and blocks of 4 bytes.
+test "drives that an earlier version wrote still restore" with scenarios {
+  scene(() => {
+    write_hex(catalog_path("a"), """
+      737472697065733197eb322dc072630087f6090e135e554e613e79e6e818fca104503b84493864766bc06f47
+      814d3ba302388bd9f9004163004161004162a105f52bdf30f9ac8cdcfcfa0041315820ca2f2069ea0c6e4658
+      222e06f8dd639659cbb5e67cbbba6734bc334a3799bc68436c65650b01837a05c5951ea60482d73ae3860201
+      1b00ca9a3b1fb27590e3d587c95901011ed5f9b93b776406a303df3091a582ca4161e0e04162e0e04163e0e0
+      """)
+    write_hex(part_path("a", "volume-000001"), "656667688c819fe053480bc36b0006f8b4b4582bc294")
+    write_hex(part_path("b", "volume-000001"), "9d1369e10e186436304e30a568357afcbd0beec00b61")
+    expect stripes("restore lee --to out").exit_code == 0
+    expect read_file_bytes("out/1") == "abcdefghijk".bytes
   })
 }
