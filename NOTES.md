@@ -15,3 +15,30 @@
 5. Repair begins with the volumes that have the least margin.
 6. If the report says that a wedding survives N more failures, any N drives can fail.
 7. A crash or a power cut never costs me a photo that was stored.
+
+## Other rules
+- A pool's pieces, volume size and block size are fixed by `init`, which needs a drive for each piece.
+- A photo is named by its file, or by its path below the folder that was added. Only its bytes are
+  kept, and not its times or permissions. Links and pipes in a folder are reported and left out.
+- Adding the same photo again does nothing, unless the pool has lost it, and then it's stored again.
+  A different photo with that name is refused, and the rest are still added.
+- A photo is never split between volumes, so a volume may go over its size by one photo. Weddings
+  may share a volume.
+- If too few drives have room for a volume's pieces, its photos stay in mirrors. `add` warns of that
+  and still succeeds.
+- A drive's free space is the lesser of what its capacity and its file system leave. The catalog
+  doesn't count against a capacity. Of drives with equal space, the emptiest is used.
+- A drive that fails a write gets no more in that run, and the work goes to the others.
+- `restore` never replaces a file. One that already has the photo's bytes counts as restored.
+- `repair` rebuilds one piece at a time, so every volume with no margin gains one before any gains
+  two. Mirrored photos are in the same queue. It doesn't even out the drives' space.
+- A command that changes the pool, which includes `scrub`, is refused if more drives are missing or
+  lack a catalog than there are parity pieces, or if the catalog can't be saved on one more drive than
+  that. Retiring drives lifts this. Reading works with whatever drives there are.
+- A wedding's margin is also limited by how many drives have the newest catalog.
+- A retired drive is still read, is never written to and adds no margin. `add-drive` takes it back.
+- Any change removes the files in a drive's parts folder that the catalog doesn't list there.
+- A drive that has changes which the newest catalog lacks, as after retiring the wrong drives, counts
+  as missing and is left alone. To get its photos, restore without the newer drives. To use it again
+  anyway, delete its catalog file.
+- A drive is known by its folder's name, so it has to be mounted under the same one each time.
