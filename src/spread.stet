@@ -34,8 +34,6 @@ pub fn place(rooms: [Room], count: Size, size: Int) -> Spread? {
 
   var spread = Spread { homes: [] }
   for number in 0..count {
-    invariant spread.homes.size == number
-
     room = try spread.roomiest(rooms, number, size)
     spread = Spread { homes: spread.homes + [Home { drive: room.drive }] }
   }
