@@ -19,11 +19,11 @@ catalog, so the drives are all that you need. This example expects some photos i
     stripes pool seal                  # don't wait for the volume to fill
     stripes pool list "Lee and Kim"
 
-    rm -r pool/c                       # a drive dies
+    rm -r pool/f                       # a drive dies
     stripes pool report                # how many more failures each wedding can survive
     stripes pool restore "Lee and Kim" --to restored
 
-    stripes pool retire c
+    stripes pool retire f
     mkdir pool/h
     stripes pool add-drive h=4T
     stripes pool repair                # rebuilds pieces, the least margin first
@@ -42,8 +42,8 @@ or a missing drive.
 
 Proved:
 - The catalog never puts two pieces of a volume, or two mirrors of a photo, on one drive.
-- Each goes to a drive that has room, and to the one with the most of those that it may use.
-  Measuring the free space is only tested.
+- The rule that chooses one piece's drive picks the one with the most room, of those that it may
+  use. Measuring the free space, and applying the rule to each piece, are only tested.
 - Whichever drives fail, if they're no more than a volume's margin, enough of its sound pieces are
   left. Finding which are sound, and going from volumes to a wedding's figure, are only tested.
 - A volume only replaces mirrors in the catalog after its verification has passed, and only the
