@@ -583,6 +583,112 @@ test "whatever fails during a repair, nothing more is lost, and the next one fin
   })
 }
 
+test "whatever fails during a seal, its photos keep their margin" with scenarios {
+  set_time_limit(300s)
+  scene(() => {
+    start_pool("a=900 b=900 c=900 d=900 e=900")
+    shoot("lee", [30, 5])
+    _ = ok("add lee lee")
+    result = simulate(() => stripes("seal"))
+    power_loss()
+    expect_survives_two_failures("lee", [30, 5])
+    if result.exit_code != 0 {
+      _ = stripes("scrub")  // A read that failed has marked its mirror as damaged.
+      expect stripes("seal").exit_code == 0
+    }
+
+    expect not stripes("list lee").stdout.contains("mirrors")
+    expect_survives_two_failures("lee", [30, 5])
+  })
+}
+
+test "whatever fails during a scrub, nothing is lost, and what it reported is kept" with scenarios {
+  set_time_limit(300s)
+  scene(() => {
+    start_pool("a=900 b=900 c=900 d=900 e=800")
+    shoot("lee", [100, 5])
+    _ = ok("add lee lee")
+    damage(part_path("a", "volume-000001"), 0)
+    result = simulate(() => stripes("scrub"))
+    power_loss()
+    is_finished = result.stdout.contains("checked")
+    if is_finished and result.stderr.contains("of volume 1 is damaged, on drive a") {
+      expect outlook("lee") != "2 more failures"
+    }
+
+    unplug("b")
+    expect_restores("lee", [100, 5])
+
+    plug_in("b")
+    expect stripes("scrub").stdout.ends_with(" 1 damaged\n")
+    _ = ok("repair")
+    expect_survives_two_failures("lee", [100, 5])
+  })
+}
+
+test "whatever fails while a drive is retired, nothing is lost" with scenarios {
+  set_time_limit(300s)
+  scene(() => {
+    start_pool("a=900 b=900 c=900 d=900 e=800")
+    shoot("lee", [100, 5])
+    _ = ok("add lee lee")
+    result = simulate(() => stripes("retire a"))
+    power_loss()
+    expect_survives_two_failures("lee", [100, 5])
+    if result.exit_code != 0 { expect stripes("retire a").exit_code == 0 }
+    expect stripes("drives").stdout.contains("a      retired")
+    expect stripes("repair").exit_code == 0
+    expect outlook("lee") == "2 more failures"
+    expect_survives_two_failures("lee", [100, 5])
+  })
+}
+
+type Newcomer = new | blank_replacement | retired
+
+test "whatever fails while a drive is added, nothing is lost, and it can then be used"
+    with scenarios {
+  set_time_limit(300s)
+  newcomer = each(Newcomer.all)
+  scene(() => {
+    start_pool("a=900 b=900 c=900 d=900")
+    shoot("lee", [100])
+    _ = ok("add lee lee")
+    name = if newcomer is :new { "e" } else { "a" }
+    if newcomer is :retired { _ = ok("retire a") } else { unplug("a") }
+    make_folder("p/{name}")
+    result = simulate(() => stripes("add-drive {name}"))
+    power_loss()
+    unplug("b")
+    expect_restores("lee", [100])
+
+    plug_in("b")
+    if result.exit_code != 0 { expect stripes("add-drive {name}").exit_code == 0 }
+    expect stripes("repair").exit_code == 0
+    for drive in ["b", "c"] { unplug(drive) }
+    expect_restores("lee", [100])
+  })
+}
+
+test "whatever fails while a lost photo is added again, what could be restored still can"
+    with scenarios {
+  set_time_limit(300s)
+  scene(() => {
+    start_pool("a=900 b=900 c=900 d=900 e=800")
+    shoot("lee", [60, 40])
+    _ = ok("add lee lee")
+
+    // The volume counts as lost, though each of its rows can still be read.
+    for row, drive in ["a", "c", "d"] { damage(part_path(drive, "volume-000001"), row * 24) }
+    _ = stripes("scrub")
+    expect outlook("lee") == "2 photos may be lost"
+    result = simulate(() => stripes("add lee lee"))
+    power_loss()
+    expect_restores("lee", [60, 40])
+    if result.exit_code != 0 { expect stripes("add lee lee").exit_code == 0 }
+    expect_survives_two_failures("lee", [60, 40])
+  })
+}
+
 test "whatever fails during an init, the next one finishes it" with scenarios {
   scene(() => {
     for drive in ["a", "b", "c", "d"] { make_folder("p/{drive}") }
