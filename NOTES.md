@@ -14,7 +14,7 @@
 4. A photo's mirrors stay until the pieces of its volume have been read back and verified.
 5. Repair begins with the volumes that have the least margin.
 6. If the report says that a wedding survives N more failures, any N drives can fail.
-7. A crash or a power cut never costs me a photo that was stored.
+7. A crash or a power cut never costs me a photo that was stored, whatever the computer's clock says.
 
 ## Other rules
 - A pool's pieces, volume size and block size are fixed by `init`, which needs a drive for each piece.

@@ -25,10 +25,12 @@ pub type Kind = mirror | volume
 // What's kept on several drives as a unit: one new photo in mirrors, or a sealed volume in pieces.
 pub data Item { kind: Kind, number: Int, photos: List<Photo>, spread: Spread }
 
-// The newest copy is the one with the highest `version`.
+// The newest copy is the one with the highest `version`. `reserved` is the first version of the
+// latest run that set out to change the pool.
 pub type Catalog {
   pub readonly pool_id: u64,
   pub version: Int = 0,
+  pub reserved: Int = 0,
   pub readonly settings: Settings,
   pub drives: List<Drive> = [],
   pub readonly items: List<Item> = [],

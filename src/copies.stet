@@ -22,7 +22,8 @@ pub fn read_versions(root: Path) -> List<Version> {
     }
   }
 
-  versions = by_bytes.values().sorted_by(version => -version.catalog.version)
+  versions =
+    by_bytes.values().sorted_by(version => (-version.catalog.version, -version.catalog.reserved))
   for version in versions {
     if version.catalog.pool_id != versions[0].catalog.pool_id {
       fail Refusal {
@@ -34,12 +35,25 @@ pub fn read_versions(root: Path) -> List<Version> {
   versions
 }
 
-// Versions follow the clock where they can. So if a crash leaves one on a drive that's then
-// unplugged, it doesn't tie with the next one that's saved without it.
-pub fn next_version(current: Int, now: Moment) -> Int {
-  claim result > current
+// Returns the version that follows a catalog's. It doesn't depend on the clock, so a run that has
+// read a catalog knows what a crash may have left of the next, on a drive that's now unplugged.
+pub fn next_version(current: Catalog) -> Int {
+  claim result > current.version
 
-  max(current + 1, now.micros())
+  max(current.version + 1, current.reserved)
+}
+
+// Chooses a run's first version. It follows the clock where it can, so that of two sets of drives
+// that were used apart, the last to be used is the newest.
+pub fn first_version(seen: [Version], now: Moment) -> Int {
+  // Whatever the clock says, it outranks each copy that was read, and the version after that.
+  claim every each in seen {
+    result > each.catalog.version and result > next_version(each.catalog)
+  }
+
+  var first = now.micros()
+  for each in seen { first = max(first, next_version(each.catalog) + 1) }
+  first
 }
 
 // Returns the drives whose copy isn't just an older version of `newest`: it has a photo that

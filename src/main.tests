@@ -1,7 +1,7 @@
 // These tests run the real main on a simulated machine.
 import codec
 import server/scenarios {
-  CommandResult, check_concurrent, power_loss, read_file_bytes, remove_file, write_file,
+  CommandResult, check_concurrent, move_clock, power_loss, read_file_bytes, remove_file, write_file,
 }
 import ./helpers {
   catalog_path, damage, expect_restores, plug_in, holders, make_folder, move, ok, outlook,
@@ -698,6 +698,26 @@ test "whatever fails during an init, the next one finishes it" with scenarios {
     if result.exit_code != 0 { start_pool("a b c d") }
     shoot("lee", [5])
     expect stripes("add lee lee").exit_code == 0
+  })
+}
+
+// The first drive may be the only one with the catalog that was being saved. The others go on
+// without it, on a computer whose clock is behind.
+test "a catalog that a crash left on one drive doesn't outrank later ones" with scenarios {
+  set_time_limit(300s)
+  next = each("scrub", "seal")
+  scene(() => {
+    start_pool("a=900 b=900 c=900 d=900 e=900")
+    shoot("lee", [30])
+    _ = ok("add lee lee")
+    _ = simulate(only: [:crash], () => stripes("seal"))
+    unplug("a")
+    move_clock(-24h)
+    _ = stripes(next)
+    plug_in("a")
+    expect_restores("lee", [30])
+    _ = ok("scrub")
+    expect_survives_two_failures("lee", [30])
   })
 }
 

@@ -32,6 +32,10 @@ fn open(root: Path, is_read_only: Bool) -> Pool {
 
   var pool = Pool.new(root, lock, newest.catalog)
   pool.catalog_copies = newest.drives.size
+  if not is_read_only {
+    pool.catalog.reserved = copies.first_version(versions, Clock.now())
+  }
+
   for version in versions[1..] {
     pool.diverged.extend(version.diverged_drives(newest.catalog))
   }
@@ -68,6 +72,10 @@ pub fn open_to_read(root: Path) -> Pool {
 // The commit finishes whatever an earlier run left half done, so that nothing is built on a catalog
 // that only one drive has. `retiring` are drives that are given up, and so aren't waited for.
 pub fn open_to_change(root: Path, retiring: [DriveName] = []) -> Pool {
+  // The run's first version is announced before it's used. Or a crash could leave it on one drive,
+  // unknown to later runs, and it could outrank their work when that drive came back.
+  claim before Pool.commit(_) { Pool.save_catalog returned _ }
+
   var pool = open(root, is_read_only: false)
   version = pool.catalog.version
   for name in retiring {
@@ -84,6 +92,7 @@ pub fn open_to_change(root: Path, retiring: [DriveName] = []) -> Pool {
     }
   }
 
+  pool.save_catalog()
   pool.commit()
   pool
 }
@@ -196,7 +205,6 @@ fn Pool.copies_needed(self) -> Int {
 
 // Saves the catalog on every drive that takes it, and fails if too few do.
 fn Pool.save_catalog(edit self) {
-  @catalog.version = copies.next_version(@catalog.version, Clock.now())
   saved = @catalog.to_copy()
   @catalog_bytes = saved.size
 
@@ -224,6 +232,7 @@ fn Pool.save_catalog(edit self) {
 pub fn Pool.commit(edit self) {
   claim before Pool.sweep(_, _) { Pool.save_catalog returned _ }
 
+  @catalog.version = copies.next_version(@catalog)
   @save_catalog()
   for name in @attached.keys() {
     @sweep(name) catch e { warn("drive {name} can't be tidied: {e.unquoted()}") }
