@@ -7,6 +7,7 @@ import ./helpers {
   catalog_path, damage, expect_restores, plug_in, holders, make_folder, move, ok, outlook,
   part_path, parts_on, photo, refused, shoot, start_pool, stripes, unplug,
 }
+import ./history { History, Shape, Steps }
 
 fn scene(body: fn()) { scenarios.run(main, autostart: false, body) }
 
@@ -734,95 +735,30 @@ test "two commands at once act as if one ran after the other" with scenarios {
   })
 }
 
-type Bay = a | b | c | d | e
-
-type Step =
-  | add(size: u8)
-  | seal
-  | mend
-  | repair_one
-  | rot(bay: Bay, pick: u8)
-  | wipe(bay: Bay)
-  | unplug(bay: Bay)
-
-type Steps = List<Step> where it.size <= 12
-
-// The model is the spec's promise. It only knows the photos, and which drives have been harmed
-// since the last full repair. It lets any two be.
-data History { sizes: List<Int> = [], harmed: Set<Bay> = Set(), away: Set<Bay> = Set() }
-
-fn History.may_harm(edit self, bay: Bay) -> Bool {
-  if @away.has(bay) or (@harmed.size == 2 and not @harmed.has(bay)) { return false }
-  @harmed.add(bay)
-  true
-}
-
-fn History.add_photo(edit self, size: Int) {
-  @sizes.push(size)
-  shoot("lee", @sizes)
-  expect stripes("add lee lee/{@sizes.size - 1}.jpg").exit_code == 0
-}
-
-fn History.take_step(edit self, step: Step) {
-  match step {
-    :add(size) => @add_photo(size)
-    :seal => _ = stripes("seal")
-    :repair_one => _ = stripes("repair --limit 1")
-    :mend => {
-      for bay in @away { plug_in(bay.name) }
-      _ = stripes("scrub")
-      _ = ok("repair")
-      expect outlook("lee") == "2 more failures"
-      self = History { sizes: @sizes }
-    }
-    :rot(bay, pick) => if @may_harm(bay) {
-      for file in parts_on(bay.name) {
-        size = read_file_bytes(part_path(bay.name, file))?.size else 0
-        if size > 0 { damage(part_path(bay.name, file), Int(pick) % size) }
-      }
-    }
-    :wipe(bay) => if @may_harm(bay) {
-      for file in parts_on(bay.name) { remove_file(part_path(bay.name, file)) }
-      remove_file(catalog_path(bay.name))
-    }
-    :unplug(bay) => if @may_harm(bay) {
-      unplug(bay.name)
-      @away.add(bay)
-    }
-  }
+fn follow_history(shape: Shape, steps: Steps, doomed: [u8]) {
+  scene(() => {
+    var model = History.start(shape)
+    for step in steps { model.follow(step) }
+    for wedding in history.Wedding.all { model.expect_true_report(wedding, doomed) }
+  })
 }
 
 test "through any history, every photo restores, and the report's promise is kept" (
+  shape: Shape,
   steps: Steps,
-  doomed: List<Bay>,
+  doomed: List<u8>,
 ) with scenarios {
   set_time_limit(300s)
-  scene(() => {
-    start_pool("a=9K b=9100 c=20K d=9200 e=9K")
-    var history = History {}
-    for size in [130, 40] { history.add_photo(size) }
-    for step in steps {
-      history.take_step(step)
-      expect_restores("lee", history.sizes)
-    }
+  follow_history(shape, steps, doomed)
+}
 
-    _ = stripes("scrub")
-    var promised = match outlook("lee")[..] {
-      "2 more failures" => 2
-      "1 more failure" => 1
-      "no more failures" => 0
-      else => -1
-    }
-
-    expect promised >= 2 - history.harmed.size
-    for bay in Set.of(doomed).difference(history.away) {
-      if promised == 0 { break }
-      unplug(bay.name)
-      promised -= 1
-    }
-
-    expect_restores("lee", history.sizes)
-  })
+test "with a spare drive and room to spare, every repair in a history succeeds" (
+  steps: Steps,
+  doomed: List<u8>,
+) with scenarios {
+  set_time_limit(300s)
+  shape = Shape { data: each(2, 3), parity: 2, has_spare: true, capacities: [none; 7] }
+  follow_history(shape, steps, doomed)
 }
 
 fn write_hex(path: Str, hex: Str) {
