@@ -31,18 +31,51 @@ pub fn inverse(a: u8) -> u8 {
 // all encoding and decoding. It looks up each half of a byte, since a table of 16 fits in a vector.
 pub simd fn add_scaled(edit sum: [u8], source: [u8], factor: u8) {
   require sum.size == source.size
-  tested claim every at in 0..sum.size { sum[at] == (old sum)[at] ^ multiply(factor, source[at]) }
+  claim every at in 0..sum.size { sum[at] == (old sum)[at] ^ multiply(factor, source[at]) }
 
   var low = [u8(0); 16], high = [u8(0); 16]
   for half in 0..16 {
+    invariant every done in 0..half {
+      low[done] == multiply(factor, u8(done)) and high[done] == multiply(factor, u8(done * 16))
+    }
+
     low[half] = multiply(factor, u8(half))
     high[half] = multiply(factor, u8(half * 16))
   }
 
   for at in 0..sum.size {
+    invariant every done in 0..at {
+      sum[done] == (old sum)[done] ^ multiply(factor, source[done])
+    }
+
+    invariant every rest in at..sum.size { sum[rest] == (old sum)[rest] }
+
     byte = source[at]
+    proof multiplies_by_halves(factor, byte)
     sum[at] ^= low[Int(byte & 15)] ^ high[Int(byte >> 4)]
   }
+}
+
+proof fn multiplies_by_halves(a: u8, b: u8) {
+  claim multiply(a, b) == multiply(a, b & 15) ^ multiply(a, u8(Int(b >> 4) * 16)) by bits
+}
+
+// With `inverse`'s claim, these laws say that the bytes are a field.
+
+pub proof fn has_zero_and_one(a: u8) {
+  claim multiply(a, 0) == 0 and multiply(0, a) == 0 by bits
+  claim multiply(a, 1) == a and multiply(1, a) == a by bits
+}
+
+pub proof fn commutes(a: u8, b: u8) { claim multiply(a, b) == multiply(b, a) by bits }
+
+pub proof fn associates(a: u8, b: u8, c: u8) {
+  claim multiply(multiply(a, b), c) == multiply(a, multiply(b, c)) by bits
+}
+
+pub proof fn distributes(a: u8, b: u8, c: u8) {
+  claim multiply(a, b ^ c) == multiply(a, b) ^ multiply(a, c) by bits
+  claim multiply(b ^ c, a) == multiply(b, a) ^ multiply(c, a) by bits
 }
 
 test multiply {
