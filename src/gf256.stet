@@ -4,6 +4,9 @@
 const polynomial: u8 = 0x1d
 
 pub fn multiply(a: u8, b: u8) -> u8 {
+  claim never panics
+  claim if a == 0 or b == 0 { result == 0 } by bits
+
   var product: u8 = 0, power = a
   for bit in 0..8 {
     if ((b >> bit) & 1) == 1 { product ^= power }
@@ -16,6 +19,7 @@ pub fn multiply(a: u8, b: u8) -> u8 {
 // Every nonzero element has a^255 = 1, so its inverse is a^254 = a^2 * a^4 * … * a^128.
 pub fn inverse(a: u8) -> u8 {
   require a != 0
+  claim never panics
   claim multiply(a, result) == 1 by bits
 
   var product: u8 = 1, square = a
@@ -25,6 +29,12 @@ pub fn inverse(a: u8) -> u8 {
   }
 
   product
+}
+
+pub spec fn reciprocal(a: u8) -> u8 {
+  claim if a != 0 { multiply(a, result) == 1 and result != 0 }
+
+  if a == 0 { 0 } else { inverse(a) }
 }
 
 // Adds `factor` times each byte of `source` to the same byte of `sum`. This is the inner loop of
@@ -76,6 +86,13 @@ pub proof fn associates(a: u8, b: u8, c: u8) {
 pub proof fn distributes(a: u8, b: u8, c: u8) {
   claim multiply(a, b ^ c) == multiply(a, b) ^ multiply(a, c) by bits
   claim multiply(b ^ c, a) == multiply(b, a) ^ multiply(c, a) by bits
+}
+
+// Every element is its own negative, so subtracting is the same as adding.
+pub proof fn cancels(a: u8, b: u8) { claim ((a ^ b) == 0) == (a == b) by bits }
+
+pub proof fn has_no_zero_divisors(a: u8, b: u8) {
+  claim (multiply(a, b) == 0) == (a == 0 or b == 0) by bits
 }
 
 test multiply {

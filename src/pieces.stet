@@ -4,9 +4,10 @@ import sha256 { Sha256 }
 import ./catalog { Item }
 import ./drive { Draft, WriteFailed }
 import ./layout { Layout, checksum_size }
-import ./reed_solomon { Block }
+import ./reed_solomon { Block, is_grid }
 
 pub type Writer { layout: Layout, drafts: List<Draft>, row: Int = 0, blocks: List<Block> = [[]] }
+  claim every at in 0..@blocks.size - 1 { @blocks[at].size == @layout.width(@row) }
 
 pub fn Writer.new(root: Path, layout: Layout, volume: Item) -> Writer {
   drafts = volume.spread.homes.map(home => Draft.new(root, home.drive, volume.file_name()))
@@ -30,12 +31,16 @@ pub fn Writer.add(edit self, bytes: [u8]) {
 }
 
 fn Writer.write_row(edit self) {
+  proved require is_grid(@blocks, @layout.code.data, @layout.width(@row))
+
   for piece, draft in @drafts { add_block(draft, @layout, piece, @row, @blocks) }
   @row += 1
   @blocks = [[]]
 }
 
 fn add_block(draft: Draft, layout: Layout, piece: Int, row: Int, data_blocks: [Block]) {
+  proved require is_grid(data_blocks, layout.code.data, layout.width(row))
+
   var block = layout.code.encode(piece, data_blocks)
   block.extend(layout.checksum(piece, row, block))
   draft.add(block)
@@ -59,6 +64,7 @@ pub type Reader {
   loaded_row: Int? = none,
   loaded: List<Block> = [],
 }
+  claim if @loaded_row is some(row) { is_grid(@loaded, @layout.code.data, @layout.width(row)) }
 
 pub fn Reader.new(root: Path, layout: Layout, volume: Item) -> Reader {
   files = volume.spread.homes.map(home => {
@@ -70,6 +76,8 @@ pub fn Reader.new(root: Path, layout: Layout, volume: Item) -> Reader {
 
 // Returns none if the piece is missing, or this block can't be read or fails its checksum.
 fn Reader.block(edit self, piece: Int, row: Int) -> Block? {
+  claim if result is some(block) { block.size == @layout.width(row) }
+
   if @files[piece] is none { return none }
   block = read_block(@files[piece] else panic("it's open"), @layout, piece, row)
   if block is none { @damaged.add(piece) }
@@ -86,10 +94,15 @@ fn read_block(file: io.File, layout: Layout, piece: Int, row: Int) -> Block? {
 
 // Puts a row's data blocks in `loaded`. Parity is only read in place of blocks that are lost.
 fn Reader.load(edit self, row: Int) {
+  claim if succeeds { @loaded_row == row }
+
   if @loaded_row == row { return }
   code = @layout.code
   var found = List<Int>(), blocks = List<Block>()
   for piece in 0..code.pieces() {
+    invariant is_grid(blocks, found.size, @layout.width(row)) and found.size < code.data
+    invariant every each in found { 0 <= each < piece }
+
     block = @block(piece, row) else continue
     found.push(piece)
     blocks.push(block)
@@ -133,6 +146,8 @@ pub fn verify(root: Path, layout: Layout, volume: Item) -> Bool {
   for row in 0..layout.rows() {
     var blocks = List<Block>()
     for piece, home in volume.spread.homes {
+      invariant is_grid(blocks, piece, layout.width(row)) and reader.layout == layout
+
       blocks.push(reader.block(piece, row) else fail bad_write(home.drive, volume, piece))
     }
 
