@@ -41,6 +41,7 @@ pub spec fn reciprocal(a: u8) -> u8 {
 // all encoding and decoding. It looks up each half of a byte, since a table of 16 fits in a vector.
 pub simd fn add_scaled(edit sum: [u8], source: [u8], factor: u8) {
   require sum.size == source.size
+  claim never panics
   claim every at in 0..sum.size { sum[at] == (old sum)[at] ^ multiply(factor, source[at]) }
 
   var low = [u8(0); 16], high = [u8(0); 16]

@@ -101,7 +101,7 @@ fn Reader.load(edit self, row: Int) {
   var found = List<Int>(), blocks = List<Block>()
   for piece in 0..code.pieces() {
     invariant is_grid(blocks, found.size, @layout.width(row)) and found.size < code.data
-    invariant every each in found { 0 <= each < piece }
+    invariant code.are_different_pieces(found) and every each in found { each < piece }
 
     block = @block(piece, row) else continue
     found.push(piece)

@@ -6,7 +6,7 @@
 import bytes { Bytes }
 import ./gf256 { multiply }
 
-part proofs/elimination
+part proofs/cauchy, proofs/elimination
 
 pub type Block = List<u8>
 pub type Count = Int where 1 <= it <= 255
@@ -50,6 +50,10 @@ pub spec fn Code.block_of(self, piece: Int, data_blocks: [Block]) -> [u8] {
   range_list(0, width).map(at => dot(@weights_of(piece), bytes_at(data_blocks, at), @data))
 }
 
+pub spec fn Code.are_different_pieces(self, pieces: [Int]) -> Bool {
+  pieces.all_distinct(piece => piece) and every piece in pieces { 0 <= piece < @data + @parity }
+}
+
 // Returns how much of each data block goes into this piece's block.
 fn Code.weights(self, piece: Int) -> List<u8> {
   require 0 <= piece < @pieces()
@@ -70,6 +74,7 @@ fn weighted_sum(weights: [u8], blocks: [Block]) -> Block {
   proved require weights.size > 0
     and blocks.size > 0
     and is_grid(blocks, weights.size, blocks[0].size)
+  claim never panics
   claim result.size == blocks[0].size
   claim every at, byte in result { byte == dot(weights, bytes_at(blocks, at), weights.size) }
 
@@ -93,12 +98,12 @@ pub fn Code.encode(self, piece: Int, data_blocks: [Block]) -> Block {
   weighted_sum(@weights(piece), data_blocks)
 }
 
-// Calculates the data blocks of a row. `blocks[i]` is the block of the piece `pieces[i]`, and the
-// pieces are all different.
+// Calculates the data blocks of a row. `blocks[i]` is the block of the piece `pieces[i]`.
 pub fn Code.decode(self, pieces: [Int], take blocks: List<Block>) -> List<Block> {
   require pieces.size == @data and blocks.size == @data
   proved require is_grid(blocks, @data, blocks[0].size)
-  proved require every piece in pieces { 0 <= piece < @pieces() }
+  proved require @are_different_pieces(pieces)
+  claim never panics
   claim is_grid(result, @data, blocks[0].size)
 
   // Whichever pieces the blocks are from, they give back the data that they were made of.
@@ -122,6 +127,7 @@ pub fn Code.decode(self, pieces: [Int], take blocks: List<Block>) -> List<Block>
   }
 
   matrix = pieces.map(piece => @weights(piece))
+  proof weights_are_independent(self, pieces, matrix)
   inverted = invert(matrix)
   decoded = inverted.map(weights => weighted_sum(weights, blocks))
   prove every data_blocks: List<Block> {
@@ -139,6 +145,8 @@ pub fn Code.decode(self, pieces: [Int], take blocks: List<Block>) -> List<Block>
 // Inverts a square matrix by Gauss-Jordan elimination.
 fn invert(matrix: [List<u8>]) -> List<List<u8>> {
   proved require matrix.size < 256 and is_grid(matrix, matrix.size, matrix.size)
+  proved require is_independent(matrix)
+  claim never panics
   claim is_grid(result, matrix.size, matrix.size) and undoes(result, matrix)
 
   size = matrix.size
@@ -152,6 +160,7 @@ fn invert(matrix: [List<u8>]) -> List<List<u8>> {
     invariant is_grid(rows, size, 2 * size) and starts_as_identity(rows, column)
     invariant have_same_solutions(rows, start)
 
+    proof finds_pivot(matrix, start, rows, column)
     below = rows[column..].find_where(row => row[column] != 0)
       else panic("the weights of different pieces are independent")
     spec unswapped = rows
@@ -171,6 +180,7 @@ fn invert(matrix: [List<u8>]) -> List<List<u8>> {
 // Scales the row `column` to have 1 in that column, and adds it to the others so that they have 0.
 fn clear_column(edit rows: List<List<u8>>, column: Size) {
   proved require has_pivot(rows, column)
+  claim never panics
   claim is_cleared(old rows, rows, column)
 
   pivot = weighted_sum([gf256.inverse(rows[column][column])], rows[column..column + 1])

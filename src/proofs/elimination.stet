@@ -28,6 +28,15 @@ spec fn undoes(inverted: [Block], matrix: [Block]) -> Bool {
   }
 }
 
+// Only zeros are taken to zeros.
+spec fn is_independent(matrix: [Block]) -> Bool {
+  every bytes: List<u8> {
+    if bytes.size == matrix.size and (every row in matrix { dot(row, bytes, matrix.size) == 0 }) {
+      every byte in bytes { byte == 0 }
+    }
+  }
+}
+
 spec fn is_unit(row: [u8], one_at: Int, count: Int) -> Bool {
   count <= row.size and every at in 0..count {
     row[at] == if at == one_at { 1 } else { 0 }
@@ -102,6 +111,13 @@ proof fn dot_of_unit(row: [u8], one_at: Int, bytes: [u8], count: Int) {
     dot_of_unit(row, one_at, bytes, count - 1)
     gf256.has_zero_and_one(bytes[one_at])
   }
+}
+
+proof fn dot_skips_zeros(row: [u8], bytes: [u8], from: Int, to: Int) {
+  require 0 <= from <= to <= bytes.size, every at in from..to { bytes[at] == 0 }
+  claim dot(row, bytes, to) == dot(row, bytes, from)
+
+  if from < to { dot_skips_zeros(row, bytes, from, to - 1) }
 }
 
 proof fn dot_of_start(row: [u8], left: [u8], right: [u8], count: Int) {
@@ -181,6 +197,31 @@ proof fn solves_augmented(start: [Block], matrix: [Block], bytes: [u8], product:
     dot_of_halves(start[at], bytes, product, size)
     dot_of_unit(start[at][size..], at, product, size)
     gf256.cancels(dot(matrix[at], bytes, size), product[at])
+  }
+}
+
+// With no pivot, the column would be a sum of earlier ones, which gives a solution that isn't zero.
+proof fn finds_pivot(matrix: [Block], start: [Block], rows: [Block], column: Int) {
+  require 0 <= column < matrix.size < 256, is_independent(matrix), is_augmented(start, matrix)
+  require is_grid(rows, matrix.size, 2 * matrix.size), starts_as_identity(rows, column)
+  require have_same_solutions(rows, start)
+  claim any at in column..rows.size { rows[at][column] != 0 }
+
+  size = matrix.size
+  if (every at in column..size { rows[at][column] == 0 }) {
+    bytes = range_list(0, size).map(at => if at == column { u8(1) } else { rows[at][column] })
+    zeros = repeated_byte(0, size)
+    prove every at in 0..size { dot(rows[at], bytes + zeros, 2 * size) == 0 } by {
+      dot_of_unit(rows[at], at, bytes + zeros, column)
+      gf256.has_zero_and_one(rows[at][column])
+      prove dot(rows[at], bytes + zeros, column + 1) == 0
+      dot_skips_zeros(rows[at], bytes + zeros, column + 1, 2 * size)
+    }
+
+    prove is_solution(rows, bytes + zeros)
+    solves_augmented(start, matrix, bytes, zeros)
+    prove every row in matrix { dot(row, bytes, size) == 0 }
+    prove bytes[column] == 0
   }
 }
 
