@@ -6,7 +6,7 @@
 // damage to one block costs only that block.
 import xxh
 import ./catalog { ByteCount, Catalog, Photo }
-import ./reed_solomon { Code }
+import ./reed_solomon { Block, Code, is_grid }
 
 pub const checksum_size = 8
 
@@ -24,14 +24,49 @@ pub fn Layout.of(catalog: Catalog, number: Int, photos: [Photo]) -> Layout {
   }
 }
 
+// The format, in the words that claims use.
+
+pub spec fn Layout.row_start(self, row: Int) -> Int { row * @block_size * @code.data }
+
+// A row has full blocks, or else the narrowest that hold the rest of the volume.
+pub spec fn Layout.row_width(self, row: Int) -> Int {
+  (@volume_size - @row_start(row)).ceil_div(@code.data).clamp(0, @block_size)
+}
+
+pub spec fn Layout.has_row(self, row: Int) -> Bool { row >= 0 and @row_start(row) < @volume_size }
+
+// `volume` is the photos, end to end.
+pub spec fn Layout.data_block(self, volume: [u8], piece: Int, row: Int) -> [u8] {
+  start = @row_start(row) + piece * @row_width(row)
+  range_list(0, @row_width(row)).map(offset => volume.get(start + offset) else 0)
+}
+
+pub spec fn Layout.data_blocks(self, volume: [u8], row: Int) -> [Block] {
+  claim is_grid(result, @code.data, @row_width(row))
+
+  range_list(0, @code.data).map(piece => @data_block(volume, piece, row))
+}
+
+// The block that any piece, of data or of parity, ought to have in this row.
+pub spec fn Layout.block_of(self, volume: [u8], piece: Int, row: Int) -> [u8] {
+  @code.block_of(piece, @data_blocks(volume, row))
+}
+
 fn Layout.bytes_per_piece(self) -> Int { @volume_size.ceil_div(@code.data) }
 
 pub fn Layout.padding(self) -> Int { @bytes_per_piece() * @code.data - @volume_size }
 
-pub fn Layout.rows(self) -> Int { @bytes_per_piece().ceil_div(@block_size) }
+pub fn Layout.rows(self) -> Int {
+  claim never panics
+  claim result >= 0 and every row: Int { @has_row(row) == (0 <= row < result) }
+
+  @bytes_per_piece().ceil_div(@block_size)
+}
 
 // Returns the size of each of a row's blocks.
 pub fn Layout.width(self, row: Int) -> Int {
+  claim if @has_row(row) { result == @row_width(row) and result > 0 }
+
   min(@block_size, @bytes_per_piece() - row * @block_size)
 }
 
@@ -39,11 +74,23 @@ pub fn Layout.file_offset(self, row: Int) -> Int { row * (@block_size + checksum
 
 pub fn Layout.file_size(self) -> Int { @bytes_per_piece() + @rows() * checksum_size }
 
+// A piece's blocks and checksums neither overlap nor leave a gap, and they fill its file.
+pub proof fn blocks_fill_the_file(layout: Layout, row: Int) {
+  require layout.has_row(row)
+  claim layout.file_offset(0) == 0
+  claim layout.file_offset(row) + layout.width(row) + checksum_size
+    == if layout.has_row(row + 1) { layout.file_offset(row + 1) } else { layout.file_size() }
+}
+
 pub data Position { row: Int, piece: Int, offset: Int }
 
 // Finds a byte of the volume in the data pieces.
 pub fn Layout.locate(self, at: Size) -> Position {
   require at < @volume_size
+  claim never panics
+  claim @has_row(result.row) and 0 <= result.piece < @code.data
+  claim 0 <= result.offset < @row_width(result.row)
+  claim @row_start(result.row) + result.piece * @row_width(result.row) + result.offset == at
 
   row = at / @code.data / @block_size
   in_row = at - row * @block_size * @code.data
