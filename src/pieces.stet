@@ -7,7 +7,8 @@ import ./layout { Layout, checksum_size }
 import ./reed_solomon { Block, is_grid }
 
 pub type Writer { layout: Layout, drafts: List<Draft>, row: Int = 0, blocks: List<Block> = [[]] }
-  claim every at in 0..@blocks.size - 1 { @blocks[at].size == @layout.width(@row) }
+  claim @row >= 0 and (@row == 0 or @layout.has_row(@row - 1))
+  claim every at in 0..@blocks.size - 1 { @blocks[at].size == @layout.row_width(@row) }
 
 pub fn Writer.new(root: Path, layout: Layout, volume: Item) -> Writer {
   drafts = volume.spread.homes.map(home => Draft.new(root, home.drive, volume.file_name()))
@@ -31,7 +32,8 @@ pub fn Writer.add(edit self, bytes: [u8]) {
 }
 
 fn Writer.write_row(edit self) {
-  proved require is_grid(@blocks, @layout.code.data, @layout.width(@row))
+  proved require @layout.has_row(@row)
+    and is_grid(@blocks, @layout.code.data, @layout.row_width(@row))
 
   for piece, draft in @drafts { add_block(draft, @layout, piece, @row, @blocks) }
   @row += 1
@@ -39,7 +41,12 @@ fn Writer.write_row(edit self) {
 }
 
 fn add_block(draft: Draft, layout: Layout, piece: Int, row: Int, data_blocks: [Block]) {
-  proved require is_grid(data_blocks, layout.code.data, layout.width(row))
+  proved require is_grid(data_blocks, layout.code.data, layout.row_width(row))
+  claim Draft.add.calls.size == 1
+  claim before Draft.add(_, bytes) {
+    block = layout.code.block_of(piece, data_blocks)
+    bytes == block + layout.checksum(piece, row, block)
+  }
 
   var block = layout.code.encode(piece, data_blocks)
   block.extend(layout.checksum(piece, row, block))
@@ -63,10 +70,45 @@ pub type Reader {
   pub readonly damaged: Set<Int> = Set(),
   loaded_row: Int? = none,
   loaded: List<Block> = [],
+  passed: ProofOnly<List<u8>> = proof_only([]),  // what the latest `read` passed on
 }
-  claim if @loaded_row is some(row) { is_grid(@loaded, @layout.code.data, @layout.width(row)) }
+  claim if @loaded_row is some(row) { is_grid(@loaded, @layout.code.data, @layout.row_width(row)) }
+  claim every method { @layout == old @layout }
+
+// Each block that has passed its checksum so far is the one that this volume ought to have there.
+spec fn blocks_are_of(layout: Layout, volume: [u8]) -> Bool {
+  every Reader.block(_, piece, row) returned got {
+    if got is some(block) { block == layout.block_of(volume, piece, row) }
+  }
+}
+
+// No more pieces are lost than there are parity pieces, and no other has failed to give a block.
+spec fn losses_are_within_parity(layout: Layout, is_lost: [Bool]) -> Bool {
+  is_lost.size == layout.code.data + layout.code.parity
+    and is_lost.count(lost => lost) <= layout.code.parity
+    and every Reader.block(_, piece, _) returned got {
+      got is not none or is_lost.get(piece) == true
+    }
+}
+
+// The row that the reader has kept from an earlier call, if any, is this volume's.
+spec fn Reader.remembers(self, volume: [u8]) -> Bool {
+  if @loaded_row is some(row) { @loaded == @layout.data_blocks(volume, row) } else { true }
+}
+
+spec fn Reader.finds(self, volume: [u8]) -> Bool {
+  volume.size == @layout.volume_size and @remembers(volume) and blocks_are_of(@layout, volume)
+}
 
 pub fn Reader.new(root: Path, layout: Layout, volume: Item) -> Reader {
+  claim result.layout == layout and result.loaded_row is none
+  claim result.files.size == volume.spread.homes.size
+  claim every piece, home in volume.spread.homes {
+    if result.files[piece] is some(file) {
+      file.name == drive.part_path(root, home.drive, volume.file_name()).display()
+    }
+  }
+
   files = volume.spread.homes.map(home => {
     some(io.open(drive.part_path(root, home.drive, volume.file_name()))) catch _ { none }
   })
@@ -76,7 +118,16 @@ pub fn Reader.new(root: Path, layout: Layout, volume: Item) -> Reader {
 
 // Returns none if the piece is missing, or this block can't be read or fails its checksum.
 fn Reader.block(edit self, piece: Int, row: Int) -> Block? {
-  claim if result is some(block) { block.size == @layout.width(row) }
+  proved require @layout.has_row(row)
+  claim @loaded_row == old @loaded_row and @loaded == old @loaded
+  claim if result is some(block) { block.size == @layout.row_width(row) }
+  claim if (old @files).get(piece) is some(some(file)) {
+    last read_block(from, @layout, piece, row) returned got
+      and from.name == file.name
+      and result == got
+  } else {
+    result is none
+  }
 
   if @files[piece] is none { return none }
   block = read_block(@files[piece] else panic("it's open"), @layout, piece, row)
@@ -85,6 +136,26 @@ fn Reader.block(edit self, piece: Int, row: Int) -> Block? {
 }
 
 fn read_block(file: io.File, layout: Layout, piece: Int, row: Int) -> Block? {
+  proved require layout.has_row(row)
+  claim never uses files except [files.read]
+  claim if result is some(block) { block.size == layout.row_width(row) }
+
+  // It gives the block just if the file has it there with its checksum, and the disk answers.
+  spec start = layout.file_offset(row)
+  spec end = start + layout.row_width(row)
+  claim every stored: List<u8> {
+    if io.holds(file.name, stored) and io.File.read_exact never failed {
+      result
+        == if end + checksum_size <= stored.size
+            and stored[end..end + checksum_size]
+              == layout.checksum(piece, row, stored[start..end]) {
+                some(stored[start..end])
+              } else {
+                none
+              }
+    }
+  }
+
   width = layout.width(row)
   var block = try (file.read_exact(layout.file_offset(row), width + checksum_size) catch _ { none })
   if block[width..] != layout.checksum(piece, row, block[..width]) { return none }
@@ -94,14 +165,34 @@ fn read_block(file: io.File, layout: Layout, piece: Int, row: Int) -> Block? {
 
 // Puts a row's data blocks in `loaded`. Parity is only read in place of blocks that are lost.
 fn Reader.load(edit self, row: Int) {
+  proved require @layout.has_row(row)
   claim if succeeds { @loaded_row == row }
+  claim every volume: List<u8> {
+    if (old self).finds(volume) { @remembers(volume) }
+  }
+
+  claim every is_lost: List<Bool> {
+    if losses_are_within_parity(@layout, is_lost) { succeeds }
+  }
 
   if @loaded_row == row { return }
   code = @layout.code
   var found = List<Int>(), blocks = List<Block>()
   for piece in 0..code.pieces() {
-    invariant is_grid(blocks, found.size, @layout.width(row)) and found.size < code.data
+    invariant @layout == old @layout and @loaded_row == old @loaded_row and @loaded == old @loaded
+    invariant is_grid(blocks, found.size, @layout.row_width(row)) and found.size < code.data
     invariant code.are_different_pieces(found) and every each in found { each < piece }
+    invariant every volume: List<u8> {
+      if blocks_are_of(@layout, volume) {
+        every i, each in found { blocks[i] == @layout.block_of(volume, each, row) }
+      }
+    }
+
+    invariant every is_lost: List<Bool> {
+      if losses_are_within_parity(@layout, is_lost) {
+        found.size + is_lost[..piece].count(lost => lost) >= piece
+      }
+    }
 
     block = @block(piece, row) else continue
     found.push(piece)
@@ -116,20 +207,69 @@ fn Reader.load(edit self, row: Int) {
   fail TooFewPieces {}
 }
 
+// Returns the volume's bytes from `at`, up to `end` or the end of their block.
+fn Reader.chunk(self, at: Size, end: Int) -> [u8] {
+  proved require at < end <= @layout.volume_size and @loaded_row == @layout.locate(at).row
+  claim 0 < result.size <= end - at
+  claim every volume: List<u8> {
+    if volume.size == @layout.volume_size and @remembers(volume) {
+      result == volume[at..at + result.size]
+    }
+  }
+
+  position = @layout.locate(at)
+  @loaded[position.piece][position.offset..].first_items(end - at)
+}
+
 // Passes on `size` bytes of the volume, in chunks.
 pub fn Reader.read<E>(edit self, from: Size, size: Size, emit: fn([u8]) fails E) {
-  var at = from
+  require from + size <= @layout.volume_size
+
+  // It passes on exactly those bytes, and only gives up if too many pieces are lost.
+  claim every volume: List<u8> {
+    if (old self).finds(volume) {
+      @remembers(volume) and if succeeds { @passed == volume[from..from + size] }
+    }
+  }
+
+  claim every is_lost: List<Bool> {
+    if losses_are_within_parity(@layout, is_lost) { never fails TooFewPieces }
+  }
+
+  var at = from, passed: ProofOnly<List<u8>> = proof_only([])
   while at < from + size {
-    position = @layout.locate(at)
-    @load(position.row)
-    chunk = @loaded[position.piece][position.offset..].first_items(from + size - at)
+    invariant from <= at <= from + size and @layout == old @layout
+    invariant every volume: List<u8> {
+      if (old self).finds(volume) { @remembers(volume) and passed == volume[from..at] }
+    }
+
+    @load(@layout.locate(at).row)
+    chunk = @chunk(at, from + size)
     emit(chunk)
+    passed = proof_only(passed + chunk)
     at += chunk.size
   }
+
+  @passed = passed
 }
 
 // Calculates all of a piece's blocks into `draft`. Returns false if some row has lost too many.
 pub fn Reader.rebuild(edit self, piece: Int, draft: Draft) -> Bool {
+  claim every is_lost: List<Bool> {
+    if succeeds and losses_are_within_parity(@layout, is_lost) { result }
+  }
+
+  // It writes each row once and in order, from the data that the volume has there.
+  claim if succeeds and result { add_block.calls.size == @layout.rows() }
+  claim before add_block(_, layout, written, row, data_blocks) {
+    layout == old @layout
+      and written == piece
+      and row == add_block.calls.size
+      and every volume: List<u8> {
+        if (old self).finds(volume) { data_blocks == layout.data_blocks(volume, row) }
+      }
+  }
+
   for row in 0..@layout.rows() {
     @load(row) catch TooFewPieces(_) { return false }
     add_block(draft, @layout, piece, row, @loaded)
@@ -146,7 +286,7 @@ pub fn verify(root: Path, layout: Layout, volume: Item) -> Bool {
   for row in 0..layout.rows() {
     var blocks = List<Block>()
     for piece, home in volume.spread.homes {
-      invariant is_grid(blocks, piece, layout.width(row)) and reader.layout == layout
+      invariant is_grid(blocks, piece, layout.row_width(row)) and reader.layout == layout
 
       blocks.push(reader.block(piece, row) else fail bad_write(home.drive, volume, piece))
     }
