@@ -1,10 +1,12 @@
 // Writing and reading the pieces of a sealed volume, a row at a time.
 import io
-import sha256 { Sha256 }
-import ./catalog { Item }
+import sha256 { Sha256, sha256_of }
+import ./catalog { Digest, Item, Photo }
 import ./drive { Draft, WriteFailed }
 import ./layout { Layout, checksum_size }
-import ./reed_solomon { Block, is_grid }
+import ./reed_solomon { Block, Code, is_grid }
+
+part verifying
 
 pub type Writer { layout: Layout, drafts: List<Draft>, row: Int = 0, blocks: List<Block> = [[]] }
   claim @row >= 0 and (@row == 0 or @layout.has_row(@row - 1))
@@ -97,7 +99,7 @@ spec fn Reader.remembers(self, volume: [u8]) -> Bool {
 }
 
 spec fn Reader.finds(self, volume: [u8]) -> Bool {
-  volume.size == @layout.volume_size and @remembers(volume) and blocks_are_of(@layout, volume)
+  volume.size >= @layout.volume_size and @remembers(volume) and blocks_are_of(@layout, volume)
 }
 
 pub fn Reader.new(root: Path, layout: Layout, volume: Item) -> Reader {
@@ -212,7 +214,7 @@ fn Reader.chunk(self, at: Size, end: Int) -> [u8] {
   proved require at < end <= @layout.volume_size and @loaded_row == @layout.locate(at).row
   claim 0 < result.size <= end - at
   claim every volume: List<u8> {
-    if volume.size == @layout.volume_size and @remembers(volume) {
+    if volume.size >= @layout.volume_size and @remembers(volume) {
       result == volume[at..at + result.size]
     }
   }
@@ -276,39 +278,6 @@ pub fn Reader.rebuild(edit self, piece: Int, draft: Draft) -> Bool {
   }
 
   true
-}
-
-// Reads all of a new volume back. Returns true if its parity matches its data, and its data gives
-// every photo exactly. A piece that doesn't read back as it was written is its drive's failure.
-pub fn verify(root: Path, layout: Layout, volume: Item) -> Bool {
-  var reader = Reader.new(root, layout, volume)
-  code = layout.code
-  for row in 0..layout.rows() {
-    var blocks = List<Block>()
-    for piece, home in volume.spread.homes {
-      invariant is_grid(blocks, piece, layout.row_width(row)) and reader.layout == layout
-
-      blocks.push(reader.block(piece, row) else fail bad_write(home.drive, volume, piece))
-    }
-
-    for piece in code.data..code.pieces() {
-      if blocks[piece] != code.encode(piece, blocks[..code.data]) { return false }
-    }
-  }
-
-  var at = 0
-  for photo in volume.photos {
-    var hash = Sha256.new()
-    reader.read(at, photo.size, chunk => hash.add(chunk)) catch _ { return false }
-    if hash.digest() != photo.digest { return false }
-    at += photo.size
-  }
-
-  true
-}
-
-fn bad_write(drive: Str, volume: Item, piece: Int) -> WriteFailed {
-  WriteFailed { drive, why: "{volume.part_title(piece)} didn't read back" }
 }
 
 // Returns true if a piece has its full size, and every block passes its checksum.

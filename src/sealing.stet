@@ -60,6 +60,11 @@ fn next_batch(pool: Pool, even_unfilled: Bool) -> List<Item>? {
 
 // Returns the volume only once its pieces have been read back and verified.
 fn write_volume(pool: Pool, batch: [Item]) -> Item {
+  // It's verified in the place and with the layout that later commands will read it by.
+  claim if succeeds {
+    last pieces.verify(pool.root, pool.layout(result), result) returned true
+  }
+
   number = pool.catalog.volumes_sealed + 1
   photos = batch.flat_map(item => item.photos)
   layout = Layout.of(pool.catalog, number, photos)
