@@ -690,6 +690,23 @@ test "whatever fails while a lost photo is added again, what could be restored s
   })
 }
 
+test "whatever fails during a restore, a file with a photo's name is that photo" with scenarios {
+  set_time_limit(300s)
+  scene(() => {
+    start_pool("a=900 b=900 c=900 d=900")
+    sizes = [100, 5]
+    shoot("lee", sizes)
+    _ = ok("add lee lee")
+    for file in ["volume-000001", "mirror-000002"] { damage(part_path("a", file), 0) }
+    result = simulate(() => stripes("restore lee --to out"))
+    power_loss()
+    for number, size in sizes {
+      restored = read_file_bytes("out/{number}.jpg")
+      expect restored == photo("lee/{number}", size) or (restored is none and result.exit_code != 0)
+    }
+  })
+}
+
 test "whatever fails during an init, the next one finishes it" with scenarios {
   scene(() => {
     for drive in ["a", "b", "c", "d"] { make_folder("p/{drive}") }

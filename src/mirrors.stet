@@ -35,20 +35,25 @@ pub data BadMirror { number: Int, part: Size }
 
 const chunk_size = 1 << 18
 
-// Passes a mirror on in chunks. They can't be trusted until this has succeeded.
-pub fn read<E>(root: Path, item: Item, part: Size, emit: fn([u8]) fails E) {
-  photo = item.photos[0]
+// Passes a mirror on in chunks, for a caller that checks their digest itself.
+pub fn read_unchecked<E>(root: Path, item: Item, part: Size, emit: fn([u8]) fails E) {
+  size = item.photos[0].size
   bad = BadMirror { number: item.number, part }
   path = drive.part_path(root, item.spread.homes[part].drive, item.file_name())
   file = io.open(path) catch _ { fail bad }
-  if (file.size() catch _ { fail bad }) != photo.size { fail bad }
+  if (file.size() catch _ { fail bad }) != size { fail bad }
+  for at in 0..size by chunk_size {
+    emit((file.read_exact(at, min(chunk_size, size - at)) catch _ { none }) else fail bad)
+  }
+}
 
+// Passes a mirror on in chunks. They can't be trusted until this has succeeded.
+pub fn read<E>(root: Path, item: Item, part: Size, emit: fn([u8]) fails E) {
   var hash = Sha256.new()
-  for at in 0..photo.size by chunk_size {
-    chunk = (file.read_exact(at, min(chunk_size, photo.size - at)) catch _ { none }) else fail bad
+  read_unchecked(root, item, part, chunk => {
     hash.add(chunk)
     emit(chunk)
-  }
+  })
 
-  if hash.digest() != photo.digest { fail bad }
+  if hash.digest() != item.photos[0].digest { fail BadMirror { number: item.number, part } }
 }

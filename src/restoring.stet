@@ -1,8 +1,7 @@
 // The command that copies photos back out. It changes nothing in the pool.
-import file_details
 import io
-import sha256 { Sha256 }
 import ./catalog { Item, Photo }
+import ./exact_file { WrongBytes }
 import ./messages { Refusal, say, warn }
 import ./mirrors { BadMirror }
 import ./pieces { Reader, TooFewPieces }
@@ -17,8 +16,35 @@ fn Job.wants(self, photo: Photo) -> Bool {
     and (@names.is_empty() or @names.has(photo.name))
 }
 
+// The photo has been saved in the folder under its own name, or was found there.
+spec fn is_delivered(folder: Path, photo: Photo) -> Bool {
+  folder.inside(photo.name) is some(path)
+    and (exact_file.save(path, photo) returned _ or exact_file.is_at(path, photo) returned true)
+}
+
+spec fn Job.has_delivered(self, photos: [Photo]) -> Bool {
+  every photo in photos { not @wants(photo) or is_delivered(@folder, photo) }
+}
+
 // Returns true if every photo that was asked for is now in the folder.
 pub fn restore(pool: Pool, wedding: Str, names: [Text], folder: Path) -> Bool {
+  // No file is written but one that's checked, and that has the name of the photo that it is.
+  claim never uses files except [files.read, io.make_folders, exact_file.save]
+  claim before exact_file.save(path, photo, _) { folder.inside(photo.name) == path }
+
+  // If any photo is left out, the result says so.
+  claim if succeeds and result {
+    every item in pool.catalog.items {
+      every photo in item.photos {
+        if photo.wedding == wedding
+            and not photo.is_replaced
+            and (names.is_empty() or names.has(photo.name)) {
+          is_delivered(folder, photo)
+        }
+      }
+    }
+  }
+
   known =
     Set.of(pool.catalog.items.flat_map(item => item.photos_of(wedding)).map(photo => photo.name))
   if known.is_empty() {
@@ -31,10 +57,15 @@ pub fn restore(pool: Pool, wedding: Str, names: [Text], folder: Path) -> Bool {
 
   io.make_folders(folder)
   var job = Job { wedding, names: Set.of(names), folder }
-  for item in pool.catalog.items {
+  spec order = job
+  for position, item in pool.catalog.items {
+    invariant job.is_later_than(order)
+    invariant job.failed > 0
+      or every done in pool.catalog.items[..position] { order.has_delivered(done.photos) }
+
     if not item.photos.any(photo => job.wants(photo)) { continue }
     match item.kind {
-      :mirror => job.restore_photo(item.photos[0], path => save_from_mirrors(pool, item, path))
+      :mirror => job.restore_mirrored(pool, item)
       :volume => job.restore_volume(pool, item)
     }
   }
@@ -43,9 +74,40 @@ pub fn restore(pool: Pool, wedding: Str, names: [Text], folder: Path) -> Bool {
   job.failed == 0
 }
 
+spec fn Job.is_later_than(self, was: Job) -> Bool {
+  identical(self, Job { ..was, restored: @restored, failed: @failed }) and @failed >= was.failed
+}
+
+fn Job.restore_mirrored(edit self, pool: Pool, item: Item) {
+  claim @is_later_than(old self)
+  claim @failed > old @failed or (old self).has_delivered(item.photos)
+
+  for number, photo in item.photos {
+    invariant @is_later_than(old self)
+    invariant @failed > old @failed or (old self).has_delivered(item.photos[..number])
+
+    if @wants(photo) {
+      @restore_photo(photo, path => save_from_mirrors(pool, item, photo, path))
+    }
+  }
+}
+
 fn Job.restore_volume(edit self, pool: Pool, volume: Item) {
+  claim @is_later_than(old self)
+  claim @failed > old @failed or (old self).has_delivered(volume.photos)
+
+  // Each photo is read from where `pieces.verify` found it.
+  claim before save_from_pieces(_, from, photo, _) {
+    any number in 0..volume.photos.size {
+      photo == volume.photos[number] and from == volume.photos[..number].sum(each => each.size)
+    }
+  }
+
   var reader = Reader.new(pool.root, pool.layout(volume), volume), at = 0
-  for photo in volume.photos {
+  for number, photo in volume.photos {
+    invariant @is_later_than(old self) and at == volume.photos[..number].sum(each => each.size)
+    invariant @failed > old @failed or (old self).has_delivered(volume.photos[..number])
+
     if @wants(photo) {
       @restore_photo(photo, path => save_from_pieces(edit reader, at, photo, path))
     }
@@ -63,7 +125,7 @@ fn Job.restore_photo(edit self, photo: Photo, save: fn(Path) fails Refusal | io.
     if photo.name.cut_last('/') is (parent, some(_)) { io.make_folders(inside(@folder, parent)) }
     if not io.exists(path) {
       save(path)
-    } else if mirrors.read_hashing(file_details.open_regular_file(path), _ => {}) != photo.digest {
+    } else if not exact_file.is_at(path, photo) {
       fail Refusal { message: "a different file is in the way" }
     }
   } catch e {
@@ -84,11 +146,22 @@ fn inside(folder: Path, name: Str) -> Path {
   folder.inside(name) else fail Refusal { message: "its name would lead out of the folder" }
 }
 
-// A save that fails leaves no file, so a wrong photo never gets its name.
-fn save_from_mirrors(pool: Pool, item: Item, path: Path) {
+fn save_from_mirrors(pool: Pool, item: Item, photo: Photo, path: Path) {
+  claim if succeeds { exact_file.save(path, photo) returned _ }
+
   for part, home in item.spread.homes {
-    io.save_with(path, add => mirrors.read(pool.root, item, part, add)) catch BadMirror(_) {
-      if pool.holders(item).has(home.drive) { warn_of_bad_part(item, part) }
+    exact_file.save(
+      path,
+      photo,
+      add => mirrors.read_unchecked(pool.root, item, part, add),
+    ) catch e {
+      match e {
+        BadMirror(_) | WrongBytes(_) => if pool.holders(item).has(home.drive) {
+          warn_of_bad_part(item, part)
+        }
+        io.Error(cause) => fail cause
+      }
+
       continue
     }
 
@@ -99,16 +172,15 @@ fn save_from_mirrors(pool: Pool, item: Item, path: Path) {
 }
 
 fn save_from_pieces(edit reader: Reader, at: Size, photo: Photo, path: Path) {
-  io.save_with(path, add => {
-    var hash = Sha256.new()
-    reader.read(at, photo.size, chunk => {
-      hash.add(chunk)
-      add(chunk)
-    })
+  claim if succeeds { exact_file.save(path, photo) returned _ }
 
-    if hash.digest() != photo.digest { fail TooFewPieces {} }
-  }) catch TooFewPieces(_) {
-    fail Refusal { message: "too many of its pieces are missing or damaged" }
+  exact_file.save(path, photo, add => reader.read(at, photo.size, add)) catch e {
+    match e {
+      TooFewPieces(_) | WrongBytes(_) => fail Refusal {
+        message: "too many of its pieces are missing or damaged",
+      }
+      io.Error(cause) => fail cause
+    }
   }
 }
 
