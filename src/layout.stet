@@ -5,7 +5,7 @@
 // in order, each followed by a checksum. So a photo can be read without the rest of its volume, and
 // damage to one block costs only that block.
 import xxh
-import ./catalog { ByteCount, Catalog, Photo }
+import ./catalog { ByteCount, Catalog, Photo, Settings }
 import ./reed_solomon { Block, Code, is_grid }
 
 pub const checksum_size = 8
@@ -71,6 +71,11 @@ pub fn Layout.width(self, row: Int) -> Int {
 }
 
 pub fn Layout.file_offset(self, row: Int) -> Int { row * (@block_size + checksum_size) }
+
+pub spec fn piece_file_size(settings: Settings, volume_size: Int) -> Int {
+  bytes = volume_size.ceil_div(settings.code.data)
+  bytes + bytes.ceil_div(settings.block_size) * checksum_size
+}
 
 pub fn Layout.file_size(self) -> Int { @bytes_per_piece() + @rows() * checksum_size }
 

@@ -1,6 +1,6 @@
 // An open pool: its catalog, and what's on the drives that are plugged in.
 import io
-import ./catalog { Catalog, Item }
+import ./catalog { Catalog, Item, Settings }
 import ./copies
 import ./drive
 import ./layout { Layout }
@@ -163,7 +163,39 @@ pub fn Pool.layout(self, volume: Item) -> Layout {
   Layout.of(@catalog, volume.number, volume.photos)
 }
 
+spec fn part_size_of(item: Item, settings: Settings) -> Int {
+  size = item.photos.sum(photo => photo.size)
+  if item.kind is :mirror { size } else { layout.piece_file_size(settings, size) }
+}
+
+// The drive is in service and plugged in, and has a file of the right name and size for this item.
+spec fn Pool.has_file(self, name: Str, item: Item) -> Bool {
+  @attached.get(name) is some(attached)
+    and attached.files.get(item.file_name()) == part_size_of(item, @catalog.settings)
+}
+
+// How many parts the item would have to spare if these drives failed. A part counts if its file is
+// there, and no check has found it damaged.
+pub spec fn Pool.spare_parts(self, item: Item, failed: [DriveName]) -> Int {
+  left = item.spread.homes.count(home => {
+    not home.is_damaged and @has_file(home.drive, item) and not failed.has(home.drive)
+  })
+
+  left - if item.kind is :mirror { 1 } else { @catalog.settings.code.data }
+}
+
+pub spec fn Pool.margin_of(self, item: Item) -> Int { @spare_parts(item, []) }
+
+// Whichever drives fail, each costs an item at most one of its margin.
+pub proof fn failures_cost_one_each(pool: Pool, item: Item, failed: [DriveName]) {
+  claim pool.spare_parts(item, failed) >= pool.margin_of(item) - failed.size
+
+  pigeonhole(item.spread.homes.filter(home => failed.has(home.drive)), home => home.drive, failed)
+}
+
 pub fn Pool.part_size(self, item: Item) -> Int {
+  claim result == part_size_of(item, @catalog.settings)
+
   match item.kind {
     :mirror => item.size()
     :volume => @layout(item).file_size()
@@ -172,12 +204,16 @@ pub fn Pool.part_size(self, item: Item) -> Int {
 
 // Returns the attached drives that have a file of the right name and size for this item.
 pub fn Pool.holders(self, item: Item) -> List<DriveName> {
+  claim every each: DriveName { result.has(each) == @has_file(each, item) }
+
   (name, size) = (item.file_name(), @part_size(item))
   @attached.keys().filter(each => @attached.get(each)?.files.get(name) == size)
 }
 
 // Returns how many more drives can fail before this item can't be read.
 pub fn Pool.margin(self, item: Item) -> Int {
+  claim result == @margin_of(item)
+
   item.spread.margin(@holders(item), item.needed(@catalog.settings))
 }
 
