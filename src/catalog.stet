@@ -37,6 +37,8 @@ pub type Catalog {
   pub readonly photos_added: Int = 0,
   pub readonly volumes_sealed: Int = 0,
 }
+  // No number is used twice, so no item's files can overwrite another's.
+  claim has_rising_numbers(@items, @photos_added, @volumes_sealed)
   // Only sealing a photo, or adding it again, takes an item off the list.
   claim every method except [seal, add_again] {
     (old @items).size <= @items.size and every at, was in old @items {
@@ -47,6 +49,55 @@ pub type Catalog {
   }
 
 pub Catalog is Bytes { is_saved = true }
+
+spec fn are_numbered(items: [Item], mirrors: Int, volumes: Int) -> Bool {
+  mirrors >= 0 and volumes >= 0 and every j, item in items {
+    0 < item.number <= (if item.kind is :mirror { mirrors } else { volumes })
+      and every i in 0..j { items[i].kind != item.kind or items[i].number < item.number }
+  }
+}
+
+// This takes one pass, since it's run on each catalog that's read.
+fn has_rising_numbers(items: [Item], mirrors: Int, volumes: Int) -> Bool {
+  claim never panics
+  claim result == are_numbered(items, mirrors, volumes)
+
+  var last_mirror = 0, last_volume = 0
+  for at, item in items {
+    invariant are_numbered(items[..at], last_mirror, last_volume)
+    invariant last_mirror == 0
+      or any i in 0..at { items[i].kind is :mirror and items[i].number == last_mirror }
+    invariant last_volume == 0
+      or any i in 0..at { items[i].kind is :volume and items[i].number == last_volume }
+
+    edit last = if item.kind is :mirror { last_mirror } else { last_volume }
+    if item.number <= last { return false }
+    last = item.number
+  }
+
+  last_mirror <= mirrors and last_volume <= volumes
+}
+
+pub proof fn file_names_differ(catalog: Catalog, position: Int) {
+  require 0 <= position < catalog.items.size
+  claim every other, item in catalog.items {
+    other == position or item.file_name() != catalog.items[position].file_name()
+  } by {
+    names_differ(
+      item.kind,
+      item.number,
+      catalog.items[position].kind,
+      catalog.items[position].number,
+    )
+  }
+}
+
+proof fn names_differ(kind: Kind, number: Int, other_kind: Kind, other_number: Int) {
+  require number > 0, other_number > 0
+  claim if kind.file_name(number) == other_kind.file_name(other_number) {
+    kind == other_kind and number == other_number
+  }
+}
 
 pub fn Catalog.new(pool_id: u64, settings: Settings, take drives: List<Drive>) -> Catalog {
   Catalog { pool_id, settings, drives }
@@ -101,12 +152,16 @@ pub fn Item.photos_of(self, wedding: Str) -> List<Photo> {
 }
 
 pub fn Catalog.add_mirrored(edit self, take item: Item) {
+  proved require item.kind is :mirror and item.number == @photos_added + 1
+
   @items.push(item)
   @photos_added += 1
 }
 
 // Adds a photo in place of its lost self, and drops an item that no photo needs any more.
 pub fn Catalog.add_again(edit self, take item: Item) {
+  proved require item.kind is :mirror and item.number == @photos_added + 1
+
   // Every other photo stays in the item that had it.
   claim every was in old @items {
     every photo in was.photos {
@@ -136,6 +191,8 @@ pub fn Catalog.position_of(self, kind: Kind, number: Int) -> Size {
 
 // Puts a volume in place of the mirrors of its photos.
 pub fn Catalog.seal(edit self, volume: Item) {
+  proved require volume.kind is :volume and volume.number == @volumes_sealed + 1
+
   // Nothing goes but the mirrors of photos that the volume has.
   claim @items.has(volume)
   claim every item in old @items {

@@ -14,6 +14,7 @@ fn sample() -> Catalog {
     settings: Settings { code: Code { data: 1, parity: 1 }, volume_size: 10, block_size: 4 },
     drives: [Drive { name: "a", capacity: 9 }, Drive { name: "b", capacity: none }],
     items: [item],
+    photos_added: 1,
   }
 }
 
