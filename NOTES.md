@@ -31,7 +31,8 @@
 - A drive that fails a write gets no more in that run, and the work goes to the others.
 - `restore` never replaces a file. One that already has the photo's bytes counts as restored.
 - `repair` rebuilds one piece at a time, so every volume with no margin gains one before any gains
-  two. Mirrored photos are in the same queue. It doesn't even out the drives' space.
+  two. Mirrored photos are in the same queue. It doesn't even out the drives' space. What it finds
+  no room for isn't tried again in that run, even if later work frees some.
 - A command that changes the pool, which includes `scrub`, is refused if more drives are missing or
   lack a catalog than there are parity pieces, or if the catalog can't be saved on one more drive than
   that. Retiring drives lifts this. Reading works with whatever drives there are.

@@ -154,6 +154,8 @@ pub fn Pool.rooms(self, replacing: Str? = none) -> List<Room> {
 }
 
 pub fn Pool.stop_writing_to(edit self, name: Str, why: Str) {
+  claim @keeps_items(old self, none)
+
   warn("drive {name} can't be written to: {why}")
   edit attached = @attached.get(name) else panic("only attached drives are written to")
   attached.is_writable = false
@@ -185,6 +187,28 @@ pub spec fn Pool.spare_parts(self, item: Item, failed: [DriveName]) -> Int {
 }
 
 pub spec fn Pool.margin_of(self, item: Item) -> Int { @spare_parts(item, []) }
+
+// No item or file of one has changed, except perhaps for the item at `position`.
+pub spec fn Pool.keeps_items(self, was: Pool, position: Int?) -> Bool {
+  @catalog.settings == was.catalog.settings
+    and @catalog.items.size == was.catalog.items.size
+    and every at, item in was.catalog.items {
+      at == position or (@catalog.items[at] == item and @has_same_files(was, item))
+    }
+}
+
+spec fn Pool.has_same_files(self, was: Pool, item: Item) -> Bool {
+  every home in item.spread.homes {
+    @has_file(home.drive, item) == was.has_file(home.drive, item)
+  }
+}
+
+pub proof fn margins_are_kept(pool: Pool, was: Pool, position: Int?) {
+  require pool.keeps_items(was, position)
+  claim every at, item in pool.catalog.items {
+    at == position or pool.margin_of(item) == was.margin_of(was.catalog.items[at])
+  }
+}
 
 // Whichever drives fail, each costs an item at most one of its margin.
 pub proof fn failures_cost_one_each(pool: Pool, item: Item, failed: [DriveName]) {
@@ -218,12 +242,19 @@ pub fn Pool.margin(self, item: Item) -> Int {
 }
 
 pub fn Pool.note_damage(edit self, position: Size, part: Size) {
+  claim @keeps_items(old self, position)
+
   warn(@catalog.items[position].damage_text(part))
   @catalog.set_damaged(position, part, true)
 }
 
 // Records that a part is now on its drive.
 pub fn Pool.note_written(edit self, item: Item, part: Size) {
+  claim identical(@catalog, old @catalog)
+  claim every other in @catalog.items {
+    other.file_name() == item.file_name() or @has_same_files(old self, other)
+  }
+
   size = @part_size(item)
   edit attached =
     @attached.get(item.spread.homes[part].drive) else panic("only attached drives are written to")
@@ -241,11 +272,15 @@ fn Pool.copies_needed(self) -> Int {
 
 // Saves the catalog on every drive that takes it, and fails if too few do.
 fn Pool.save_catalog(edit self) {
+  claim @keeps_items(old self, none)
+
   saved = @catalog.to_copy()
   @catalog_bytes = saved.size
 
   var written = 0
   for name in @attached.keys() {
+    invariant @keeps_items(old self, none)
+
     if not (@attached.get(name)?.is_writable else false) { continue }
     io.save(drive.catalog_path(@root, name), saved) catch e {
       @stop_writing_to(name, e.unquoted())
@@ -267,10 +302,13 @@ fn Pool.save_catalog(edit self) {
 // photos, parts that were rebuilt elsewhere, and what a failed run left behind.
 pub fn Pool.commit(edit self) {
   claim before Pool.sweep(_, _) { Pool.save_catalog returned _ }
+  claim @keeps_items(old self, none)
 
   @catalog.version = copies.next_version(@catalog)
   @save_catalog()
   for name in @attached.keys() {
+    invariant @keeps_items(old self, none)
+
     @sweep(name) catch e { warn("drive {name} can't be tidied: {e.unquoted()}") }
   }
 }
@@ -283,9 +321,15 @@ fn Pool.sweep(edit self, name: Str) {
     }
   }
 
+  claim @keeps_items(old self, none)
+
   wanted = @catalog.files_on(name)
   edit attached = @attached.get(name) else panic("only attached drives are swept")
   for file in drive.list_part_names(@root, name) {
+    invariant every kept in wanted {
+      attached.files.get(kept) == (old @attached).get(name)?.files.get(kept)
+    }
+
     if not wanted.has(file) {
       drive.remove_part(@root, name, file)
       _ = attached.files.swap_remove(file)

@@ -8,7 +8,7 @@ import ./drive { Draft, WriteFailed }
 import ./messages { say, warn }
 import ./mirrors { BadMirror }
 import ./pieces { Reader }
-import ./pool { Pool }
+import ./pool { Pool, margins_are_kept }
 import ./scrubbing
 import ./spread { DriveName }
 
@@ -16,6 +16,30 @@ import ./spread { DriveName }
 data Patient { position: Size, margin: Int }
 
 type Outcome = rebuilt | try_again | no_room | beyond_repair
+
+spec fn margin_at(pool: Pool, position: Int) -> Int {
+  if pool.catalog.items.get(position) is some(item) { pool.margin_of(item) } else { 0 }
+}
+
+// This run has tried the item, and found no place for a part, or too little to make one from.
+spec fn is_given_up(position: Int) -> Bool {
+  any rebuild_one_part(_, tried) returned outcome {
+    tried == position and outcome is :no_room | :beyond_repair
+  }
+}
+
+spec fn needs_work(pool: Pool, position: Int) -> Bool {
+  margin_at(pool, position) < pool.catalog.settings.code.parity and not is_given_up(position)
+}
+
+// Each item is in the queue at most once, with the margin that it has now.
+spec fn is_current(waiting: [Patient], pool: Pool) -> Bool {
+  waiting.all_distinct(patient => patient.position) and every patient in waiting {
+    patient.position < pool.catalog.items.size
+      and patient.margin == margin_at(pool, patient.position)
+      and patient.margin < pool.catalog.settings.code.parity
+  }
+}
 
 // Returns true if everything has its full margin again. `limit` is the most parts to rebuild.
 pub fn repair(take pool: Pool, limit: Size?) -> Bool {
@@ -26,17 +50,48 @@ pub fn repair(take pool: Pool, limit: Size?) -> Bool {
       and queue.all(other => queue[first].margin <= other.margin)
   }
 
+  // That's so of the whole catalog, by the margins that its items have at that moment.
+  claim before rebuild_one_part(now, chosen) {
+    margin_at(now, chosen) < now.catalog.settings.code.parity
+      and every other in 0..now.catalog.items.size {
+        if needs_work(now, other) { margin_at(now, chosen) <= margin_at(now, other) }
+      }
+  }
+
+  // Only a limit leaves an item untried, and a success leaves none short of its full margin.
+  claim if succeeds {
+    last Pool.commit(done) returned _ and every position in 0..done.catalog.items.size {
+      (limit is not none or not needs_work(done, position))
+        and (not result or margin_at(done, position) >= done.catalog.settings.code.parity)
+    }
+  }
+
   full_margin = pool.catalog.settings.code.parity
   var waiting = List<Patient>(), rebuilt = 0, without_room = 0, lost = 0
   for position, item in pool.catalog.items {
+    invariant is_current(waiting, pool) and every patient in waiting { patient.position < position }
+    invariant every done in 0..position {
+      margin_at(pool, done) >= full_margin or any patient in waiting { patient.position == done }
+    }
+
     margin = pool.margin(item)
     if margin < full_margin { waiting.push(Patient { position, margin }) }
   }
 
   while limit != rebuilt {
+    invariant is_current(waiting, pool) and full_margin == pool.catalog.settings.code.parity
+    invariant without_room >= 0 and lost >= 0
+    invariant every each in 0..pool.catalog.items.size {
+      margin_at(pool, each) >= full_margin
+        or (any patient in waiting { patient.position == each })
+        or (without_room + lost > 0 and is_given_up(each))
+    }
+
     next = most_endangered(waiting) else break
     position = waiting[next].position
+    spec was = pool
     outcome = rebuild_one_part(edit pool, position)
+    proof margins_are_kept(pool, was, position)
     waiting[next].margin = pool.margin(pool.catalog.items[position])
     match outcome {
       :rebuilt => rebuilt += 1
@@ -45,12 +100,14 @@ pub fn repair(take pool: Pool, limit: Size?) -> Bool {
       :beyond_repair => lost += 1
     }
 
-    if outcome is :no_room | :beyond_repair or waiting[next].margin == full_margin {
+    if outcome is :no_room | :beyond_repair or waiting[next].margin >= full_margin {
       _ = waiting.remove(next)
     }
   }
 
+  spec unsaved = pool
   pool.commit()
+  proof margins_are_kept(pool, unsaved, none)
   if without_room > 0 {
     warn("no drive has a place for what some volumes or photos lack. Add a drive")
   }
@@ -71,6 +128,8 @@ fn most_endangered(waiting: [Patient]) -> Size? {
 }
 
 fn rebuild_one_part(edit pool: Pool, position: Size) -> Outcome {
+  claim pool.keeps_items(old pool, position)
+
   item = copy pool.catalog.items[position]
   margin = pool.margin(item)
   (part, target) = choose_target(pool, item) else return :no_room
@@ -83,6 +142,9 @@ fn rebuild_one_part(edit pool: Pool, position: Size) -> Outcome {
 
   holders = pool.holders(item)
   for source in damaged {
+    invariant pool.keeps_items(old pool, position)
+    invariant pool.catalog.items[position].file_name() == item.file_name()
+
     if item.spread.homes[source].is_sound(holders) { pool.note_damage(position, source) }
   }
 
@@ -100,6 +162,7 @@ fn rebuild_one_part(edit pool: Pool, position: Size) -> Outcome {
   }
 
   pool.catalog.rehome(position, part, target)
+  proof catalog.file_names_differ(pool.catalog, position)
   pool.note_written(moved, part)
   pool.commit()
   say("rebuilt {item.part_title(part)} on {target} (margin was {margin})")
