@@ -282,6 +282,10 @@ pub fn Reader.rebuild(edit self, piece: Int, draft: Draft) -> Bool {
 
 // Returns true if a piece has its full size, and every block passes its checksum.
 pub fn is_intact(root: Path, layout: Layout, volume: Item, piece: Size) -> Bool {
+  claim if result {
+    every row in 0..layout.rows() { read_block(_, layout, piece, row) returned some(_) }
+  }
+
   path = drive.part_path(root, volume.spread.homes[piece].drive, volume.file_name())
   file = io.open(path) catch _ { return false }
   if (file.size() catch _ { return false }) != layout.file_size() { return false }

@@ -272,6 +272,14 @@ fn Pool.copies_needed(self) -> Int {
 
 // Saves the catalog on every drive that takes it, and fails if too few do.
 fn Pool.save_catalog(edit self) {
+  // It only succeeds once more drives have it than may fail, or all of those that are in service.
+  claim if succeeds {
+    io.save.calls.count(call => call.result is not none) >= min(
+      @catalog.settings.code.parity + 1,
+      @catalog.drives.count(each => each.retired_after is none),
+    )
+  }
+
   claim @keeps_items(old self, none)
 
   saved = @catalog.to_copy()
@@ -280,6 +288,7 @@ fn Pool.save_catalog(edit self) {
   var written = 0
   for name in @attached.keys() {
     invariant @keeps_items(old self, none)
+    invariant written == io.save.calls.count(call => call.result is not none)
 
     if not (@attached.get(name)?.is_writable else false) { continue }
     io.save(drive.catalog_path(@root, name), saved) catch e {

@@ -130,6 +130,14 @@ fn most_endangered(waiting: [Patient]) -> Size? {
 fn rebuild_one_part(edit pool: Pool, position: Size) -> Outcome {
   claim pool.keeps_items(old pool, position)
 
+  // The catalog only counts on a rebuilt part once it has been read back from its new drive.
+  claim before catalog.Catalog.rehome(_, at, part, target) {
+    at == position
+      and last scrubbing.is_intact(_, checked, part) returned true
+      and checked.file_name() == (old pool).catalog.items[position].file_name()
+      and checked.spread.homes.get(part)?.drive == target
+  }
+
   item = copy pool.catalog.items[position]
   margin = pool.margin(item)
   (part, target) = choose_target(pool, item) else return :no_room
