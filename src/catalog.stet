@@ -82,20 +82,6 @@ pub proof fn file_names_differ(catalog: Catalog, position: Int) {
   require 0 <= position < catalog.items.size
   claim every other, item in catalog.items {
     other == position or item.file_name() != catalog.items[position].file_name()
-  } by {
-    names_differ(
-      item.kind,
-      item.number,
-      catalog.items[position].kind,
-      catalog.items[position].number,
-    )
-  }
-}
-
-proof fn names_differ(kind: Kind, number: Int, other_kind: Kind, other_number: Int) {
-  require number > 0, other_number > 0
-  claim if kind.file_name(number) == other_kind.file_name(other_number) {
-    kind == other_kind and number == other_number
   }
 }
 

@@ -28,7 +28,6 @@ fn Written.add(edit self, chunk: [u8], write: fn([u8]) fails io.Error) {
 fn Written.finish(take self) -> Digest {
   claim @bytes.size >= hash_limit or result == sha256_of(@bytes)
 
-  proof if @bytes.size < hash_limit { @hash.digest_matches_spec(@bytes) }
   @hash.digest()
 }
 

@@ -59,8 +59,6 @@ pub simd fn add_scaled(edit sum: [u8], source: [u8], factor: u8) {
       sum[done] == (old sum)[done] ^ multiply(factor, source[done])
     }
 
-    invariant every rest in at..sum.size { sum[rest] == (old sum)[rest] }
-
     byte = source[at]
     proof multiplies_by_halves(factor, byte)
     sum[at] ^= low[Int(byte & 15)] ^ high[Int(byte >> 4)]

@@ -240,7 +240,7 @@ pub fn Reader.read<E>(edit self, from: Size, size: Size, emit: fn([u8]) fails E)
 
   var at = from, passed: ProofOnly<List<u8>> = proof_only([])
   while at < from + size {
-    invariant from <= at <= from + size and @layout == old @layout
+    // What has been passed on so far is the start of the range.
     invariant every volume: List<u8> {
       if (old self).finds(volume) { @remembers(volume) and passed == volume[from..at] }
     }

@@ -316,8 +316,6 @@ pub fn Pool.commit(edit self) {
   @catalog.version = copies.next_version(@catalog)
   @save_catalog()
   for name in @attached.keys() {
-    invariant @keeps_items(old self, none)
-
     @sweep(name) catch e { warn("drive {name} can't be tidied: {e.unquoted()}") }
   }
 }
@@ -335,10 +333,6 @@ fn Pool.sweep(edit self, name: Str) {
   wanted = @catalog.files_on(name)
   edit attached = @attached.get(name) else panic("only attached drives are swept")
   for file in drive.list_part_names(@root, name) {
-    invariant every kept in wanted {
-      attached.files.get(kept) == (old @attached).get(name)?.files.get(kept)
-    }
-
     if not wanted.has(file) {
       drive.remove_part(@root, name, file)
       _ = attached.files.swap_remove(file)

@@ -80,7 +80,6 @@ fn weighted_sum(weights: [u8], blocks: [Block]) -> Block {
 
   var sum = List.filled(blocks[0].size, u8(0))
   for number, weight in weights {
-    invariant sum.size == blocks[0].size
     invariant every at, byte in sum { byte == dot(weights, bytes_at(blocks, at), number) }
 
     if weight != 0 { gf256.add_scaled(edit sum, blocks[number], weight) }
@@ -186,7 +185,6 @@ fn clear_column(edit rows: List<List<u8>>, column: Size) {
   pivot = weighted_sum([gf256.inverse(rows[column][column])], rows[column..column + 1])
   prove is_scaled(pivot, rows[column], gf256.reciprocal(rows[column][column]))
   for number, edit row in rows {
-    invariant rows.size == (old rows).size
     invariant every done in 0..number {
       is_sum(rows[done], (old rows)[done], pivot, (old rows)[done][column])
     }

@@ -151,7 +151,6 @@ fn rebuild_one_part(edit pool: Pool, position: Size) -> Outcome {
   holders = pool.holders(item)
   for source in damaged {
     invariant pool.keeps_items(old pool, position)
-    invariant pool.catalog.items[position].file_name() == item.file_name()
 
     if item.spread.homes[source].is_sound(holders) { pool.note_damage(position, source) }
   }

@@ -107,9 +107,6 @@ fn standings(pool: Pool) -> Map<Text, Standing> {
   var weddings = Map<Text, Standing>()
   for position, item in pool.catalog.items {
     invariant has_only_real_margins(weddings, pool)
-    invariant every done in pool.catalog.items[..position] {
-      covers(weddings, done.photos, margin_with_catalog(pool, done))
-    }
 
     margin = min(pool.margin(item), pool.catalog_copies - 1)
     for number, photo in item.photos {

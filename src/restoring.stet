@@ -82,10 +82,7 @@ fn Job.restore_mirrored(edit self, pool: Pool, item: Item) {
   claim @is_later_than(old self)
   claim @failed > old @failed or (old self).has_delivered(item.photos)
 
-  for number, photo in item.photos {
-    invariant @is_later_than(old self)
-    invariant @failed > old @failed or (old self).has_delivered(item.photos[..number])
-
+  for photo in item.photos {
     if @wants(photo) {
       @restore_photo(photo, path => save_from_mirrors(pool, item, photo, path))
     }
@@ -105,7 +102,6 @@ fn Job.restore_volume(edit self, pool: Pool, volume: Item) {
 
   var reader = Reader.new(pool.root, pool.layout(volume), volume), at = 0
   for number, photo in volume.photos {
-    invariant @is_later_than(old self) and at == volume.photos[..number].sum(each => each.size)
     invariant @failed > old @failed or (old self).has_delivered(volume.photos[..number])
 
     if @wants(photo) {

@@ -60,7 +60,6 @@ pub fn verify(root: Path, layout: Layout, volume: Item) -> Bool {
 
   var reader = Reader.new(root, layout, volume)
   for row in 0..layout.rows() {
-    invariant reader.layout == layout and reader.loaded_row is none
     invariant every done in 0..row {
       every piece in 0..pieces { Reader.block(_, piece, done) returned some(_) }
     }
@@ -128,9 +127,7 @@ fn Reader.verify_row(edit self, volume: Item, row: Int) -> Bool {
   code = @layout.code
   var blocks = List<Block>()
   for piece, home in volume.spread.homes {
-    invariant @layout == old @layout and @loaded_row == old @loaded_row
     invariant is_grid(blocks, piece, @layout.row_width(row))
-    invariant every done in 0..piece { Reader.block(_, done, row) returned some(_) }
     invariant every stored: List<List<Block>> {
       if blocks_are(stored) and piece > 0 { row < stored.size and blocks.is_prefix_of(stored[row]) }
     }
@@ -185,7 +182,6 @@ fn Reader.digest_of(edit self, from: Size, size: Size) -> Digest {
   var at = from, hash = Sha256.new()
   spec var hashed = List<u8>()
   while at < from + size {
-    invariant from <= at <= from + size and @layout == old @layout
     invariant hashed.size == at - from and hash.has_input(hashed)
     invariant every volume: List<u8> {
       if (old self).finds(volume) { @remembers(volume) and hashed == volume[from..at] }
@@ -193,14 +189,11 @@ fn Reader.digest_of(edit self, from: Size, size: Size) -> Digest {
 
     @load(@layout.locate(at).row)
     chunk = @chunk(at, from + size)
-    spec was = hash
     hash.add(chunk)
-    proof hash.add_appends_input(was, hashed, chunk)
     spec hashed += chunk
     at += chunk.size
   }
 
-  proof hash.digest_matches_spec(hashed)
   hash.digest()
 }
 

@@ -10,7 +10,6 @@ proof fn swaps_factors(a: u8, b: u8, c: u8) {
 
   gf256.associates(a, b, c)
   gf256.commutes(a, b)
-  gf256.associates(b, a, c)
 }
 
 proof fn undoes_division(a: u8, b: u8) {
@@ -34,8 +33,6 @@ proof fn splits_fraction(p: u8, q: u8, j: u8, k: u8, x: u8) {
 
   (over_p, over_q) = (gf256.reciprocal(p ^ j), gf256.reciprocal(q ^ j))
   over_both = multiply(over_p, multiply(over_q, x))
-  gf256.cancels(p, j)
-  gf256.cancels(q, j)
   swaps_factors(over_p, j ^ k, multiply(over_q, x))
   swaps_factors(over_p, over_q, x)
   undoes_division(p ^ j, multiply(over_q, x))

@@ -239,7 +239,6 @@ proof fn right_half_undoes(matrix: [Block], start: [Block], rows: [Block], inver
   } by {
     if is_product(matrix, bytes, product) {
       solves_augmented(start, matrix, bytes, product)
-      prove is_solution(rows, bytes + product)
       prove every at in 0..size { dot(inverted[at], product, size) == bytes[at] } by {
         dot_of_halves(rows[at], bytes, product, size)
         dot_of_unit(rows[at][..size], at, bytes, size)
