@@ -35,6 +35,8 @@ pub data WrongBytes {}
 
 // Saves the bytes that `read` passes on, if they're the photo's. A save that fails leaves no file.
 pub fn save<E>(path: Path, photo: Photo, read: fn(fn([u8]) fails io.Error) fails E | io.Error) {
+  claim never uses files except [files.read, io.save_with]
+  claim io.save_with.calls.size <= 1
   claim if succeeds { io.save_with(path) returned _ }
 
   io.save_with(path, write => {

@@ -98,6 +98,7 @@ spec fn Reader.remembers(self, volume: [u8]) -> Bool {
   if @loaded_row is some(row) { @loaded == @layout.data_blocks(volume, row) } else { true }
 }
 
+// All that the reader has to go on is this volume's. Padding may follow the volume's bytes.
 spec fn Reader.finds(self, volume: [u8]) -> Bool {
   volume.size >= @layout.volume_size and @remembers(volume) and blocks_are_of(@layout, volume)
 }
