@@ -248,7 +248,10 @@ fn History.margins(self, wedding: Wedding) -> List<Int> {
     row = listing.first_where(words => words[0] == "{shot.number}.jpg") else panic("it's listed")
     if row[row.size - 1].to_int() is some(volume) {
       file = "volume-{volume.zero_pad(6)}"
-      margins.push(@pieces[file].count(piece => drives.any(d => d.part(file) == piece)) - @data)
+      found = @pieces[file].count(piece => drives.any(drive => drive.part(file) == piece))
+
+      // An empty volume's pieces are all alike, so one drive mustn't pass for several.
+      margins.push(min(found, drives.count(drive => drive.part(file) is not none)) - @data)
     } else {
       exact = photo("{wedding.name}/{shot.number}", shot.size)
       margins.push(drives.count(drive => drive.part("mirror-{(at + 1).zero_pad(6)}") == exact) - 1)

@@ -778,6 +778,11 @@ test "with a spare drive and room to spare, every repair in a history succeeds" 
   follow_history(shape, steps, doomed)
 }
 
+test "a volume of empty photos loses margin like any other" with scenarios {
+  shape = Shape { data: 2, parity: 2, has_spare: true, capacities: [none; 7] }
+  follow_history(shape, [:seal, :add(:kim, 0), :seal, :retire(1)], [])
+}
+
 fn write_hex(path: Str, hex: Str) {
   write_file(path, codec.from_hex(hex.words().list().join("")) else panic("it's hex"))
 }
