@@ -14,7 +14,7 @@
 4. A photo's mirrors stay until the pieces of its volume have been read back and verified.
 5. Repair begins with the volumes that have the least margin.
 6. If the report says that a wedding survives N more failures, any N drives can fail.
-7. A crash or a power cut never costs me a photo that was stored, whatever the computer's clock says.
+7. A crash or a power cut never costs me a photo that was stored, whatever the clock says.
 
 ## Other rules
 - A pool's pieces, volume size and block size are fixed by `init`, which needs a drive for each piece.
@@ -42,4 +42,6 @@
 - A drive that has changes which the newest catalog lacks, as after retiring the wrong drives, counts
   as missing and is left alone. To get its photos, restore without the newer drives. To use it again
   anyway, delete its catalog file.
+- The first release's pools are still read, but that release refuses a pool that a later one has
+  changed.
 - A drive is known by its folder's name, so it has to be mounted under the same one each time.

@@ -40,33 +40,79 @@ or a missing drive.
 
 ## What you can rely on
 
-Proved:
-- The catalog never puts two pieces of a volume, or two mirrors of a photo, on one drive.
+### Proved, and where each proof stops
+
+Placement:
+- The catalog never puts two pieces of a volume, or two mirrors of a photo, on one drive, and never
+  gives two volumes or mirrored photos one file name.
 - The rule that chooses one piece's drive picks the one with the most room, of those that it may
   use. Measuring the free space, and applying the rule to each piece, are only tested.
-- Whichever drives fail, if they're no more than a volume's margin, enough of its sound pieces are
-  left. Finding which are sound, and going from volumes to a wedding's figure, are only tested.
+
+Reading with pieces lost:
+- In every code of up to 256 pieces, any choice of as many pieces as there are data pieces decodes
+  to the exact data. That covers the field's arithmetic and the vector loop.
+- Reading any range of a volume gives exactly its bytes, and doesn't give up unless more pieces are
+  lost than there are parity pieces. A rebuilt piece has the blocks that it had at first. Both
+  suppose that a block which passes its 64-bit checksum is the one that was written. That the
+  checksum notices damage is only tested.
+- Opening the pieces, giving the reader the same layout as when they were sealed, and handing each
+  chunk on to the restored file are only tested. So is finding a sound mirror.
+
+Restoring:
+- A restore writes files in just one way, each under its photo's name, and a save only succeeds if
+  its bytes have the photo's SHA-256 digest. That's checked on every save, and the proof is that the
+  check can't be skipped. That the bytes which are hashed are the ones written, and that a failed
+  save leaves no file, are only tested.
+- A restore only succeeds if every photo that was asked for was saved in that way, or was already
+  there. Hashing a file that's already there, and turning the result into an exit code, are only
+  tested.
+
+Sealing:
 - A volume only replaces mirrors in the catalog after its verification has passed, and only the
-  mirrors of its own photos. The verification itself is only tested.
-- Drives are only tidied after the catalog has been saved, and that removes no file that the catalog
-  expects there.
-- Repair always takes next an item with the least margin in its queue. Filling the queue, and
-  keeping its margins current, are only tested.
+  mirrors of its own photos.
+- Verification only passes if it has read every block of every piece, each with a good checksum,
+  the parity is that of the data, and each photo is in its place with its digest. This supposes that
+  the pieces don't change meanwhile. The system may answer from its cache, so a later `scrub` is the
+  test of the drive itself.
+- Cutting the photos into pieces is checked in that way on every seal, and isn't proved. That a good
+  volume passes is only tested.
 
-Checked on every run:
-- Each block of a piece has a checksum. Each photo has a SHA-256 digest, which it has to match
-  before a restore gives it its name.
-- Sealing reads every piece back, and checks its blocks, the parity and each photo's digest. The
-  system may answer from its cache, so a later `scrub` is the test of the drive itself.
+Repair:
+- Each time, repair works on a volume or mirrored photo that then has the least margin in the whole
+  catalog, apart from those that it has already found no room for, or too little left of.
+- Without `--limit`, it tries everything that's short of its full margin, and it only succeeds if
+  nothing still is. That it gives up only when it has to, and that it ends, are only tested.
+- The catalog only counts on a rebuilt part after a check of it on its new drive has passed. For a
+  mirror, the check itself is only tested.
 
-Only tested:
-- That any photo restores exactly with as many pieces lost as there are parity pieces. The tests try
-  every pattern of loss for up to 9 pieces, and generated histories of damage and repair.
-- That a crash, a power cut or a failing disk during `add` or `repair` costs no stored photo.
+The report:
+- Every wedding has a row, whose figure is the least margin of what holds its photos, or of the
+  catalog's copies. Whichever drives fail, if they're no more than that, a copy of the catalog is
+  left, and enough parts of each photo that aren't known to be damaged.
+- Listing the drives' files, counting the catalog's copies, marking what a scrub finds and lining up
+  the table are only tested.
+
+Saving:
+- Drives are only tidied after more saves of the catalog have succeeded than there are parity
+  pieces, or as many as there are drives in service. That each save is a whole copy, on a drive of
+  its own, is only tested.
+- Tidying removes no file that the catalog expects there.
+
+### Only tested
+
+- That a crash, a power cut or a failing disk costs no stored photo. The tests try them under `add`,
+  adding a lost photo again, `seal`, `scrub`, `repair`, `retire` and `add-drive`, and also under
+  `init` and `restore`. They mostly try one fault at a time.
+- That the newest catalog wins, even if a crash left another on a drive that was then unplugged, and
+  the clock was set back.
+- That the parts work together. Generated histories have two weddings, 1 to 3 data and 1 to 3 parity
+  pieces, and drives that rot, fill up, go missing, are retired and are added. Every photo has to
+  restore after each step, and the report has to match a count of the exact parts on the drives.
 - That two commands at once take turns, and that a drive which comes back catches up.
 
 ## The code
 
 reed_solomon, layout and spread in src/ have the arithmetic, and catalog has the saved state. pool
 opens the drives and commits changes, mirrors and pieces read and write the files, and main hands
-each command to a module such as adding, sealing or repairing.
+each command to a module such as adding, sealing or repairing. verifying checks a new volume, and
+exact_file a restored photo. src/proofs/ says why decoding works.
