@@ -519,6 +519,37 @@ test "a drive keeps the photos that were added while it was apart from the rest"
   })
 }
 
+test "photos that only an older catalog lists aren't passed over in silence" with scenarios {
+  scene(() => {
+    start_pool("a=900 b=900 c=900 d=900 e=900 f=900")
+    shoot("lee", [100, 9])
+    _ = ok("add lee lee/0.jpg")
+    for drive in ["e", "f"] { unplug(drive) }
+    _ = ok("add lee lee/1.jpg")
+    for drive in ["a", "b", "c", "d"] { unplug(drive) }
+    for drive in ["e", "f"] { plug_in(drive) }
+    _ = ok("retire a b c d")
+    for drive in ["a", "b", "c", "d"] { plug_in(drive) }
+
+    warning = """
+      stripes: the catalog on a, b, c, d has 1 photo that the newest lacks. To get such photos, restore without the newer drives
+
+      """
+    expect stripes("restore lee --to out") == CommandResult {
+      exit_code: 1,
+      stdout: "lee: 1 restored, 1 not restored\n",
+      stderr: warning + "stripes: not restored: 1.jpg: only an older catalog lists it\n",
+    }
+
+    expect stripes("restore lee 1.jpg --to out").stdout == "lee: 0 restored, 1 not restored\n"
+    expect stripes("restore lee 0.jpg --to out").exit_code == 0
+    for command in ["list lee", "report", "scrub"] { expect stripes(command).stderr == warning }
+
+    for drive in ["e", "f"] { unplug(drive) }
+    expect_restores("lee", [100, 9])
+  })
+}
+
 test "a photo that the pool has lost is stored again, and not called stored" with scenarios {
   scene(() => {
     start_pool("a=900 b=900 c=900 d=900")
