@@ -3,6 +3,7 @@ import codec
 import server/scenarios {
   CommandResult, check_concurrent, move_clock, power_loss, read_file_bytes, remove_file, write_file,
 }
+import ./apart
 import ./helpers {
   catalog_path, damage, expect_restores, plug_in, holders, make_folder, move, ok, outlook,
   part_path, parts_on, photo, refused, shoot, start_pool, stripes, unplug,
@@ -548,6 +549,13 @@ test "photos that only an older catalog lists aren't passed over in silence" wit
     for drive in ["e", "f"] { unplug(drive) }
     expect_restores("lee", [100, 9])
   })
+}
+
+test "however drives were used apart, no stored photo is erased or left out unsaid" (
+  sessions: apart.Sessions,
+) with scenarios {
+  set_time_limit(300s)
+  scene(() => apart.expect_nothing_hidden(sessions))
 }
 
 test "a photo that the pool has lost is stored again, and not called stored" with scenarios {
