@@ -1,7 +1,7 @@
 // Finding the newest of the catalog's copies. The drives have the only ones, so a pool needs
 // nothing from the computer that they were last plugged into.
 import io
-import ./catalog { Catalog }
+import ./catalog { Catalog, Photo }
 import ./drive
 import ./messages { Refusal }
 import ./spread { DriveName }
@@ -56,13 +56,16 @@ pub fn first_version(seen: [Version], now: Moment) -> Int {
   first
 }
 
+// Returns the photos that this version lists and `newest` doesn't.
+pub fn Version.photos_missing_from(self, newest: Catalog) -> List<Photo> {
+  known = Set.of(newest.items.flat_map(item => item.photos.map(photo => photo.identity())))
+  @catalog.items.flat_map(item => item.photos.filter(photo => not known.has(photo.identity())))
+}
+
 // Returns the drives whose copy isn't just an older version of `newest`: it has a photo that
 // `newest` lacks, or the drive was retired by a run that hadn't seen it.
 pub fn Version.diverged_drives(self, newest: Catalog) -> List<DriveName> {
-  known = Set.of(newest.items.flat_map(item => item.photos.map(photo => photo.identity())))
-  if @catalog.items.any(item => item.photos.any(photo => not known.has(photo.identity()))) {
-    return @drives
-  }
+  if not @photos_missing_from(newest).is_empty() { return @drives }
 
   @drives.filter(name => newest.drives.any(each => {
     each.name == name and each.retired_after is some(seen) and seen < @catalog.version

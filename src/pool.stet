@@ -1,6 +1,6 @@
 // An open pool: its catalog, and what's on the drives that are plugged in.
 import io
-import ./catalog { Catalog, Item, Settings }
+import ./catalog { Catalog, Item, Photo, Settings }
 import ./copies
 import ./drive
 import ./layout { Layout }
@@ -17,7 +17,8 @@ pub type Pool {
   pub catalog: Catalog,
   attached: Map<DriveName, Attached>,
   diverged: Set<DriveName> = Set(),
-  pub readonly catalog_copies: Int = 0,  // how many drives have this version
+  pub readonly unlisted: Set<Photo> = Set(),  // the photos that only an older catalog lists
+  pub readonly catalog_copies: Int = 0,       // how many drives have this version
   catalog_bytes: Int,
   lock: io.Lock,
 }
@@ -38,6 +39,12 @@ fn open(root: Path, is_read_only: Bool) -> Pool {
 
   for version in versions[1..] {
     pool.diverged.extend(version.diverged_drives(newest.catalog))
+    unlisted = version.photos_missing_from(newest.catalog).filter(photo => not photo.is_replaced)
+    if unlisted.is_empty() { continue }
+    pool.unlisted.extend(unlisted)
+    warn(
+      "the catalog on {version.drives.join(", ")} has {unlisted.size.with_noun("photo", "photos")} that the newest lacks. To get such photos, restore without the newer drives"
+    )
   }
 
   for each in newest.catalog.drives {

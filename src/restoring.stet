@@ -45,8 +45,16 @@ pub fn restore(pool: Pool, wedding: Str, names: [Text], folder: Path) -> Bool {
     }
   }
 
-  known =
-    Set.of(pool.catalog.items.flat_map(item => item.photos_of(wedding)).map(photo => photo.name))
+  // That includes one that's on the drives, but isn't in this catalog.
+  claim if succeeds and result {
+    every photo in pool.unlisted.keys() {
+      photo.wedding != wedding or not (names.is_empty() or names.has(photo.name))
+    }
+  }
+
+  listed = pool.catalog.items.flat_map(item => item.photos_of(wedding))
+  unlisted = pool.unlisted.keys().filter(photo => photo.wedding == wedding)
+  known = Set.of((listed + unlisted).map(photo => photo.name))
   if known.is_empty() {
     fail Refusal { message: "there's no wedding called {wedding}" }
   }
@@ -70,8 +78,14 @@ pub fn restore(pool: Pool, wedding: Str, names: [Text], folder: Path) -> Bool {
     }
   }
 
-  say("{wedding}: {job.restored} restored, {job.failed} not restored")
-  job.failed == 0
+  left_out = unlisted.filter(photo => names.is_empty() or job.names.has(photo.name))
+  for photo in left_out {
+    warn("not restored: {photo.name}: only an older catalog lists it")
+  }
+
+  failed = job.failed + left_out.size
+  say("{wedding}: {job.restored} restored, {failed} not restored")
+  failed == 0
 }
 
 spec fn Job.is_later_than(self, was: Job) -> Bool {
