@@ -1,7 +1,8 @@
 // These tests run the real main on a simulated machine.
 import codec
 import server/scenarios {
-  CommandResult, check_concurrent, move_clock, power_loss, read_file_bytes, remove_file, write_file,
+  CommandResult, check_concurrent, main_host, move_clock, power_loss, read_file_bytes, remove_file,
+  write_file,
 }
 import ./apart
 import ./helpers {
@@ -503,19 +504,36 @@ fn left_alone(drive: Str) -> Text {
   "drive {drive} has changes that the newest catalog lacks, so it's left alone"
 }
 
+// Leaves d plugged in, with a photo that the newest catalog lacks.
+fn use_d_apart() {
+  start_pool("a b c d e f")
+  shoot("lee", [9])
+  for drive in ["a", "b", "c"] { unplug(drive) }
+  _ = ok("retire a b c")
+  _ = ok("add lee lee")
+  for drive in ["d", "e", "f"] { unplug(drive) }
+  for drive in ["a", "b", "c"] { plug_in(drive) }
+  _ = ok("retire e f")
+  plug_in("d")
+}
+
 test "a drive keeps the photos that were added while it was apart from the rest" with scenarios {
   scene(() => {
-    start_pool("a b c d e f")
-    shoot("lee", [9])
-    for drive in ["a", "b", "c"] { unplug(drive) }
-    _ = ok("retire a b c")
-    _ = ok("add lee lee")
-    for drive in ["d", "e", "f"] { unplug(drive) }
-    for drive in ["a", "b", "c"] { plug_in(drive) }
-    _ = ok("retire e f")
-
-    plug_in("d")
+    use_d_apart()
     expect stripes("scrub").stderr.contains(left_alone("d"))
+    expect parts_on("d") == ["mirror-000001"]
+  })
+}
+
+test "a drive whose catalog can't be read is left alone, in case it has other photos"
+    with scenarios {
+  scene(() => {
+    use_d_apart()
+    main_host().edit_disk(disk => disk.denied = [catalog_path("d")])
+    warnings = stripes("scrub").stderr
+    expect parts_on("d") == ["mirror-000001"]
+    expect warnings.contains("drive d is left alone, since its catalog can't be read")
+    expect stripes("add-drive d").exit_code == 1
     expect parts_on("d") == ["mirror-000001"]
   })
 }
