@@ -538,6 +538,17 @@ test "a drive whose catalog can't be read is left alone, in case it has other ph
   })
 }
 
+test "whatever fails, a drive that was used apart keeps its catalog and its photos" with scenarios {
+  set_time_limit(300s)
+  scene(() => {
+    use_d_apart()
+    was = read_file_bytes(catalog_path("d"))
+    _ = simulate(() => stripes("scrub"))
+    expect read_file_bytes(catalog_path("d")) == was
+    expect parts_on("d") == ["mirror-000001"]
+  })
+}
+
 test "photos that only an older catalog lists aren't passed over in silence" with scenarios {
   scene(() => {
     start_pool("a=900 b=900 c=900 d=900 e=900 f=900")
