@@ -9,12 +9,17 @@ import ./spread { DriveName }
 // One version of the catalog, and the drives that have a whole copy of it.
 pub data Version { catalog: Catalog, drives: List<DriveName> }
 
-// Returns the versions that can be read, newest first. A copy that can't be read is left out, and
-// the pool decides whether too many were.
-pub fn read_versions(root: Path) -> List<Version> {
+// Returns the versions that can be read, newest first. A copy that's missing or damaged is left
+// out, and the pool decides whether too many were. One that can't be read may be sound, and may
+// list anything, so `on_unreadable` is given its folder's name.
+pub fn read_versions<E>(root: Path, on_unreadable: fn(Str, io.Error) fails E) -> List<Version> {
   var by_bytes = Map<List<u8>, Version>()
   for name in io.list_names(root) {
-    saved = io.read(drive.catalog_path(root, name)) catch _ { continue }
+    saved = io.read(drive.catalog_path(root, name)) catch cause {
+      if cause.reason is not :missing { on_unreadable(name, cause) }
+      continue
+    }
+
     if edit by_bytes.get(saved) is some(version) {
       version.drives.push(name)
     } else if catalog.from_copy(saved) is some(found) {

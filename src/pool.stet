@@ -17,6 +17,7 @@ pub type Pool {
   pub catalog: Catalog,
   attached: Map<DriveName, Attached>,
   diverged: Set<DriveName> = Set(),
+  unreadable: Map<DriveName, Text> = Map(),   // why a drive's catalog couldn't be read
   pub readonly unlisted: Set<Photo> = Set(),  // the photos that only an older catalog lists
   pub readonly catalog_copies: Int = 0,       // how many drives have this version
   catalog_bytes: Int,
@@ -26,12 +27,14 @@ pub type Pool {
 // Readers share the pool, and any other run waits for its turn.
 fn open(root: Path, is_read_only: Bool) -> Pool {
   lock = io.lock("{root}/", shared: is_read_only)
-  versions = copies.read_versions(root)
+  var unreadable = Map<DriveName, Text>()
+  versions = copies.read_versions(root, (name, cause) => unreadable[name] = cause.unquoted())
   newest = versions.first() else fail Refusal {
     message: "no drive here has a catalog. Plug one in, or start a pool with init",
   }
 
   var pool = Pool.new(root, lock, newest.catalog)
+  pool.unreadable = unreadable
   pool.catalog_copies = newest.drives.size
   if not is_read_only {
     pool.catalog.reserved = copies.first_version(versions, Clock.now())
@@ -116,11 +119,16 @@ pub fn Pool.new(root: Path, take lock: io.Lock, take catalog: Catalog) -> Pool {
 }
 
 // A drive that was used apart from the others is kept out, or a commit would sweep its photos away.
+// So is one that may have been.
 pub fn Pool.attach(edit self, name: Str, has_catalog: Bool) {
   if @diverged.has(name) {
     fail Refusal {
       message: "drive {name} has changes that the newest catalog lacks, so it's left alone",
     }
+  }
+
+  if @unreadable.get(name) is some(why) {
+    fail Refusal { message: "drive {name} is left alone, since its catalog can't be read: {why}" }
   }
 
   @attached[name] = Attached { files: drive.list_parts(@root, name), has_catalog }

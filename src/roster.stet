@@ -21,7 +21,11 @@ pub fn init(root: Path, settings: Settings, drives: [Drive]) {
 
   var first = Catalog.new(Random.bytes(8).load_le64(0), settings, drives)
   first.reserved = copies.first_version([], Clock.now())
-  if copies.read_versions(root).first()?.catalog is some(found) {
+  versions = copies.read_versions(root, (name, cause) => {
+    if drives.any(each => each.name == name) { fail cause }
+  })
+
+  if versions.first()?.catalog is some(found) {
     // The same command may have been cut short, before every drive had its copy.
     if found.photos_added > 0 or found.settings != settings or found.drives != drives {
       fail Refusal { message: "there's a pool here already" }
