@@ -36,3 +36,14 @@ test "a photo that's listed but can't be found is said to be left out" {
   for name in ["1", "2", "3"] { Fs.files["card/{name}"] = [] }
   with Fs = DamagedCard { lost: "2" } { expect gather_card() == (["1", "3"], ["card/2"]) }
 }
+
+test "whichever file or folder can't be found, each photo is gathered or said to be left out" {
+  photos: List<Text> = ["1", "a.b", "a/2", "a/b/3", "a/b/4", "c/5"]
+  for name in photos { Fs.files["card/{name}"] = [] }
+  lost = each(photos + ["a", "a/b", "c", "nothing"])
+  with Fs = DamagedCard { lost: lost.cut_last('/').1 else lost } {
+    (found, skipped) = gather_card()
+    expect found == photos.filter(name => name != lost and not name.starts_with("{lost}/"))
+    expect skipped == if found == photos { [] } else { ["card/{lost}"] }
+  }
+}
