@@ -18,12 +18,26 @@ pub fn gather(named: [cli.File], skip: fn(io.Error)) -> List<Source> {
         continue
       }
 
-      for entry in io.walk(path, enter: _ => true, on_failure: (_, cause) => skip(cause)) {
-        if entry.stat.kind is :file {
-          sources.push(Source { name: entry.name, path: entry.path })
-        } else if entry.stat.kind is not :folder {
-          skip(io.error(entry.path, :not_file))
-        }
+      sources.append(gather_below(path, "", skip).sorted_by(source => source.name[..]))
+    } catch cause {
+      skip(cause)
+    }
+  }
+
+  sources
+}
+
+// This looks up each name itself, since io.walk drops one that a damaged card lists but can't find.
+fn gather_below(folder: Path, prefix: Str, skip: fn(io.Error)) -> List<Source> {
+  var sources = List<Source>()
+  for name in io.list_names(folder) {
+    path: Path = "{folder}/{name}"
+    {
+      stat = io.stat_no_follow(path) else fail io.error(path, :missing)
+      match stat.kind {
+        :file => sources.push(Source { name: "{prefix}{name}", path })
+        :folder => sources.append(gather_below(path, "{prefix}{name}/", skip))
+        else => fail io.error(path, :not_file)
       }
     } catch cause {
       skip(cause)
