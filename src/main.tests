@@ -605,6 +605,23 @@ test "a photo that the pool has lost is stored again, and not called stored" wit
   })
 }
 
+test "a photo that an add finds to be lost isn't called stored" with scenarios {
+  scene(() => {
+    start_pool("a=900 b=900 c=900 d=800")
+    shoot("lee", [50, 50])
+    _ = ok("add lee lee/0.jpg")
+    for drive in ["a", "b", "c"] { damage(part_path(drive, "mirror-000001"), 0) }
+
+    // The second photo fills a volume, and sealing that finds the damage.
+    result = stripes("add lee lee")
+    expect (result.exit_code, result.stdout)
+      == (1, "lee: 1 added, 0 already stored, 1 not stored\n")
+    expect result.stderr.ends_with("not stored: 0.jpg: its mirrors are damaged. Add it again\n")
+    _ = ok("add lee lee")
+    expect_restores("lee", [50, 50])
+  })
+}
+
 // Unplugs each pair of drives that together cover them all.
 fn expect_survives_two_failures(wedding: Str, sizes: [Int]) {
   for pair in [["a", "b"], ["c", "d"], ["e", "a"]] {
