@@ -622,6 +622,30 @@ test "a photo that an add finds to be lost isn't called stored" with scenarios {
   })
 }
 
+test "whatever has rotted, an add only succeeds if none of its photos is known to be lost" (
+  is_rotten: [[Bool; 3]; 2],
+  is_scrubbed: Bool,
+  order: [u8; 4],
+) with scenarios {
+  scene(() => {
+    start_pool("a=900 b=900 c=900 d=700")
+    shoot("lee", [30, 30, 50, 50])
+    _ = ok("add lee lee/0.jpg lee/1.jpg")
+    for number, mirrors in is_rotten {
+      for at, drive in ["a", "b", "c"] {
+        if mirrors[at] { damage(part_path(drive, "mirror-00000{number + 1}"), 0) }
+      }
+    }
+
+    if is_scrubbed { _ = stripes("scrub") }
+    card = [0, 1, 2, 3].sorted_by(number => order[number]).map(number => "lee/{number}.jpg")
+    is_stored = stripes("add lee {card.join(" ")}").exit_code == 0
+    expect is_stored == not outlook("lee").ends_with("may be lost")
+    if not is_stored { _ = stripes("add lee lee") }
+    expect_restores("lee", [30, 30, 50, 50])
+  })
+}
+
 // Unplugs each pair of drives that together cover them all.
 fn expect_survives_two_failures(wedding: Str, sizes: [Int]) {
   for pair in [["a", "b"], ["c", "d"], ["e", "a"]] {
