@@ -53,7 +53,7 @@ fn Album.clashes_with(self, name: Str) -> Bool {
 
 // Returns true if every photo is now stored.
 pub fn add(take pool: Pool, wedding: Str, named: [cli.File]) -> Bool {
-  var album = Album.of(pool, wedding), added = 0, already = 0, skipped = 0
+  var album = Album.of(pool, wedding), added = List<Text>(), already = List<Text>(), skipped = 0
   found = sources.gather(named, cause => {
     warn("not stored: {cause.unquoted()}")
     skipped += 1
@@ -71,14 +71,24 @@ pub fn add(take pool: Pool, wedding: Str, named: [cli.File]) -> Bool {
       continue
     }
 
-    if is_new { added += 1 } else { already += 1 }
+    if is_new { added.push(source.name) } else { already.push(source.name) }
     if can_seal {
       can_seal = sealing.seal_volumes(edit pool, even_unfilled: false)
     }
   }
 
   pool.commit()
-  say("{wedding}: {added} added, {already} already stored, {skipped} not stored")
+
+  // Sealing reads the mirrors, and may have found that a photo has no sound one.
+  lost = Album.of(pool, wedding).lost
+  for name in (added + already).filter(name => lost.has(name)) {
+    warn("not stored: {name}: its mirrors are damaged. Add it again")
+    skipped += 1
+  }
+
+  added.retain(name => not lost.has(name))
+  already.retain(name => not lost.has(name))
+  say("{wedding}: {added.size} added, {already.size} already stored, {skipped} not stored")
   skipped == 0
 }
 
