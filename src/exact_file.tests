@@ -14,3 +14,13 @@ test "a file is saved just if its chunks add up to the photo" {
   Fs.files["out"].push('e')
   expect not is_at("out", photo)
 }
+
+test "a file that turns up during a save isn't replaced" {
+  photo = Photo { wedding: "lee", name: "1", size: 4, digest: sha256.sha256("abcd") }
+  expect save("out", photo, add => {
+    io.save("out", "another photo")
+    add("abcd")
+  }) fails io.Error { reason: :exists, .. }
+
+  expect Fs.files.keys() == ["out"] and Fs.files["out"] == "another photo".bytes
+}
