@@ -861,6 +861,20 @@ test "two commands at once act as if one ran after the other" with scenarios {
   })
 }
 
+test "two restores to one folder act as if one ran after the other" with scenarios {
+  set_time_limit(300s)
+  scene(() => {
+    for drive in ["a", "b"] { make_folder("p/{drive}") }
+    _ = ok("init --data 1 --parity 1 a b")
+    for wedding in ["lee", "kim"] {
+      shoot(wedding, [9])
+      _ = ok("add {wedding} {wedding}")
+    }
+
+    check_concurrent("p restore lee --to out", "p restore {each("kim", "lee")} --to out")
+  })
+}
+
 fn follow_history(shape: Shape, steps: Steps, doomed: [u8]) {
   scene(() => {
     var model = History.start(shape)
