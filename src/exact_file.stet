@@ -1,5 +1,6 @@
 // Files that are exactly a photo. Whatever its bytes come from, a file is checked here before it
 // gets its name.
+import file_changes
 import file_details
 import io
 import sha256 { Sha256, sha256_of }
@@ -33,13 +34,14 @@ fn Written.finish(take self) -> Digest {
 
 pub data WrongBytes {}
 
-// Saves the bytes that `read` passes on, if they're the photo's. A save that fails leaves no file.
+// Saves the bytes that `read` passes on, if they're the photo's. A save that fails leaves no file,
+// and it replaces none: it fails with `exists`, or with `busy` if another save of it has begun.
 pub fn save<E>(path: Path, photo: Photo, read: fn(fn([u8]) fails io.Error) fails E | io.Error) {
-  claim never uses files except [files.read, io.save_with]
-  claim io.save_with.calls.size <= 1
-  claim if succeeds { io.save_with(path) returned _ }
+  claim never uses files except [files.read, save_new_with]
+  claim save_new_with.calls.size <= 1
+  claim if succeeds { save_new_with(path) returned _ }
 
-  io.save_with(path, write => {
+  save_new_with(path, write => {
     // The file only gets its name if this succeeds, and then it has the photo's digest.
     claim if succeeds {
       last Written.finish(whole) returned _
@@ -49,6 +51,14 @@ pub fn save<E>(path: Path, photo: Photo, read: fn(fn([u8]) fails io.Error) fails
     var written = Written.new()
     read(chunk => written.add(chunk, write))
     if written.finish() != photo.digest { fail WrongBytes {} }
+  })
+}
+
+// Like io.save_with, for a name that has to be free.
+fn save_new_with<E>(path: Path, fill: fn(fn([u8]) fails io.Error) fails E | io.Error) {
+  options = file_changes.SaveOptions { mode: 0o666, overwrite: :nothing }
+  file_details.with_parent(path, (folder, name) => {
+    file_changes.save_many(batch => batch.stage(folder, name, options, fill))
   })
 }
 

@@ -18,7 +18,7 @@ test "a file is saved just if its chunks add up to the photo" {
 test "a file that turns up during a save isn't replaced" {
   photo = Photo { wedding: "lee", name: "1", size: 4, digest: sha256.sha256("abcd") }
   expect save("out", photo, add => {
-    io.save("out", "another photo")
+    io.create_new("out", replacing: none).add("another photo")
     add("abcd")
   }) fails io.Error { reason: :exists, .. }
 

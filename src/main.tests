@@ -871,7 +871,8 @@ test "two restores to one folder act as if one ran after the other" with scenari
       _ = ok("add {wedding} {wedding}")
     }
 
-    check_concurrent("p restore lee --to out", "p restore {each("kim", "lee")} --to out")
+    second = "p restore {each("kim", "lee")} --to out"
+    check_concurrent("p restore lee --to out", second, busy: ["it's busy"])
   })
 }
 

@@ -133,9 +133,12 @@ fn Job.restore_photo(edit self, photo: Photo, save: fn(Path) fails Refusal | io.
   {
     path = inside(@folder, photo.name)
     if photo.name.cut_last('/') is (parent, some(_)) { io.make_folders(inside(@folder, parent)) }
-    if not io.exists(path) {
-      save(path)
-    } else if not exact_file.is_at(path, photo) {
+    var is_there = io.exists(path)
+    if not is_there {
+      save(path) catch io.Error { reason: :exists, .. } { is_there = true }
+    }
+
+    if is_there and not exact_file.is_at(path, photo) {
       fail Refusal { message: "a different file is in the way" }
     }
   } catch e {
