@@ -410,6 +410,44 @@ test "repair mends the damage that it meets on its way" with scenarios {
   })
 }
 
+test "the room that a repair frees goes to the volume with the least margin" with scenarios {
+  scene(() => {
+    start_pool("a b c d e")
+    shoot("lee", [100, 100, 100])
+    for number, left_out in ["a", "e", "a"] {
+      _ = ok("add-drive {left_out}=1")
+      _ = ok("add lee lee/{number}.jpg")
+      _ = ok("add-drive {left_out}")
+    }
+
+    // Volumes 1 and 3 can only go to a, which is full until volume 2 has moved its piece to e.
+    for drive in ["a=82", "b=1", "c=1"] { _ = ok("add-drive {drive}") }
+    for drive in ["b", "c"] { remove_file(part_path(drive, "volume-000001")) }
+    damage(part_path("a", "volume-000002"), 0)
+    remove_file(part_path("b", "volume-000003"))
+    _ = stripes("scrub")
+    expect stripes("repair").stdout
+      .ends_with("on a (margin was 0)\n2 rebuilt, 2 still short of full margin, 0 beyond repair\n")
+    expect parts_on("a") == ["volume-000001"]
+  })
+}
+
+test "a volume that's beyond repair doesn't keep the room that another needs" with scenarios {
+  scene(() => {
+    for drive in ["a", "b"] { make_folder("p/{drive}") }
+    _ = ok("init --data 1 --parity 1 --volume-size 10K --block-size 1K a b")
+    shoot("lee", [10_000, 10_000])
+    _ = ok("add lee lee")
+    for file in parts_on("a") { remove_file(part_path("a", file)) }
+    damage(part_path("b", "volume-000001"), 9_999)
+
+    // That's room for one piece, beside what's kept for the catalog.
+    main_host().edit_disk(disk => disk.free_bytes = 1_015_000)
+    expect stripes("repair").stdout
+      .ends_with("1 rebuilt, 0 still short of full margin, 1 beyond repair\n")
+  })
+}
+
 const too_many_missing =
   "too many drives are missing to change the pool. Plug them in, or retire the ones that are gone"
 
