@@ -210,6 +210,9 @@ fn History.mend(edit self) {
   is_mended = stripes("repair").exit_code == 0
   expect is_mended == (@least_margin() == @parity)
   if @has_room_to_repair() { expect is_mended }
+
+  // A repair does all that it can, so there's nothing left for another.
+  if @accepts_changes() { expect stripes("repair").stdout.starts_with("0 rebuilt") }
   if is_mended {
     for edit drive in @drives { drive.is_harmed = false }
   }

@@ -21,15 +21,26 @@ spec fn margin_at(pool: Pool, position: Int) -> Int {
   if pool.catalog.items.get(position) is some(item) { pool.margin_of(item) } else { 0 }
 }
 
-// This run has tried the item, and found no place for a part, or too little to make one from.
-spec fn is_given_up(position: Int) -> Bool {
+// This run has tried the item, and found too little to make a part from.
+spec fn is_beyond_repair(position: Int) -> Bool {
   any rebuild_one_part(_, tried) returned outcome {
-    tried == position and outcome is :no_room | :beyond_repair
+    tried == position and outcome is :beyond_repair
   }
 }
 
+// This run has tried the item with this version of the catalog, and found no place for a part.
+spec fn found_no_room(position: Int, version: Int) -> Bool {
+  any rebuild_one_part(then, tried) returned outcome {
+    tried == position and outcome is :no_room and then.catalog.version == version
+  }
+}
+
+// Any commit may free some room, so a lack of it only counts until the next.
 spec fn needs_work(pool: Pool, position: Int) -> Bool {
-  margin_at(pool, position) < pool.catalog.settings.code.parity and not is_given_up(position)
+  margin_at(pool, position) < pool.catalog.settings.code.parity
+    and not is_beyond_repair(position)
+    and not (last rebuild_one_part(now, _) returned _
+      and found_no_room(position, now.catalog.version))
 }
 
 // Each item is in the queue at most once, with the margin that it has now.
@@ -84,7 +95,7 @@ pub fn repair(take pool: Pool, limit: Size?) -> Bool {
     invariant every each in 0..pool.catalog.items.size {
       margin_at(pool, each) >= full_margin
         or (any patient in waiting { patient.position == each })
-        or (without_room + lost > 0 and is_given_up(each))
+        or (without_room + lost > 0 and not needs_work(pool, each))
     }
 
     next = most_endangered(waiting) else break
@@ -129,6 +140,7 @@ fn most_endangered(waiting: [Patient]) -> Size? {
 
 fn rebuild_one_part(edit pool: Pool, position: Size) -> Outcome {
   claim pool.keeps_items(old pool, position)
+  claim if succeeds and result is :no_room { pool.catalog.version == (old pool).catalog.version }
 
   // The catalog only counts on a rebuilt part once it has been read back from its new drive.
   claim before catalog.Catalog.rehome(_, at, part, target) {
