@@ -12,8 +12,9 @@ import ./pool { Pool, margins_are_kept }
 import ./scrubbing
 import ./spread { DriveName }
 
-// An item that's short of its full margin, by its position in the catalog.
-data Patient { position: Size, margin: Int }
+// An item that's short of its full margin, by its position in the catalog. `no_room_in` is the
+// catalog's version when no drive had a place for it.
+data Patient { position: Size, margin: Int, no_room_in: Int? = none }
 
 type Outcome = rebuilt | try_again | no_room | beyond_repair
 
@@ -54,11 +55,11 @@ spec fn is_current(waiting: [Patient], pool: Pool) -> Bool {
 
 // Returns true if everything has its full margin again. `limit` is the most parts to rebuild.
 pub fn repair(take pool: Pool, limit: Size?) -> Bool {
-  // No item is worked on while one with less margin is waiting.
+  // No item is worked on while one with less margin is waiting, and may have room.
   claim before rebuild_one_part(_, chosen) {
-    last most_endangered(queue) returned some(first)
+    last most_endangered(queue, version) returned some(first)
       and queue[first].position == chosen
-      and queue.all(other => queue[first].margin <= other.margin)
+      and queue.all(other => other.no_room_in == version or queue[first].margin <= other.margin)
   }
 
   // That's so of the whole catalog, by the margins that its items have at that moment.
@@ -78,9 +79,10 @@ pub fn repair(take pool: Pool, limit: Size?) -> Bool {
   }
 
   full_margin = pool.catalog.settings.code.parity
-  var waiting = List<Patient>(), rebuilt = 0, without_room = 0, lost = 0
+  var waiting = List<Patient>(), rebuilt = 0, lost = 0
   for position, item in pool.catalog.items {
-    invariant is_current(waiting, pool) and every patient in waiting { patient.position < position }
+    invariant is_current(waiting, pool)
+      and every patient in waiting { patient.position < position and patient.no_room_in is none }
     invariant every done in 0..position {
       margin_at(pool, done) >= full_margin or any patient in waiting { patient.position == done }
     }
@@ -91,14 +93,21 @@ pub fn repair(take pool: Pool, limit: Size?) -> Bool {
 
   while limit != rebuilt {
     invariant is_current(waiting, pool) and full_margin == pool.catalog.settings.code.parity
-    invariant without_room >= 0 and lost >= 0
+    invariant lost >= 0
+    invariant rebuild_one_part.calls.size == 0
+      or (last rebuild_one_part(now, _) returned _ and now.catalog.version == pool.catalog.version)
+    invariant every patient in waiting {
+      if patient.no_room_in is some(version) { found_no_room(patient.position, version) }
+    }
+
     invariant every each in 0..pool.catalog.items.size {
       margin_at(pool, each) >= full_margin
         or (any patient in waiting { patient.position == each })
-        or (without_room + lost > 0 and not needs_work(pool, each))
+        or (lost > 0 and is_beyond_repair(each))
     }
 
-    next = most_endangered(waiting) else break
+    version = pool.catalog.version
+    next = most_endangered(waiting, version) else break
     position = waiting[next].position
     spec was = pool
     outcome = rebuild_one_part(edit pool, position)
@@ -107,35 +116,36 @@ pub fn repair(take pool: Pool, limit: Size?) -> Bool {
     match outcome {
       :rebuilt => rebuilt += 1
       :try_again => {}
-      :no_room => without_room += 1
+      :no_room => waiting[next].no_room_in = version
       :beyond_repair => lost += 1
     }
 
-    if outcome is :no_room | :beyond_repair or waiting[next].margin >= full_margin {
-      _ = waiting.remove(next)
-    }
+    if outcome is :beyond_repair or waiting[next].margin >= full_margin { _ = waiting.remove(next) }
   }
 
+  lacks_room = waiting.any(patient => patient.no_room_in == pool.catalog.version)
   spec unsaved = pool
   pool.commit()
   proof margins_are_kept(pool, unsaved, none)
-  if without_room > 0 {
+  if lacks_room {
     warn("no drive has a place for what some volumes or photos lack. Add a drive")
   }
 
-  remaining = waiting.size + without_room
-  say("{rebuilt} rebuilt, {remaining} still short of full margin, {lost} beyond repair")
-  remaining + lost == 0
+  say("{rebuilt} rebuilt, {waiting.size} still short of full margin, {lost} beyond repair")
+  waiting.size + lost == 0
 }
 
-// Of those with equal margins, the oldest goes first.
-fn most_endangered(waiting: [Patient]) -> Size? {
-  claim (result is none) == waiting.is_empty()
+// Passes over those that have no room in this version. Of equal margins, the oldest goes first.
+fn most_endangered(waiting: [Patient], version: Int) -> Size? {
+  claim (result is none) == waiting.all(patient => patient.no_room_in == version)
   claim if result is some(first) {
-    first < waiting.size and waiting.all(other => waiting[first].margin <= other.margin)
+    first < waiting.size
+      and waiting[first].no_room_in != version
+      and waiting.all(other => other.no_room_in == version or waiting[first].margin <= other.margin)
   }
 
-  waiting.find_min_by(patient => patient.margin)
+  first = try waiting.find_min_by(patient => (patient.no_room_in == version, patient.margin))
+  if waiting[first].no_room_in == version { none } else { first }
 }
 
 fn rebuild_one_part(edit pool: Pool, position: Size) -> Outcome {
@@ -169,6 +179,7 @@ fn rebuild_one_part(edit pool: Pool, position: Size) -> Outcome {
 
   if not is_written {
     warn("{item.title()} can't be rebuilt from what's left of it")
+    pool.commit()  // This clears the draft away, since another item may need its room.
     return :beyond_repair
   }
 
