@@ -134,6 +134,17 @@ test "a volume is sealed when it fills, and its mirrors go" with scenarios {
   })
 }
 
+test "something that can't be removed from a drive doesn't keep old mirrors there" with scenarios {
+  scene(() => {
+    start_pool("a=900 b=900 c=900 d=500")
+    write_file(part_path("a", "@eaDir/thumbnail"), "")
+    shoot("lee", [50, 50])
+    result = stripes("add lee lee")
+    expect result.exit_code == 0 and result.stderr.contains("drive a can't be tidied")
+    expect parts_on("a") == ["@eaDir", "volume-000001"]
+  })
+}
+
 test "mirrors stay while too few drives have room for the pieces" with scenarios {
   scene(() => {
     start_pool("a=10 b=9000 c=9000 d=9000")
