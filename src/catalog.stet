@@ -200,8 +200,16 @@ pub fn Catalog.rehome(edit self, position: Size, part: Size, drive: Str) {
   @items[position].spread.rehome(part, drive)
 }
 
+pub spec fn Catalog.lists(self, drive: Str, file: Str) -> Bool {
+  any item in @items { item.spread.uses_drive(drive) and item.file_name() == file }
+}
+
 // Returns the names of the parts that belong on a drive.
 pub fn Catalog.files_on(self, drive: Str) -> Set<Text> {
+  claim every file: Text {
+    if result.has(file) { @lists(drive, file) }
+  }
+
   claim every item in @items {
     if item.spread.uses_drive(drive) { result.has(item.file_name()) }
   }

@@ -343,11 +343,23 @@ fn Pool.sweep(edit self, name: Str) {
     }
   }
 
+  // It tries to remove every other, whichever of them it fails on.
+  claim after drive.list_part_names(_, _) returned files {
+    every file in files {
+      (old @catalog).lists(name, file) or drive.remove_part(_, name, file) called
+    }
+  }
+
   claim @keeps_items(old self, none)
 
   wanted = @catalog.files_on(name)
   edit attached = @attached.get(name) else panic("only attached drives are swept")
-  for file in drive.list_part_names(@root, name) {
+  files = drive.list_part_names(@root, name)
+  for at, file in files {
+    invariant every done in files[..at] {
+      wanted.has(done) or drive.remove_part(_, name, done) called
+    }
+
     if not wanted.has(file) {
       drive.remove_part(@root, name, file)
       _ = attached.files.swap_remove(file)
