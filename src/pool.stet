@@ -354,15 +354,21 @@ fn Pool.sweep(edit self, name: Str) {
 
   wanted = @catalog.files_on(name)
   edit attached = @attached.get(name) else panic("only attached drives are swept")
+  var failure: io.Error? = none
   files = drive.list_part_names(@root, name)
   for at, file in files {
     invariant every done in files[..at] {
       wanted.has(done) or drive.remove_part(_, name, done) called
     }
 
-    if not wanted.has(file) {
-      drive.remove_part(@root, name, file)
-      _ = attached.files.swap_remove(file)
+    if wanted.has(file) { continue }
+    drive.remove_part(@root, name, file) catch cause {
+      failure = failure else cause
+      continue
     }
+
+    _ = attached.files.swap_remove(file)
   }
+
+  if failure is some(first) { fail first }
 }
