@@ -1,8 +1,8 @@
 // These tests run the real main on a simulated machine.
 import codec
 import server/scenarios {
-  CommandResult, check_concurrent, main_host, move_clock, power_loss, read_file_bytes, remove_file,
-  write_file,
+  CommandResult, check_concurrent, count_writes_containing, main_host, move_clock, power_loss,
+  read_file_bytes, remove_file, write_file,
 }
 import ./apart
 import ./helpers {
@@ -173,6 +173,30 @@ test "a damaged mirror isn't sealed in, and a lost photo doesn't hold up the res
     expect result.stderr.ends_with("stripes: not sealed: lee/1.jpg has no sound mirror\n")
     expect parts_on("a") == ["mirror-000002", "volume-000001"]
   })
+}
+
+// Seals 24 photos, whose mirrors are on a, b and c. Returns how many times it began the volume.
+fn attempts_to_seal(is_rotten: fn(Int, Str) -> Bool) -> Int {
+  start_pool("a=9000 b=9000 c=9000 d=900")
+  first = "the first photo."
+  write_file("lee/0", "{first}It fills one row")
+  for number in 1..24 { write_file("lee/{number.zero_pad(2)}", "xy") }
+  _ = ok("add lee lee")
+  for number in 1..24 {
+    for drive in ["a", "b", "c"] {
+      if is_rotten(number, drive) {
+        damage(part_path(drive, "mirror-{(number + 1).zero_pad(6)}"), 0)
+      }
+    }
+  }
+
+  before = count_writes_containing(first)
+  expect stripes("seal").stdout.starts_with("sealed volume 1")
+  count_writes_containing(first) - before
+}
+
+test "a drive whose mirrors have all rotted costs a seal one more attempt" with scenarios {
+  scene(() => { expect attempts_to_seal((_, drive) => drive == "a") == 2 })
 }
 
 test "every photo restores with any two drives gone" with scenarios {
