@@ -199,6 +199,14 @@ test "a drive whose mirrors have all rotted costs a seal one more attempt" with 
   scene(() => { expect attempts_to_seal((_, drive) => drive == "a") == 2 })
 }
 
+test "whichever mirrors have rotted, a seal begins its volume at most twice" (
+  is_rotten: [[Bool; 3]; 24],
+) with scenarios {
+  scene(() => {
+    expect attempts_to_seal((number, drive) => is_rotten[number][drive[0] - 'a']) <= 2
+  })
+}
+
 test "every photo restores with any two drives gone" with scenarios {
   scene(() => {
     start_pool("a=900 b=900 c=900 d=900 e=900")
