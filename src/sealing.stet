@@ -6,6 +6,7 @@ import ./messages { Refusal, say, size_text, warn }
 import ./mirrors { BadMirror }
 import ./pieces
 import ./pool { Pool }
+import ./scrubbing
 import ./spread
 
 pub fn seal_all(take pool: Pool) -> Bool {
@@ -19,12 +20,17 @@ pub fn seal_all(take pool: Pool) -> Bool {
 // Seals every volume that's full, and with `even_unfilled` the rest of the photos too. Returns
 // false if one has to stay in mirrors.
 pub fn seal_volumes(edit pool: Pool, even_unfilled: Bool) -> Bool {
+  var are_mirrors_checked = false
   loop {
     batch = next_batch(pool, even_unfilled) else return true
     volume = write_volume(pool, batch) catch e {
       match e {
         WriteFailed(failure) => pool.stop_writing_to(failure.drive, failure.why)
-        BadMirror(bad) => pool.note_damage(pool.catalog.position_of(:mirror, bad.number), bad.part)
+        BadMirror(bad) => {
+          pool.note_damage(pool.catalog.position_of(:mirror, bad.number), bad.part)
+          if not are_mirrors_checked { check_mirrors(edit pool) }
+          are_mirrors_checked = true
+        }
         Refusal(refusal) => {
           warn("photos stay in mirrors for now: {refusal.message}")
           return false
@@ -40,6 +46,20 @@ pub fn seal_volumes(edit pool: Pool, even_unfilled: Bool) -> Bool {
     say(
       "sealed {volume.title()}: {volume.photos.size.with_noun("photo", "photos")}, {size_text(volume.size())}"
     )
+  }
+}
+
+// A drive with one bad mirror may have many, and the volume would be begun again for each.
+fn check_mirrors(edit pool: Pool) {
+  for position in 0..pool.catalog.items.size {
+    if pool.catalog.items[position].kind is not :mirror { continue }
+    item = copy pool.catalog.items[position]
+    holders = pool.holders(item)
+    for part, home in item.spread.homes {
+      if home.is_sound(holders) and not scrubbing.is_intact(pool, item, part) {
+        pool.note_damage(position, part)
+      }
+    }
   }
 }
 
