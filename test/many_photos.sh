@@ -26,3 +26,11 @@ usual=$(milliseconds small_volumes add lee card)
 limit=$((2 * usual + 500))
 
 is_quick add lee card
+is_quick add lee card
+is_quick report
+is_quick list lee
+is_quick scrub
+is_quick repair
+is_quick restore lee --to out
+is_quick seal
+diff -r card out
