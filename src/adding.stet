@@ -59,9 +59,9 @@ pub fn add(take pool: Pool, wedding: Str, named: [cli.File]) -> Bool {
     skipped += 1
   })
 
-  var can_seal = true
+  var can_seal = true, waiting = sealing.waiting_bytes(pool)
   for source in found {
-    is_new = add_photo(edit pool, edit album, wedding, source) catch e {
+    new_bytes = add_photo(edit pool, edit album, wedding, source) catch e {
       match e {
         Refusal(refusal) => warn("not stored: {source.name}: {refusal.message}")
         io.Error(cause) => warn("not stored: {cause.unquoted()}")
@@ -71,9 +71,11 @@ pub fn add(take pool: Pool, wedding: Str, named: [cli.File]) -> Bool {
       continue
     }
 
-    if is_new { added.push(source.name) } else { already.push(source.name) }
-    if can_seal {
+    if new_bytes is none { already.push(source.name) } else { added.push(source.name) }
+    waiting += new_bytes else 0
+    if can_seal and waiting >= pool.catalog.settings.volume_size {
       can_seal = sealing.seal_volumes(edit pool, even_unfilled: false)
+      waiting = sealing.waiting_bytes(pool)
     }
   }
 
@@ -92,8 +94,8 @@ pub fn add(take pool: Pool, wedding: Str, named: [cli.File]) -> Bool {
   skipped == 0
 }
 
-// Returns false if the pool had this photo already. One that it has lost is stored again.
-fn add_photo(edit pool: Pool, edit album: Album, wedding: Str, source: Source) -> Bool {
+// Returns the photo's size, or none if the pool had it already. One that's lost is stored again.
+fn add_photo(edit pool: Pool, edit album: Album, wedding: Str, source: Source) -> Size? {
   file = io.open(source.path)
   if album.clashes_with(source.name) {
     fail Refusal { message: "a photo and a folder can't have the same name" }
@@ -104,7 +106,7 @@ fn add_photo(edit pool: Pool, edit album: Album, wedding: Str, source: Source) -
       fail Refusal { message: "the wedding has a different photo by that name" }
     }
 
-    if not album.lost.has(source.name) { return false }
+    if not album.lost.has(source.name) { return none }
   }
 
   item = mirror(edit pool, file, wedding, source.name)
@@ -118,7 +120,7 @@ fn add_photo(edit pool: Pool, edit album: Album, wedding: Str, source: Source) -
 
   album.add(item.photos[0])
   pool.note_all_written(item)
-  true
+  item.size()
 }
 
 // Writes a photo's mirrors, and tries other drives for as long as one of them fails.

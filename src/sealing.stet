@@ -63,12 +63,19 @@ fn check_mirrors(edit pool: Pool) {
   }
 }
 
-// Returns the oldest mirrored photos that fill a volume. One that has no sound mirror is passed
-// over, so that it doesn't hold up the others.
+// A photo that has no sound mirror is passed over, so that it doesn't hold up the others.
+fn can_be_sealed(pool: Pool, item: Item) -> Bool { item.kind is :mirror and pool.margin(item) >= 0 }
+
+// Returns the size of the photos that are waiting for a volume.
+pub fn waiting_bytes(pool: Pool) -> Int {
+  pool.catalog.items.sum(item => if can_be_sealed(pool, item) { item.size() } else { 0 })
+}
+
+// Returns the oldest mirrored photos that fill a volume.
 fn next_batch(pool: Pool, even_unfilled: Bool) -> List<Item>? {
   var batch = List<Item>(), size = 0
   for item in pool.catalog.items {
-    if item.kind is :mirror and pool.margin(item) >= 0 {
+    if can_be_sealed(pool, item) {
       batch.push(item)
       size += item.size()
       if size >= pool.catalog.settings.volume_size { return batch }
