@@ -147,6 +147,7 @@ pub fn Catalog.add_mirrored(edit self, take item: Item) {
 // Adds a photo in place of its lost self, and drops an item that no photo needs any more.
 pub fn Catalog.add_again(edit self, take item: Item) {
   proved require item.kind is :mirror and item.number == @photos_added + 1
+  claim @items.last() == old item
 
   // Every other photo stays in the item that had it.
   claim every was in old @items {

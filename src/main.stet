@@ -28,6 +28,19 @@ claim before catalog.Catalog.seal(_, volume) {
 claim never uses io.remove except [drive.remove_part, drive.Draft.new]
 claim never uses drive.remove_part except [pool.Pool.commit]
 
+// Nor is there another way to harm a part, such as removing a tree or renaming over it.
+claim never uses files except [
+  files.read,
+  io.lock,
+  drive.prepare,
+  drive.Draft.new,
+  drive.Draft.add,
+  drive.Draft.finish,
+  drive.remove_part,
+  pool.Pool.save_catalog,
+  restoring.restore,
+]
+
 // Keeps photos on several drives, with parity. The drives are folders in the folder POOL.
 data Options { pool: cli.File, command: Command }
 

@@ -325,6 +325,10 @@ fn Pool.save_catalog(edit self) {
 // Saves the catalog, and only then removes the files that it no longer lists: the mirrors of sealed
 // photos, parts that were rebuilt elsewhere, and what a failed run left behind.
 pub fn Pool.commit(edit self) {
+  claim if succeeds {
+    Pool.save_catalog returned _ and @catalog.version > (old @catalog).version
+  }
+
   claim before Pool.sweep(_, _) { Pool.save_catalog returned _ }
   claim @keeps_items(old self, none)
 
