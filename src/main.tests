@@ -312,6 +312,34 @@ test "a wedding is no safer than the catalog that lists it" with scenarios {
   })
 }
 
+// Takes a volume of 2 + 1 pieces on a, b and c through the loss and repair of each of `lost`. Then
+// the disk that had the name `returning` at first is mounted in place of the one that has it now.
+fn bring_back_first_disk(lost: [Str], returning: Str) {
+  for drive in ["a", "b", "c", "d"] { make_folder("p/{drive}") }
+  _ = ok("init --data 2 --parity 1 --volume-size 100 a=900 b=800 c=700 d=600")
+  shoot("lee", [100])
+  _ = ok("add lee lee")
+  paths = [catalog_path(returning), part_path(returning, "volume-000001")]
+  first_disk = paths.map(path => read_file_bytes(path) else panic("it has a piece"))
+  for drive in lost {
+    unplug(drive)
+    _ = ok("repair")
+    plug_in(drive)
+    _ = ok("scrub")
+  }
+
+  for at, path in paths { write_file(path, first_disk[at]) }
+}
+
+test "an earlier disk of the same name isn't counted for a piece that it never had" with scenarios {
+  scene(() => {
+    bring_back_first_disk(["a", "b"], returning: "a")
+    expect outlook("lee") == "no more failures"
+    expect ok("repair").starts_with("rebuilt piece 2 of volume 1")
+    expect ok("scrub").ends_with(" 0 damaged\n")
+  })
+}
+
 test "a scrub finds silent damage, and the report counts it until it's gone" with scenarios {
   scene(() => {
     start_pool("a=900 b=900 c=900 d=900")
