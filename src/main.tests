@@ -340,6 +340,24 @@ test "an earlier disk of the same name isn't counted for a piece that it never h
   })
 }
 
+test "wherever pieces have moved, the report is true when an earlier disk comes back"
+    with scenarios {
+  set_time_limit(300s)
+  drives: List<Str> = ["a", "b", "c", "d"]
+  lost = [each(drives[..3]), each(drives), each(drives)]
+  scene(() => {
+    bring_back_first_disk(lost, returning: lost[0])
+    survives_any = drives.all(drive => {
+      unplug(drive)
+      is_restored = stripes("restore lee --to without_{drive}").exit_code == 0
+      plug_in(drive)
+      is_restored
+    })
+
+    expect outlook("lee") == if survives_any { "1 more failure" } else { "no more failures" }
+  })
+}
+
 test "a scrub finds silent damage, and the report counts it until it's gone" with scenarios {
   scene(() => {
     start_pool("a=900 b=900 c=900 d=900")
