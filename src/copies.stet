@@ -76,3 +76,24 @@ pub fn Version.diverged_drives(self, newest: Catalog) -> List<DriveName> {
     each.name == name and each.retired_after is some(seen) and seen < @catalog.version
   }))
 }
+
+// Returns the pieces, as a position in `newest` and a number, whose drive has another piece in that
+// file by its own copy. That's so of an earlier disk with the name of the one that replaced it.
+pub fn Version.mistaken_pieces(self, newest: Catalog) -> List<(Size, Size)> {
+  spreads = Map.of(
+    @catalog.items.filter(item => item.kind is :volume),
+    volume => (volume.file_name(), volume.spread),
+  )
+
+  var mistaken = List<(Size, Size)>()
+  for position, item in newest.items {
+    was = spreads.get(item.file_name()) else continue
+    for piece, home in item.spread.homes {
+      if @drives.has(home.drive) and not was.allows(piece, home.drive) {
+        mistaken.push((position, piece))
+      }
+    }
+  }
+
+  mistaken
+}

@@ -335,7 +335,7 @@ test "an earlier disk of the same name isn't counted for a piece that it never h
   scene(() => {
     bring_back_first_disk(["a", "b"], returning: "a")
     expect outlook("lee") == "no more failures"
-    expect ok("repair").starts_with("rebuilt piece 2 of volume 1")
+    expect ok("repair").starts_with("rebuilt piece 3 of volume 1 on a")
     expect ok("scrub").ends_with(" 0 damaged\n")
   })
 }

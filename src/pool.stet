@@ -42,6 +42,10 @@ fn open(root: Path, is_read_only: Bool) -> Pool {
 
   for version in versions[1..] {
     pool.diverged.extend(version.diverged_drives(newest.catalog))
+    for (position, piece) in version.mistaken_pieces(newest.catalog) {
+      pool.catalog.set_damaged(position, piece, true)
+    }
+
     unlisted = version.photos_missing_from(newest.catalog).filter(photo => not photo.is_replaced)
     if unlisted.is_empty() { continue }
     pool.unlisted.extend(unlisted)
