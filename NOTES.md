@@ -6,6 +6,17 @@
 - **How many mirrors does a new photo get?** One more than there are parity pieces, so that it
   survives as many failures before its volume is sealed as after.
 - **Can a photo be replaced or deleted?** The spec has neither, so no.
+- **Does verifying a volume have to reach the disk?** Its pieces are synced and then read back, but
+  the system answers from its cache, so a drive that stores the wrong bytes isn't found until a
+  later `scrub`. Stet can't bypass the cache. It would take a library in C, or leave to run `dd`.
+- **Should `restore` and `report` fail if the catalog may be out of date?** With more drives missing
+  than there are parity pieces, they warn, but can exit with 0 though newer photos are left out.
+  Failing would also fail the many restores that are complete.
+- **May a drive be told that it's retired?** It isn't, since it's never written to. So enough
+  retired drives, plugged in without the others, pass for the pool and accept changes. No photo is
+  erased, but the pool is then split, and no command joins the two catalogs.
+- **Should a drive with a damaged catalog be taken back unasked?** It is, and is tidied. If it's
+  really from another pool that has a drive of that name, its parts are lost to that pool.
 
 ## Rules that must always hold
 1. No drive holds two pieces of the same volume, or two mirrors of the same photo.
@@ -21,27 +32,34 @@
 - A photo is named by its file, or by its path below the folder that was added. Only its bytes are
   kept, and not its times or permissions. Links and pipes in a folder are reported and left out.
 - Adding the same photo again does nothing, unless the pool has lost it, and then it's stored again.
-  A different photo with that name is refused, and the rest are still added.
+  A different photo with that name is refused, and the rest are still added. `add` doesn't look for
+  silent damage, but if its own seal finds one of its photos lost, that counts as not stored.
 - A photo is never split between volumes, so a volume may go over its size by one photo. Weddings
   may share a volume.
 - If too few drives have room for a volume's pieces, its photos stay in mirrors. `add` warns of that
-  and still succeeds.
+  and still succeeds. A seal that meets a bad mirror checks all the others.
 - A drive's free space is the lesser of what its capacity and its file system leave. The catalog
   doesn't count against a capacity. Of drives with equal space, the emptiest is used.
 - A drive that fails a write gets no more in that run, and the work goes to the others.
-- `restore` never replaces a file. One that already has the photo's bytes counts as restored.
+- `restore` never replaces a file. One that already has the photo's bytes counts as restored. If
+  another restore is writing a file just then, that photo isn't restored.
 - `repair` rebuilds one piece at a time, so every volume with no margin gains one before any gains
-  two. Mirrored photos are in the same queue. It doesn't even out the drives' space. What it finds
-  no room for isn't tried again in that run, even if later work frees some.
+  two. Mirrored photos are in the same queue. What it has no room for is tried again after each
+  piece that it rebuilds. It never moves a sound piece, to make room or to even out the drives'
+  space.
 - A command that changes the pool, which includes `scrub`, is refused if more drives are missing or
   lack a catalog than there are parity pieces, or if the catalog can't be saved on one more drive than
   that. Retiring drives lifts this. Reading works with whatever drives there are.
 - A wedding's margin is also limited by how many drives have the newest catalog.
 - A retired drive is still read, is never written to and adds no margin. `add-drive` takes it back.
+- `add-drive` always sets the capacity, so a drive that's named without one no longer has any.
 - Any change removes the files in a drive's parts folder that the catalog doesn't list there.
-- A drive that has changes which the newest catalog lacks, as after retiring the wrong drives, counts
-  as missing and is left alone. To get its photos, restore without the newer drives. To use it again
-  anyway, delete its catalog file.
+- A drive that has changes which the newest catalog lacks, as after retiring the wrong drives,
+  counts as missing and is left alone. To get its photos, restore without the newer drives. To use
+  it again anyway, delete its catalog file. Every command warns of such photos, and a restore that's
+  asked for one fails.
+- A drive whose catalog can't be read is left alone too, until it can be or the file is deleted.
 - The first release's pools are still read, but that release refuses a pool that a later one has
   changed.
-- A drive is known by its folder's name, so it has to be mounted under the same one each time.
+- A drive is known by its folder's name, so it has to be mounted under the same one each time. If an
+  earlier disk of that name comes back with other pieces, they count as damaged.

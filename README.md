@@ -61,11 +61,11 @@ Reading with pieces lost:
 Restoring:
 - A restore writes files in just one way, each under its photo's name, and a save only succeeds if
   its bytes have the photo's SHA-256 digest. That's checked on every save, and the proof is that the
-  check can't be skipped. That the bytes which are hashed are the ones written, and that a failed
-  save leaves no file, are only tested.
+  check can't be skipped. That the bytes which are hashed are the ones written, that a failed save
+  leaves no file, and that no file is replaced are only tested.
 - A restore only succeeds if every photo that was asked for was saved in that way, or was already
-  there. Hashing a file that's already there, and turning the result into an exit code, are only
-  tested.
+  there, and none is among those that only an older catalog was found to list. Finding those,
+  hashing a file that's already there, and turning the result into an exit code are only tested.
 
 Sealing:
 - A volume only replaces mirrors in the catalog after its verification has passed, and only the
@@ -79,7 +79,8 @@ Sealing:
 
 Repair:
 - Each time, repair works on a volume or mirrored photo that then has the least margin in the whole
-  catalog, apart from those that it has already found no room for, or too little left of.
+  catalog, apart from those that it has found too little left of, or no room for since it last saved
+  the catalog.
 - Without `--limit`, it tries everything that's short of its full margin, and it only succeeds if
   nothing still is. That it gives up only when it has to, and that it ends, are only tested.
 - The catalog only counts on a rebuilt part after a check of it on its new drive has passed. For a
@@ -89,14 +90,15 @@ The report:
 - Every wedding has a row, whose figure is the least margin of what holds its photos, or of the
   catalog's copies. Whichever drives fail, if they're no more than that, a copy of the catalog is
   left, and enough parts of each photo that aren't known to be damaged.
-- Listing the drives' files, counting the catalog's copies, marking what a scrub finds and lining up
-  the table are only tested.
+- Listing the drives' files, counting the catalog's copies, marking what a scrub finds or what an
+  earlier disk holds, and lining up the table are only tested.
 
 Saving:
 - Drives are only tidied after more saves of the catalog have succeeded than there are parity
   pieces, or as many as there are drives in service. That each save is a whole copy, on a drive of
   its own, is only tested.
-- Tidying removes no file that the catalog expects there.
+- Tidying removes no file that the catalog expects there, and tries to remove every other that it
+  has listed.
 
 ### Only tested
 
@@ -108,7 +110,10 @@ Saving:
 - That the parts work together. Generated histories have two weddings, 1 to 3 data and 1 to 3 parity
   pieces, and drives that rot, fill up, go missing, are retired and are added. Every photo has to
   restore after each step, and the report has to match a count of the exact parts on the drives.
+- That drives which were used apart keep their photos, and that a restore says if it leaves any out.
+- That `add` names every file on a card that it doesn't store.
 - That two commands at once take turns, and that a drive which comes back catches up.
+- That thousands of waiting photos, or a drive of rotten mirrors, don't multiply the work.
 
 ## The code
 
