@@ -60,6 +60,7 @@ pub fn verify(root: Path, layout: Layout, volume: Item) -> Bool {
 
   var reader = Reader.new(root, layout, volume)
   for row in 0..layout.rows() {
+    // The rows so far have been read from every piece.
     invariant every done in 0..row {
       every piece in 0..pieces { Reader.block(_, piece, done) returned some(_) }
     }

@@ -34,7 +34,6 @@ proof fn splits_fraction(p: u8, q: u8, j: u8, k: u8, x: u8) {
   (over_p, over_q) = (gf256.reciprocal(p ^ j), gf256.reciprocal(q ^ j))
   over_both = multiply(over_p, multiply(over_q, x))
   swaps_factors(over_p, j ^ k, multiply(over_q, x))
-  swaps_factors(over_p, over_q, x)
   undoes_division(p ^ j, multiply(over_q, x))
   undoes_division(q ^ j, multiply(over_p, x))
   expands(p, q, j, k, over_both)
