@@ -1,20 +1,9 @@
 # Notes
 
 ## Open questions
-- **Is an unplugged drive a lost drive?** The spec doesn't say. It counts as lost while it's away,
-  so `repair` rebuilds its pieces elsewhere. Nothing is rebuilt until someone runs `repair`.
-- **How many mirrors does a new photo get?** One more than there are parity pieces, so that it
-  survives as many failures before its volume is sealed as after.
-- **Can a photo be replaced or deleted?** The spec has neither, so no.
-- **Does verifying a volume have to reach the disk?** Its pieces are synced and then read back, but
-  the system answers from its cache, so a drive that stores the wrong bytes isn't found until a
-  later `scrub`. Stet can't bypass the cache. It would take a library in C, or leave to run `dd`.
 - **Should `restore` and `report` fail if the catalog may be out of date?** With more drives missing
   than there are parity pieces, they warn, but can exit with 0 though newer photos are left out.
   Failing would also fail the many restores that are complete.
-- **May a drive be told that it's retired?** It isn't, since it's never written to. So enough
-  retired drives, plugged in without the others, pass for the pool and accept changes. No photo is
-  erased, but the pool is then split, and no command joins the two catalogs.
 - **Should a drive with a damaged catalog be taken back unasked?** It is, and is tidied. If it's
   really from another pool that has a drive of that name, its parts are lost to that pool.
 
@@ -31,6 +20,8 @@
 - A pool's pieces, volume size and block size are fixed by `init`, which needs a drive for each piece.
 - A photo is named by its file, or by its path below the folder that was added. Only its bytes are
   kept, and not its times or permissions. Links and pipes in a folder are reported and left out.
+- A new photo has one more mirror than there are parity pieces.
+- Photos aren't replaced or deleted.
 - Adding the same photo again does nothing, unless the pool has lost it, and then it's stored again.
   A different photo with that name is refused, and the rest are still added. `add` doesn't look for
   silent damage, but if its own seal finds one of its photos lost, that counts as not stored.
@@ -38,11 +29,15 @@
   may share a volume.
 - If too few drives have room for a volume's pieces, its photos stay in mirrors. `add` warns of that
   and still succeeds. A seal that meets a bad mirror checks all the others.
+- Verifying a volume may be answered from the system's cache. The program has no C, and runs no
+  other program.
 - A drive's free space is the lesser of what its capacity and its file system leave. The catalog
   doesn't count against a capacity. Of drives with equal space, the emptiest is used.
 - A drive that fails a write gets no more in that run, and the work goes to the others.
 - `restore` never replaces a file. One that already has the photo's bytes counts as restored. If
   another restore is writing a file just then, that photo isn't restored.
+- An unplugged drive counts as lost while it's away, so `repair` rebuilds its pieces elsewhere.
+  Nothing is rebuilt until someone runs `repair`.
 - `repair` rebuilds one piece at a time, so every volume with no margin gains one before any gains
   two. Mirrored photos are in the same queue. What it has no room for is tried again after each
   piece that it rebuilds. It never moves a sound piece, to make room or to even out the drives'

@@ -34,6 +34,11 @@ catalog, so the drives are all that you need. This example expects some photos i
 and repair now and then. `stripes pool init --help` lists the settings. For a drive that's a link to
 somewhere else, set STRIPES_DRIVES to the folder that it leads into.
 
+**Don't use retired drives without the rest of the pool.** A retired drive is never written to, so it
+doesn't know that it's retired. Enough of them, plugged in alone, pass for the pool. A restore from
+them can then leave out newer photos with no warning, and a change splits the pool in two, which no
+command joins again.
+
 The exit code is 0 if the command did all its work, 2 for a bad command line, and otherwise 1.
 `report` also exits with 1 if a wedding is short of its full margin, and `scrub` if it finds damage
 or a missing drive.
