@@ -7,7 +7,7 @@ import server/scenarios {
 import ./apart
 import ./helpers {
   catalog_path, damage, expect_restores, plug_in, holders, make_folder, move, ok, outlook,
-  part_path, parts_on, photo, refused, shoot, start_pool, stripes, unplug,
+  part_path, parts_on, photo, refused, shoot, start_pool, strange_warning, stripes, unplug,
 }
 import ./history { History, Shape, Steps }
 
@@ -673,6 +673,35 @@ test "whatever fails, a drive that was used apart keeps its catalog and its phot
     _ = simulate(() => stripes("scrub"))
     expect read_file_bytes(catalog_path("d")) == was
     expect parts_on("d") == ["mirror-000001"]
+  })
+}
+
+// Plugs in another pool's a, with a byte of its catalog rotted, in place of this pool's.
+fn plug_in_strange_a() {
+  start_pool("a b c d")
+  shoot("kim", [120, 7])
+  _ = ok("add kim kim")
+  move("p", "second")
+  start_pool("a b c d")
+  unplug("a")
+  move("second/a", "p/a")
+  damage(catalog_path("a"), 30)
+}
+
+test "another pool's drive isn't cleared because its catalog has rotted" with scenarios {
+  scene(() => {
+    plug_in_strange_a()
+    result = stripes("scrub")
+    expect parts_on("a") == ["mirror-000002", "volume-000001"]
+    expect result.exit_code == 1 and result.stderr.starts_with(strange_warning("a"))
+
+    expect stripes("add-drive a") == CommandResult {
+      stdout: "drive a is in service\n",
+      stderr: "stripes: drive a has no sound copy of the catalog\n",
+    }
+
+    expect parts_on("a").is_empty()
+    _ = ok("scrub")
   })
 }
 
