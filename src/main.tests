@@ -10,6 +10,7 @@ import ./helpers {
   part_path, parts_on, photo, refused, shoot, start_pool, strange_warning, stripes, unplug,
 }
 import ./history { History, Shape, Steps }
+import ./strange
 
 fn scene(body: fn()) { scenarios.run(main, autostart: false, body) }
 
@@ -702,6 +703,27 @@ test "another pool's drive isn't cleared because its catalog has rotted" with sc
 
     expect parts_on("a").is_empty()
     _ = ok("scrub")
+  })
+}
+
+test "whatever a drive without a catalog holds, it's only taken back unasked if that's listed" (
+  drive: strange.DriveLetter,
+  loss: strange.Loss,
+  edits: strange.Edits,
+  commands: strange.Commands,
+  is_retired: Bool,
+) with scenarios {
+  set_time_limit(300s)
+  scene(() => strange.expect_only_ours_is_taken(drive.name, loss, edits, commands, is_retired))
+}
+
+test "whatever fails, another pool's drive isn't changed" with scenarios {
+  set_time_limit(300s)
+  scene(() => {
+    plug_in_strange_a()
+    was = strange.contents("a")
+    _ = simulate(() => stripes("scrub"))
+    expect strange.contents("a") == was
   })
 }
 
