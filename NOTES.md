@@ -4,8 +4,6 @@
 - **Should `restore` and `report` fail if the catalog may be out of date?** With more drives missing
   than there are parity pieces, they warn, but can exit with 0 though newer photos are left out.
   Failing would also fail the many restores that are complete.
-- **Should a drive with a damaged catalog be taken back unasked?** It is, and is tidied. If it's
-  really from another pool that has a drive of that name, its parts are lost to that pool.
 
 ## Rules that must always hold
 1. No drive holds two pieces of the same volume, or two mirrors of the same photo.
@@ -15,6 +13,8 @@
 5. Repair begins with the volumes that have the least margin.
 6. If the report says that a wedding survives N more failures, any N drives can fail.
 7. A crash or a power cut never costs me a photo that was stored, whatever the clock says.
+8. A drive that has no sound catalog, and holds parts that this pool doesn't list there, is never
+   changed until I name it to `add-drive`.
 
 ## Other rules
 - A pool's pieces, volume size and block size are fixed by `init`, which needs a drive for each piece.
@@ -48,12 +48,20 @@
 - A wedding's margin is also limited by how many drives have the newest catalog.
 - A retired drive is still read, is never written to and adds no margin. `add-drive` takes it back.
 - `add-drive` always sets the capacity, so a drive that's named without one no longer has any.
-- Any change removes the files in a drive's parts folder that the catalog doesn't list there.
+- Any change removes the files that the catalog doesn't list there from the parts folder of each
+  drive that's in service and doesn't count as missing. A file with a listed name and the wrong size
+  stays until `repair` has rebuilt that part.
+- Drafts, and files that aren't named like a mirror or a piece, don't keep a drive without a catalog
+  from being taken back. A blank drive is one whose parts folder is empty. An empty mount point has
+  no such folder, so it's missing until `add-drive` names it.
+- A drive that's being taken back by `add-drive` doesn't count as missing, but others that are left
+  alone do. If they're too many, retire them, and then take back each.
 - A drive that has changes which the newest catalog lacks, as after retiring the wrong drives,
   counts as missing and is left alone. To get its photos, restore without the newer drives. To use
-  it again anyway, delete its catalog file. Every command warns of such photos, and a restore that's
-  asked for one fails.
-- A drive whose catalog can't be read is left alone too, until it can be or the file is deleted.
+  it again anyway, delete its catalog file and run `add-drive`. Every command warns of such photos,
+  and a restore that's asked for one fails.
+- A drive whose catalog can't be read is left alone too, even by `add-drive`, until it can be or the
+  file is deleted.
 - The first release's pools are still read, but that release refuses a pool that a later one has
   changed.
 - A drive is known by its folder's name, so it has to be mounted under the same one each time. If an

@@ -34,6 +34,13 @@ catalog, so the drives are all that you need. This example expects some photos i
 and repair now and then. `stripes pool init --help` lists the settings. For a drive that's a link to
 somewhere else, set STRIPES_DRIVES to the folder that it leads into.
 
+A drive whose catalog is damaged or deleted could be another pool's. It's only taken back unasked if
+every mirror and piece on it is one that the newest catalog lists there, at that size, as on a blank
+one. Otherwise it's left alone: it counts as missing, restores still read it, and every command
+warns of it. `add-drive NAME` takes it back, and erases what isn't this pool's. **Names and sizes can
+match by chance.** If all of them do, another pool's drive is taken for this one's, and its parts
+can be erased or written over. Giving each pool's drives different names rules that out.
+
 **Don't use retired drives without the rest of the pool.** A retired drive is never written to, so it
 doesn't know that it's retired. Enough of them, plugged in alone, pass for the pool. A restore from
 them can then leave out newer photos with no warning, and a change splits the pool in two, which no

@@ -107,6 +107,11 @@ pub fn Item.needed(self, settings: Settings) -> Size {
 // All of an item's parts have one name, so a drive has no place for a second.
 pub fn Kind.file_name(self, number: Int) -> Text { "{@name}-{number.zero_pad(6)}" }
 
+// Whether it's the name of a mirror or a piece, in any pool. A draft's isn't.
+pub fn is_part_name(file: Str) -> Bool {
+  (file.starts_with("mirror-") or file.starts_with("volume-")) and not file.ends_with(".draft")
+}
+
 pub fn Item.file_name(self) -> Text { @kind.file_name(@number) }
 
 pub fn Item.size(self) -> Size { @photos.sum(photo => photo.size) }

@@ -706,6 +706,53 @@ test "another pool's drive isn't cleared because its catalog has rotted" with sc
   })
 }
 
+test "a drive that's left alone is still read, and can be taken back though it's needed"
+    with scenarios {
+  scene(() => {
+    for drive in ["a", "b"] { make_folder("p/{drive}") }
+    _ = ok("init --data 1 --parity 1 a b")
+    shoot("lee", [9])
+    _ = ok("add lee lee")
+    remove_file(catalog_path("a"))
+    write_file(part_path("a", "volume-000007"), "another pool's piece")
+    damage(part_path("b", "mirror-000001"), 0)
+    expect_restores("lee", [9])
+
+    expect stripes("scrub").stderr == strange_warning("a") + refused(too_many_missing).stderr
+    expect stripes("add-drive a").exit_code == 0
+    expect parts_on("a") == ["mirror-000001"]
+  })
+}
+
+test "taking one drive back doesn't touch another, even if it can't do without it" with scenarios {
+  scene(() => {
+    for drive in ["a", "b", "c"] { make_folder("p/{drive}") }
+    _ = ok("init --data 1 --parity 2 a b c")
+    for drive in ["b", "c"] {
+      remove_file(catalog_path(drive))
+      write_file(part_path(drive, "mirror-000001"), "another pool's photo")
+    }
+
+    expect stripes("add-drive b").stderr.ends_with(refused(too_many_missing).stderr)
+    expect stripes("retire b c").exit_code == 0
+    expect holders("mirror-000001", "a b c") == "b c"
+    _ = ok("add-drive b")
+    expect holders("mirror-000001", "a b c") == "c"
+  })
+}
+
+test "a drive that was used apart is taken back by deleting its catalog and naming it"
+    with scenarios {
+  scene(() => {
+    use_d_apart()
+    remove_file(catalog_path("d"))
+    expect stripes("scrub").stderr.starts_with(strange_warning("d"))
+    expect parts_on("d") == ["mirror-000001"]
+    expect stripes("add-drive d").exit_code == 0
+    expect parts_on("d").is_empty()
+  })
+}
+
 test "whatever a drive without a catalog holds, it's only taken back unasked if that's listed" (
   drive: strange.DriveLetter,
   loss: strange.Loss,

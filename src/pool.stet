@@ -18,6 +18,7 @@ pub type Pool {
   attached: Map<DriveName, Attached>,
   diverged: Set<DriveName> = Set(),
   unreadable: Map<DriveName, Text> = Map(),   // why a drive's catalog couldn't be read
+  taking_back: DriveName? = none,             // the drive that was named to add-drive
   pub readonly unlisted: Set<Photo> = Set(),  // the photos that only an older catalog lists
   pub readonly catalog_copies: Int = 0,       // how many drives have this version
   catalog_bytes: Int,
@@ -25,7 +26,7 @@ pub type Pool {
 }
 
 // Readers share the pool, and any other run waits for its turn.
-fn open(root: Path, is_read_only: Bool) -> Pool {
+fn open(root: Path, is_read_only: Bool, taking_back: DriveName? = none) -> Pool {
   lock = io.lock("{root}/", shared: is_read_only)
   var unreadable = Map<DriveName, Text>()
   versions = copies.read_versions(root, (name, cause) => unreadable[name] = cause.unquoted())
@@ -35,6 +36,7 @@ fn open(root: Path, is_read_only: Bool) -> Pool {
 
   var pool = Pool.new(root, lock, newest.catalog)
   pool.unreadable = unreadable
+  pool.taking_back = taking_back
   pool.catalog_copies = newest.drives.size
   if not is_read_only {
     pool.catalog.reserved = copies.first_version(versions, Clock.now())
@@ -85,12 +87,17 @@ pub fn open_to_read(root: Path) -> Pool {
 
 // The commit finishes whatever an earlier run left half done, so that nothing is built on a catalog
 // that only one drive has. `retiring` are drives that are given up, and so aren't waited for.
-pub fn open_to_change(root: Path, retiring: [DriveName] = []) -> Pool {
+// `taking_back` is a drive that may be tidied, even if it may be another pool's.
+pub fn open_to_change(
+  root: Path,
+  retiring: [DriveName] = [],
+  taking_back: DriveName? = none,
+) -> Pool {
   // The run's first version is announced before it's used. Or a crash could leave it on one drive,
   // unknown to later runs, and it could outrank their work when that drive came back.
   claim before Pool.commit(_) { Pool.save_catalog returned _ }
 
-  var pool = open(root, is_read_only: false)
+  var pool = open(root, is_read_only: false, taking_back)
   version = pool.catalog.version
   for name in retiring {
     edit retired = pool.catalog.drives.first_where(each => each.name == name)
@@ -123,8 +130,17 @@ pub fn Pool.new(root: Path, take lock: io.Lock, take catalog: Catalog) -> Pool {
 }
 
 // A drive that was used apart from the others is kept out, or a commit would sweep its photos away.
-// So is one that may have been.
+// So is one that may have been, or that may be another pool's.
 pub fn Pool.attach(edit self, name: Str, has_catalog: Bool) {
+  claim if fails { identical(self, old self) }
+  claim if succeeds and not has_catalog and @taking_back != name {
+    last drive.list_part_names(_, name) returned files and every file in files {
+      not catalog.is_part_name(file) or any item in @catalog.items {
+        item.file_name() == file and item.spread.uses_drive(name) and @has_file(name, item)
+      }
+    }
+  }
+
   if @diverged.has(name) {
     fail Refusal {
       message: "drive {name} has changes that the newest catalog lacks, so it's left alone",
@@ -135,7 +151,36 @@ pub fn Pool.attach(edit self, name: Str, has_catalog: Bool) {
     fail Refusal { message: "drive {name} is left alone, since its catalog can't be read: {why}" }
   }
 
-  @attached[name] = Attached { files: drive.list_parts(@root, name), has_catalog }
+  files = drive.list_parts(@root, name)
+  if not has_catalog and @taking_back != name and @holds_unlisted_parts(name, files) {
+    fail Refusal {
+      message: "drive {name} has no sound copy of the catalog, and holds mirrors or pieces that this pool doesn't list there, so it's left alone. `add-drive {name}` takes it back, and erases what isn't this pool's",
+    }
+  }
+
+  @attached[name] = Attached { files, has_catalog }
+}
+
+// This goes by the names that a sweep would see, since `sizes` lacks any that a damaged drive lists
+// but can't find.
+fn Pool.holds_unlisted_parts(self, name: Str, sizes: Map<Text, Int>) -> Bool {
+  var listed = Set<Text>()
+  for item in @catalog.items {
+    invariant every file in listed {
+      any each in @catalog.items {
+        each.file_name() == file
+          and each.spread.uses_drive(name)
+          and sizes.get(file) == part_size_of(each, @catalog.settings)
+      }
+    }
+
+    if item.spread.uses_drive(name) and sizes.get(item.file_name()) == @part_size(item) {
+      listed.add(item.file_name())
+    }
+  }
+
+  drive.list_part_names(@root, name)
+    .any(file => catalog.is_part_name(file) and not listed.has(file))
 }
 
 pub fn Pool.is_attached(self, name: Str) -> Bool { @attached.has(name) }

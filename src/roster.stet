@@ -46,10 +46,10 @@ pub fn init(root: Path, settings: Settings, drives: [Drive]) {
   )
 }
 
-// This also takes a blank drive in place of one with the same name, puts a retired one back in
-// service, or changes a capacity.
+// This also takes a blank drive in place of one with the same name, takes back one that's retired
+// or was left alone for want of a catalog, or changes a capacity.
 pub fn add_drive(root: Path, added: Drive) {
-  var opened = pool.open_to_change(root)
+  var opened = pool.open_to_change(root, taking_back: added.name)
   known = opened.catalog.drives.find_where(each => each.name == added.name)
   drive.prepare(root, added.name, is_new: known is none)
   opened.attach(added.name, has_catalog: false)
