@@ -17,6 +17,8 @@ pub fn refused(message: Str) -> CommandResult {
   CommandResult { exit_code: 1, stderr: "stripes: {message}\n" }
 }
 
+pub const out_of_date = "so many drives are missing that the catalog may be out of date"
+
 pub fn strange_warning(drive: Str) -> Text {
   "stripes: drive {drive} has no sound copy of the catalog, and holds mirrors or pieces that this pool doesn't list there, so it's left alone. `add-drive {drive}` takes it back, and erases what isn't this pool's\n"
 }

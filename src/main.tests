@@ -6,8 +6,8 @@ import server/scenarios {
 }
 import ./apart
 import ./helpers {
-  catalog_path, damage, expect_restores, plug_in, holders, make_folder, move, ok, outlook,
-  part_path, parts_on, photo, refused, shoot, start_pool, strange_warning, stripes, unplug,
+  catalog_path, damage, expect_restores, plug_in, holders, make_folder, move, ok, out_of_date,
+  outlook, part_path, parts_on, photo, refused, shoot, start_pool, strange_warning, stripes, unplug,
 }
 import ./history { History, Shape, Steps }
 import ./strange
@@ -599,6 +599,47 @@ test "drives that were away catch up, and can't change the pool by themselves" w
     }
 
     expect_restores("lee", [9])
+  })
+}
+
+test "half a wedding from a catalog that's out of date isn't called complete" with scenarios {
+  scene(() => {
+    for drive in ["a", "b", "c"] { make_folder("p/{drive}") }
+    _ = ok("init --data 1 --parity 1 a=900 b=800 c=700")
+    shoot("lee", [9, 9])
+    _ = ok("add lee lee/0.jpg")
+    unplug("a")
+    _ = ok("add lee lee/1.jpg")
+    plug_in("a")
+    for drive in ["b", "c"] { unplug(drive) }
+
+    doubted = refused(out_of_date)
+    expect stripes("restore lee --to out")
+      == CommandResult { ..doubted, stdout: "lee: 1 restored, 0 not restored\n" }
+    expect read_file_bytes("out/0.jpg") == photo("lee/0", 9)
+    expect stripes("list lee")
+      == CommandResult { ..doubted, stdout: "PHOTO  SIZE  KEPT IN\n0.jpg   9 B  mirrors\n" }
+    expect stripes("restore lee 0.jpg --to one")
+      == CommandResult { ..doubted, exit_code: 0, stdout: "lee: 1 restored, 0 not restored\n" }
+  })
+}
+
+test "the report doesn't give the all-clear from a catalog that may be out of date" with scenarios {
+  scene(() => {
+    for drive in ["a", "b", "c", "d"] { make_folder("p/{drive}") }
+    _ = ok("init --data 1 --parity 1 a=900 b=800 c=700 d=600")
+    shoot("lee", [9])
+    _ = ok("add lee lee")
+    for drive in ["c", "d"] { unplug(drive) }
+    expect stripes("report") == CommandResult {
+      ..refused(out_of_date),
+      stdout: """
+        WEDDING  PHOTOS  MIRRORED  SIZE  CAN SURVIVE
+        lee           1         1   9 B  1 more failure
+        missing drives: c, d
+
+        """,
+    }
   })
 }
 
