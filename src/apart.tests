@@ -1,7 +1,7 @@
 // Histories in which any of the drives may be used without the others, and the rest retired, as by
 // someone who takes drives that are only elsewhere to be lost.
 import server/scenarios { main_host, move_clock, read_file_bytes }
-import ./helpers { make_folder, ok, photo, plug_in, shoot, stripes, unplug }
+import ./helpers { make_folder, ok, out_of_date, photo, plug_in, shoot, stripes, unplug }
 
 // The pool starts with the first four.
 const drives: List<Text> = ["a", "b", "c", "d", "e"]
@@ -75,4 +75,38 @@ pub fn expect_nothing_hidden(sessions: Sessions) {
   }
 
   expect stored.all(is_restored)
+}
+
+pub type Parity = Int where 1 <= it <= 3
+
+pub type Choices = List<Choice> where it.size <= 4
+
+// Adds a photo with each choice of drives, and retires none. Then it reads with `reading` alone.
+// An answer about a whole wedding succeeds just if too few are away to hide a photo.
+pub fn expect_doubt_is_failure(parity: Parity, adding: Choices, reading: Choice) {
+  for drive in drives { make_folder("p/{drive}") }
+  _ = ok("init --data 1 --parity {parity} {drives.join(" ")}")
+  shoot("lee", List.filled(adding.size + 1, 9))
+  _ = ok("add lee lee/0.jpg")
+  var stored: List<Int> = [0]
+  for at, choice in adding {
+    with_only(choice, (_, _) => {
+      if stripes("add lee lee/{at + 1}.jpg").exit_code == 0 { stored.push(at + 1) }
+    })
+  }
+
+  with_only(reading, (_, away) => {
+    is_doubtful = away.size > parity
+    named = stripes("restore lee 0.jpg --to out")
+    expect (named.exit_code == 0) == is_restored(0)
+    for command in ["restore lee --to out", "list lee"] {
+      result = stripes(command)
+      expect result.exit_code == if is_doubtful { 1 } else { 0 }
+      expect result.stderr.contains(out_of_date) == is_doubtful
+    }
+
+    expect is_doubtful or stored.all(is_restored)
+    expect not is_doubtful or stripes("report").exit_code == 1
+    expect stripes("drives").exit_code == 0
+  })
 }

@@ -102,8 +102,22 @@ fn Init.settings(self) -> Settings {
   }
 }
 
+// Its answer would be wrong if the catalog lacked some photos.
+spec fn speaks_for_whole_wedding(command: Command) -> Bool {
+  match command {
+    :report | :list(_) => true
+    :restore(_, photos, _) => photos.is_empty()
+    :init(_, _) | :add(_, _) | :seal | :scrub | :repair(_) | :add_drive(_) | :retire(_) | :drives =>
+      false
+  }
+}
+
 // Returns false if the command has told the user of something that needs attention.
 fn run(root: Path, command: Command) -> Bool {
+  claim if succeeds and result and speaks_for_whole_wedding(command) {
+    any pool.open_to_read(_) returned opened { opened.has_newest_catalog() }
+  }
+
   match command {
     :init(drives, init) => {
       roster.init(root, init.settings(), drives.map(text => parse_drive(text)))

@@ -643,6 +643,15 @@ test "the report doesn't give the all-clear from a catalog that may be out of da
   })
 }
 
+test "whichever drives missed which photos, a whole wedding is only vouched for if it's known" (
+  parity: apart.Parity,
+  adding: apart.Choices,
+  reading: apart.Choice,
+) with scenarios {
+  set_time_limit(300s)
+  scene(() => apart.expect_doubt_is_failure(parity, adding, reading))
+}
+
 test "retiring the wrong drives by mistake erases nothing, and can be undone" with scenarios {
   scene(() => {
     start_pool("a b c d e f")

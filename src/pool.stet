@@ -120,7 +120,7 @@ pub fn open_to_change(
 
 // Every commit reaches one more drive than there are parity pieces. So unless that many copies are
 // unseen, the last commit is among those that were read.
-fn Pool.has_newest_catalog(self) -> Bool {
+pub fn Pool.has_newest_catalog(self) -> Bool {
   seen = @attached.count((_, attached) => attached.has_catalog)
   @catalog.drives_in_service() - seen <= @catalog.settings.code.parity
 }
