@@ -1,9 +1,7 @@
 # Notes
 
 ## Open questions
-- **Should `restore` and `report` fail if the catalog may be out of date?** With more drives missing
-  than there are parity pieces, they warn, but can exit with 0 though newer photos are left out.
-  Failing would also fail the many restores that are complete.
+None.
 
 ## Rules that must always hold
 1. No drive holds two pieces of the same volume, or two mirrors of the same photo.
@@ -15,6 +13,8 @@
 7. A crash or a power cut never costs me a photo that was stored, whatever the clock says.
 8. A drive that has no sound catalog, and holds parts that this pool doesn't list there, is never
    changed until I name it to `add-drive`.
+9. A restore of a whole wedding never exits with 0 while so many drives are missing that the catalog
+   may be out of date.
 
 ## Other rules
 - A pool's pieces, volume size and block size are fixed by `init`, which needs a drive for each piece.

@@ -48,7 +48,9 @@ command joins again.
 
 The exit code is 0 if the command did all its work, 2 for a bad command line, and otherwise 1.
 `report` also exits with 1 if a wedding is short of its full margin, and `scrub` if it finds damage
-or a missing drive.
+or a missing drive. If more drives are missing or lack a catalog than there are parity pieces, the
+catalog may be out of date. `report`, `list` and a `restore` of a whole wedding then do their work,
+warn and exit with 1, even if nothing turns out to be left out.
 
 ## What you can rely on
 

@@ -157,7 +157,11 @@ fn History.sizes(self, wedding: Wedding) -> List<Int> {
 }
 
 fn History.expect_photos(self, wedding: Wedding) {
-  if not @sizes(wedding).is_empty() { expect_restores(wedding.name, @sizes(wedding)) }
+  if @sizes(wedding).is_empty() { return }
+  unseen = @drives.count(
+    drive => not drive.is_retired and read_file_bytes(catalog_path(drive.name)) is none
+  )
+  expect_restores(wedding.name, @sizes(wedding), is_doubtful: unseen > @parity)
 }
 
 // A photo may only be refused for want of drives, or of room on them.

@@ -131,10 +131,7 @@ fn run(root: Path, command: Command) -> Bool {
     :scrub => scrubbing.scrub(pool.open_to_change(root))
     :repair(repair) => repairing.repair(pool.open_to_change(root), repair.limit)
     :report => report.print_weddings(pool.open_to_read(root))
-    :list(wedding) => {
-      report.print_photos(pool.open_to_read(root), wedding)
-      true
-    }
+    :list(wedding) => report.print_photos(pool.open_to_read(root), wedding)
     :add_drive(text) => {
       roster.add_drive(root, parse_drive(text))
       true

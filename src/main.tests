@@ -430,7 +430,7 @@ test "a lost drive is rebuilt on the others, and is cleared if it comes back" wi
     _ = ok("repair")
     expect outlook("lee") == "2 more failures"
     for drive in ["c", "d"] { unplug(drive) }
-    expect_restores("lee", sizes)
+    expect_restores("lee", sizes, is_doubtful: true)
 
     for drive in ["b", "c", "d"] { plug_in(drive) }
     expect not parts_on("b").is_empty()
@@ -1044,13 +1044,20 @@ test "whatever fails while a drive is added, nothing is lost, and it can then be
     result = simulate(() => stripes("add-drive {name}"))
     power_loss()
     unplug("b")
-    expect_restores("lee", [100])
+
+    // With a and b away, e is one too many if it's in service and its catalog never reached it.
+    is_e_listed = stripes("drives").stdout.contains("\ne ")
+    expect_restores(
+      "lee",
+      [100],
+      is_doubtful: is_e_listed and read_file_bytes(catalog_path("e")) is none,
+    )
 
     plug_in("b")
     if result.exit_code != 0 { expect stripes("add-drive {name}").exit_code == 0 }
     expect stripes("repair").exit_code == 0
     for drive in ["b", "c"] { unplug(drive) }
-    expect_restores("lee", [100])
+    expect_restores("lee", [100], is_doubtful: newcomer is :new)
   })
 }
 
@@ -1197,7 +1204,11 @@ test "drives that an earlier version wrote still restore" with scenarios {
       """)
     write_hex(part_path("a", "volume-000001"), "656667688c819fe053480bc36b0006f8b4b4582bc294")
     write_hex(part_path("b", "volume-000001"), "9d1369e10e186436304e30a568357afcbd0beec00b61")
-    expect stripes("restore lee --to out").exit_code == 0
+    expect stripes("restore lee 1 --to out").exit_code == 0
     expect read_file_bytes("out/1") == "abcdefghijk".bytes
+
+    // Only a has a catalog, so the wedding may have more.
+    whole = stripes("restore lee --to all")
+    expect (whole.exit_code, whole.stdout) == (1, "lee: 1 restored, 0 not restored\n")
   })
 }

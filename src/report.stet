@@ -32,7 +32,8 @@ pub fn print_drives(pool: Pool) {
   print_table(rows, [:left, :left, :right, :right])
 }
 
-pub fn print_photos(pool: Pool, wedding: Str) {
+// Returns true if the list is known to be complete.
+pub fn print_photos(pool: Pool, wedding: Str) -> Bool {
   var rows: List<List<Text>> = [["PHOTO", "SIZE", "KEPT IN"]]
   for item in pool.catalog.items {
     kept_in = if item.kind is :mirror { "mirrors" } else { item.title() }
@@ -45,6 +46,7 @@ pub fn print_photos(pool: Pool, wedding: Str) {
 
   rows[1..].sort()
   print_table(rows, [:left, :right, :left])
+  pool.has_newest_catalog()
 }
 
 // A wedding is as safe as the least safe of its photos, and no safer than the catalog that lists
@@ -153,7 +155,7 @@ spec fn is_true_row(pool: Pool, row: [Text]) -> Bool {
   }
 }
 
-// Lists the most endangered wedding first. Returns true if all have their full margin.
+// Lists the most endangered wedding first. Returns true if all are known to have their full margin.
 pub fn print_weddings(pool: Pool) -> Bool {
   // Every wedding has a row, and each row ends with the true figure of the wedding that it names.
   claim if succeeds { print_table.calls.size == 1 }
@@ -195,5 +197,6 @@ pub fn print_weddings(pool: Pool) -> Bool {
     )
   }
 
-  weddings.all((_, standing) => standing.margin == pool.catalog.settings.code.parity)
+  pool.has_newest_catalog()
+    and weddings.all((_, standing) => standing.margin == pool.catalog.settings.code.parity)
 }
