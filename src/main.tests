@@ -563,6 +563,15 @@ test "after two drives die, new ones take their place" with scenarios {
   })
 }
 
+test "a drive that's taken back keeps its capacity, and says so" with scenarios {
+  scene(() => {
+    start_pool("a=900 b=800 c=500 d=4M")
+    expect ok("add-drive c") == "drive c is in service, with its capacity of 500 B\n"
+    expect ok("drives").contains("c      ok      0 B   500 B\n")
+    expect ok("add-drive d") == "drive d is in service, with its capacity of 4.0 MB\n"
+  })
+}
+
 test "a retired drive adds no margin, but a repair still reads it" with scenarios {
   scene(() => {
     start_pool("a b c d")
