@@ -5,6 +5,7 @@ import server/scenarios {
   read_file_bytes, remove_file, write_file,
 }
 import ./apart
+import ./capacities
 import ./helpers {
   catalog_path, damage, expect_restores, plug_in, holders, make_folder, move, ok, out_of_date,
   outlook, part_path, parts_on, photo, refused, shoot, start_pool, strange_warning, stripes, unplug,
@@ -570,6 +571,14 @@ test "a drive that's taken back keeps its capacity, and says so" with scenarios 
     expect ok("drives").contains("c      ok      0 B   500 B\n")
     expect ok("add-drive d") == "drive d is in service, with its capacity of 4.0 MB\n"
   })
+}
+
+test "whatever becomes of a drive, its capacity is the last that it was given" (
+  first: capacities.Given,
+  steps: capacities.Steps,
+) with scenarios {
+  set_time_limit(300s)
+  scene(() => capacities.expect_only_given_changes(first, steps))
 }
 
 test "a retired drive adds no margin, but a repair still reads it" with scenarios {
