@@ -15,6 +15,7 @@ None.
    changed until I name it to `add-drive`.
 9. A restore of a whole wedding never exits with 0 while so many drives are missing that the catalog
    may be out of date.
+10. A drive's capacity changes only when I give a new one.
 
 ## Other rules
 - A pool's pieces, volume size and block size are fixed by `init`, which needs a drive for each piece.
@@ -47,7 +48,6 @@ None.
   that. Retiring drives lifts this. Reading works with whatever drives there are.
 - A wedding's margin is also limited by how many drives have the newest catalog.
 - A retired drive is still read, is never written to and adds no margin. `add-drive` takes it back.
-- `add-drive` always sets the capacity, so a drive that's named without one no longer has any.
 - Any change removes the files that the catalog doesn't list there from the parts folder of each
   drive that's in service and doesn't count as missing. A file with a listed name and the wrong size
   stays until `repair` has rebuilt that part.

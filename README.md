@@ -34,6 +34,10 @@ catalog, so the drives are all that you need. This example expects some photos i
 and repair now and then. `stripes pool init --help` lists the settings. For a drive that's a link to
 somewhere else, set STRIPES_DRIVES to the folder that it leads into.
 
+`add-drive NAME` keeps any capacity that the pool has for that name, and says so, whether the drive is
+in service, missing or retired. `NAME=CAPACITY` sets a new one, and `NAME=none`, there or in `init`,
+means no capacity.
+
 A drive whose catalog is damaged or deleted could be another pool's. It's only taken back unasked if
 every mirror and piece on it is one that the newest catalog lists there, at that size, as on a blank
 one. Otherwise it's left alone: it counts as missing, restores still read it, and every command

@@ -53,7 +53,7 @@ type Command =
   | repair(Repair)  // rebuild what is missing or damaged, the most endangered first
   | report  // show how many more failures each wedding can survive
   | list(wedding: Wedding)  // list a wedding's photos
-  | add_drive(drive: Text)  // put a drive in service: NAME, or NAME=CAPACITY
+  | add_drive(drive: Text)  // put a drive in service: NAME, NAME=CAPACITY or NAME=none
   | retire(drives: Names)  // stop counting on drives that are gone or failing
   | drives  // list the drives and their space
 
@@ -91,7 +91,10 @@ fn parse_size(text: Str) -> ByteCount {
 
 fn parse_drive(text: Str) -> Drive {
   (name, capacity) = text.cut('=')
-  Drive { name, capacity: if capacity is some(size) { parse_size(size) } else { none } }
+  Drive {
+    name,
+    capacity: if capacity is some(size) and size != "none" { parse_size(size) } else { none },
+  }
 }
 
 fn Init.settings(self) -> Settings {
@@ -133,7 +136,7 @@ fn run(root: Path, command: Command) -> Bool {
     :report => report.print_weddings(pool.open_to_read(root))
     :list(wedding) => report.print_photos(pool.open_to_read(root), wedding)
     :add_drive(text) => {
-      roster.add_drive(root, parse_drive(text))
+      roster.add_drive(root, parse_drive(text), keeps_capacity: not text.has('='))
       true
     }
     :retire(drives) => {

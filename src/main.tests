@@ -43,7 +43,10 @@ test "init refuses what it can't use" with scenarios {
     expect stripes("init --data 1 a b a") == refused("a drive is named twice")
     expect stripes("init --data 1 a b ../c")
       == refused("there's no folder called ../c in the pool's folder")
-    for bad in ["--data 0", "--parity 0", "--data 255", "--volume-size 0", "d=big"] {
+    for bad in [
+      "--data 0", "--parity 0", "--data 255", "--volume-size 0", "--volume-size none", "d=big",
+      "d=",
+    ] {
       expect stripes("init {bad} a b c").exit_code == 2
     }
 
@@ -508,7 +511,7 @@ test "the room that a repair frees goes to the volume with the least margin" wit
     for number, left_out in ["a", "e", "a"] {
       _ = ok("add-drive {left_out}=1")
       _ = ok("add lee lee/{number}.jpg")
-      _ = ok("add-drive {left_out}")
+      _ = ok("add-drive {left_out}=none")
     }
 
     // Volumes 1 and 3 can only go to a, which is full until volume 2 has moved its piece to e.
@@ -668,6 +671,50 @@ test "whichever drives missed which photos, a whole wedding is only vouched for 
 ) with scenarios {
   set_time_limit(300s)
   scene(() => apart.expect_doubt_is_failure(parity, adding, reading))
+}
+
+test "a strange drive, a kept capacity and a doubtful catalog meet in one pool" with scenarios {
+  scene(() => {
+    for drive in ["a", "b", "c", "d"] { write_file("p/{drive}/label", drive) }
+    write_file("card/1.jpg", "the rings\n")
+    write_file("card/2.jpg", "the first dance\n")
+    _ = ok("init --data 1 --parity 1 a=900 b=800 c=500 d=400")
+    expect ok("add Lee card") == "Lee: 2 added, 0 already stored, 0 not stored\n"
+
+    write_file(catalog_path("d"), "rot\n")
+    write_file(part_path("d", "volume-000007"), "another pool's piece\n")
+    expect stripes("add-drive c") == CommandResult {
+      stdout: "drive c is in service, with its capacity of 500 B\n",
+      stderr: strange_warning("d"),
+    }
+
+    expect stripes("drives") == CommandResult {
+      stdout: """
+        DRIVE  STATE    USED   FREE
+        a      ok       26 B  874 B
+        b      ok       26 B  774 B
+        c      ok        0 B  500 B
+        d      missing     -      -
+
+        """,
+      stderr: strange_warning("d"),
+    }
+
+    taken = stripes("add-drive d=none")
+    expect (taken.exit_code, taken.stdout) == (0, "drive d is in service\n")
+
+    for drive in ["c", "d"] { write_file(catalog_path(drive), "rot\n") }
+    standings = "WEDDING  PHOTOS  MIRRORED  SIZE  CAN SURVIVE\nLee           2         2  26 B  1 more failure\n"
+    for (command, exit_code, stdout) in [
+      ("report", 1, standings),
+      ("restore Lee --to all", 1, "Lee: 2 restored, 0 not restored\n"),
+      ("restore Lee 2.jpg --to one", 0, "Lee: 1 restored, 0 not restored\n"),
+    ] {
+      result = stripes(command)
+      expect (result.exit_code, result.stdout) == (exit_code, stdout)
+      expect result.stderr.contains(out_of_date)
+    }
+  })
 }
 
 test "retiring the wrong drives by mistake erases nothing, and can be undone" with scenarios {

@@ -1,9 +1,9 @@
 // The commands that choose a pool's drives.
 import io
-import ./catalog { Catalog, Drive, Settings }
+import ./catalog { ByteCount, Catalog, Drive, Settings }
 import ./copies
 import ./drive
-import ./messages { Refusal, say }
+import ./messages { Refusal, say, size_text }
 import ./pool { Pool }
 
 pub fn init(root: Path, settings: Settings, drives: [Drive]) {
@@ -48,19 +48,23 @@ pub fn init(root: Path, settings: Settings, drives: [Drive]) {
 
 // This also takes a blank drive in place of one with the same name, takes back one that's retired
 // or was left alone for want of a catalog, or changes a capacity.
-pub fn add_drive(root: Path, added: Drive) {
+// With `keeps_capacity`, any that the pool has for that name stays.
+pub fn add_drive(root: Path, added: Drive, keeps_capacity: Bool) {
   var opened = pool.open_to_change(root, taking_back: added.name)
   known = opened.catalog.drives.find_where(each => each.name == added.name)
   drive.prepare(root, added.name, is_new: known is none)
   opened.attach(added.name, has_catalog: false)
+  var kept: ByteCount? = none
   if known is some(at) {
-    opened.catalog.drives[at] = added
+    if keeps_capacity { kept = opened.catalog.drives[at].capacity }
+    opened.catalog.drives[at] = Drive { ..added, capacity: kept else added.capacity }
   } else {
     opened.catalog.drives.push(added)
   }
 
   opened.commit()
-  say("drive {added.name} is in service")
+  ending = kept.map(bytes => ", with its capacity of {size_text(bytes)}") else ""
+  say("drive {added.name} is in service{ending}")
 }
 
 // Nothing on a retired drive is removed, so a repair can still read it if it's plugged in.
