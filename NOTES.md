@@ -1,7 +1,10 @@
 # Notes
 
 ## Open questions
-None.
+- **Should the pool tell a replaced disk from the one that took its name?** It can't today. If the
+  earlier disk is plugged in, that name doesn't count as missing. So with as many other drives away
+  as there are parity pieces, a restore can leave out newer photos with no warning and exit with 0,
+  against the aim of rule 9. README.md warns of it. Telling them apart needs a new saved field.
 
 ## Rules that must always hold
 1. No drive holds two pieces of the same volume, or two mirrors of the same photo.
@@ -56,6 +59,7 @@ None.
   no such folder, so it's missing until `add-drive` names it.
 - A drive that's being taken back by `add-drive` doesn't count as missing, but others that are left
   alone do. If they're too many, retire them, and then take back each.
+- `init` doesn't warn of a drive that's left alone, but refuses any folder that holds parts.
 - A drive that has changes which the newest catalog lacks, as after retiring the wrong drives,
   counts as missing and is left alone. To get its photos, restore without the newer drives. To use
   it again anyway, delete its catalog file and run `add-drive`. Every command warns of such photos,

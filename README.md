@@ -48,7 +48,8 @@ can be erased or written over. Giving each pool's drives different names rules t
 **Don't use retired drives without the rest of the pool.** A retired drive is never written to, so it
 doesn't know that it's retired. Enough of them, plugged in alone, pass for the pool. A restore from
 them can then leave out newer photos with no warning, and a change splits the pool in two, which no
-command joins again.
+command joins again. Nor should a disk be plugged in once another has taken its name. It passes for
+that one, so a restore may miss that the catalog is out of date.
 
 The exit code is 0 if the command did all its work, 2 for a bad command line, and otherwise 1.
 `report` also exits with 1 if a wedding is short of its full margin, and `scrub` if it finds damage
@@ -84,6 +85,8 @@ Restoring:
 - A restore only succeeds if every photo that was asked for was saved in that way, or was already
   there, and none is among those that only an older catalog was found to list. Finding those,
   hashing a file that's already there, and turning the result into an exit code are only tested.
+- A restore of a whole wedding, `list` and `report` only succeed if the pool has judged that its
+  catalog can't be out of date. That judgment, which counts the drives with a catalog, is only tested.
 
 Sealing:
 - A volume only replaces mirrors in the catalog after its verification has passed, and only the
@@ -117,6 +120,9 @@ Saving:
   its own, is only tested.
 - Tidying removes no file that the catalog expects there, and tries to remove every other that it
   has listed.
+- Apart from the one that's named to `add-drive`, a drive that's found without a sound catalog is
+  only let in if the catalog lists each mirror and piece on it there, at that size. Telling those
+  from other files, and that nothing changes on a drive that isn't let in, are only tested.
 
 ### Only tested
 
@@ -129,6 +135,8 @@ Saving:
   pieces, and drives that rot, fill up, go missing, are retired and are added. Every photo has to
   restore after each step, and the report has to match a count of the exact parts on the drives.
 - That drives which were used apart keep their photos, and that a restore says if it leaves any out.
+- That a drive without a catalog is taken back if all that it holds is listed.
+- That a drive's capacity is always the last that it was given.
 - That `add` names every file on a card that it doesn't store.
 - That two commands at once take turns, and that a drive which comes back catches up.
 - That thousands of waiting photos, or a drive of rotten mirrors, don't multiply the work.
