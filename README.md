@@ -121,8 +121,9 @@ Saving:
 - Tidying removes no file that the catalog expects there, and tries to remove every other that it
   has listed.
 - Apart from the one that's named to `add-drive`, a drive that's found without a sound catalog is
-  only let in if the catalog lists each mirror and piece on it there, at that size. Telling those
-  from other files, and that nothing changes on a drive that isn't let in, are only tested.
+  only let in if the catalog lists each mirror and piece on it there, at that size. Finding which
+  drives those are, telling parts from other files, and that nothing changes on a drive that isn't
+  let in are only tested.
 
 ### Only tested
 
