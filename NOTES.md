@@ -1,10 +1,7 @@
 # Notes
 
 ## Open questions
-- **Should the pool tell a replaced disk from the one that took its name?** It can't today. If the
-  earlier disk is plugged in, that name doesn't count as missing. So with as many other drives away
-  as there are parity pieces, a restore can leave out newer photos with no warning and exit with 0,
-  against the aim of rule 9. README.md warns of it. Telling them apart needs a new saved field.
+None.
 
 ## Rules that must always hold
 1. No drive holds two pieces of the same volume, or two mirrors of the same photo.
@@ -19,6 +16,10 @@
 9. A restore of a whole wedding never exits with 0 while so many drives are missing that the catalog
    may be out of date.
 10. A drive's capacity changes only when I give a new one.
+11. A part that's moved stays on its old drive until its copy has been read back and verified, crash
+    or no crash.
+12. `rebalance` never seals or moves anything while it could rebuild a part.
+13. The room line never counts a volume whose pieces wouldn't fit.
 
 ## Other rules
 - A pool's pieces, volume size and block size are fixed by `init`, which needs a drive for each piece.
@@ -41,11 +42,32 @@
 - `restore` never replaces a file. One that already has the photo's bytes counts as restored. If
   another restore is writing a file just then, that photo isn't restored.
 - An unplugged drive counts as lost while it's away, so `repair` rebuilds its pieces elsewhere.
-  Nothing is rebuilt until someone runs `repair`.
+  Nothing is rebuilt until someone runs `repair` or `rebalance`.
 - `repair` rebuilds one piece at a time, so every volume with no margin gains one before any gains
   two. Mirrored photos are in the same queue. What it has no room for is tried again after each
-  piece that it rebuilds. It never moves a sound piece, to make room or to even out the drives'
-  space.
+  piece that it rebuilds. Only `rebalance` moves a sound part, so `add`, `seal` and `repair` suggest
+  it, and another drive, when they lack room.
+- `rebalance` is refused, and changes nothing, if any drive in service counts as missing. Otherwise it
+  keeps taking the first step that's possible: rebuild a part, seal one full volume, move a part.
+- A part's target is the drive with the most free space, of those that hold no part of its volume or
+  photo. It's worth moving if the target has room for it, and would then still have more free space
+  than the part's own drive has now. A drive that's over its capacity has less than none.
+- The drive with the least free space that has such a part goes first, with ties in the order of
+  `drives`. Its largest such part is moved, with ties to whichever was sealed or added first.
+- No part moves twice in a run, though one that the run has rebuilt or sealed may move once. Empty
+  parts stay, as do the parts of anything that's short of its full margin.
+- A part that turns out to be damaged is marked and rebuilt, and isn't moved. A drive whose copy
+  doesn't read back gets no more in that run. Parts still move off a drive that gets no more.
+- `rebalance --limit N` only counts the moves that succeed. A run that's stopped keeps those that it
+  has printed.
+- `rebalance` doesn't try again what it has found to be beyond repair, and seals nothing more after a
+  volume whose pieces don't give its photos back. What lacked room is tried again after each step.
+- `rebalance` exits with 1 if anything is still short of its full margin, a full volume still waits in
+  mirrors, a drive is still over its capacity, or the limit left a move undone.
+- The room line ends `drives` and `rebalance`. It's the most volumes, of exactly the volume size, whose
+  pieces would all have places on the drives that are in service and not missing, even one that has
+  failed a write in that run. It counts no room on a drive whose free space is unknown, because it has
+  no capacity and its file system doesn't say. It stops at 9.2 EB, the largest size that can be shown.
 - A command that changes the pool, which includes `scrub`, is refused if more drives are missing or
   lack a catalog than there are parity pieces, or if the catalog can't be saved on one more drive than
   that. Retiring drives lifts this. Reading works with whatever drives there are.
@@ -69,4 +91,5 @@
 - The first release's pools are still read, but that release refuses a pool that a later one has
   changed.
 - A drive is known by its folder's name, so it has to be mounted under the same one each time. If an
-  earlier disk of that name comes back with other pieces, they count as damaged.
+  earlier disk of that name comes back with other pieces, they count as damaged. Otherwise it passes
+  for the one that took its name, which is a limit on rule 9 that README.md warns of.
