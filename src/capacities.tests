@@ -50,7 +50,8 @@ fn Event.befall(self, name: Str) {
 
 // The file system has megabytes free, so only a capacity is shown in bytes.
 fn shown_capacities() -> Map<Text, Int?> {
-  rows = ok("drives").lines()[1..].map(line => line.words().map(word => "{word}"))
+  lines = ok("drives").lines().map(line => line.words().map(word => "{word}"))
+  rows = lines[1..lines.size - 1]  // These are between the heading and the room line.
   Map.of(rows, row => (row[0], if row[5] == "B" { row[4].to_int() } else { none }))
 }
 

@@ -79,6 +79,14 @@ pub spec fn piece_file_size(settings: Settings, volume_size: Int) -> Int {
 
 pub fn Layout.file_size(self) -> Int { @bytes_per_piece() + @rows() * checksum_size }
 
+// Returns the size of each piece's file, for a volume of exactly the volume size.
+pub fn full_piece_size(settings: Settings) -> Int {
+  claim result == piece_file_size(settings, settings.volume_size) and result > 0
+
+  Settings { code, volume_size, block_size } = settings
+  Layout { code, block_size, volume_size, seed: 0 }.file_size()
+}
+
 // A piece's blocks and checksums neither overlap nor leave a gap, and they fill its file.
 pub proof fn blocks_fill_the_file(layout: Layout, row: Int) {
   require layout.has_row(row)

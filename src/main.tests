@@ -29,8 +29,22 @@ test "a pool is known from any one of its drives" with scenarios {
       b      missing     -       -
       c      missing     -       -
       d      ok        0 B  4.0 MB
+      room for 0 more volumes (0 B)
 
       """
+  })
+}
+
+test "drives ends with the room on those that are in service and not missing" with scenarios {
+  scene(() => {
+    start_pool("a=164 b=164 c=164 d=164 e=163 f=82 g=82")  // A full volume's pieces have 82 bytes.
+    expect ok("drives").ends_with("\nroom for 2 more volumes (200 B)\n")
+    _ = ok("add-drive e=164")
+    expect ok("drives").ends_with("\nroom for 3 more volumes (300 B)\n")
+    _ = ok("retire a")
+    expect ok("drives").ends_with("\nroom for 2 more volumes (200 B)\n")
+    for drive in ["b", "f"] { unplug(drive) }
+    expect ok("drives").ends_with("\nroom for 1 more volume (100 B)\n")
   })
 }
 
@@ -695,6 +709,7 @@ test "a strange drive, a kept capacity and a doubtful catalog meet in one pool" 
         b      ok       26 B  774 B
         c      ok        0 B  500 B
         d      missing     -      -
+        room for 0 more volumes (0 B)
 
         """,
       stderr: strange_warning("d"),

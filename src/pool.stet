@@ -5,7 +5,7 @@ import ./copies
 import ./drive
 import ./layout { Layout }
 import ./messages { Refusal, warn }
-import ./spread { DriveName, Room }
+import ./spread { DriveName, Room, unknown_space }
 
 // A drive that's in service and plugged in. After a failed write, it gets no more in this run.
 data Attached { files: Map<Text, Int>, has_catalog: Bool, is_writable: Bool = true }
@@ -209,8 +209,8 @@ pub fn Pool.rooms(self, replacing: Str? = none) -> List<Room> {
     }
 
     // The next catalog has to fit beside this one, or a full drive could never be cleared.
-    on_disk = available.map(bytes => bytes - 2 * @catalog_bytes - 1_000_000) else Int.max_value()
-    in_capacity = each.capacity.map(bytes => bytes - used) else Int.max_value()
+    on_disk = available.map(bytes => bytes - 2 * @catalog_bytes - 1_000_000) else unknown_space
+    in_capacity = each.capacity.map(bytes => bytes - used) else unknown_space
     rooms.push((used, Room { drive: each.name, free: min(on_disk, in_capacity) }))
   }
 

@@ -4,6 +4,7 @@ import unicode
 import ./catalog { Item, Photo }
 import ./messages { Refusal, say, size_text }
 import ./pool { Pool, failures_cost_one_each }
+import ./space
 import ./spread { DriveName }
 
 fn print_table(rows: [List<Text>], alignments: [unicode.Align]) {
@@ -30,6 +31,7 @@ pub fn print_drives(pool: Pool) {
   }
 
   print_table(rows, [:left, :left, :right, :right])
+  say(space.room_line(rooms, pool.catalog.settings))
 }
 
 // Returns true if the list is known to be complete.

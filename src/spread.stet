@@ -21,6 +21,9 @@ Spread is Equal
 // A drive that can be written to, and its free bytes.
 pub data Room { drive: DriveName, free: Int }
 
+// The free bytes of a drive that has no capacity, if its file system doesn't say.
+pub const unknown_space = Int.max_value()
+
 pub fn Spread.uses_drive(self, drive: Str) -> Bool { @homes.any(home => home.drive == drive) }
 
 // Chooses a drive for each of `count` parts of `size` bytes, by free space.
