@@ -53,8 +53,46 @@ spec fn is_current(waiting: [Patient], pool: Pool) -> Bool {
   }
 }
 
+// What a round of rebuilding came to. `lost` has the file names of the items that it found to be
+// beyond repair, and `waiting` counts the others that it left short of their full margin.
+pub data Round { rebuilt: Int, waiting: Int, lost: List<Text>, lacks_room: Bool }
+
 // Returns true if everything has its full margin again. `limit` is the most parts to rebuild.
 pub fn repair(take pool: Pool, limit: Size?) -> Bool {
+  // All of its work is one round, which passes nothing over.
+  claim never uses rebuild_one_part except [rebuild_parts]
+  claim rebuild_parts.calls.size <= 1
+  claim before rebuild_parts(_, _, given_up) { given_up.is_empty() }
+
+  // Only a limit leaves an item untried, and a success leaves none short of its full margin.
+  claim if succeeds {
+    last Pool.commit(done) returned _ and every position in 0..done.catalog.items.size {
+      (limit is not none or not needs_work(done, position))
+        and (not result or margin_at(done, position) >= done.catalog.settings.code.parity)
+    }
+  }
+
+  round = rebuild_parts(edit pool, limit, given_up: Set())
+  spec unsaved = pool
+  pool.commit()
+  proof margins_are_kept(pool, unsaved, none)
+  if round.lacks_room {
+    warn("no drive has a place for what some volumes or photos lack. Add a drive")
+  }
+
+  say(
+    "{round.rebuilt} rebuilt, {round.waiting} still short of full margin, {round.lost.size} beyond repair"
+  )
+  round.waiting + round.lost.size == 0
+}
+
+spec fn is_among(files: Set<Text>, pool: Pool, position: Int) -> Bool {
+  pool.catalog.items.get(position) is some(item) and files.has(item.file_name())
+}
+
+// Rebuilds all that it can, up to `limit` parts. It passes over the items whose file names are in
+// `given_up`. The caller has to commit, or the last damage that it met may go unsaved.
+pub fn rebuild_parts(edit pool: Pool, limit: Size?, given_up: Set<Text>) -> Round {
   // No item is worked on while one with less margin is waiting, and may have room.
   claim before rebuild_one_part(_, chosen) {
     last most_endangered(queue, version) returned some(first)
@@ -66,34 +104,41 @@ pub fn repair(take pool: Pool, limit: Size?) -> Bool {
   claim before rebuild_one_part(now, chosen) {
     margin_at(now, chosen) < now.catalog.settings.code.parity
       and every other in 0..now.catalog.items.size {
-        if needs_work(now, other) { margin_at(now, chosen) <= margin_at(now, other) }
+        if needs_work(now, other) and not is_among(given_up, now, other) {
+          margin_at(now, chosen) <= margin_at(now, other)
+        }
       }
   }
 
-  // Only a limit leaves an item untried, and a success leaves none short of its full margin.
+  // Only a limit leaves an item untried, and the result tells of any that's still short.
   claim if succeeds {
-    last Pool.commit(done) returned _ and every position in 0..done.catalog.items.size {
-      (limit is not none or not needs_work(done, position))
-        and (not result or margin_at(done, position) >= done.catalog.settings.code.parity)
+    result.waiting >= 0 and every position in 0..pool.catalog.items.size {
+      is_among(given_up, pool, position)
+        or ((limit is not none or not needs_work(pool, position))
+          and (result.waiting + result.lost.size > 0
+            or margin_at(pool, position) >= pool.catalog.settings.code.parity))
     }
   }
 
   full_margin = pool.catalog.settings.code.parity
-  var waiting = List<Patient>(), rebuilt = 0, lost = 0
+  var waiting = List<Patient>(), rebuilt = 0, lost = List<Text>()
   for position, item in pool.catalog.items {
     invariant is_current(waiting, pool)
       and every patient in waiting { patient.position < position and patient.no_room_in is none }
     invariant every done in 0..position {
-      margin_at(pool, done) >= full_margin or any patient in waiting { patient.position == done }
+      margin_at(pool, done) >= full_margin
+        or is_among(given_up, pool, done)
+        or any patient in waiting { patient.position == done }
     }
 
     margin = pool.margin(item)
-    if margin < full_margin { waiting.push(Patient { position, margin }) }
+    if margin < full_margin and not given_up.has(item.file_name()) {
+      waiting.push(Patient { position, margin })
+    }
   }
 
   while limit != rebuilt {
     invariant is_current(waiting, pool) and full_margin == pool.catalog.settings.code.parity
-    invariant lost >= 0
     invariant rebuild_one_part.calls.size == 0
       or (last rebuild_one_part(now, _) returned _ and now.catalog.version == pool.catalog.version)
     invariant every patient in waiting {
@@ -102,8 +147,9 @@ pub fn repair(take pool: Pool, limit: Size?) -> Bool {
 
     invariant every each in 0..pool.catalog.items.size {
       margin_at(pool, each) >= full_margin
+        or is_among(given_up, pool, each)
         or (any patient in waiting { patient.position == each })
-        or (lost > 0 and is_beyond_repair(each))
+        or (lost.size > 0 and is_beyond_repair(each))
     }
 
     version = pool.catalog.version
@@ -117,22 +163,14 @@ pub fn repair(take pool: Pool, limit: Size?) -> Bool {
       :rebuilt => rebuilt += 1
       :try_again => {}
       :no_room => waiting[next].no_room_in = version
-      :beyond_repair => lost += 1
+      :beyond_repair => lost.push(pool.catalog.items[position].file_name())
     }
 
     if outcome is :beyond_repair or waiting[next].margin >= full_margin { _ = waiting.remove(next) }
   }
 
   lacks_room = waiting.any(patient => patient.no_room_in == pool.catalog.version)
-  spec unsaved = pool
-  pool.commit()
-  proof margins_are_kept(pool, unsaved, none)
-  if lacks_room {
-    warn("no drive has a place for what some volumes or photos lack. Add a drive")
-  }
-
-  say("{rebuilt} rebuilt, {waiting.size} still short of full margin, {lost} beyond repair")
-  waiting.size + lost == 0
+  Round { rebuilt, waiting: waiting.size, lost, lacks_room }
 }
 
 // Passes over those that have no room in this version. Of equal margins, the oldest goes first.

@@ -22,31 +22,51 @@ pub fn seal_all(take pool: Pool) -> Bool {
 pub fn seal_volumes(edit pool: Pool, even_unfilled: Bool) -> Bool {
   var are_mirrors_checked = false
   loop {
-    batch = next_batch(pool, even_unfilled) else return true
-    volume = write_volume(pool, batch) catch e {
-      match e {
-        WriteFailed(failure) => pool.stop_writing_to(failure.drive, failure.why)
-        BadMirror(bad) => {
-          pool.note_damage(pool.catalog.position_of(:mirror, bad.number), bad.part)
-          if not are_mirrors_checked { check_mirrors(edit pool) }
-          are_mirrors_checked = true
-        }
-        Refusal(refusal) => {
-          warn("photos stay in mirrors for now: {refusal.message}")
-          return false
-        }
+    match seal_next(edit pool, even_unfilled, edit are_mirrors_checked) {
+      :sealed | :try_again => {}
+      :none_waiting => return true
+      :not_verified => return false
+      :no_room => {
+        count = pool.catalog.settings.code.pieces()
+        warn("photos stay in mirrors for now: fewer than {count} drives have room for a piece")
+        return false
       }
+    }
+  }
+}
 
-      continue
+pub type Attempt = sealed | try_again | none_waiting | no_room | not_verified
+
+data NoRoom {}
+
+// Makes one attempt at the next volume. It's worth another after a bad mirror or a failed write.
+pub fn seal_next(edit pool: Pool, even_unfilled: Bool, edit are_mirrors_checked: Bool) -> Attempt {
+  batch = next_batch(pool, even_unfilled) else return :none_waiting
+  volume = write_volume(pool, batch) catch e {
+    match e {
+      WriteFailed(failure) => pool.stop_writing_to(failure.drive, failure.why)
+      BadMirror(bad) => {
+        pool.note_damage(pool.catalog.position_of(:mirror, bad.number), bad.part)
+        if not are_mirrors_checked { check_mirrors(edit pool) }
+        are_mirrors_checked = true
+      }
+      NoRoom(_) => return :no_room
+      Refusal(refusal) => {
+        warn("photos stay in mirrors for now: {refusal.message}")
+        return :not_verified
+      }
     }
 
-    pool.catalog.seal(volume)
-    pool.note_all_written(volume)
-    pool.commit()
-    say(
-      "sealed {volume.title()}: {volume.photos.size.with_noun("photo", "photos")}, {size_text(volume.size())}"
-    )
+    return :try_again
   }
+
+  pool.catalog.seal(volume)
+  pool.note_all_written(volume)
+  pool.commit()
+  say(
+    "sealed {volume.title()}: {volume.photos.size.with_noun("photo", "photos")}, {size_text(volume.size())}"
+  )
+  :sealed
 }
 
 // A drive with one bad mirror may have many, and the volume would be begun again for each.
@@ -95,9 +115,7 @@ fn write_volume(pool: Pool, batch: [Item]) -> Item {
   number = pool.catalog.volumes_sealed + 1
   photos = batch.flat_map(item => item.photos)
   layout = Layout.of(pool.catalog, number, photos)
-  count = layout.code.pieces()
-  homes = spread.place(pool.rooms(), count, layout.file_size())
-    else fail Refusal { message: "fewer than {count} drives have room for a piece" }
+  homes = spread.place(pool.rooms(), layout.code.pieces(), layout.file_size()) else fail NoRoom {}
   volume = Item { kind: :volume, number, photos, spread: homes }
 
   var writer = pieces.Writer.new(pool.root, layout, volume)
