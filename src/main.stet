@@ -11,6 +11,7 @@ import ./drive
 import ./pieces
 import ./messages { Refusal, warn }
 import ./pool
+import ./rebalancing
 import ./reed_solomon { Code, Count }
 import ./repairing
 import ./report
@@ -51,6 +52,7 @@ type Command =
   | restore(wedding: Wedding, photos: List<Text>, Restore)  // copy out a wedding, or some photos
   | scrub  // read everything, and mark what is damaged
   | repair(Repair)  // rebuild what is missing or damaged, the most endangered first
+  | rebalance  // make room: rebuild, seal, and move parts to drives with more space
   | report  // show how many more failures each wedding can survive
   | list(wedding: Wedding)  // list a wedding's photos
   | add_drive(drive: Text)  // put a drive in service: NAME, NAME=CAPACITY or NAME=none
@@ -110,8 +112,8 @@ spec fn speaks_for_whole_wedding(command: Command) -> Bool {
   match command {
     :report | :list(_) => true
     :restore(_, photos, _) => photos.is_empty()
-    :init(_, _) | :add(_, _) | :seal | :scrub | :repair(_) | :add_drive(_) | :retire(_) | :drives =>
-      false
+    :init(_, _) | :add(_, _) | :seal | :scrub | :repair(_) | :rebalance => false
+    :add_drive(_) | :retire(_) | :drives => false
   }
 }
 
@@ -133,6 +135,7 @@ fn run(root: Path, command: Command) -> Bool {
     }
     :scrub => scrubbing.scrub(pool.open_to_change(root))
     :repair(repair) => repairing.repair(pool.open_to_change(root), repair.limit)
+    :rebalance => rebalancing.rebalance(pool.open_to_change(root, needs_every_drive: true))
     :report => report.print_weddings(pool.open_to_read(root))
     :list(wedding) => report.print_photos(pool.open_to_read(root), wedding)
     :add_drive(text) => {

@@ -556,6 +556,108 @@ test "a volume that's beyond repair doesn't keep the room that another needs" wi
   })
 }
 
+// Starts a pool with 2 data pieces and 1 parity piece. Its volumes fill at 40 bytes, and then have
+// pieces of 28.
+fn start_small_pool(drives: Str) {
+  for drive in drives.words() { make_folder("p/{drive.cut('=').0}") }
+  _ = ok("init --data 2 --parity 1 --volume-size 40 {drives}")
+}
+
+fn add_drives(drives: Str) {
+  for drive in drives.words() {
+    make_folder("p/{drive.cut('=').0}")
+    _ = ok("add-drive {drive}")
+  }
+}
+
+fn some_missing(drives: Str) -> CommandResult {
+  refused(
+    "this needs every drive in service, and some are missing: {drives}. Plug them in, or retire the ones that are gone"
+  )
+}
+
+test "rebalance is refused, and changes nothing, while a drive in service is missing"
+    with scenarios {
+  scene(() => {
+    start_pool("a=900 b=900 c=900 d=900 e=900")
+    unplug("e")
+    was = strange.contents("a")
+    expect stripes("rebalance") == some_missing("e")
+    expect strange.contents("a") == was
+    _ = ok("retire e")
+    expect ok("rebalance")
+      == "0 rebuilt, 0 sealed, 0 moved (0 B)\nroom for 10 more volumes (1.0 kB)\n"
+  })
+}
+
+test "the room that a seal frees goes to a rebuild before the next seal" with scenarios {
+  scene(() => {
+    start_small_pool("a=48 b=900 c=900")
+    shoot("lee", [80, 40, 40])
+    _ = stripes("add lee lee")
+
+    // That leaves c with room for a new volume's piece of 28, but not for the lost one of 48.
+    remove_file(part_path("c", "volume-000001"))
+    add_drives("a=104 c=120")
+    expect stripes("rebalance") == CommandResult {
+      ..refused("a full volume still waits in mirrors, for lack of room"),
+      stdout: """
+        sealed volume 2: 1 photo, 40 B
+        rebuilt piece 2 of volume 1 on c (margin was 0)
+        1 rebuilt, 1 sealed, 0 moved (0 B)
+        room for 0 more volumes (0 B)
+
+        """,
+    }
+  })
+}
+
+test "a bad mirror that a seal meets is rebuilt before the seal goes on" with scenarios {
+  scene(() => {
+    start_small_pool("a=1 b=900 c=900")
+    shoot("lee", [40])
+    _ = stripes("add lee lee")
+    damage(part_path("b", "mirror-000001"), 0)
+    add_drives("a=28")
+    expect stripes("rebalance") == CommandResult {
+      stderr: "stripes: mirror 1 of lee/0.jpg is damaged, on drive b\n",
+      stdout: """
+        rebuilt mirror 1 of lee/0.jpg on b (margin was 0)
+        sealed volume 1: 1 photo, 40 B
+        1 rebuilt, 1 sealed, 0 moved (0 B)
+        room for 0 more volumes (0 B)
+
+        """,
+    }
+  })
+}
+
+test "rebalance tries what's beyond repair once, and names all that's still wrong" with scenarios {
+  scene(() => {
+    start_small_pool("a=56 b=900 c=900")
+    shoot("lee", [40, 40, 40])
+    _ = stripes("add lee lee")
+    for drive in ["b", "c"] { damage(part_path(drive, "volume-000001"), 0) }
+    _ = stripes("scrub")
+    add_drives("a=84")
+    result = stripes("rebalance")
+    lost = "stripes: volume 1 can't be rebuilt from what's left of it\n"
+    expect result.stdout.starts_with("sealed volume 3") and result.stderr.count(lost) == 1
+
+    remove_file(part_path("a", "volume-000002"))
+    add_drives("a=50")
+    expect stripes("rebalance") == CommandResult {
+      exit_code: 1,
+      stdout: "0 rebuilt, 0 sealed, 0 moved (0 B)\nroom for 0 more volumes (0 B)\n",
+      stderr: lost + """
+        stripes: 2 volumes or photos are still short of full margin: 1 for lack of room, and 1 beyond repair
+        stripes: drive a is still over its capacity, by 6 B
+
+        """,
+    }
+  })
+}
+
 const too_many_missing =
   "too many drives are missing to change the pool. Plug them in, or retire the ones that are gone"
 

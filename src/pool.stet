@@ -92,6 +92,7 @@ pub fn open_to_change(
   root: Path,
   retiring: [DriveName] = [],
   taking_back: DriveName? = none,
+  needs_every_drive: Bool = false,
 ) -> Pool {
   // The run's first version is announced before it's used. Or a crash could leave it on one drive,
   // unknown to later runs, and it could outrank their work when that drive came back.
@@ -107,6 +108,12 @@ pub fn open_to_change(
   }
 
   if pool.catalog.drives_in_service() == 0 { fail Refusal { message: "a pool needs a drive" } }
+  if needs_every_drive and not pool.missing_drives().is_empty() {
+    fail Refusal {
+      message: "this needs every drive in service, and some are missing: {pool.missing_drives().join(", ")}. Plug them in, or retire the ones that are gone",
+    }
+  }
+
   if not pool.has_newest_catalog() or pool.attached.size < pool.copies_needed() {
     fail Refusal {
       message: "too many drives are missing to change the pool. Plug them in, or retire the ones that are gone",
@@ -196,11 +203,12 @@ pub fn Pool.used_bytes(self, name: Str) -> Int? { @attached.get(name)?.used_byte
 
 // Returns the drives that can take more. The emptiest come first, to break ties in free space.
 // A file called `replacing` is about to be written over, so it doesn't count against a capacity.
-pub fn Pool.rooms(self, replacing: Str? = none) -> List<Room> {
+// `even_unwritable` includes those that have failed a write.
+pub fn Pool.rooms(self, replacing: Str? = none, even_unwritable: Bool = false) -> List<Room> {
   var rooms = List<(Int, Room)>()
   for each in @catalog.drives {
     attached = @attached.get(each.name) else continue
-    if not attached.is_writable { continue }
+    if not attached.is_writable and not even_unwritable { continue }
     replaced = if replacing is some(file) { attached.files.get(file) else 0 } else { 0 }
     used = attached.used_bytes() - replaced
     available = drive.available_bytes(@root, each.name) catch e {

@@ -91,6 +91,10 @@ pub fn waiting_bytes(pool: Pool) -> Int {
   pool.catalog.items.sum(item => if can_be_sealed(pool, item) { item.size() } else { 0 })
 }
 
+pub fn has_full_volume(pool: Pool) -> Bool {
+  waiting_bytes(pool) >= pool.catalog.settings.volume_size
+}
+
 // Returns the oldest mirrored photos that fill a volume.
 fn next_batch(pool: Pool, even_unfilled: Bool) -> List<Item>? {
   var batch = List<Item>(), size = 0

@@ -1,0 +1,70 @@
+// The command that makes room. It only seals when it can't rebuild, and only moves a part when it
+// can do neither.
+import ./messages { say, size_text, warn }
+import ./pool { Pool }
+import ./repairing
+import ./sealing
+import ./space
+
+// Returns true if it has left nothing that needs attention.
+pub fn rebalance(take pool: Pool) -> Bool {
+  var rebuilt = 0, sealed = 0
+  var given_up = Set<Text>(), can_seal = true, are_mirrors_checked = false
+
+  // Any step may find damage, or free the room that a rebuild needs, so each starts from the top.
+  loop {
+    round = repairing.rebuild_parts(edit pool, limit: none, given_up)
+    rebuilt += round.rebuilt
+    given_up.extend(round.lost)
+
+    if can_seal {
+      attempt = sealing.seal_next(edit pool, even_unfilled: false, edit are_mirrors_checked)
+      match attempt {
+        :sealed => sealed += 1
+        :try_again => pool.commit()  // This saves any damage, and clears the drafts away.
+        :not_verified => {
+          can_seal = false
+          pool.commit()
+        }
+        :none_waiting | :no_room => {}
+      }
+
+      if attempt is not :none_waiting | :no_room { continue }
+    }
+
+    break
+  }
+
+  pool.commit()
+  problems = problems_of(pool, lost: given_up.size, can_seal)
+  for problem in problems { warn(problem) }
+  say("{rebuilt} rebuilt, {sealed} sealed, 0 moved ({size_text(0)})")
+  say(space.room_line(pool.rooms(even_unwritable: true), pool.catalog.settings))
+  problems.is_empty()
+}
+
+// `lost` counts the items that are beyond repair. Without `can_seal`, a volume has failed to
+// verify.
+fn problems_of(pool: Pool, lost: Int, can_seal: Bool) -> List<Text> {
+  var problems = List<Text>()
+  short = pool.catalog.items.count(item => pool.margin(item) < pool.catalog.settings.code.parity)
+  if short > 0 {
+    subject = short.with_noun("volume or photo is", "volumes or photos are")
+    problems.push(
+      "{subject} still short of full margin: {short - lost} for lack of room, and {lost} beyond repair"
+    )
+  }
+
+  if sealing.has_full_volume(pool) {
+    why = if can_seal { "for lack of room" } else { "since its pieces didn't verify" }
+    problems.push("a full volume still waits in mirrors, {why}")
+  }
+
+  for each in pool.catalog.drives {
+    if pool.used_bytes(each.name) is some(used) and each.capacity is some(most) and used > most {
+      problems.push("drive {each.name} is still over its capacity, by {size_text(used - most)}")
+    }
+  }
+
+  problems
+}
