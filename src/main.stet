@@ -52,7 +52,7 @@ type Command =
   | restore(wedding: Wedding, photos: List<Text>, Restore)  // copy out a wedding, or some photos
   | scrub  // read everything, and mark what is damaged
   | repair(Repair)  // rebuild what is missing or damaged, the most endangered first
-  | rebalance  // make room: rebuild, seal, and move parts to drives with more space
+  | rebalance(Rebalance)  // make room: rebuild, seal, and move parts to drives with more space
   | report  // show how many more failures each wedding can survive
   | list(wedding: Wedding)  // list a wedding's photos
   | add_drive(drive: Text)  // put a drive in service: NAME, NAME=CAPACITY or NAME=none
@@ -76,6 +76,10 @@ data Restore {
 
 data Repair {
   limit: Size?,  // stop after rebuilding this many pieces or mirrors
+}
+
+data Rebalance {
+  limit: Size?,  // move at most this many pieces or mirrors
 }
 
 Options is cli.Cli { pool as "POOL", command as "COMMAND" }
@@ -112,7 +116,7 @@ spec fn speaks_for_whole_wedding(command: Command) -> Bool {
   match command {
     :report | :list(_) => true
     :restore(_, photos, _) => photos.is_empty()
-    :init(_, _) | :add(_, _) | :seal | :scrub | :repair(_) | :rebalance => false
+    :init(_, _) | :add(_, _) | :seal | :scrub | :repair(_) | :rebalance(_) => false
     :add_drive(_) | :retire(_) | :drives => false
   }
 }
@@ -135,7 +139,9 @@ fn run(root: Path, command: Command) -> Bool {
     }
     :scrub => scrubbing.scrub(pool.open_to_change(root))
     :repair(repair) => repairing.repair(pool.open_to_change(root), repair.limit)
-    :rebalance => rebalancing.rebalance(pool.open_to_change(root, needs_every_drive: true))
+    :rebalance(rebalance) => {
+      rebalancing.rebalance(pool.open_to_change(root, needs_every_drive: true), rebalance.limit)
+    }
     :report => report.print_weddings(pool.open_to_read(root))
     :list(wedding) => report.print_photos(pool.open_to_read(root), wedding)
     :add_drive(text) => {

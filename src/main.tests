@@ -1,5 +1,6 @@
 // These tests run the real main on a simulated machine.
 import codec
+import file_details
 import server/scenarios {
   CommandResult, check_concurrent, count_writes_containing, main_host, move_clock, power_loss,
   read_file_bytes, remove_file, write_file,
@@ -655,6 +656,121 @@ test "rebalance tries what's beyond repair once, and names all that's still wron
 
         """,
     }
+  })
+}
+
+test "a new drive takes parts from a full one, so that the waiting photos are sealed"
+    with scenarios {
+  scene(() => {
+    start_small_pool("a=60 b=150 c=150")
+    for number in 1..=8 { write_file("card/{number}.jpg", photo("{number}", 20)) }
+    write_file("card/9.jpg", "the dress\n")
+    added = stripes("add Lee card")
+    expect added.exit_code == 0
+    expect added.stdout == """
+      sealed volume 1: 2 photos, 40 B
+      sealed volume 2: 2 photos, 40 B
+      Lee: 9 added, 0 already stored, 0 not stored
+
+      """
+
+    add_drives("d=200")
+    expect stripes("rebalance --limit 1") == CommandResult {
+      exit_code: 1,
+      stdout: """
+        moved piece 3 of volume 1 from a to d
+        0 rebuilt, 0 sealed, 1 moved (28 B)
+        room for 0 more volumes (0 B)
+
+        """,
+      stderr: """
+        stripes: a full volume still waits in mirrors, for lack of room
+        stripes: the limit left a move undone
+
+        """,
+    }
+
+    write_file(part_path("b", "volume-000002"), "rot........................\n")
+    expect stripes("rebalance") == CommandResult {
+      stdout: """
+        rebuilt piece 1 of volume 2 on d (margin was 0)
+        sealed volume 3: 2 photos, 40 B
+        sealed volume 4: 2 photos, 40 B
+        moved piece 3 of volume 2 from a to b
+        moved mirror 1 of Lee/9.jpg from b to d
+        1 rebuilt, 2 sealed, 2 moved (38 B)
+        room for 2 more volumes (80 B)
+
+        """,
+      stderr: "stripes: piece 1 of volume 2 is damaged, on drive b\n",
+    }
+
+    expect ok("drives") == """
+      DRIVE  STATE   USED  FREE
+      a      ok      28 B  32 B
+      b      ok     112 B  38 B
+      c      ok      94 B  56 B
+      d      ok     122 B  78 B
+      room for 2 more volumes (80 B)
+
+      """
+
+    write_file(catalog_path("d"), "rot\n")
+    write_file(part_path("d", "volume-000099"), "another pool's piece\n")
+    expect stripes("rebalance")
+      == CommandResult { exit_code: 1, stderr: strange_warning("d") + some_missing("d").stderr }
+    restored = stripes("restore Lee --to out")
+    expect (restored.exit_code, restored.stdout) == (0, "Lee: 9 restored, 0 not restored\n")
+  })
+}
+
+test "a drive is emptied with no loss of margin, largest part first, but for empty ones"
+    with scenarios {
+  scene(() => {
+    start_pool("a=9000 b=900 c=900 d=900 e=800")
+    sizes = [100, 0, 9, 20]
+    shoot("lee", sizes)
+    _ = ok("add lee lee")
+    expect holders("volume-000001", "a b c d e") == "a b d e"
+    add_drives("a=1")
+    expect stripes("rebalance --limit 0").stdout.starts_with("0 rebuilt, 0 sealed, 0 moved (0 B)")
+    expect ok("rebalance --limit 3").starts_with("""
+      moved piece 1 of volume 1 from a to c
+      moved mirror 1 of lee/3.jpg from a to b
+      moved mirror 1 of lee/2.jpg from a to d
+      0 rebuilt, 0 sealed, 3 moved (111 B)
+      """)
+
+    expect parts_on("a") == ["mirror-000002"]
+    expect_survives_two_failures("lee", sizes)
+  })
+}
+
+test "a drive that fails a write gets no more, and the part goes to the next" with scenarios {
+  scene(() => {
+    start_small_pool("a=900 b=900 c=900")
+    shoot("lee", [40, 40])
+    _ = ok("add lee lee")
+    add_drives("a=1 d=950 e=900")
+    write_file(part_path("d", "volume-000001.draft/in the way"), "")
+    result = stripes("rebalance")
+    expect result.exit_code == 0 and result.stderr.count("drive d can't be written to") == 1
+    expect parts_on("e") == ["volume-000001", "volume-000002"]
+    expect result.stdout.lines().last() == stripes("drives").stdout.lines().last()
+  })
+}
+
+test "parts still move off a drive that can't be written to" with scenarios {
+  scene(() => {
+    start_small_pool("a=900 b=900 c=900")
+    shoot("lee", [40])
+    _ = ok("add lee lee")
+    add_drives("a=1 d=900")
+    own_folder = Path.inside(".", "p/a/a.stripes") else panic("it's a plain relative path")
+    main_host().run_function(() => file_details.chmod(own_folder, 0x16d))  // r-x for all
+    result = stripes("rebalance")
+    expect result.exit_code == 0 and result.stderr.starts_with("stripes: drive a can't be written")
+    expect holders("volume-000001", "a b c d") == "b c d"
   })
 }
 

@@ -281,17 +281,34 @@ pub fn Reader.rebuild(edit self, piece: Int, draft: Draft) -> Bool {
   true
 }
 
+// Returns none unless the piece is there, at its full size.
+fn open_whole(root: Path, layout: Layout, volume: Item, piece: Size) -> io.File? {
+  path = drive.part_path(root, volume.spread.homes[piece].drive, volume.file_name())
+  file = io.open(path) catch _ { return none }
+  if (file.size() catch _ { return none }) == layout.file_size() { file } else { none }
+}
+
 // Returns true if a piece has its full size, and every block passes its checksum.
 pub fn is_intact(root: Path, layout: Layout, volume: Item, piece: Size) -> Bool {
   claim if result {
     every row in 0..layout.rows() { read_block(_, layout, piece, row) returned some(_) }
   }
 
-  path = drive.part_path(root, volume.spread.homes[piece].drive, volume.file_name())
-  file = io.open(path) catch _ { return false }
-  if (file.size() catch _ { return false }) != layout.file_size() { return false }
+  file = open_whole(root, layout, volume, piece) else return false
   for row in 0..layout.rows() {
     if read_block(file, layout, piece, row) is none { return false }
+  }
+
+  true
+}
+
+// Copies a piece into `draft`. Returns false, having copied only some, if it isn't intact.
+pub fn copy_to(root: Path, layout: Layout, volume: Item, piece: Size, draft: Draft) -> Bool {
+  file = open_whole(root, layout, volume, piece) else return false
+  for row in 0..layout.rows() {
+    var block = read_block(file, layout, piece, row) else return false
+    block.extend(layout.checksum(piece, row, block))
+    draft.add(block)
   }
 
   true

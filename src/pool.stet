@@ -192,6 +192,8 @@ fn Pool.holds_unlisted_parts(self, name: Str, sizes: Map<Text, Int>) -> Bool {
 
 pub fn Pool.is_attached(self, name: Str) -> Bool { @attached.has(name) }
 
+pub fn Pool.is_writable(self, name: Str) -> Bool { @attached.get(name)?.is_writable else false }
+
 pub fn Pool.missing_drives(self) -> List<DriveName> {
   @catalog.drives
     .filter(each => not each.is_retired() and not @is_attached(each.name))
@@ -362,7 +364,7 @@ fn Pool.save_catalog(edit self) {
     invariant @keeps_items(old self, none)
     invariant written == io.save.calls.count(call => call.result is not none)
 
-    if not (@attached.get(name)?.is_writable else false) { continue }
+    if not @is_writable(name) { continue }
     io.save(drive.catalog_path(@root, name), saved) catch e {
       @stop_writing_to(name, e.unquoted())
       continue

@@ -1,14 +1,15 @@
 // The command that makes room. It only seals when it can't rebuild, and only moves a part when it
 // can do neither.
 import ./messages { say, size_text, warn }
+import ./moving { PartId }
 import ./pool { Pool }
 import ./repairing
 import ./sealing
 import ./space
 
-// Returns true if it has left nothing that needs attention.
-pub fn rebalance(take pool: Pool) -> Bool {
-  var rebuilt = 0, sealed = 0
+// Returns true if it has left nothing that needs attention. `limit` is the most parts to move.
+pub fn rebalance(take pool: Pool, limit: Size?) -> Bool {
+  var rebuilt = 0, sealed = 0, moved = Set<PartId>(), moved_bytes = 0, is_move_left = false
   var given_up = Set<Text>(), can_seal = true, are_mirrors_checked = false
 
   // Any step may find damage, or free the room that a rebuild needs, so each starts from the top.
@@ -32,13 +33,22 @@ pub fn rebalance(take pool: Pool) -> Bool {
       if attempt is not :none_waiting | :no_room { continue }
     }
 
-    break
+    move = moving.next_move(pool, moved) else break
+    is_move_left = limit == moved.size
+    if is_move_left { break }
+    if moving.move_part(edit pool, move) {
+      moved.add((pool.catalog.items[move.position].file_name(), move.part))
+      moved_bytes += move.size
+    } else {
+      pool.commit()
+    }
   }
 
   pool.commit()
-  problems = problems_of(pool, lost: given_up.size, can_seal)
+  var problems = problems_of(pool, lost: given_up.size, can_seal)
+  if is_move_left { problems.push("the limit left a move undone") }
   for problem in problems { warn(problem) }
-  say("{rebuilt} rebuilt, {sealed} sealed, 0 moved ({size_text(0)})")
+  say("{rebuilt} rebuilt, {sealed} sealed, {moved.size} moved ({size_text(moved_bytes)})")
   say(space.room_line(pool.rooms(even_unwritable: true), pool.catalog.settings))
   problems.is_empty()
 }

@@ -63,6 +63,13 @@ pub fn Spread.roomiest(self, rooms: [Room], number: Int, size: Int) -> Room? {
   rooms.filter(room => room.free >= size and @allows(number, room.drive)).max_by(room => room.free)
 }
 
+// Returns the drive that a part is worth moving to, if its own has `own_free` bytes free. That's
+// chosen as if for one more part, and has to be left with more free space than that.
+pub fn Spread.better_room(self, rooms: [Room], size: Size, own_free: Int) -> Room? {
+  target = try @roomiest(rooms, @homes.size, size)
+  if target.free - size > own_free { target } else { none }
+}
+
 // Records that a part has been written afresh on this drive.
 pub fn Spread.rehome(edit self, number: Size, drive: Str) {
   require number < @homes.size and @allows(number, drive)

@@ -35,6 +35,20 @@ test "a lost part can stay on its drive, but can't join another part" {
   expect spread.roomiest(rooms_of([9, 0]), 1, 1) is none
 }
 
+// The part has 10 bytes. It's on d0, and another is on d1.
+fn moved_to(free: [Int]) -> Text? {
+  spread = place(rooms_of([2, 1]), 2, 1) else panic("there's room")
+  spread.better_room(rooms_of(free), 10, free[0]).map(room => room.drive)
+}
+
+test moved_to {
+  [5, 99, 16, 17] => "d3"
+  [5, 99, 16, 16] => "d2"
+  [5, 99, 15]     => none
+  [-50, 99, 10]   => "d2"
+  [-50, 99, 9]    => none
+}
+
 test "a part that's missing or damaged costs one of the margin" {
   var spread = place(rooms_of([9, 9, 9, 9]), 4, 1) else panic("there's room")
   expect spread.margin(["d0", "d1", "d2", "d3"], 2) == 2
