@@ -3,7 +3,7 @@ import cli
 import io
 import ./catalog { Digest, Item, Photo }
 import ./drive { WriteFailed }
-import ./messages { Refusal, say, warn }
+import ./messages { Refusal, room_advice, say, warn }
 import ./mirrors
 import ./pool { Pool }
 import ./sealing
@@ -130,7 +130,7 @@ fn mirror(edit pool: Pool, file: io.File, wedding: Str, name: Str) -> Item {
   number = pool.catalog.photos_added + 1
   loop {
     homes = spread.place(pool.rooms(), count, size)
-      else fail Refusal { message: "fewer than {count} drives have room for it" }
+      else fail Refusal { message: "fewer than {count} drives have room for it. {room_advice}" }
     digest = mirrors.write(
       pool.root,
       file,

@@ -118,7 +118,7 @@ test "a stored photo is never replaced, and each one that's left out is named" w
       stdout: "lee: 1 added, 2 already stored, 5 not stored\n",
       stderr: """
         stripes: not stored: nowhere: no such file or folder
-        stripes: not stored: huge: fewer than 3 drives have room for it
+        stripes: not stored: huge: fewer than 3 drives have room for it. Add a drive, and run rebalance
         stripes: not stored: other: the wedding has a different photo by that name
         stripes: not stored: x/1: a photo and a folder can't have the same name
         stripes: not stored: y: a photo and a folder can't have the same name
@@ -169,7 +169,7 @@ test "mirrors stay while too few drives have room for the pieces" with scenarios
   scene(() => {
     start_pool("a=10 b=9000 c=9000 d=9000")
     shoot("lee", [100, 100])
-    warning = "photos stay in mirrors for now: fewer than 4 drives have room for a piece"
+    warning = "photos stay in mirrors for now: fewer than 4 drives have room for a piece. Add a drive, and run rebalance"
     expect stripes("add lee lee") == CommandResult {
       stdout: "lee: 2 added, 0 already stored, 0 not stored\n",
       stderr: "stripes: {warning}\n",
@@ -465,7 +465,9 @@ test "repair never doubles up pieces on a drive, however much room it has" with 
     _ = ok("add lee lee")
     unplug("a")
     expect stripes("repair") == CommandResult {
-      ..refused("no drive has a place for what some volumes or photos lack. Add a drive"),
+      ..refused(
+        "no drive has a place for what some volumes or photos lack. Add a drive, and run rebalance"
+      ),
       stdout: "0 rebuilt, 1 still short of full margin, 0 beyond repair\n",
     }
   })
@@ -666,7 +668,7 @@ test "a new drive takes parts from a full one, so that the waiting photos are se
     for number in 1..=8 { write_file("card/{number}.jpg", photo("{number}", 20)) }
     write_file("card/9.jpg", "the dress\n")
     added = stripes("add Lee card")
-    expect added.exit_code == 0
+    expect added.exit_code == 0 and added.stderr.contains("run rebalance")
     expect added.stdout == """
       sealed volume 1: 2 photos, 40 B
       sealed volume 2: 2 photos, 40 B

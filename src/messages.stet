@@ -5,6 +5,9 @@ import printf
 // A command can't go on, for a reason that the user can act on.
 pub data Refusal { message: Text }
 
+// This ends a warning that there's too little room.
+pub const room_advice = "Add a drive, and run rebalance"
+
 pub fn say(line: Str) { Console.print(printf.replace_control_chars(line)) }
 
 pub fn warn(line: Str) {

@@ -5,7 +5,7 @@
 // loss.
 import ./catalog { Item }
 import ./drive { Draft, WriteFailed }
-import ./messages { say, warn }
+import ./messages { room_advice, say, warn }
 import ./mirrors { BadMirror }
 import ./pieces { Reader }
 import ./pool { Pool, margins_are_kept }
@@ -77,7 +77,7 @@ pub fn repair(take pool: Pool, limit: Size?) -> Bool {
   pool.commit()
   proof margins_are_kept(pool, unsaved, none)
   if round.lacks_room {
-    warn("no drive has a place for what some volumes or photos lack. Add a drive")
+    warn("no drive has a place for what some volumes or photos lack. {room_advice}")
   }
 
   say(

@@ -2,7 +2,7 @@
 import ./catalog { Item }
 import ./drive { WriteFailed }
 import ./layout { Layout }
-import ./messages { Refusal, say, size_text, warn }
+import ./messages { Refusal, room_advice, say, size_text, warn }
 import ./mirrors { BadMirror }
 import ./pieces
 import ./pool { Pool }
@@ -28,7 +28,9 @@ pub fn seal_volumes(edit pool: Pool, even_unfilled: Bool) -> Bool {
       :not_verified => return false
       :no_room => {
         count = pool.catalog.settings.code.pieces()
-        warn("photos stay in mirrors for now: fewer than {count} drives have room for a piece")
+        warn(
+          "photos stay in mirrors for now: fewer than {count} drives have room for a piece. {room_advice}"
+        )
         return false
       }
     }
