@@ -6,6 +6,7 @@ import server/scenarios {
   read_file_bytes, remove_file, write_file,
 }
 import ./apart
+import ./balance
 import ./capacities
 import ./helpers {
   catalog_path, damage, expect_restores, plug_in, holders, make_folder, move, ok, out_of_date,
@@ -774,6 +775,14 @@ test "parts still move off a drive that can't be written to" with scenarios {
     expect result.exit_code == 0 and result.stderr.starts_with("stripes: drive a can't be written")
     expect holders("volume-000001", "a b c d") == "b c d"
   })
+}
+
+test "however a pool is filled and harmed, rebalance does just what its model does" (
+  shape: balance.Shape,
+  steps: balance.Steps,
+) with scenarios {
+  set_time_limit(300s)
+  scene(() => balance.expect_same_as_model(shape, steps))
 }
 
 const too_many_missing =
