@@ -23,6 +23,7 @@ pub type Step =
   | seal
   | mend
   | repair_one
+  | rebalance
   | rot(drive: u8, pick: u8)
   | wipe(drive: u8)
   | unplug(drive: u8)
@@ -101,6 +102,7 @@ fn History.take_step(edit self, step: Step) {
     :seal => _ = stripes("seal")
     :mend => @mend()
     :repair_one => @repair_one()
+    :rebalance => _ = stripes("rebalance")
     :rot(drive, pick) => if @harm(drive) is some(name) {
       for file in parts_on(name) {
         size = read_file_bytes(part_path(name, file))?.size else 0

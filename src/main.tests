@@ -777,6 +777,22 @@ test "parts still move off a drive that can't be written to" with scenarios {
   })
 }
 
+test "what's beyond repair stays put, and a drive that's just full isn't over its capacity"
+    with scenarios {
+  scene(() => {
+    start_small_pool("a=900 b=900 c=900")
+    shoot("lee", [40])
+    _ = ok("add lee lee")
+    add_drives("a=28")
+    expect ok("rebalance").starts_with("0 rebuilt, 0 sealed, 0 moved")
+
+    for drive in ["b", "c"] { remove_file(part_path(drive, "volume-000001")) }
+    add_drives("d=900")
+    expect stripes("rebalance").stdout.starts_with("0 rebuilt, 0 sealed, 0 moved")
+    expect holders("volume-000001", "a b c d") == "a"
+  })
+}
+
 test "however a pool is filled and harmed, rebalance does just what its model does" (
   shape: balance.Shape,
   steps: balance.Steps,
@@ -1296,6 +1312,58 @@ test "whatever fails during a seal, its photos keep their margin" with scenarios
   })
 }
 
+test "whatever fails during a rebalance, no margin is lost, and the moves it printed are kept"
+    with scenarios {
+  set_time_limit(300s)
+  scene(() => {
+    start_pool("a=9000 b=900 c=900 d=900")
+    shoot("lee", [100, 5])
+    _ = ok("add lee lee")
+    add_drives("a=1 e=950")
+    result = simulate(() => stripes("rebalance"))
+    power_loss()
+    expect_survives_two_failures("lee", [100, 5])
+
+    if result.stderr.contains("e can't be written to: piece 1 of volume 1 didn't read back") {
+      expect parts_on("a").has("volume-000001") and not result.stdout.contains(" to e\n")
+    }
+
+    // A power cut may bring a removed file back, so what counts is where the catalog has each part.
+    expect stripes("scrub").exit_code == 0  // A read that failed has marked its part as damaged.
+    again = ok("rebalance")
+    for part in ["piece 1 of volume 1", "mirror 1 of lee/1.jpg"] {
+      if result.stdout.contains("moved {part} from a") {
+        expect not again.contains("{part} from a")
+      }
+    }
+
+    _ = ok("retire a")
+    expect outlook("lee") == "2 more failures"
+    expect_survives_two_failures("lee", [100, 5])
+  })
+}
+
+test "whatever fails while a rebalance rebuilds and seals, nothing more is lost" with scenarios {
+  set_time_limit(300s)
+  scene(() => {
+    start_pool("a=82 b=900 c=900 d=900")
+    shoot("lee", [100, 100])
+    _ = stripes("add lee lee")
+    remove_file(part_path("b", "volume-000001"))
+    add_drives("e=82")
+    _ = simulate(() => stripes("rebalance"))
+    power_loss()
+    unplug("c")
+    expect_restores("lee", [100, 100])
+
+    plug_in("c")
+    _ = stripes("scrub")
+    expect stripes("rebalance").exit_code == 0
+    expect not stripes("list lee").stdout.contains("mirrors")
+    expect_survives_two_failures("lee", [100, 100])
+  })
+}
+
 test "whatever fails during a scrub, nothing is lost, and what it reported is kept" with scenarios {
   set_time_limit(300s)
   scene(() => {
@@ -1449,6 +1517,20 @@ test "two commands at once act as if one ran after the other" with scenarios {
     _ = ok("add lee lee")
     first = each("p seal", "p restore lee --to out")
     check_concurrent(first, each("p add kim kim", "p seal"), reads: ["p report", "p list lee"])
+  })
+}
+
+test "a rebalance takes turns with an add or a restore" with scenarios {
+  set_time_limit(300s)
+  scene(() => {
+    for drive in ["a", "b"] { make_folder("p/{drive}") }
+    _ = ok("init --data 1 --parity 1 a=900 b=900")
+    shoot("lee", [70])
+    shoot("kim", [20])
+    _ = ok("add lee lee")
+    add_drives("a=1 c=900")
+    other = each("p add kim kim", "p restore lee --to out")
+    check_concurrent("p rebalance", other, reads: ["p drives"])
   })
 }
 

@@ -32,6 +32,7 @@ pub table Command | arguments: Str {
   seal            | "seal"
   scrub           | "scrub"
   repair          | "repair"
+  rebalance       | "rebalance"
   report          | "report"
   list            | "list lee"
   restore         | "restore lee --to out"
