@@ -31,6 +31,7 @@ is_quick report
 is_quick list lee
 is_quick scrub
 is_quick repair
+is_quick rebalance
 is_quick restore lee --to out
 is_quick seal
 diff -r card out

@@ -57,6 +57,17 @@ mkdir pool/h
 stripes 0 add-drive h=400M
 stripes 0 repair
 stripes 0 scrub
+
+# g is emptied onto the others and a new drive, with no loss of margin.
+mkdir pool/i
+stripes 0 add-drive i=400M
+stripes 0 add-drive g=1
+stripes 0 rebalance
+printed '^moved piece . of volume . from g to '
+printed '^room for [0-9]* more volumes'
+test -z "$(find pool/g/g.stripes/parts -type f -size +0)"
+stripes 0 scrub
+
 rm -rf pool/d pool/e
 restores lee
 restores kim
