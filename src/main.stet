@@ -10,6 +10,7 @@ import ./catalog { ByteCount, Drive, Settings }
 import ./drive
 import ./pieces
 import ./messages { Refusal, warn }
+import ./moving
 import ./pool
 import ./rebalancing
 import ./reed_solomon { Code, Count }
@@ -24,6 +25,10 @@ import ./sealing
 claim before catalog.Catalog.seal(_, volume) {
   last pieces.verify(_, _, checked) returned true and checked == volume
 }
+
+// A part only changes drives by being rebuilt, or by a move, and only rebalance makes those.
+claim never uses catalog.Catalog.rehome except [repairing.rebuild_one_part, moving.move_part]
+claim never uses moving.move_part except [rebalancing.rebalance]
 
 // Apart from drafts, only the sweep that follows a saved catalog removes anything.
 claim never uses io.remove except [drive.remove_part, drive.Draft.new]

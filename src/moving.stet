@@ -14,8 +14,21 @@ pub type PartId = (Text, Size)
 // `position` is that of the part's item in the catalog.
 pub data Move { position: Size, part: Size, size: Int, target: DriveName }
 
+// The part isn't empty and hasn't moved yet, its item has its full margin, and the target has no
+// part of that.
+spec fn may_move(pool: Pool, move: Move, moved: Set<PartId>) -> Bool {
+  pool.catalog.items.get(move.position) is some(item)
+    and move.part < item.spread.homes.size
+    and move.size > 0
+    and not moved.has((item.file_name(), move.part))
+    and pool.margin_of(item) >= pool.catalog.settings.code.parity
+    and not item.spread.uses_drive(move.target)
+}
+
 // Chooses the next part to move, of those that aren't in `moved`.
 pub fn next_move(pool: Pool, moved: Set<PartId>) -> Move? {
+  claim if result is some(move) { may_move(pool, move, moved) }
+
   rooms = pool.rooms(even_unwritable: true)
   targets = rooms.filter(room => pool.is_writable(room.drive))
   in_order =
@@ -29,8 +42,12 @@ pub fn next_move(pool: Pool, moved: Set<PartId>) -> Move? {
 
 // Finds the largest part on a drive that's worth moving. The catalog has the oldest items first.
 fn largest_move(pool: Pool, source: Room, targets: [Room], moved: Set<PartId>) -> Move? {
+  claim if result is some(move) { may_move(pool, move, moved) }
+
   var best: Move? = none
   for position, item in pool.catalog.items {
+    invariant if best is some(move) { may_move(pool, move, moved) }
+
     part = item.spread.homes.find_where(home => home.drive == source.drive) else continue
     size = pool.part_size(item)
     if size <= (best?.size else 0) { continue }
@@ -47,6 +64,22 @@ fn largest_move(pool: Pool, source: Room, targets: [Room], moved: Set<PartId>) -
 // Returns false if the part has to stay, because it's damaged or its target has failed. The caller
 // then has to commit, which saves the damage and clears the copy away.
 pub fn move_part(edit pool: Pool, move: Move) -> Bool {
+  // A sweep leaves the part on its old drive for as long as the catalog has it there. That's until
+  // its copy has been made durable, and has then been read back from the target.
+  claim before catalog.Catalog.rehome(_, at, part, target) {
+    (at, part, target) == (move.position, move.part, move.target)
+      and last scrubbing.is_intact(_, checked, part) returned true
+      and checked.file_name() == (old pool).catalog.items[at].file_name()
+      and checked.spread.homes.get(part)?.drive == target
+  }
+
+  claim before scrubbing.is_intact(_, _, _) { Draft.finish returned _ }
+  claim before Draft.new(_, drive, _) { drive == move.target }
+
+  // A move is saved before it's printed.
+  claim before Pool.commit(_) { catalog.Catalog.rehome returned _ }
+  claim before say(_) { Pool.commit returned _ }
+
   Move { position, part, target, .. } = move
   item = copy pool.catalog.items[position]
   is_sound = copy_part(pool, item, part, target) catch WriteFailed(failure) {

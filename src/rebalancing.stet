@@ -6,14 +6,40 @@ import ./pool { Pool }
 import ./repairing
 import ./sealing
 import ./space
+import ./catalog
+
+// The pool is just as the latest round of rebuilding left it. That round had no limit, and only
+// passed over what an earlier one had found to be beyond repair.
+spec fn is_rebuilt(pool: Pool) -> Bool {
+  last repairing.rebuild_parts(left, limit, given_up) returned _
+    and identical(pool, left)
+    and limit is none
+    and every file in given_up { was_lost(file) }
+}
+
+spec fn was_lost(file: Text) -> Bool {
+  any repairing.rebuild_parts(_, _, _) returned round { round.lost.has(file) }
+}
 
 // Returns true if it has left nothing that needs attention. `limit` is the most parts to move.
 pub fn rebalance(take pool: Pool, limit: Size?) -> Bool {
+  // Nothing is sealed or moved while a part could be rebuilt.
+  claim before sealing.seal_next(now, even_unfilled, _) { is_rebuilt(now) and not even_unfilled }
+  claim before moving.move_part(now, _) { is_rebuilt(now) }
+  claim never uses catalog.Catalog.seal except [sealing.seal_next]
+
+  // It only makes the move that was just chosen.
+  claim before moving.move_part(now, move) {
+    last moving.next_move(then, _) returned some(chosen) and chosen == move and identical(now, then)
+  }
+
   var rebuilt = 0, sealed = 0, moved = Set<PartId>(), moved_bytes = 0, is_move_left = false
   var given_up = Set<Text>(), can_seal = true, are_mirrors_checked = false
 
   // Any step may find damage, or free the room that a rebuild needs, so each starts from the top.
   loop {
+    invariant every file in given_up { was_lost(file) }
+
     round = repairing.rebuild_parts(edit pool, limit: none, given_up)
     rebuilt += round.rebuilt
     given_up.extend(round.lost)
@@ -56,6 +82,10 @@ pub fn rebalance(take pool: Pool, limit: Size?) -> Bool {
 // `lost` counts the items that are beyond repair. Without `can_seal`, a volume has failed to
 // verify.
 fn problems_of(pool: Pool, lost: Int, can_seal: Bool) -> List<Text> {
+  claim if result.is_empty() {
+    every item in pool.catalog.items { pool.margin_of(item) >= pool.catalog.settings.code.parity }
+  }
+
   var problems = List<Text>()
   short = pool.catalog.items.count(item => pool.margin(item) < pool.catalog.settings.code.parity)
   if short > 0 {

@@ -120,6 +120,15 @@ pub fn rebuild_parts(edit pool: Pool, limit: Size?, given_up: Set<Text>) -> Roun
     }
   }
 
+  // It only calls an item lost after it has tried that one.
+  claim if succeeds {
+    every file in result.lost {
+      any position, item in pool.catalog.items {
+        item.file_name() == file and is_beyond_repair(position)
+      }
+    }
+  }
+
   full_margin = pool.catalog.settings.code.parity
   var waiting = List<Patient>(), rebuilt = 0, lost = List<Text>()
   for position, item in pool.catalog.items {

@@ -43,6 +43,9 @@ data NoRoom {}
 
 // Makes one attempt at the next volume. It's worth another after a bad mirror or a failed write.
 pub fn seal_next(edit pool: Pool, even_unfilled: Bool, edit are_mirrors_checked: Bool) -> Attempt {
+  claim catalog.Catalog.seal.calls.size <= 1
+  claim if succeeds and result is :none_waiting | :no_room { identical(pool, old pool) }
+
   batch = next_batch(pool, even_unfilled) else return :none_waiting
   volume = write_volume(pool, batch) catch e {
     match e {

@@ -66,6 +66,20 @@ pub fn Spread.roomiest(self, rooms: [Room], number: Int, size: Int) -> Room? {
 // Returns the drive that a part is worth moving to, if its own has `own_free` bytes free. That's
 // chosen as if for one more part, and has to be left with more free space than that.
 pub fn Spread.better_room(self, rooms: [Room], size: Size, own_free: Int) -> Room? {
+  claim (result is none) == rooms.all(room => {
+    @uses_drive(room.drive) or room.free < size or room.free - size <= own_free
+  })
+
+  claim if result is some(chosen) {
+    rooms.has(chosen)
+      and every room in rooms { room.free <= chosen.free or @uses_drive(room.drive) }
+  }
+
+  // No move doubles up parts, overfills its target, or leaves that as full as the part's own drive.
+  claim if result is some(chosen) {
+    not @uses_drive(chosen.drive) and chosen.free - size >= 0 and chosen.free - size > own_free
+  }
+
   target = try @roomiest(rooms, @homes.size, size)
   if target.free - size > own_free { target } else { none }
 }
