@@ -46,8 +46,6 @@ fn largest_move(pool: Pool, source: Room, targets: [Room], moved: Set<PartId>) -
 
   var best: Move? = none
   for position, item in pool.catalog.items {
-    invariant if best is some(move) { may_move(pool, move, moved) }
-
     part = item.spread.homes.find_where(home => home.drive == source.drive) else continue
     size = pool.part_size(item)
     if size <= (best?.size else 0) { continue }

@@ -1,12 +1,12 @@
 // The command that makes room. It only seals when it can't rebuild, and only moves a part when it
 // can do neither.
+import ./catalog
 import ./messages { say, size_text, warn }
 import ./moving { PartId }
 import ./pool { Pool }
 import ./repairing
 import ./sealing
 import ./space
-import ./catalog
 
 // The pool is just as the latest round of rebuilding left it. That round had no limit, and only
 // passed over what an earlier one had found to be beyond repair.
