@@ -22,7 +22,8 @@ None.
 13. The room line never counts a volume whose pieces wouldn't fit.
 
 ## Other rules
-- A pool's pieces, volume size and block size are fixed by `init`, which needs a drive for each piece.
+- A pool's pieces, volume size and block size are fixed by `init`, which needs a drive for each
+  piece.
 - A photo is named by its file, or by its path below the folder that was added. Only its bytes are
   kept, and not its times or permissions. Links and pipes in a folder are reported and left out.
 - A new photo has one more mirror than there are parity pieces.
@@ -47,8 +48,8 @@ None.
   two. Mirrored photos are in the same queue. What it has no room for is tried again after each
   piece that it rebuilds. Only `rebalance` moves a sound part, so `add`, `seal` and `repair` suggest
   it, and another drive, when they lack room.
-- `rebalance` is refused, and changes nothing, if any drive in service counts as missing. Otherwise it
-  keeps taking the first step that's possible: rebuild a part, seal one full volume, move a part.
+- `rebalance` is refused, and changes nothing, if any drive in service counts as missing. Otherwise
+  it keeps taking the first step that's possible: rebuild a part, seal one full volume, move a part.
 - A part's target is the drive with the most free space, of those that hold no part of its volume or
   photo. It's worth moving if the target has room for it, and would then still have more free space
   than the part's own drive has now. A drive that's over its capacity has less than none.
@@ -62,15 +63,16 @@ None.
   has printed.
 - `rebalance` doesn't try again what it has found to be beyond repair, and seals nothing more after a
   volume whose pieces don't give its photos back. What lacked room is tried again after each step.
-- `rebalance` exits with 1 if anything is still short of its full margin, a full volume still waits in
-  mirrors, a drive is still over its capacity, or the limit left a move undone.
-- The room line ends `drives` and `rebalance`. It's the most volumes, of exactly the volume size, whose
-  pieces would all have places on the drives that are in service and not missing, even one that has
-  failed a write in that run. It counts no room on a drive whose free space is unknown, because it has
-  no capacity and its file system doesn't say. It stops at 9.2 EB, the largest size that can be shown.
+- `rebalance` exits with 1 if anything is still short of its full margin, a full volume still waits
+  in mirrors, a drive is still over its capacity, or the limit left a move undone.
+- The room line ends `drives` and `rebalance`. It's the most volumes, of exactly the volume size,
+  whose pieces would all have places on the drives that are in service and not missing, even one
+  that has failed a write in that run. It counts no room on a drive whose free space is unknown,
+  because it has no capacity and its file system doesn't say. It stops at 9.2 EB, the largest size
+  that can be shown.
 - A command that changes the pool, which includes `scrub`, is refused if more drives are missing or
-  lack a catalog than there are parity pieces, or if the catalog can't be saved on one more drive than
-  that. Retiring drives lifts this. Reading works with whatever drives there are.
+  lack a catalog than there are parity pieces, or if the catalog can't be saved on one more drive
+  than that. Retiring drives lifts this. Reading works with whatever drives there are.
 - A wedding's margin is also limited by how many drives have the newest catalog.
 - A retired drive is still read, is never written to and adds no margin. `add-drive` takes it back.
 - Any change removes the files that the catalog doesn't list there from the parts folder of each

@@ -28,15 +28,29 @@ catalog, so the drives are all that you need. This example expects some photos i
     stripes pool add-drive h=4T
     stripes pool repair                # rebuilds pieces, the least margin first
     stripes pool scrub                 # reads everything, to find silent damage
-    stripes pool drives
+    stripes pool rebalance             # moves parts from full drives to those with more space
+    stripes pool drives                # ends with how many more volumes fit
 
 `report` sees missing drives and files at once, but silent damage only after a `scrub`, so scrub
 and repair now and then. `stripes pool init --help` lists the settings. For a drive that's a link to
 somewhere else, set STRIPES_DRIVES to the folder that it leads into.
 
-`add-drive NAME` keeps any capacity that the pool has for that name, and says so, whether the drive is
-in service, missing or retired. `NAME=CAPACITY` sets a new one, and `NAME=none`, there or in `init`,
-means no capacity.
+A volume needs room on as many drives as it has pieces, so a new drive doesn't help a full pool until
+you run `rebalance`. That keeps taking the first of these steps that's possible: rebuild a lost or
+damaged piece or mirror, seal a full volume, or move one piece or mirror from a fuller drive to one
+with more space. It's refused if any drive in service is missing. `--limit N` allows N moves at most,
+and a run that's stopped keeps the moves that it has printed. To empty a drive with no loss of
+margin, run `add-drive NAME=1` and then `rebalance`. Empty files stay on it.
+
+`drives` and `rebalance` end with the room line, such as `room for 2 more volumes (80 B)`. That's
+the most volumes, of exactly the volume size, whose pieces would all have places on the drives that
+are in service and not missing. **It doesn't allow for mirrors, or for drives that share a file
+system,** so fewer photos may fit. If a drive's file system doesn't say how much is free, give it a
+capacity, or the line counts no room on it.
+
+`add-drive NAME` keeps any capacity that the pool has for that name, and says so, whether the drive
+is in service, missing or retired. `NAME=CAPACITY` sets a new one, and `NAME=none`, there or in
+`init`, means no capacity.
 
 A drive whose catalog is damaged or deleted could be another pool's. It's only taken back unasked if
 every mirror and piece on it is one that the newest catalog lists there, at that size, as on a blank
@@ -53,9 +67,11 @@ that one, so a restore may miss that the catalog is out of date.
 
 The exit code is 0 if the command did all its work, 2 for a bad command line, and otherwise 1.
 `report` also exits with 1 if a wedding is short of its full margin, and `scrub` if it finds damage
-or a missing drive. If more drives are missing or lack a catalog than there are parity pieces, the
-catalog may be out of date. `report`, `list` and a `restore` of a whole wedding then do their work,
-warn and exit with 1, even if nothing turns out to be left out.
+or a missing drive. `rebalance` does if anything is still short of its full margin, a full volume
+still waits in mirrors, a drive is still over its capacity, or the limit left a move undone. If more
+drives are missing or lack a catalog than there are parity pieces, the catalog may be out of date.
+`report`, `list` and a `restore` of a whole wedding then do their work, warn and exit with 1, even
+if nothing turns out to be left out.
 
 ## What you can rely on
 
@@ -86,7 +102,8 @@ Restoring:
   there, and none is among those that only an older catalog was found to list. Finding those,
   hashing a file that's already there, and turning the result into an exit code are only tested.
 - A restore of a whole wedding, `list` and `report` only succeed if the pool has judged that its
-  catalog can't be out of date. That judgment, which counts the drives with a catalog, is only tested.
+  catalog can't be out of date. That judgment, which counts the drives with a catalog, is only
+  tested.
 
 Sealing:
 - A volume only replaces mirrors in the catalog after its verification has passed, and only the
@@ -106,6 +123,26 @@ Repair:
   nothing still is. That it gives up only when it has to, and that it ends, are only tested.
 - The catalog only counts on a rebuilt part after a check of it on its new drive has passed. For a
   mirror, the check itself is only tested.
+
+Rebalancing:
+- A move only changes where the catalog has a part after its copy has been synced, and a check of it
+  on the new drive has passed. Until then, tidying leaves it on its old drive. For a mirror, the
+  check itself is only tested. A move is only printed once the catalog has been saved.
+- Each seal or move comes straight after a round of repair with no limit, which has tried everything
+  that's short of its full margin, apart from what the run has already found to be beyond repair. As
+  for repair, that it only gives up when it has to is only tested.
+- A part is only moved if its volume or photo has its full margin, and only to a drive that holds no
+  part of that. No command but `rebalance` makes a move. That repair only rebuilds lost and damaged
+  parts is only tested.
+- The rule that chooses a part's target picks the roomiest drive that it may use, and does so just if
+  the part fits there and leaves more free space than its own drive has. Applying that rule, which
+  part goes first, that none moves twice, the limit and the exit code are only tested.
+
+The room line:
+- If each drive takes as many pieces as fit in its free space, but at most one of each volume, that
+  comes to all the pieces of the number of volumes that's worked out, and not of one more. The count
+  stops at 9.2 EB. Measuring the free space, printing the line, and that placing volumes one after
+  another reaches just that number are only tested.
 
 The report:
 - Every wedding has a row, whose figure is the least margin of what holds its photos, or of the
@@ -128,23 +165,27 @@ Saving:
 ### Only tested
 
 - That a crash, a power cut or a failing disk costs no stored photo. The tests try them under `add`,
-  adding a lost photo again, `seal`, `scrub`, `repair`, `retire` and `add-drive`, and also under
-  `init` and `restore`. They mostly try one fault at a time.
+  adding a lost photo again, `seal`, `scrub`, `repair`, `rebalance`, `retire` and `add-drive`, and
+  also under `init` and `restore`. They mostly try one fault at a time.
 - That the newest catalog wins, even if a crash left another on a drive that was then unplugged, and
   the clock was set back.
 - That the parts work together. Generated histories have two weddings, 1 to 3 data and 1 to 3 parity
   pieces, and drives that rot, fill up, go missing, are retired and are added. Every photo has to
   restore after each step, and the report has to match a count of the exact parts on the drives.
+- That `rebalance` prints and does just what a slow model of its rules does, on generated pools that
+  are full and have rotten or lost parts.
 - That drives which were used apart keep their photos, and that a restore says if it leaves any out.
 - That a drive without a catalog is taken back if all that it holds is listed.
 - That a drive's capacity is always the last that it was given.
 - That `add` names every file on a card that it doesn't store.
 - That two commands at once take turns, and that a drive which comes back catches up.
-- That thousands of waiting photos, or a drive of rotten mirrors, don't multiply the work.
+- That thousands of waiting photos, or a drive of rotten mirrors, don't multiply the work. But
+  each rebuild, seal or move saves the whole catalog, so those take longer as a pool grows.
 
 ## The code
 
 reed_solomon, layout and spread in src/ have the arithmetic, and catalog has the saved state. pool
 opens the drives and commits changes, mirrors and pieces read and write the files, and main hands
-each command to a module such as adding, sealing or repairing. verifying checks a new volume, and
-exact_file a restored photo. src/proofs/ says why decoding works.
+each command to a module such as adding, sealing, repairing or rebalancing. moving chooses and makes
+a move, and space works out the room line. verifying checks a new volume, and exact_file a restored
+photo. src/proofs/ says why decoding works.
