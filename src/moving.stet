@@ -1,4 +1,5 @@
 // Moving a sound part to a drive that has more space.
+import io
 import ./catalog { Item }
 import ./drive { Draft, WriteFailed }
 import ./messages { say }
@@ -71,7 +72,7 @@ pub fn move_part(edit pool: Pool, move: Move) -> Bool {
       and checked.spread.homes.get(part)?.drive == target
   }
 
-  claim before scrubbing.is_intact(_, _, _) { Draft.finish returned _ }
+  claim before scrubbing.is_intact(_, _, _) { io.File.sync returned _ and io.rename returned _ }
   claim before Draft.new(_, drive, _) { drive == move.target }
 
   // A move is saved before it's printed.
