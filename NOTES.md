@@ -1,7 +1,11 @@
 # Notes
 
 ## Open questions
-None.
+- Should `rename` join two weddings that have different photos by one name, as when a camera's
+  numbers start again? It's refused for now, since photos keep their names, and only one of the two
+  could be restored.
+- Is it all right that `rename` isn't quick when both weddings have the very same photos? It keeps
+  one copy of each, and reads that first, or silent damage to it could cost the photo (rule 2).
 
 ## Rules that must always hold
 1. No drive holds two pieces of the same volume, or two mirrors of the same photo.
@@ -20,6 +24,8 @@ None.
     or no crash.
 12. `rebalance` never seals or moves anything while it could rebuild a part.
 13. The room line never counts a volume whose pieces wouldn't fit.
+14. A rename happens whole or not at all, crash or no crash.
+15. A rename changes no wedding but the two that it names.
 
 ## Other rules
 - A pool's pieces, volume size and block size are fixed by `init`, which needs a drive for each
@@ -31,6 +37,16 @@ None.
 - Adding the same photo again does nothing, unless the pool has lost it, and then it's stored again.
   A different photo with that name is refused, and the rest are still added. `add` doesn't look for
   silent damage, but if its own seal finds one of its photos lost, that counts as not stored.
+- `rename` is also refused if a photo in one wedding has the name of a folder in the other.
+- A photo that both weddings have, with the same name and bytes, becomes one, and is in the count
+  that `rename` prints. The copy with more margin stays, with ties to a sealed one, and then to
+  NEW's. Damage that's found in checking them is marked. If neither has enough sound parts, the
+  rename is refused. Mirrors and volumes that no photo needs any more are removed.
+- A rename that reaches too few drives is taken back off them, and refused. If that fails too, it
+  exits with 1 and says that the change may have been made. It's still whole or not at all.
+- A drive that missed a rename catches up. So does one whose only change is a rename that the newest
+  catalog lacks, as after a crash, and that rename is forgotten. A photo that only an older catalog
+  lists follows its wedding's renames.
 - A photo is never split between volumes, so a volume may go over its size by one photo. Weddings
   may share a volume.
 - If too few drives have room for a volume's pieces, its photos stay in mirrors. `add` warns of that
@@ -90,8 +106,8 @@ None.
   and a restore that's asked for one fails.
 - A drive whose catalog can't be read is left alone too, even by `add-drive`, until it can be or the
   file is deleted.
-- The first release's pools are still read, but that release refuses a pool that a later one has
-  changed.
+- Every earlier release's pools are still read, but a release from before `rename` refuses a pool
+  that a later one has changed.
 - A drive is known by its folder's name, so it has to be mounted under the same one each time. If an
   earlier disk of that name comes back with other pieces, they count as damaged. Otherwise it passes
   for the one that took its name, which is a limit on rule 9 that README.md warns of.
