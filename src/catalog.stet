@@ -25,8 +25,11 @@ pub type Kind = mirror | volume
 // What's kept on several drives as a unit: one new photo in mirrors, or a sealed volume in pieces.
 pub data Item { kind: Kind, number: Int, photos: List<Photo>, spread: Spread }
 
+pub data Rename { from: Text, to: Text }
+
 // The newest copy is the one with the highest `version`. `reserved` is the first version of the
-// latest run that set out to change the pool.
+// latest run that set out to change the pool. `renames` are all that there have been, in order, so
+// that an older copy's photos can still be recognized.
 pub type Catalog {
   pub readonly pool_id: u64,
   pub version: Int = 0,
@@ -36,11 +39,12 @@ pub type Catalog {
   pub readonly items: List<Item> = [],
   pub readonly photos_added: Int = 0,
   pub readonly volumes_sealed: Int = 0,
+  pub readonly renames: List<Rename> = [],
 }
   // No number is used twice, so no item's files can overwrite another's.
   claim has_rising_numbers(@items, @photos_added, @volumes_sealed)
-  // Only sealing a photo, or adding it again, takes an item off the list.
-  claim every method except [seal, add_again] {
+  // Only sealing a photo, adding it again or a rename changes an item's photos, or drops the item.
+  claim every method except [seal, add_again, rename] {
     (old @items).size <= @items.size and every at, was in old @items {
       @items[at].kind == was.kind
         and @items[at].number == was.number
@@ -174,6 +178,17 @@ pub fn Catalog.add_again(edit self, take item: Item) {
 
   @items.retain(earlier => earlier.photos.any(photo => not photo.is_replaced))
   @add_mirrored(item)
+}
+
+// Gives all of one wedding's photos to another, which may be new.
+pub fn Catalog.rename(edit self, from: Str, to: Str) {
+  for edit item in @items {
+    for edit photo in item.photos {
+      if photo.wedding == from { photo.wedding = to }
+    }
+  }
+
+  @renames.push(Rename { from, to })
 }
 
 pub fn Catalog.position_of(self, kind: Kind, number: Int) -> Size {

@@ -61,10 +61,36 @@ pub fn first_version(seen: [Version], now: Moment) -> Int {
   first
 }
 
+// Returns what `newest` may call the wedding of a photo that this version lists. There's one
+// answer, unless this version has a rename that `newest` lacks, as after a crash. Then the photo
+// may have come from either of that rename's weddings.
+pub fn Version.names_in(self, newest: Catalog, wedding: Str) -> List<Text> {
+  var common = 0
+  while @catalog.renames.get(common) is some(rename) and newest.renames.get(common) == rename {
+    common += 1
+  }
+
+  var names: List<Text> = [wedding]
+  for forgotten in reverse @catalog.renames[common..] {
+    if names.has(forgotten.to) { names.push_unique(forgotten.from) }
+  }
+
+  for missed in newest.renames[common..] {
+    for edit name in names {
+      if name == missed.from { name = missed.to }
+    }
+  }
+
+  names
+}
+
 // Returns the photos that this version lists and `newest` doesn't.
 pub fn Version.photos_missing_from(self, newest: Catalog) -> List<Photo> {
   known = Set.of(newest.items.flat_map(item => item.photos.map(photo => photo.identity())))
-  @catalog.items.flat_map(item => item.photos.filter(photo => not known.has(photo.identity())))
+  @catalog.items.flat_map(item => item.photos.filter(photo => {
+    not @names_in(newest, photo.wedding)
+      .any(wedding => known.has(Photo { ..photo, wedding }.identity()))
+  }))
 }
 
 // Returns the drives whose copy isn't just an older version of `newest`: it has a photo that

@@ -50,7 +50,11 @@ fn open(root: Path, is_read_only: Bool, taking_back: DriveName? = none) -> Pool 
 
     unlisted = version.photos_missing_from(newest.catalog).filter(photo => not photo.is_replaced)
     if unlisted.is_empty() { continue }
-    pool.unlisted.extend(unlisted)
+    for photo in unlisted {
+      names = version.names_in(newest.catalog, photo.wedding)
+      pool.unlisted.extend(names.map(wedding => Photo { ..photo, wedding }))
+    }
+
     warn(
       "the catalog on {version.drives.join(", ")} has {unlisted.size.with_noun("photo", "photos")} that the newest lacks. To get such photos, restore without the newer drives"
     )
