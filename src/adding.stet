@@ -12,13 +12,13 @@ import ./spread
 
 // The names that a wedding has used, for photos and for the folders that they're in. `lost` are the
 // photos that the pool can't count on restoring.
-type Album {
-  digests: Map<Text, Digest> = Map(),
+pub type Album {
+  pub readonly digests: Map<Text, Digest> = Map(),
   folders: Set<Text> = Set(),
   lost: Set<Text> = Set(),
 }
 
-fn Album.of(pool: Pool, wedding: Str) -> Album {
+pub fn Album.of(pool: Pool, wedding: Str) -> Album {
   var album = Album {}
   for item in pool.catalog.items {
     photos = item.photos_of(wedding)
@@ -47,7 +47,7 @@ fn Album.add(edit self, photo: Photo) {
 }
 
 // A file and a folder with one name couldn't both be restored.
-fn Album.clashes_with(self, name: Str) -> Bool {
+pub fn Album.clashes_with(self, name: Str) -> Bool {
   @folders.has(name) or folders_of(name).any(folder => @digests.has(folder))
 }
 

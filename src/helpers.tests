@@ -84,11 +84,17 @@ pub fn damage(path: Str, at: Size) {
 
 // Restores a wedding that `shoot` made to a new folder, and compares every photo. It's
 // doubtful if more drives are missing or lack a catalog than there are parity pieces.
-pub fn expect_restores(wedding: Str, sizes: [Int], is_doubtful: Bool = false) {
+pub fn expect_restores(
+  wedding: Str,
+  sizes: [Int],
+  is_doubtful: Bool = false,
+  renamed_to: Str? = none,
+) {
   main_host().run_function(() => io.remove_tree("out"))
-  result = stripes("restore {wedding} --to out")
+  name = renamed_to else wedding
+  result = stripes("restore {name} --to out")
   expect (result.exit_code, result.stdout)
-    == (if is_doubtful { 1 } else { 0 }, "{wedding}: {sizes.size} restored, 0 not restored\n")
+    == (if is_doubtful { 1 } else { 0 }, "{name}: {sizes.size} restored, 0 not restored\n")
   expect result.stderr.contains(out_of_date) == is_doubtful
   for number, size in sizes {
     expect read_file_bytes("out/{number}.jpg") == photo("{wedding}/{number}", size)

@@ -14,6 +14,7 @@ import ./moving
 import ./pool
 import ./rebalancing
 import ./reed_solomon { Code, Count }
+import ./renaming
 import ./repairing
 import ./report
 import ./restoring
@@ -53,6 +54,7 @@ data Options { pool: cli.File, command: Command }
 type Command =
   | init(drives: Names, Init)  // start a pool. Each drive is NAME, or NAME=CAPACITY as in red=2T
   | add(wedding: Wedding, paths: Files)  // store photos, or the folders that they're in
+  | rename(old: Wedding, new: Wedding)  // give a wedding a new name, or join it to another
   | seal  // seal the mirrored photos now, without waiting for a volume to fill
   | restore(wedding: Wedding, photos: List<Text>, Restore)  // copy out a wedding, or some photos
   | scrub  // read everything, and mark what is damaged
@@ -122,7 +124,7 @@ spec fn speaks_for_whole_wedding(command: Command) -> Bool {
     :report | :list(_) => true
     :restore(_, photos, _) => photos.is_empty()
     :init(_, _) | :add(_, _) | :seal | :scrub | :repair(_) | :rebalance(_) => false
-    :add_drive(_) | :retire(_) | :drives => false
+    :rename(_, _) | :add_drive(_) | :retire(_) | :drives => false
   }
 }
 
@@ -138,6 +140,10 @@ fn run(root: Path, command: Command) -> Bool {
       true
     }
     :add(wedding, paths) => adding.add(pool.open_to_change(root), wedding, paths)
+    :rename(from, to) => {
+      renaming.rename(pool.open_to_change(root), from, to)
+      true
+    }
     :seal => sealing.seal_all(pool.open_to_change(root))
     :restore(wedding, photos, restore) => {
       restoring.restore(pool.open_to_read(root), wedding, photos, restore.to.path())

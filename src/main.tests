@@ -1246,6 +1246,128 @@ test "whatever has rotted, an add only succeeds if none of its photos is known t
   })
 }
 
+test "a mistyped wedding joins the right one, which then gets a longer name" with scenarios {
+  scene(() => {
+    start_small_pool("a=900 b=800 c=700")
+    photos = [
+      ("card1", "1.jpg", "the rings..........\n"),
+      ("card1", "2.jpg", "the vows...........\n"),
+      ("card1", "3.jpg", "the kiss...........\n"),
+      ("card2", "4.jpg", "the toast..........\n"),
+      ("card2", "5.jpg", "the cake.\n"),
+    ]
+    for (card, name, contents) in photos { write_file("{card}/{name}", contents) }
+    expect ok("add Lee card1")
+      == "sealed volume 1: 2 photos, 40 B\nLee: 3 added, 0 already stored, 0 not stored\n"
+    expect ok("add Leee card2")
+      == "sealed volume 2: 2 photos, 40 B\nLeee: 2 added, 0 already stored, 0 not stored\n"
+    expect ok("rename Leee Lee") == "renamed Leee to Lee: 2 photos\n"
+    expect ok("rename Lee 'Lee and Kim'") == "renamed Lee to Lee and Kim: 5 photos\n"
+    expect stripes("rename Lee Kim") == refused("there's no wedding called Lee")
+    expect ok("report") == """
+      WEDDING      PHOTOS  MIRRORED  SIZE  CAN SURVIVE
+      Lee and Kim       5         1  90 B  1 more failure
+
+      """
+
+    expect ok("restore 'Lee and Kim' --to out") == "Lee and Kim: 5 restored, 0 not restored\n"
+    for (_, name, contents) in photos { expect read_file_bytes("out/{name}") == contents.bytes }
+  })
+}
+
+// Returns the name and bytes of each part on these drives.
+fn all_parts(drives: Str) -> List<(Text, List<u8>?)> {
+  paths = drives.words().list().flat_map(drive => parts_on(drive).map(f => part_path(drive, f)))
+  paths.map(path => (path, read_file_bytes(path)))
+}
+
+test "a rename touches no part, works on a full pool, and frees the old name" with scenarios {
+  scene(() => {
+    start_small_pool("a=900 b=900 c=900")
+    shoot("lee", [40, 9])
+    _ = ok("add lee lee")
+    add_drives("a=1 b=1 c=1")
+    was = all_parts("a b c")
+    expect ok("rename lee Lee") == "renamed lee to Lee: 2 photos\n"
+    expect all_parts("a b c") == was
+    expect ok("add Lee lee") == "Lee: 0 added, 2 already stored, 0 not stored\n"
+    expect stripes("list lee") == refused("there's no wedding called lee")
+
+    add_drives("a=900 b=900")
+    write_file("other/0.jpg", "another")
+    _ = ok("add lee other")
+    expect ok("rename lee kim") == "renamed lee to kim: 1 photo\n"
+    expect_restores("lee", [40, 9], renamed_to: "Lee")
+  })
+}
+
+test "a rename needs two names, of which the first is a wedding's" with scenarios {
+  scene(() => {
+    start_pool("a b c d")
+    shoot("lee", [9])
+    _ = ok("add lee lee")
+    expect stripes("rename lee lee") == refused("the wedding is already called lee")
+    expect stripes("rename kim kim") == refused("there's no wedding called kim")
+    expect stripes("rename Lee lee") == refused("there's no wedding called Lee")
+    for bad in ["lee ''", "'' lee", "lee", "lee kim ada"] {
+      expect stripes("rename {bad}").exit_code == 2
+    }
+
+    expect ok("--help").contains("rename OLD NEW")
+    expect_restores("lee", [9])
+  })
+}
+
+test "weddings aren't joined if their photos couldn't all be restored" with scenarios {
+  (name, why) = each(
+    ("x/1", "kim has a different photo called x/1"),
+    ("x", "x clashes with kim, since a photo and a folder can't have the same name"),
+    ("x/1/2", "x/1/2 clashes with kim, since a photo and a folder can't have the same name"),
+  )
+  scene(() => {
+    start_pool("a b c d")
+    write_file("kim/x/1", "hers")
+    for each_name in ["first", name] { write_file("lee/{each_name}", "his!") }
+    for wedding in ["lee", "kim"] { _ = ok("add {wedding} {wedding}") }
+    was = ok("report")
+    expect stripes("rename lee kim") == refused("nothing was renamed: {why}")
+    expect ok("report") == was
+  })
+}
+
+test "a rename needs the drives that an add does, and the others catch up" with scenarios {
+  scene(() => {
+    start_pool("a=900 b=900 c=900 d=900 e=900")
+    shoot("lee", [100, 9])
+    _ = ok("add lee lee")
+    for drive in ["a", "b", "c"] { unplug(drive) }
+    expect stripes("rename lee kim") == refused(too_many_missing)
+    plug_in("c")
+    _ = ok("rename lee kim")
+    plug_in("a")
+    _ = ok("rename kim ada")
+    plug_in("b")
+    expect stripes("restore lee --to out") == refused("there's no wedding called lee")
+    _ = ok("scrub")
+    expect outlook("ada") == "2 more failures"
+    for drive in ["c", "d"] { unplug(drive) }
+    expect_restores("lee", [100, 9], renamed_to: "ada")
+  })
+}
+
+test "a photo that only an older catalog lists follows its wedding's new name" with scenarios {
+  scene(() => {
+    use_d_apart()
+    write_file("card/1.jpg", "the rings")
+    expect stripes("add lee card").exit_code == 0
+    expect stripes("rename lee kim").stdout == "renamed lee to kim: 1 photo\n"
+    result = stripes("restore kim --to out")
+    expect (result.exit_code, result.stdout) == (1, "kim: 1 restored, 1 not restored\n")
+    expect stripes("restore lee --to out").stderr.ends_with("there's no wedding called lee\n")
+    expect parts_on("d") == ["mirror-000001"]
+  })
+}
+
 // Unplugs each pair of drives that together cover them all.
 fn expect_survives_two_failures(wedding: Str, sizes: [Int]) {
   for pair in [["a", "b"], ["c", "d"], ["e", "a"]] {
