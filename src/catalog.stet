@@ -17,7 +17,8 @@ pub fn Drive.is_retired(self) -> Bool { @retired_after is not none }
 
 pub type Digest = [u8; 32]
 
-// `is_replaced` marks a photo that was lost from this item, and has been added again in another.
+// `is_replaced` marks a photo that another copy stands for: it was lost from this item and has been
+// added again, or a rename joined it to a wedding that had it too.
 pub data Photo { wedding: Text, name: Text, size: Size, digest: Digest, is_replaced: Bool = false }
 
 pub type Kind = mirror | volume
@@ -180,14 +181,17 @@ pub fn Catalog.add_again(edit self, take item: Item) {
   @add_mirrored(item)
 }
 
-// Gives all of one wedding's photos to another, which may be new.
-pub fn Catalog.rename(edit self, from: Str, to: Str) {
+// Gives all of one wedding's photos to another, which may be new. `spares` has one copy of each
+// photo that both have. Those are given up, along with any item that no photo needs any more.
+pub fn Catalog.rename(edit self, from: Str, to: Str, spares: Set<Photo>) {
   for edit item in @items {
     for edit photo in item.photos {
+      if spares.has(photo) { photo.is_replaced = true }
       if photo.wedding == from { photo.wedding = to }
     }
   }
 
+  @items.retain(item => item.photos.any(photo => not photo.is_replaced))
   @renames.push(Rename { from, to })
 }
 

@@ -8,7 +8,7 @@ fn after(changes: Str) -> Catalog {
   var built = Catalog.new(1, settings, [])
   for change in changes.words() {
     if change.cut('>') is (from, some(to)) {
-      built.rename(from, to)
+      built.rename(from, to, Set())
     } else if change.cut('/') is (wedding, some(name)) {
       built.add_mirrored(Item {
         kind: :mirror,

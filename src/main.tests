@@ -1335,6 +1335,69 @@ test "weddings aren't joined if their photos couldn't all be restored" with scen
   })
 }
 
+test "a photo that both weddings have becomes one, and its sealed copy stays" with scenarios {
+  (from, to) = each(("lee", "kim"), ("kim", "lee"))
+  scene(() => {
+    start_pool("a=900 b=900 c=900 d=900")
+    shoot("lee", [60, 40])
+    _ = ok("add lee lee")
+    _ = ok("add kim lee/1.jpg")
+    count = if from == "lee" { "2 photos" } else { "1 photo" }
+    expect ok("rename {from} {to}") == "renamed {from} to {to}: {count}\n"
+    expect ok("list {to}") == "PHOTO  SIZE  KEPT IN\n0.jpg  60 B  volume 1\n1.jpg  40 B  volume 1\n"
+    expect parts_on("a") == ["volume-000001"]
+    expect_restores("lee", [60, 40], renamed_to: to)
+  })
+}
+
+test "a volume may hold both copies of a photo, and another wedding's too" with scenarios {
+  scene(() => {
+    start_pool("a=900 b=900 c=900 d=900")
+    shoot("lee", [40])
+    for wedding in ["leee", "lee", "kim"] { _ = ok("add {wedding} lee") }
+    was = all_parts("a b c d")
+    _ = ok("rename leee lee")
+    expect all_parts("a b c d") == was
+    for wedding in ["lee", "kim"] { expect_restores("lee", [40], renamed_to: wedding) }
+  })
+}
+
+// Gives lee the first copy of a photo and kim the second, each on a, b and c.
+fn add_to_both(size: Int) {
+  start_pool("a=9000 b=9000 c=9000 d=900")
+  shoot("lee", [size])
+  for wedding in ["lee", "kim"] { _ = ok("add {wedding} lee") }
+}
+
+test "of a photo's two copies, the sounder stays, though the damage is silent" with scenarios {
+  set_time_limit(120s)
+  (kind, size) = each(("mirror", 9), ("volume", 100))
+  rotten = [each(0..=3), each(0..=3)]
+  scene(() => {
+    add_to_both(size)
+    for at, count in rotten {
+      for drive in ["a", "b", "c"][..count] { damage(part_path(drive, "{kind}-00000{at + 1}"), 0) }
+    }
+
+    result = stripes("rename lee kim")
+    if rotten == [3, 3] {
+      why = "nothing was renamed: both weddings have 0.jpg, and both copies may be lost. Plug in any missing drives, or add it again"
+      expect result.exit_code == 1 and result.stderr.ends_with(refused(why).stderr)
+      expect parts_on("a").size == 2
+      _ = ok("add lee lee")
+      _ = ok("rename lee kim")
+      expect_restores("lee", [size], renamed_to: "kim")
+      return
+    }
+
+    expect result.exit_code == 0
+    expect parts_on("a") == ["{kind}-00000{if rotten[0] < rotten[1] { 1 } else { 2 }}"]
+    expect outlook("kim")
+      == ["2 more failures", "1 more failure", "no more failures"][min(rotten[0], rotten[1])]
+    expect_restores("lee", [size], renamed_to: "kim")
+  })
+}
+
 test "a rename needs the drives that an add does, and the others catch up" with scenarios {
   scene(() => {
     start_pool("a=900 b=900 c=900 d=900 e=900")

@@ -3,6 +3,7 @@ import ./adding { Album }
 import ./catalog { Photo }
 import ./messages { Refusal, say }
 import ./pool { Pool }
+import ./scrubbing
 
 pub fn rename(take pool: Pool, from: Str, to: Str) {
   photos = pool.catalog.items.flat_map(item => item.photos_of(from))
@@ -13,7 +14,8 @@ pub fn rename(take pool: Pool, from: Str, to: Str) {
 
   refuse_clashes(pool, photos, to)
 
-  pool.catalog.rename(from, to)
+  spares = choose_spares(edit pool, from, to)
+  pool.catalog.rename(from, to, spares)
   pool.commit()
   say("renamed {from} to {to}: {photos.size.with_noun("photo", "photos")}")
 }
@@ -28,10 +30,64 @@ fn refuse_clashes(pool: Pool, photos: [Photo], wedding: Str) {
       }
     }
 
-    if album.digests.has(photo.name) {
+    if album.digests.get(photo.name) is some(digest) and digest != photo.digest {
       fail Refusal {
         message: "nothing was renamed: {wedding} has a different photo called {photo.name}",
       }
     }
   }
+}
+
+// A photo, and the position of the item that has it.
+data Kept { photo: Photo, position: Size }
+
+fn find_photos(pool: Pool, wedding: Str) -> List<Kept> {
+  var found = List<Kept>()
+  for position, item in pool.catalog.items {
+    for photo in item.photos_of(wedding) { found.push(Kept { photo, position }) }
+  }
+
+  found
+}
+
+// Of each photo that both weddings have, returns the copy to give up. The one that stays is read
+// first, since silent damage to it would otherwise cost the photo.
+fn choose_spares(edit pool: Pool, from: Str, to: Str) -> Set<Photo> {
+  residents = Map.of(find_photos(pool, to), kept => (kept.photo.name, kept))
+  var spares = Set<Photo>(), margins = Map<Size, Int>()
+  for arrival in find_photos(pool, from) {
+    resident = residents.get(arrival.photo.name) else continue
+    (first, second) = if is_sealed(pool, arrival) and not is_sealed(pool, resident) {
+      (arrival, resident)
+    } else {
+      (resident, arrival)
+    }
+
+    margin = checked_margin(edit pool, edit margins, first)
+    is_second_safer = margin < pool.catalog.settings.code.parity
+      and checked_margin(edit pool, edit margins, second) > margin
+    (keeper, spare) = if is_second_safer { (second, first) } else { (first, second) }
+    if margins[keeper.position] < 0 {
+      pool.commit()  // `add` only stores a photo again once its damage has been marked.
+      fail Refusal {
+        message: "nothing was renamed: both weddings have {keeper.photo.name}, and both copies may be lost. Plug in any missing drives, or add it again",
+      }
+    }
+
+    spares.add(spare.photo)
+  }
+
+  spares
+}
+
+fn is_sealed(pool: Pool, kept: Kept) -> Bool { pool.catalog.items[kept.position].kind is :volume }
+
+// `margins` remembers the answers, so that a volume is read once for all of its photos.
+fn checked_margin(edit pool: Pool, edit margins: Map<Size, Int>, kept: Kept) -> Int {
+  if not margins.has(kept.position) {
+    scrubbing.check_item(edit pool, kept.position)
+    margins[kept.position] = pool.margin(pool.catalog.items[kept.position])
+  }
+
+  margins[kept.position]
 }
