@@ -40,8 +40,9 @@
 - `rename` is also refused if a photo in one wedding has the name of a folder in the other.
 - A photo that both weddings have, with the same name and bytes, becomes one, and is in the count
   that `rename` prints. The copy with more margin stays, with ties to a sealed one, and then to
-  NEW's. Damage that's found in checking them is marked. If neither has enough sound parts, the
-  rename is refused. Mirrors and volumes that no photo needs any more are removed.
+  NEW's. Damage that's found in checking them is warned of, and left for `scrub` to mark. If neither
+  has enough sound parts, the rename is refused. Mirrors and volumes that no photo needs any more are
+  removed.
 - A rename that reaches too few drives is taken back off them, and refused. If that fails too, it
   exits with 1 and says that the change may have been made. It's still whole or not at all.
 - A drive that missed a rename catches up. So does one whose only change is a rename that the newest

@@ -1381,16 +1381,18 @@ test "of a photo's two copies, the sounder stays, though the damage is silent" w
 
     result = stripes("rename lee kim")
     if rotten == [3, 3] {
-      why = "nothing was renamed: both weddings have 0.jpg, and both copies may be lost. Plug in any missing drives, or add it again"
+      why = "nothing was renamed: both weddings have 0.jpg, and both copies may be lost. Plug in any missing drives, or run scrub and add it again"
       expect result.exit_code == 1 and result.stderr.ends_with(refused(why).stderr)
-      expect parts_on("a").size == 2
+      expect parts_on("a").size == 2 and outlook("kim") == "2 more failures"
+      _ = stripes("scrub")
       _ = ok("add lee lee")
       _ = ok("rename lee kim")
       expect_restores("lee", [size], renamed_to: "kim")
       return
     }
 
-    expect result.exit_code == 0
+    expect result.exit_code == 0 and result.stderr.contains("Run scrub") == (rotten[1] > 0)
+    _ = stripes("scrub")
     expect parts_on("a") == ["{kind}-00000{if rotten[0] < rotten[1] { 1 } else { 2 }}"]
     expect outlook("kim")
       == ["2 more failures", "1 more failure", "no more failures"][min(rotten[0], rotten[1])]

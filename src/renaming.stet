@@ -3,6 +3,7 @@ import ./adding { Album }
 import ./catalog { Photo }
 import ./messages { Refusal, say }
 import ./pool { Pool }
+import ./restoring { warn_of_bad_part }
 import ./scrubbing
 
 pub fn rename(take pool: Pool, from: Str, to: Str) {
@@ -14,7 +15,7 @@ pub fn rename(take pool: Pool, from: Str, to: Str) {
 
   refuse_clashes(pool, photos, to)
 
-  spares = choose_spares(edit pool, from, to)
+  spares = choose_spares(pool, from, to)
   pool.catalog.rename(from, to, spares)
   pool.commit()
   say("renamed {from} to {to}: {photos.size.with_noun("photo", "photos")}")
@@ -52,7 +53,7 @@ fn find_photos(pool: Pool, wedding: Str) -> List<Kept> {
 
 // Of each photo that both weddings have, returns the copy to give up. The one that stays is read
 // first, since silent damage to it would otherwise cost the photo.
-fn choose_spares(edit pool: Pool, from: Str, to: Str) -> Set<Photo> {
+fn choose_spares(pool: Pool, from: Str, to: Str) -> Set<Photo> {
   residents = Map.of(find_photos(pool, to), kept => (kept.photo.name, kept))
   var spares = Set<Photo>(), margins = Map<Size, Int>()
   for arrival in find_photos(pool, from) {
@@ -63,14 +64,13 @@ fn choose_spares(edit pool: Pool, from: Str, to: Str) -> Set<Photo> {
       (resident, arrival)
     }
 
-    margin = checked_margin(edit pool, edit margins, first)
+    margin = checked_margin(pool, edit margins, first)
     is_second_safer = margin < pool.catalog.settings.code.parity
-      and checked_margin(edit pool, edit margins, second) > margin
+      and checked_margin(pool, edit margins, second) > margin
     (keeper, spare) = if is_second_safer { (second, first) } else { (first, second) }
     if margins[keeper.position] < 0 {
-      pool.commit()  // `add` only stores a photo again once its damage has been marked.
       fail Refusal {
-        message: "nothing was renamed: both weddings have {keeper.photo.name}, and both copies may be lost. Plug in any missing drives, or add it again",
+        message: "nothing was renamed: both weddings have {keeper.photo.name}, and both copies may be lost. Plug in any missing drives, or run scrub and add it again",
       }
     }
 
@@ -82,12 +82,20 @@ fn choose_spares(edit pool: Pool, from: Str, to: Str) -> Set<Photo> {
 
 fn is_sealed(pool: Pool, kept: Kept) -> Bool { pool.catalog.items[kept.position].kind is :volume }
 
-// `margins` remembers the answers, so that a volume is read once for all of its photos.
-fn checked_margin(edit pool: Pool, edit margins: Map<Size, Int>, kept: Kept) -> Int {
-  if not margins.has(kept.position) {
-    scrubbing.check_item(edit pool, kept.position)
-    margins[kept.position] = pool.margin(pool.catalog.items[kept.position])
+// Reads an item's parts to find its true margin. Marking the damage is left to a scrub, since other
+// weddings may share the item. `margins` remembers the answers, so that a volume is only read once.
+fn checked_margin(pool: Pool, edit margins: Map<Size, Int>, kept: Kept) -> Int {
+  if margins.get(kept.position) is some(known) { return known }
+  item = pool.catalog.items[kept.position]
+  holders = pool.holders(item)
+  var margin = pool.margin(item)
+  for part, home in item.spread.homes {
+    if home.is_sound(holders) and not scrubbing.is_intact(pool, item, part) {
+      warn_of_bad_part(item, part)
+      margin -= 1
+    }
   }
 
-  margins[kept.position]
+  margins[kept.position] = margin
+  margin
 }

@@ -197,6 +197,6 @@ fn save_from_pieces(edit reader: Reader, at: Size, photo: Photo, path: Path) {
   }
 }
 
-fn warn_of_bad_part(item: Item, part: Size) {
+pub fn warn_of_bad_part(item: Item, part: Size) {
   warn("{item.damage_text(part)}. Run scrub and repair")
 }

@@ -16,17 +16,6 @@ pub fn is_intact(pool: Pool, item: Item, part: Size) -> Bool {
   }
 }
 
-// Checks those of an item's parts that count toward its margin, and marks any that are damaged.
-pub fn check_item(edit pool: Pool, position: Size) {
-  item = copy pool.catalog.items[position]
-  holders = pool.holders(item)
-  for part, home in item.spread.homes {
-    if home.is_sound(holders) and not is_intact(pool, item, part) {
-      pool.note_damage(position, part)
-    }
-  }
-}
-
 // Checks every part on the attached drives, and records what it finds. A part that failed before
 // and passes now, as after a loose cable, is sound again. Returns true if all were there and sound.
 pub fn scrub(take pool: Pool) -> Bool {

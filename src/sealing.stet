@@ -77,7 +77,14 @@ pub fn seal_next(edit pool: Pool, even_unfilled: Bool, edit are_mirrors_checked:
 // A drive with one bad mirror may have many, and the volume would be begun again for each.
 fn check_mirrors(edit pool: Pool) {
   for position in 0..pool.catalog.items.size {
-    if pool.catalog.items[position].kind is :mirror { scrubbing.check_item(edit pool, position) }
+    if pool.catalog.items[position].kind is not :mirror { continue }
+    item = copy pool.catalog.items[position]
+    holders = pool.holders(item)
+    for part, home in item.spread.homes {
+      if home.is_sound(holders) and not scrubbing.is_intact(pool, item, part) {
+        pool.note_damage(position, part)
+      }
+    }
   }
 }
 
