@@ -1551,6 +1551,105 @@ test "whatever fails while a rebalance rebuilds and seals, nothing more is lost"
   })
 }
 
+// lee has two photos and kim has two, of which one is also lee's. ada shares a volume with lee.
+fn start_three_weddings() {
+  start_pool("a=900 b=900 c=900 d=900 e=900")
+  shoot("lee", [60, 9, 5])
+  shoot("ada", [40])
+  for card in ["lee lee/0.jpg", "ada ada", "lee lee/1.jpg", "kim lee/1.jpg lee/2.jpg"] {
+    _ = ok("add {card}")
+  }
+}
+
+// Checks that lee has either joined kim or not, and returns which.
+fn has_lee_joined_kim() -> Bool {
+  has_joined = stripes("list lee").exit_code != 0
+  if has_joined {
+    expect_restores("lee", [60, 9, 5], renamed_to: "kim")
+  } else {
+    expect_restores("lee", [60, 9])
+    expect stripes("list kim").stdout
+      == "PHOTO  SIZE  KEPT IN\n1.jpg   9 B  mirrors\n2.jpg   5 B  mirrors\n"
+  }
+
+  expect_restores("ada", [40])
+  has_joined
+}
+
+test "whatever fails during a rename, it's whole or not at all, and a refused one isn't"
+    with scenarios {
+  set_time_limit(300s)
+  scene(() => {
+    start_three_weddings()
+    result = simulate(() => stripes("rename lee kim"))
+    power_loss()
+    has_joined = has_lee_joined_kim()
+    if result.exit_code == 0 { expect has_joined }
+    if result.exit_code == 1 and not result.stderr.contains("may have been made") {
+      expect not has_joined
+    }
+
+    expect (stripes("rename lee kim").exit_code == 0) == not has_joined
+    for drive in ["a", "b"] { unplug(drive) }
+    expect has_lee_joined_kim()
+  })
+}
+
+// The first drive may be the only one with the rename, or the only one without it.
+test "a drive that was away after a crash in a rename catches up, either way" with scenarios {
+  set_time_limit(300s)
+  away = each("a", "e")
+  scene(() => {
+    start_three_weddings()
+    _ = simulate(only: [:crash], () => stripes("rename lee kim"))
+    unplug(away)
+    move_clock(-24h)
+    _ = ok("rename ada Ada")
+    _ = ok("rename Ada ada")
+    had_joined = has_lee_joined_kim()
+    plug_in(away)
+    _ = ok("scrub")
+    expect has_lee_joined_kim() == had_joined
+  })
+}
+
+// Renames lee to kim on a failing disk, in a pool that needs every one of its drives for a change.
+// Returns the result, and the name that the wedding has after a power cut.
+fn rename_while_failing(failing_changes: [Int]) -> (CommandResult, Text) {
+  for drive in ["a", "b", "c"] { make_folder("p/{drive}") }
+  _ = ok("init --data 1 --parity 2 a b c")
+  shoot("lee", [9])
+  _ = ok("add lee lee")
+  main_host().edit_disk(disk => disk.failing_changes = failing_changes)
+  result = stripes("rename lee kim")
+  main_host().edit_disk(disk => disk.failing_changes = [])
+  power_loss()
+  name = if stripes("list kim").exit_code == 0 { "kim" } else { "lee" }
+  expect_restores("lee", [9], renamed_to: name)
+  (result, name)
+}
+
+// The rename's own saves are the last three of nine. Each makes six changes, of which the second
+// only copies the old file's permissions, so it may fail.
+test "a rename whose catalog reaches too few drives is taken back off them" with scenarios {
+  set_time_limit(300s)
+  failing = each(0..=54)
+  scene(() => {
+    (result, name) = rename_while_failing([failing])
+    is_refused = failing < 54 and failing % 6 != 1
+    expect (result.exit_code, name) == if is_refused { (1, "lee") } else { (0, "kim") }
+    expect result.stderr.ends_with("so the change wasn't made\n") == (is_refused and failing >= 36)
+  })
+}
+
+test "a rename that can't be taken back doesn't pass for a refused one" with scenarios {
+  scene(() => {
+    (result, name) = rename_while_failing([42] + List.filled(99, 0))
+    why = "the catalog reached 1 of the 3 drives it needs, and couldn't be taken back off a, so the change may have been made"
+    expect (result.exit_code, name) == (1, "kim") and result.stderr.ends_with(refused(why).stderr)
+  })
+}
+
 test "whatever fails during a scrub, nothing is lost, and what it reported is kept" with scenarios {
   set_time_limit(300s)
   scene(() => {

@@ -402,6 +402,29 @@ pub fn Pool.commit(edit self) {
   }
 }
 
+// Commits a change that mustn't happen if it's refused. One drive with the new catalog would be
+// enough to make it the newest, so each that took it gets back `was`, the last to be committed.
+pub fn Pool.commit_or_undo(edit self, was: Catalog) {
+  tried = @attached.keys().filter(name => @is_writable(name))
+  @commit() catch refusal {
+    // Even a save that failed may have replaced the file.
+    saved = was.to_copy()
+    reached =
+      tried.filter(name => (io.read(drive.catalog_path(@root, name)) != saved) catch _ { true })
+    for name in reached { @attached[name].is_writable = true }
+    @catalog = was
+    @save_catalog() catch _ {}  // It only has to reach the drives that took the change.
+    stuck = reached.filter(name => not @is_writable(name))
+    ending = if stuck.is_empty() {
+      "so the change wasn't made"
+    } else {
+      "and couldn't be taken back off {stuck.join(", ")}, so the change may have been made"
+    }
+
+    fail Refusal { message: "{refusal.message}, {ending}" }
+  }
+}
+
 fn Pool.sweep(edit self, name: Str) {
   // No file is removed from a drive that the catalog expects it on.
   claim before drive.remove_part(_, from, file) {

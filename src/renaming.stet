@@ -16,8 +16,9 @@ pub fn rename(take pool: Pool, from: Str, to: Str) {
   refuse_clashes(pool, photos, to)
 
   spares = choose_spares(pool, from, to)
+  was = copy pool.catalog
   pool.catalog.rename(from, to, spares)
-  pool.commit()
+  pool.commit_or_undo(was)
   say("renamed {from} to {to}: {photos.size.with_noun("photo", "photos")}")
 }
 
