@@ -6,7 +6,7 @@ import ./helpers { make_folder, ok, out_of_date, photo, plug_in, shoot, stripes,
 // The pool starts with the first four.
 const drives: List<Text> = ["a", "b", "c", "d", "e"]
 
-pub type Work = add | seal | repair
+pub type Work = add | seal | repair | rename
 
 // Which drives are plugged in, a bit for each.
 pub type Choice = Int where 1 <= it < 32
@@ -29,6 +29,12 @@ fn with_only(choice: Int, body: fn([Text], [Text])) {
   for drive in away { plug_in(drive) }
 }
 
+// Returns what the drives that are plugged in call the wedding. Each rename gives it a new name.
+fn current_name() -> Text {
+  row = stripes("report").stdout.lines().first_where(line => line.starts_with("lee")) else "lee"
+  row.cut(' ').0
+}
+
 // Returns the numbers of the photos that `add` said were stored.
 fn follow(sessions: Sessions) -> List<Int> {
   var stored = List<Int>(), members = Set.of(drives[..4])
@@ -44,9 +50,10 @@ fn follow(sessions: Sessions) -> List<Int> {
       }
 
       match session.work {
-        :add => if stripes("add lee lee/{number + 1}.jpg").exit_code == 0 {
+        :add => if stripes("add {current_name()} lee/{number + 1}.jpg").exit_code == 0 {
           stored.push(number + 1)
         }
+        :rename => _ = stripes("rename {current_name()} lee{number}")
         :seal | :repair => _ = stripes(session.work.name)
       }
     })
@@ -68,10 +75,10 @@ pub fn expect_nothing_hidden(sessions: Sessions) {
   stored = [0] + follow(sessions)
 
   _ = stripes("scrub")
-  if stripes("restore lee --to out").exit_code == 0 { expect stored.all(is_restored) }
+  if stripes("restore {current_name()} --to out").exit_code == 0 { expect stored.all(is_restored) }
   for choice in 1..32 {
     if stored.all(is_restored) { break }
-    with_only(choice, (_, _) => { _ = stripes("restore lee --to out") })
+    with_only(choice, (_, _) => { _ = stripes("restore {current_name()} --to out") })
   }
 
   expect stored.all(is_restored)

@@ -20,6 +20,7 @@ pub type Wedding = lee | kim
 // A `drive` is a position among the pool's drives, counted round.
 pub type Step =
   | add(wedding: Wedding, size: u8)
+  | rename(wedding: Wedding)
   | seal
   | mend
   | repair_one
@@ -62,13 +63,17 @@ fn Drive.has_room(self, size: Int) -> Bool {
 data Shot { wedding: Wedding, number: Int, size: Int }
 
 // `pieces` has each volume's pieces as they were when it was sealed, by its file's name.
+// `renames` counts each wedding's, which give it the names lee0, lee1 and so on.
 pub type History {
   data: Int,
   parity: Int,
   drives: List<Drive>,
   photos: List<Shot> = [],
   pieces: Map<Text, List<List<u8>>> = Map(),
+  renames: Map<Wedding, Int> = Map(),
 }
+
+fn History.name(self, wedding: Wedding) -> Text { "{wedding.name}{@renames.get(wedding) else 0}" }
 
 pub fn History.start(shape: Shape) -> History {
   count = shape.data + shape.parity + if shape.has_spare { 1 } else { 0 }
@@ -99,6 +104,7 @@ pub fn History.follow(edit self, step: Step) {
 fn History.take_step(edit self, step: Step) {
   match step {
     :add(wedding, size) => @add_photo(wedding, size)
+    :rename(wedding) => @rename(wedding)
     :seal => _ = stripes("seal")
     :mend => @mend()
     :repair_one => @repair_one()
@@ -163,19 +169,30 @@ fn History.expect_photos(self, wedding: Wedding) {
   unseen = @drives.count(
     drive => not drive.is_retired and read_file_bytes(catalog_path(drive.name)) is none
   )
-  expect_restores(wedding.name, @sizes(wedding), is_doubtful: unseen > @parity)
+  expect_restores(
+    wedding.name,
+    @sizes(wedding),
+    is_doubtful: unseen > @parity,
+    renamed_to: @name(wedding),
+  )
 }
 
 // A photo may only be refused for want of drives, or of room on them.
 fn History.add_photo(edit self, wedding: Wedding, size: Int) {
   number = @sizes(wedding).size
   shoot(wedding.name, @sizes(wedding) + [size])
-  if stripes("add {wedding.name} {wedding.name}/{number}.jpg").exit_code == 0 {
+  if stripes("add {@name(wedding)} {wedding.name}/{number}.jpg").exit_code == 0 {
     expect @accepts_changes()
     @photos.push(Shot { wedding, number, size })
   } else {
     expect not @accepts_changes() or @drives.count(drive => drive.has_room(size)) <= @parity
   }
+}
+
+fn History.rename(edit self, wedding: Wedding) {
+  var after = copy self
+  after.renames.increment(wedding)
+  if @change("rename {@name(wedding)} {after.name(wedding)}") { self = after }
 }
 
 fn History.retire(edit self, drive: u8) {
@@ -250,7 +267,8 @@ fn History.note_new_volumes(edit self) {
 // Counts the exact parts on the drives, to find how many more failures each photo can survive.
 fn History.margins(self, wedding: Wedding) -> List<Int> {
   drives = @usable_drives()
-  listing = stripes("list {wedding.name}").stdout.lines().map(line => line.words().map(w => "{w}"))
+  listing =
+    stripes("list {@name(wedding)}").stdout.lines().map(line => line.words().map(w => "{w}"))
   var margins = List<Int>()
   for at, shot in @photos {
     if shot.wedding != wedding { continue }
@@ -282,7 +300,7 @@ pub fn History.expect_true_report(self, wedding: Wedding, doomed: [u8]) {
   _ = stripes("scrub")
   promised = @margins(wedding).min() else panic("it has a photo")
   expect promised >= @parity - @harmed()
-  expect outlook(wedding.name) == match promised {
+  expect outlook(@name(wedding)) == match promised {
     0 => "no more failures"
     1 => "1 more failure"
     else => "{promised} more failures"

@@ -14,6 +14,7 @@ import ./helpers {
 }
 import ./history { History, Shape, Steps }
 import ./strange
+import ./weddings
 
 fn scene(body: fn()) { scenarios.run(main, autostart: false, body) }
 
@@ -1433,6 +1434,14 @@ test "a photo that only an older catalog lists follows its wedding's new name" w
   })
 }
 
+test "however weddings are renamed and joined, each has just the photos that its model does" (
+  first: [weddings.Shot; 3],
+  steps: weddings.Steps,
+) with scenarios {
+  set_time_limit(300s)
+  scene(() => weddings.expect_same_as_model(first, steps))
+}
+
 // Unplugs each pair of drives that together cover them all.
 fn expect_survives_two_failures(wedding: Str, sizes: [Int]) {
   for pair in [["a", "b"], ["c", "d"], ["e", "a"]] {
@@ -1817,6 +1826,18 @@ test "a rebalance takes turns with an add or a restore" with scenarios {
     add_drives("a=1 c=900")
     other = each("p add kim kim", "p restore lee --to out")
     check_concurrent("p rebalance", other, reads: ["p drives"])
+  })
+}
+
+test "a rename takes turns with an add, a restore or another rename" with scenarios {
+  set_time_limit(300s)
+  scene(() => {
+    for drive in ["a", "b"] { make_folder("p/{drive}") }
+    _ = ok("init --data 1 --parity 1 a=900 b=900")
+    shoot("lee", [20, 9])
+    _ = ok("add lee lee/0.jpg")
+    other = each("p add lee lee/1.jpg", "p restore lee --to out", "p rename lee ada")
+    check_concurrent("p rename lee kim", other, reads: ["p report"])
   })
 }
 
