@@ -181,17 +181,56 @@ pub fn Catalog.add_again(edit self, take item: Item) {
   @add_mirrored(item)
 }
 
+// The item has the same parts as `was`, and the same bytes in each place. Only the photos of these
+// two weddings differ at all.
+spec fn Item.differs_only_in(self, was: Item, from: Str, to: Str) -> Bool {
+  @kind == was.kind
+    and @number == was.number
+    and @spread == was.spread
+    and @photos.size == was.photos.size
+    and every at, photo in was.photos {
+      now = @photos[at]
+      if photo.wedding == from or photo.wedding == to {
+        now.wedding == to
+          and (now.name, now.size, now.digest) == (photo.name, photo.size, photo.digest)
+      } else {
+        now == photo
+      }
+    }
+}
+
+fn Item.renamed(self, from: Str, to: Str, spares: Set<Photo>) -> Item {
+  photos = @photos.map(photo => Photo {
+    ..photo,
+    wedding: if photo.wedding == from { to } else { photo.wedding },
+    is_replaced: photo.is_replaced or spares.has(photo),
+  })
+
+  Item { ..self, photos }
+}
+
 // Gives all of one wedding's photos to another, which may be new. `spares` has one copy of each
 // photo that both have. Those are given up, along with any item that no photo needs any more.
 pub fn Catalog.rename(edit self, from: Str, to: Str, spares: Set<Photo>) {
-  for edit item in @items {
-    for edit photo in item.photos {
-      if spares.has(photo) { photo.is_replaced = true }
-      if photo.wedding == from { photo.wedding = to }
+  proved require every spare in spares { spare.wedding == from or spare.wedding == to }
+
+  // No other wedding gains a photo, and no photo is left with the old name.
+  claim every now in @items {
+    any was in old @items { now.differs_only_in(was, from, to) }
+  }
+
+  // No wedding loses a photo, apart from the spares.
+  claim every was in old @items {
+    every at, photo in was.photos {
+      photo.is_replaced or spares.has(photo) or any now in @items {
+        now.differs_only_in(was, from, to) and not now.photos[at].is_replaced
+      }
     }
   }
 
-  @items.retain(item => item.photos.any(photo => not photo.is_replaced))
+  renamed = @items.map(item => item.renamed(from, to, spares))
+  prove every at, was in @items { renamed[at].differs_only_in(was, from, to) }
+  @items = renamed.filter(item => item.photos.any(photo => not photo.is_replaced))
   @renames.push(Rename { from, to })
 }
 

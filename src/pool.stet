@@ -405,6 +405,9 @@ pub fn Pool.commit(edit self) {
 // Commits a change that mustn't happen if it's refused. One drive with the new catalog would be
 // enough to make it the newest, so each that took it gets back `was`, the last to be committed.
 pub fn Pool.commit_or_undo(edit self, was: Catalog) {
+  claim succeeds == (Pool.commit returned _)
+  claim never uses files except [files.read, Pool.commit, Pool.save_catalog]
+
   tried = @attached.keys().filter(name => @is_writable(name))
   @commit() catch refusal {
     // Even a save that failed may have replaced the file.

@@ -7,6 +7,12 @@ import ./restoring { warn_of_bad_part }
 import ./scrubbing
 
 pub fn rename(take pool: Pool, from: Str, to: Str) {
+  // The whole rename is made in memory, and then saved as one change. No part is written.
+  claim catalog.Catalog.rename.calls.size <= 1 and Pool.commit_or_undo.calls.size <= 1
+  claim before Pool.commit_or_undo(_, _) { catalog.Catalog.rename(_, from, to, _) called }
+  claim if succeeds { Pool.commit_or_undo returned _ }
+  claim never uses files except [files.read, Pool.commit_or_undo]
+
   photos = pool.catalog.items.flat_map(item => item.photos_of(from))
   if photos.is_empty() { fail Refusal { message: "there's no wedding called {from}" } }
   if from == to {
@@ -44,6 +50,8 @@ fn refuse_clashes(pool: Pool, photos: [Photo], wedding: Str) {
 data Kept { photo: Photo, position: Size }
 
 fn find_photos(pool: Pool, wedding: Str) -> List<Kept> {
+  claim every kept in result { kept.photo.wedding == wedding }
+
   var found = List<Kept>()
   for position, item in pool.catalog.items {
     for photo in item.photos_of(wedding) { found.push(Kept { photo, position }) }
@@ -55,6 +63,10 @@ fn find_photos(pool: Pool, wedding: Str) -> List<Kept> {
 // Of each photo that both weddings have, returns the copy to give up. The one that stays is read
 // first, since silent damage to it would otherwise cost the photo.
 fn choose_spares(pool: Pool, from: Str, to: Str) -> Set<Photo> {
+  claim if succeeds {
+    every spare in result { spare.wedding == from or spare.wedding == to }
+  }
+
   residents = Map.of(find_photos(pool, to), kept => (kept.photo.name, kept))
   var spares = Set<Photo>(), margins = Map<Size, Int>()
   for arrival in find_photos(pool, from) {
