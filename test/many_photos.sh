@@ -35,3 +35,10 @@ is_quick rebalance
 is_quick restore lee --to out
 is_quick seal
 diff -r card out
+
+# Every photo is in both weddings, once sealed and once mirrored.
+is_quick add leee card
+is_quick rename leee lee
+is_quick rename lee kim
+is_quick restore kim --to renamed
+diff -r card renamed

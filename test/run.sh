@@ -58,6 +58,14 @@ stripes 0 add-drive h=400M
 stripes 0 repair
 stripes 0 scrub
 
+# A drive misses a rename, and catches up.
+mv pool/a away
+stripes 0 rename kim "Kim and Ada"
+printed '^renamed kim to Kim and Ada: 1 photo$'
+mv away pool/a
+stripes 0 rename "Kim and Ada" kim
+stripes 0 report
+
 # g is emptied onto the others and a new drive, with no loss of margin.
 mkdir pool/i
 stripes 0 add-drive i=400M
