@@ -15,7 +15,8 @@ catalog, so the drives are all that you need. This example expects some photos i
 
     mkdir -p pool/a pool/b pool/c pool/d pool/e pool/f pool/g
     stripes pool init a=500G b=1T c=1T d=2T e=2T f=4T g   # capacities are optional
-    stripes pool add "Lee and Kim" card
+    stripes pool add Lee card
+    stripes pool rename Lee "Lee and Kim"
     stripes pool seal                  # don't wait for the volume to fill
     stripes pool list "Lee and Kim"
 
@@ -34,6 +35,14 @@ catalog, so the drives are all that you need. This example expects some photos i
 `report` sees missing drives and files at once, but silent damage only after a `scrub`, so scrub
 and repair now and then. `stripes pool init --help` lists the settings. For a drive that's a link to
 somewhere else, set STRIPES_DRIVES to the folder that it leads into.
+
+`rename OLD NEW` gives all of OLD's photos to NEW, which they join if it's already a wedding. OLD is
+then free for another. Names are compared exactly, and the photos keep theirs, so it's refused if
+the two weddings have different photos by one name, or a photo and a folder. It seals and moves
+nothing, so it's quick and works on a full pool, and it needs only the drives that `add` does. A
+photo that both weddings have becomes one. The copy that stays is read first, which takes as long as
+scrubbing it. A rename that's refused renames nothing. If drives fail so badly that one can be
+neither finished nor taken back, it says so, and `report` shows which name the wedding has.
 
 A volume needs room on as many drives as it has pieces, so a new drive doesn't help a full pool until
 you run `rebalance`. That keeps taking the first of these steps that's possible: rebuild a lost or
@@ -138,6 +147,15 @@ Rebalancing:
   the part fits there and leaves more free space than its own drive has. Applying that rule, which
   part goes first, that none moves twice, the limit and the exit code are only tested.
 
+Renaming:
+- In the catalog, a rename gives the new name to all the photos of the old one, and changes no photo
+  of any other wedding. Every photo keeps its name, its digest and its place. None is dropped but
+  those chosen as spare copies, which are all from the two weddings. That each of those has a
+  readable copy that stays, and that names which clash are refused, are only tested.
+- It's made as one change to the catalog, writes no mirror or piece, and only succeeds once that has
+  been saved. That it's whole or not at all through a crash, and that a refused one is taken back,
+  are only tested.
+
 The room line:
 - If each drive takes as many pieces as fit in its free space, but at most one of each volume, that
   comes to all the pieces of the number of volumes that's worked out, and not of one more. The count
@@ -165,8 +183,8 @@ Saving:
 ### Only tested
 
 - That a crash, a power cut or a failing disk costs no stored photo. The tests try them under `add`,
-  adding a lost photo again, `seal`, `scrub`, `repair`, `rebalance`, `retire` and `add-drive`, and
-  also under `init` and `restore`. They mostly try one fault at a time.
+  adding a lost photo again, `rename`, `seal`, `scrub`, `repair`, `rebalance`, `retire` and
+  `add-drive`, and also under `init` and `restore`. They mostly try one fault at a time.
 - That the newest catalog wins, even if a crash left another on a drive that was then unplugged, and
   the clock was set back.
 - That the parts work together. Generated histories have two weddings, 1 to 3 data and 1 to 3 parity
@@ -174,6 +192,8 @@ Saving:
   restore after each step, and the report has to match a count of the exact parts on the drives.
 - That `rebalance` prints and does just what a slow model of its rules does, on generated pools that
   are full and have rotten or lost parts.
+- That each wedding has just the photos that a model says, through generated adds, renames and joins,
+  while drives miss some of them.
 - That drives which were used apart keep their photos, and that a restore says if it leaves any out.
 - That a drive without a catalog is taken back if all that it holds is listed.
 - That a drive's capacity is always the last that it was given.
@@ -186,6 +206,6 @@ Saving:
 
 reed_solomon, layout and spread in src/ have the arithmetic, and catalog has the saved state. pool
 opens the drives and commits changes, mirrors and pieces read and write the files, and main hands
-each command to a module such as adding, sealing, repairing or rebalancing. moving chooses and makes
-a move, and space works out the room line. verifying checks a new volume, and exact_file a restored
-photo. src/proofs/ says why decoding works.
+each command to a module such as adding, renaming, sealing, repairing or rebalancing. moving chooses
+and makes a move, and space works out the room line. verifying checks a new volume, and exact_file a
+restored photo. src/proofs/ says why decoding works.
