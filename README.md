@@ -86,6 +86,18 @@ if nothing turns out to be left out.
 
 ### Proved, and where each proof stops
 
+A *part* is a mirror or a piece. A *margin* is how many more drives can fail. Several of the rules
+share these limits:
+- A margin counts each part that's on a drive in service, at the right size, unless the catalog
+  marks it as damaged. `scrub` marks damage. **`restore` and `rename` only warn of it,** so the
+  report doesn't show what they find until you scrub.
+- When a new, rebuilt or moved part is read back, the system may answer from its cache. A later
+  `scrub` is the test of the drive itself. For a rebuild or a move, it's proved that the check is
+  made and has to pass. That it notices a bad part is only tested.
+- Where a rule says that the catalog is saved, the proof is that enough saves succeed. That each is
+  a whole copy, on a drive of its own, and has the change in it, is only tested.
+- Reading the command line, and turning a command's result into its exit code, are only tested.
+
 Placement:
 - The catalog never puts two pieces of a volume, or two mirrors of a photo, on one drive, and never
   gives two volumes or mirrored photos one file name.
@@ -103,13 +115,14 @@ Reading with pieces lost:
   chunk on to the restored file are only tested. So is finding a sound mirror.
 
 Restoring:
-- A restore writes files in just one way, each under its photo's name, and a save only succeeds if
-  its bytes have the photo's SHA-256 digest. That's checked on every save, and the proof is that the
-  check can't be skipped. That the bytes which are hashed are the ones written, that a failed save
-  leaves no file, and that no file is replaced are only tested.
-- A restore only succeeds if every photo that was asked for was saved in that way, or was already
-  there, and none is among those that only an older catalog was found to list. Finding those,
-  hashing a file that's already there, and turning the result into an exit code are only tested.
+- A restore only writes a file under its photo's name, and only succeeds in that if the bytes have
+  the photo's SHA-256 digest. That's checked for every file, and the proof is that the check can't
+  be skipped. That the bytes which are hashed are the ones written, that a failure leaves no file,
+  and that no file is replaced are only tested.
+- A restore only succeeds if each of the catalog's photos that you asked for was written in that
+  way, or was already there. It fails if you asked for one that it has found only in an older
+  catalog. Finding those, refusing a wedding or photo that the pool doesn't have, and hashing a file
+  that's already there are only tested.
 - A restore of a whole wedding, `list` and `report` only succeed if the pool has judged that its
   catalog can't be out of date. That judgment, which counts the drives with a catalog, is only
   tested.
@@ -119,62 +132,61 @@ Sealing:
   mirrors of its own photos.
 - Verification only passes if it has read every block of every piece, each with a good checksum,
   the parity is that of the data, and each photo is in its place with its digest. This supposes that
-  the pieces don't change meanwhile. The system may answer from its cache, so a later `scrub` is the
-  test of the drive itself.
+  the pieces don't change meanwhile.
 - Cutting the photos into pieces is checked in that way on every seal, and isn't proved. That a good
   volume passes is only tested.
 
 Repair:
-- Each time, repair works on a volume or mirrored photo that then has the least margin in the whole
-  catalog, apart from those that it has found too little left of, or no room for since it last saved
-  the catalog.
+- At each step, repair works on a volume or mirrored photo with the least margin. It only passes
+  over one that it has found to be beyond repair, or has found no room for since it last saved the
+  catalog.
 - Without `--limit`, it tries everything that's short of its full margin, and it only succeeds if
   nothing still is. That it gives up only when it has to, and that it ends, are only tested.
-- The catalog only counts on a rebuilt part after a check of it on its new drive has passed. For a
-  mirror, the check itself is only tested.
+- The catalog only counts on a rebuilt part after a check of it on its new drive has passed.
 
 Rebalancing:
 - A move only changes where the catalog has a part after its copy has been synced, and a check of it
-  on the new drive has passed. Until then, tidying leaves it on its old drive. For a mirror, the
-  check itself is only tested. A move is only printed once the catalog has been saved.
+  on the new drive has passed. Until then, the part isn't tidied off its old drive. A move is only
+  printed once the catalog has been saved.
 - Each seal or move comes straight after a round of repair with no limit, which has tried everything
   that's short of its full margin, apart from what the run has already found to be beyond repair. As
   for repair, that it only gives up when it has to is only tested.
 - A part is only moved if its volume or photo has its full margin, and only to a drive that holds no
   part of that. No command but `rebalance` makes a move. That repair only rebuilds lost and damaged
   parts is only tested.
-- The rule that chooses a part's target picks the roomiest drive that it may use, and does so just if
-  the part fits there and leaves more free space than its own drive has. Applying that rule, which
-  part goes first, that none moves twice, the limit and the exit code are only tested.
+- The rule that chooses where a part goes picks the roomiest drive that it may use. It calls for a
+  move just when the part fits there, and that drive would still have more free space than the
+  part's own has now. Applying that rule, which part goes first, that none moves twice, the limit
+  and whether the run counts as a success are only tested.
 
 Renaming:
 - In the catalog, a rename gives the new name to all the photos of the old one, and changes no photo
-  of any other wedding. Every photo keeps its name, its digest and its place. None is dropped but
-  those chosen as spare copies, which are all from the two weddings. That each of those has a
-  readable copy that stays, and that names which clash are refused, are only tested.
-- It's made as one change to the catalog, writes no mirror or piece, and only succeeds once that has
-  been saved. That it's whole or not at all through a crash, and that a refused one is taken back,
-  are only tested.
+  of any other wedding. Every photo keeps its name, its digest and its place.
+- No other wedding loses a photo. The two weddings only lose those that the rename picks as
+  duplicates. That each of those really has a readable copy that stays, and that names which clash
+  are refused, are only tested.
+- A rename is one change to the catalog, writes no mirror or piece, and only succeeds once the
+  catalog has been saved. That it's whole or not at all through a crash, and that a refused one is
+  taken back, are only tested.
 
 The room line:
-- If each drive takes as many pieces as fit in its free space, but at most one of each volume, that
-  comes to all the pieces of the number of volumes that's worked out, and not of one more. The count
-  stops at 9.2 EB. Measuring the free space, printing the line, and that placing volumes one after
-  another reaches just that number are only tested.
+- The drives have places for all the pieces of that many volumes, and not of one more, when each
+  takes at most one piece of a volume. The count stops at 9.2 EB. Measuring the free space, printing
+  the line, and that placing volumes one after another reaches just that number are only tested.
 
 The report:
-- Every wedding has a row, whose figure is the least margin of what holds its photos, or of the
-  catalog's copies. Whichever drives fail, if they're no more than that, a copy of the catalog is
-  left, and enough parts of each photo that aren't known to be damaged.
-- Listing the drives' files, counting the catalog's copies, marking what a scrub finds or what an
-  earlier disk holds, and lining up the table are only tested.
+- Every wedding has a row. Its CAN SURVIVE figure is the least margin of its photos, or of the
+  catalog if that's less. Any that many drives can fail, and still leave a copy of the catalog, and
+  enough parts of each photo that aren't marked as damaged.
+- The other columns, how many photos "may be lost", and that `report` fails when a wedding is short
+  of its full margin are only tested. So are listing the drives' files, counting the catalog's
+  copies, and marking what a scrub finds or what an earlier disk holds.
 
 Saving:
-- Drives are only tidied after more saves of the catalog have succeeded than there are parity
-  pieces, or as many as there are drives in service. That each save is a whole copy, on a drive of
-  its own, is only tested.
-- Tidying removes no file that the catalog expects there, and tries to remove every other that it
-  has listed.
+- Files are only tidied off a drive once the catalog has been saved. That takes one more save than
+  there are parity pieces, or one for each drive in service if that's fewer.
+- Tidying removes no part that the catalog expects on that drive, and tries to remove every other
+  file that it finds in the drive's parts folder.
 - Apart from the one that's named to `add-drive`, a drive that's found without a sound catalog is
   only let in if the catalog lists each mirror and piece on it there, at that size. Finding which
   drives those are, telling parts from other files, and that nothing changes on a drive that isn't
