@@ -1,7 +1,9 @@
 // Helpers for the tests that run the whole program. The pool is the folder p, and a drive that's
 // unplugged is moved to the folder away.
+import file_details
 import io
 import random
+import system
 import server/scenarios { CommandResult, main_host, read_file_bytes, run_command, write_file }
 
 pub fn stripes(arguments: Str) -> CommandResult { run_command("p {arguments}") }
@@ -33,6 +35,10 @@ fn inside(path: Str) -> Path {
 
 pub fn move(from: Str, to: Str) {
   main_host().run_function(() => io.rename(inside(from), inside(to)))
+}
+
+pub fn link(path: Str, to: Str) {
+  main_host().run_function(() => file_details.make_symlink(system.any_path(to), inside(path)))
 }
 
 pub fn unplug(drive: Str) {

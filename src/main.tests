@@ -3,13 +3,14 @@ import codec
 import file_details
 import server/scenarios {
   CommandResult, check_concurrent, count_writes_containing, main_host, move_clock, power_loss,
-  read_file_bytes, remove_file, write_file,
+  read_file_bytes, remove_file, run_command, write_file,
 }
+import sim
 import ./apart
 import ./balance
 import ./capacities
 import ./helpers {
-  catalog_path, damage, expect_restores, plug_in, holders, make_folder, move, ok, out_of_date,
+  catalog_path, damage, expect_restores, plug_in, holders, link, make_folder, move, ok, out_of_date,
   outlook, part_path, parts_on, photo, refused, shoot, start_pool, strange_warning, stripes, unplug,
 }
 import ./history { History, Shape, Steps }
@@ -1853,6 +1854,29 @@ test "two restores to one folder act as if one ran after the other" with scenari
 
     second = "p restore {each("kim", "lee")} --to out"
     check_concurrent("p restore lee --to out", second, busy: ["it's busy"])
+  })
+}
+
+// Mounts the drives in p/media, and gives p a link to each. Either folder then works as the pool.
+fn mount_with_links(drives: Str) {
+  for drive in drives.words() {
+    make_folder("p/media/{drive}")
+    link("p/{drive}", to: "media/{drive}")
+  }
+}
+
+test "a seal through one folder waits for a scrub through another" with scenarios {
+  scene(() => {
+    mount_with_links("a b c d e f")
+    _ = ok("init a b c d e f")
+    sizes = List.filled(100, 9)
+    shoot("lee", sizes)
+    _ = ok("add lee lee")
+    (scrub, seal) =
+      sim.pause_at_file_operation(900, 1m, () => stripes("scrub"), _ => run_command("p/media seal"))
+    expect_restores("lee", sizes)
+    expect scrub == CommandResult { stdout: "checked 300 pieces and mirrors (2.7 kB): 0 damaged\n" }
+    expect seal == CommandResult { stdout: "sealed volume 1: 100 photos, 900 B\n" }
   })
 }
 
