@@ -41,6 +41,10 @@ pub fn link(path: Str, to: Str) {
   main_host().run_function(() => file_details.make_symlink(system.any_path(to), inside(path)))
 }
 
+pub fn make_read_only(folder: Str) {
+  main_host().run_function(() => file_details.chmod(inside(folder), 0x16d))  // r-x for all
+}
+
 pub fn unplug(drive: Str) {
   make_folder("away")
   move("p/{drive}", "away/{drive}")

@@ -1,17 +1,18 @@
 // These tests run the real main on a simulated machine.
 import codec
-import file_details
 import server/scenarios {
   CommandResult, check_concurrent, count_writes_containing, main_host, move_clock, power_loss,
-  read_file_bytes, remove_file, run_command, write_file,
+  read_file_bytes, remove_file, run_command, start_command, write_file,
 }
 import sim
+import tasks
 import ./apart
 import ./balance
 import ./capacities
 import ./helpers {
-  catalog_path, damage, expect_restores, plug_in, holders, link, make_folder, move, ok, out_of_date,
-  outlook, part_path, parts_on, photo, refused, shoot, start_pool, strange_warning, stripes, unplug,
+  catalog_path, damage, expect_restores, plug_in, holders, link, make_folder, make_read_only, move,
+  ok, out_of_date, outlook, part_path, parts_on, photo, refused, shoot, start_pool, strange_warning,
+  stripes, unplug,
 }
 import ./history { History, Shape, Steps }
 import ./strange
@@ -771,8 +772,7 @@ test "parts still move off a drive that can't be written to" with scenarios {
     shoot("lee", [40])
     _ = ok("add lee lee")
     add_drives("a=1 d=900")
-    own_folder = Path.inside(".", "p/a/a.stripes") else panic("it's a plain relative path")
-    main_host().run_function(() => file_details.chmod(own_folder, 0x16d))  // r-x for all
+    make_read_only("p/a/a.stripes")
     result = stripes("rebalance")
     expect result.exit_code == 0 and result.stderr.starts_with("stripes: drive a can't be written")
     expect holders("volume-000001", "a b c d") == "b c d"
@@ -1877,6 +1877,92 @@ test "a seal through one folder waits for a scrub through another" with scenario
     expect_restores("lee", sizes)
     expect scrub == CommandResult { stdout: "checked 300 pieces and mirrors (2.7 kB): 0 damaged\n" }
     expect seal == CommandResult { stdout: "sealed volume 1: 100 photos, 900 B\n" }
+  })
+}
+
+// Starts a pool with one photo on a and b, and a blank folder for c.
+fn start_linked_pool() {
+  mount_with_links("a b c")
+  _ = ok("init --data 1 --parity 1 a=900 b=900")
+  shoot("lee", [70])
+  shoot("kim", [20])
+  _ = ok("add lee lee")
+}
+
+test "commands that reach the same drives act in turn, whichever folder each is given"
+    with scenarios {
+  set_time_limit(300s)
+  (first, second) = each(
+    ("add kim kim", "rename lee ada"),
+    ("restore lee --to out", "seal"),
+    ("add-drive c=950", "add kim kim"),
+    ("add kim kim", "add-drive c=950"),
+  )
+  scene(() => {
+    start_linked_pool()
+    check_concurrent("p {first}", "p/media {second}", reads: ["p report", "p drives"])
+  })
+}
+
+test "an init takes turns too, though its drives are blank" with scenarios {
+  set_time_limit(300s)
+  second = each("init --data 1 --parity 1 b=800 a=800", "add kim kim")
+  scene(() => {
+    mount_with_links("a b")
+    shoot("kim", [20])
+    check_concurrent("p init --data 1 --parity 1 a=900 b=900", "p/media {second}", reads: [
+      "p report", "p drives",
+    ])
+  })
+}
+
+test "commands whose folders share only some drives all finish, and keep each other's photos"
+    with scenarios {
+  set_time_limit(300s)
+  scene(() => {
+    // Each of p, p/x and p/x/y has two of the three drives, which is enough for a change.
+    for drive in ["a", "b", "c"] { make_folder("p/x/y/media/{drive}") }
+    expect run_command("p/x/y/media init --data 1 --parity 1 a b c").exit_code == 0
+    folders: List<(Str, Str, Str)> = [
+      ("p", "x/y/media", "a b"),
+      ("p/x", "y/media", "b c"),
+      ("p/x/y", "media", "c a"),
+    ]
+    for (folder, media, drives) in folders {
+      for drive in drives.words() { link("{folder}/{drive}", to: "{media}/{drive}") }
+    }
+
+    weddings: List<Str> = ["lee", "kim", "ada"]
+    for wedding in weddings { shoot(wedding, [9]) }
+    results = simulate(only: [], () => tasks.map([0, 1, 2], at => {
+      run_command("{folders[at].0} add {weddings[at]} {weddings[at]}")
+    }))
+
+    expect results.all(result => (result.exit_code, result.stderr) == (0, ""))
+    link("p/c", to: "x/y/media/c")
+    for wedding in weddings { expect_restores(wedding, [9]) }
+  })
+}
+
+test "a reader waits for no other, and works on drives that can't be written to" with scenarios {
+  set_time_limit(300s)
+  operation = each(1..=80)
+  scene(() => {
+    start_linked_pool()
+    for drive in ["a", "b"] {
+      own = "p/media/{drive}/{drive}.stripes"
+      for folder in ["{own}/parts", own, "p/media/{drive}"] { make_read_only(folder) }
+    }
+
+    (first, second) = sim.pause_at_file_operation(
+      operation,
+      1h,
+      () => stripes("list lee"),
+      _ => start_command("p/media restore lee --to out").wait_for_exit(1m),
+    )
+
+    expect first.exit_code == 0 and second is none | some(some(0))
+    if operation == 80 { expect second is none }  // So no operation was left out.
   })
 }
 
