@@ -26,6 +26,8 @@
 13. The room line never counts a volume whose pieces wouldn't fit.
 14. A rename happens whole or not at all, crash or no crash.
 15. A rename changes no wedding but the two that it names.
+16. Commands that reach any of the same drives take turns, whichever folder each is given, and never
+    wait on each other for ever. Readers share, and work on read-only drives.
 
 ## Other rules
 - A pool's pieces, volume size and block size are fixed by `init`, which needs a drive for each
@@ -106,7 +108,7 @@
   it again anyway, delete its catalog file and run `add-drive`. Every command warns of such photos,
   and a restore that's asked for one fails.
 - A drive whose catalog can't be read is left alone too, even by `add-drive`, until it can be or the
-  file is deleted.
+  file is deleted. One whose NAME.stripes folder can't be opened or locked isn't used at all.
 - Every earlier release's pools are still read, but a release from before `rename` refuses a pool
   that a later one has changed.
 - A drive is known by its folder's name, so it has to be mounted under the same one each time. If an

@@ -36,6 +36,11 @@ catalog, so the drives are all that you need. This example expects some photos i
 and repair now and then. `stripes pool init --help` lists the settings. For a drive that's a link to
 somewhere else, set STRIPES_DRIVES to the folder that it leads into.
 
+Commands that reach any of the same drives take turns, whichever folder each is given. `restore`,
+`report`, `list` and `drives` only read, so they share the drives, which may be read-only. An earlier
+release only takes turns with commands that are given the same folder, and two computers that share
+drives over a network may not take turns at all.
+
 `rename OLD NEW` gives all of OLD's photos to NEW, which they join if it's already a wedding. OLD is
 then free for another. Names are compared exactly, and the photos keep theirs, so it's refused if
 the two weddings have different photos by one name, or a photo and a folder. It seals and moves
@@ -210,7 +215,8 @@ Saving:
 - That a drive without a catalog is taken back if all that it holds is listed.
 - That a drive's capacity is always the last that it was given.
 - That `add` names every file on a card that it doesn't store.
-- That two commands at once take turns, and that a drive which comes back catches up.
+- That commands at once take turns and all finish, through one folder or several, and that a drive
+  which comes back catches up.
 - That thousands of waiting photos, or a drive of rotten mirrors, don't multiply the work. But
   each rebuild, seal or move saves the whole catalog, so those take longer as a pool grows.
 

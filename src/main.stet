@@ -38,8 +38,8 @@ claim never uses drive.remove_part except [pool.Pool.commit]
 // Nor is there another way to harm a part, such as removing a tree or renaming over it.
 claim never uses files except [
   files.read,
-  io.lock,
-  drive.prepare,
+  drive.Drives.hold,
+  drive.Drives.prepare,
   drive.Draft.new,
   drive.Draft.add,
   drive.Draft.finish,
@@ -170,9 +170,15 @@ fn run(root: Path, command: Command) -> Bool {
   }
 }
 
+fn run_in_turn(root: Path, command: Command) -> Bool {
+  loop {
+    return run(root, command) catch drive.Overtaken(_) { continue }
+  }
+}
+
 fn main() -> u8 {
   options = cli.read<Options>("stripes") catch e { return cli.report(e) }
-  is_well = run(options.pool.path(), options.command) catch e {
+  is_well = run_in_turn(options.pool.path(), options.command) catch e {
     match e {
       cli.Error(usage) => return cli.report(usage)
       Refusal(refusal) => warn(refusal.message)

@@ -1873,7 +1873,7 @@ test "a seal through one folder waits for a scrub through another" with scenario
     shoot("lee", sizes)
     _ = ok("add lee lee")
     (scrub, seal) =
-      sim.pause_at_file_operation(900, 1m, () => stripes("scrub"), _ => run_command("p/media seal"))
+      sim.pause_at_file_operation(900, 9s, () => stripes("scrub"), _ => run_command("p/media seal"))
     expect_restores("lee", sizes)
     expect scrub == CommandResult { stdout: "checked 300 pieces and mirrors (2.7 kB): 0 damaged\n" }
     expect seal == CommandResult { stdout: "sealed volume 1: 100 photos, 900 B\n" }

@@ -2,7 +2,7 @@
 import io
 import ./catalog { Catalog, Item, Photo, Settings }
 import ./copies
-import ./drive
+import ./drive { Drives }
 import ./layout { Layout }
 import ./messages { Refusal, warn }
 import ./spread { DriveName, Room, unknown_space }
@@ -22,19 +22,20 @@ pub type Pool {
   pub readonly unlisted: Set<Photo> = Set(),  // the photos that only an older catalog lists
   pub readonly catalog_copies: Int = 0,       // how many drives have this version
   catalog_bytes: Int,
-  lock: io.Lock,
+  pub drives: Drives,
 }
 
 // Readers share the pool, and any other run waits for its turn.
 fn open(root: Path, is_read_only: Bool, taking_back: DriveName? = none) -> Pool {
-  lock = io.lock("{root}/", shared: is_read_only)
+  drives = Drives.hold(root, is_read_only)
   var unreadable = Map<DriveName, Text>()
-  versions = copies.read_versions(root, (name, cause) => unreadable[name] = cause.unquoted())
+  versions =
+    copies.read_versions(root, drives, (name, cause) => unreadable[name] = cause.unquoted())
   newest = versions.first() else fail Refusal {
     message: "no drive here has a catalog. Plug one in, or start a pool with init",
   }
 
-  var pool = Pool.new(root, lock, newest.catalog)
+  var pool = Pool.new(root, drives, newest.catalog)
   pool.unreadable = unreadable
   pool.taking_back = taking_back
   pool.catalog_copies = newest.drives.size
@@ -136,8 +137,8 @@ pub fn Pool.has_newest_catalog(self) -> Bool {
   @catalog.drives_in_service() - seen <= @catalog.settings.code.parity
 }
 
-pub fn Pool.new(root: Path, take lock: io.Lock, take catalog: Catalog) -> Pool {
-  Pool { root, catalog_bytes: catalog.to_copy().size, catalog, attached: Map(), lock }
+pub fn Pool.new(root: Path, take drives: Drives, take catalog: Catalog) -> Pool {
+  Pool { root, catalog_bytes: catalog.to_copy().size, catalog, attached: Map(), drives }
 }
 
 // A drive that was used apart from the others is kept out, or a commit would sweep its photos away.

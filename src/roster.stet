@@ -1,13 +1,12 @@
 // The commands that choose a pool's drives.
-import io
 import ./catalog { ByteCount, Catalog, Drive, Settings }
 import ./copies
-import ./drive
+import ./drive { Drives }
 import ./messages { Refusal, say, size_text }
 import ./pool { Pool }
 
 pub fn init(root: Path, settings: Settings, drives: [Drive]) {
-  lock = io.lock("{root}/")
+  held = Drives.hold(root, is_read_only: false)
   code = settings.code
   if Set.of(drives.map(each => each.name)).size < drives.size {
     fail Refusal { message: "a drive is named twice" }
@@ -21,7 +20,7 @@ pub fn init(root: Path, settings: Settings, drives: [Drive]) {
 
   var first = Catalog.new(Random.bytes(8).load_le64(0), settings, drives)
   first.reserved = copies.first_version([], Clock.now())
-  versions = copies.read_versions(root, (name, cause) => {
+  versions = copies.read_versions(root, held, (name, cause) => {
     if drives.any(each => each.name == name) { fail cause }
   })
 
@@ -34,9 +33,9 @@ pub fn init(root: Path, settings: Settings, drives: [Drive]) {
     first = found
   }
 
-  var started = Pool.new(root, lock, first)
+  var started = Pool.new(root, held, first)
   for each in drives {
-    drive.prepare(root, each.name, is_new: true)
+    started.drives.prepare(each.name, is_new: true)
     started.attach(each.name, has_catalog: false)
   }
 
@@ -52,7 +51,7 @@ pub fn init(root: Path, settings: Settings, drives: [Drive]) {
 pub fn add_drive(root: Path, added: Drive, keeps_capacity: Bool) {
   var opened = pool.open_to_change(root, taking_back: added.name)
   known = opened.catalog.drives.find_where(each => each.name == added.name)
-  drive.prepare(root, added.name, is_new: known is none)
+  opened.drives.prepare(added.name, is_new: known is none)
   opened.attach(added.name, has_catalog: false)
   var kept: ByteCount? = none
   if known is some(at) {
