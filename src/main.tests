@@ -16,6 +16,7 @@ import ./helpers {
 }
 import ./history { History, Shape, Steps }
 import ./strange
+import ./swapped { run_with_swap, swap_warning }
 import ./weddings
 
 fn scene(body: fn()) { scenarios.run(main, autostart: false, body) }
@@ -1963,6 +1964,48 @@ test "a reader waits for no other, and works on drives that can't be written to"
 
     expect first.exit_code == 0 and second is none | some(some(0))
     if operation == 80 { expect second is none }  // So no operation was left out.
+  })
+}
+
+// Leaves a pool with a sealed photo in the folder `second`, and an empty one in p.
+fn start_two_pools() {
+  for drive in ["a", "b", "c", "d", "e", "f"] {
+    for folder in ["p", "second"] { make_folder("{folder}/{drive}") }
+  }
+
+  shoot("kim", [9])
+  for command in ["init a b c d e f", "add kim kim", "seal"] {
+    expect run_command("second {command}").exit_code == 0
+  }
+
+  _ = ok("init a=9K b=9K c=9K d=9K e=9K f=9K")
+}
+
+test "a scrub leaves another pool's drives alone, and goes on without those that left"
+    with scenarios {
+  scene(() => {
+    start_two_pools()
+    shoot("lee", List.filled(100, 9))
+    _ = ok("add lee lee")
+    result = run_with_swap("scrub", 700, ["a", "b", "c"]) else panic("it's still running")
+    expect result.exit_code == 1 and result.stdout.ends_with(": 0 damaged\n")
+    for drive in ["a", "b", "c"] { expect result.stderr.count(swap_warning(drive)) == 1 }
+    expect outlook("lee") == "2 more failures"
+    expect_restores("lee", List.filled(100, 9))
+  })
+}
+
+test "an add puts no photo on another pool's drives, and doesn't count on those that left"
+    with scenarios {
+  scene(() => {
+    start_two_pools()
+    shoot("lee", List.filled(20, 9))
+    result = run_with_swap("add lee lee", 600, ["a", "b", "c"]) else panic("it's still running")
+    expect_restores("lee", List.filled(20, 9))
+
+    // The first photo has all its mirrors on those three.
+    expect result.exit_code == 1 and result.stderr.contains("not stored: 0.jpg")
+    for drive in ["a", "b", "c"] { expect result.stderr.count(swap_warning(drive)) == 1 }
   })
 }
 
