@@ -31,6 +31,12 @@ claim before catalog.Catalog.seal(_, volume) {
 claim never uses catalog.Catalog.rehome except [repairing.rebuild_one_part, moving.move_part]
 claim never uses moving.move_part except [rebalancing.rebalance]
 
+// A path may come to lead to another drive, so no file on a drive is changed by its path.
+claim never uses io.save
+claim never uses io.create_new
+claim never uses io.rename
+claim never uses io.remove
+
 // Apart from drafts, only the sweep that follows a saved catalog removes anything.
 claim never uses io.remove except [drive.remove_part, drive.Draft.new]
 claim never uses drive.remove_part except [pool.Pool.commit]

@@ -1,5 +1,6 @@
 // These tests run the real main on a simulated machine.
 import codec
+import random
 import server/scenarios {
   CommandResult, check_concurrent, count_writes_containing, main_host, move_clock, power_loss,
   read_file_bytes, remove_file, run_command, start_command, write_file,
@@ -2006,6 +2007,29 @@ test "an add puts no photo on another pool's drives, and doesn't count on those 
     // The first photo has all its mirrors on those three.
     expect result.exit_code == 1 and result.stderr.contains("not stored: 0.jpg")
     for drive in ["a", "b", "c"] { expect result.stderr.count(swap_warning(drive)) == 1 }
+  })
+}
+
+test "whenever drives are swapped under a command, it warns, and neither pool loses anything" (
+  first: swapped.Drive,
+  others: List<swapped.Drive>,
+  seed: u64,
+) with scenarios {
+  set_time_limit(300s)
+  var rng = random.new(seed)
+  command = swapped.Command.all[rng.below(swapped.Command.all.size)]
+  operation = 1 + rng.below(if command is :restore | :report { 100 } else { 400 })
+  scene(() => {
+    _ = swapped.expect_swap_is_harmless(command, operation, [first] + others)
+  })
+}
+
+test "a drive is safe from an add that seals, at whichever point it's swapped in" with scenarios {
+  set_time_limit(300s)
+  operation = each(1..=500)
+  scene(() => {
+    was_running = swapped.expect_swap_is_harmless(:add, operation, [:b])
+    if operation == 500 { expect not was_running }  // So no operation was left out.
   })
 }
 
