@@ -28,6 +28,9 @@
 15. A rename changes no wedding but the two that it names.
 16. Commands that reach any of the same drives take turns, whichever folder each is given, and never
     wait on each other for ever. Readers share, and work on read-only drives.
+17. No command erases a piece or mirror that's another pool's, or that another command has just
+    stored, beyond the limits that README.md states. A drive that's swapped in during a run stays
+    unchanged.
 
 ## Other rules
 - A pool's pieces, volume size and block size are fixed by `init`, which needs a drive for each
@@ -59,6 +62,10 @@
 - A drive's free space is the lesser of what its capacity and its file system leave. The catalog
   doesn't count against a capacity. Of drives with equal space, the emptiest is used.
 - A drive that fails a write gets no more in that run, and the work goes to the others.
+- A drive that's unplugged or swapped during a run fails every read and write while it's away.
+  `scrub`, `seal` and `add` don't mark its parts as damaged, and a photo that `add` has mirrored only
+  on such drives counts as not stored. `repair` and `rebalance` treat it like any other failure.
+- A drive's catalog and parts have to be files, and not links to them.
 - `restore` never replaces a file. One that already has the photo's bytes counts as restored. If
   another restore is writing a file just then, that photo isn't restored.
 - An unplugged drive counts as lost while it's away, so `repair` rebuilds its pieces elsewhere.

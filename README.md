@@ -73,6 +73,12 @@ warns of it. `add-drive NAME` takes it back, and erases what isn't this pool's. 
 match by chance.** If all of them do, another pool's drive is taken for this one's, and its parts
 can be erased or written over. Giving each pool's drives different names rules that out.
 
+A run keeps to the drives that it found as it began. If one is unplugged or swapped meanwhile, the run
+warns, and goes on as if that drive had failed. The one that took its place isn't touched. **There
+are two limits.** A swap in the moment before the run has opened a drive's folders counts as made
+before the run. And a swap can't be noticed if those folders stay the same ones, as when files are
+copied over theirs, or when the system takes a disk that was changed during its sleep for the old one.
+
 **Don't use retired drives without the rest of the pool.** A retired drive is never written to, so it
 doesn't know that it's retired. Enough of them, plugged in alone, pass for the pool. A restore from
 them can then leave out newer photos with no warning, and a change splits the pool in two, which no
@@ -212,6 +218,7 @@ Saving:
 - That each wedding has just the photos that a model says, through generated adds, renames and joins,
   while drives miss some of them.
 - That drives which were used apart keep their photos, and that a restore says if it leaves any out.
+- That a drive which is swapped in during a run is unchanged, and that the run warns of it.
 - That a drive without a catalog is taken back if all that it holds is listed.
 - That a drive's capacity is always the last that it was given.
 - That `add` names every file on a card that it doesn't store.
@@ -222,8 +229,8 @@ Saving:
 
 ## The code
 
-reed_solomon, layout and spread in src/ have the arithmetic, and catalog has the saved state. pool
-opens the drives and commits changes, mirrors and pieces read and write the files, and main hands
+reed_solomon, layout and spread in src/ have the arithmetic, and catalog has the saved state. drive
+locks the drives and holds their folders open, pool reads the catalog and commits changes, mirrors and pieces read and write the files, and main hands
 each command to a module such as adding, renaming, sealing, repairing or rebalancing. moving chooses
 and makes a move, and space works out the room line. verifying checks a new volume, and exact_file a
 restored photo. src/proofs/ says why decoding works.

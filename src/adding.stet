@@ -81,10 +81,11 @@ pub fn add(take pool: Pool, wedding: Str, named: [cli.File]) -> Bool {
 
   pool.commit()
 
-  // Sealing reads the mirrors, and may have found that a photo has no sound one.
+  // A photo may have no sound mirror after all, if sealing found damage or its drives have left.
+  pool.drop_departed()
   lost = Album.of(pool, wedding).lost
   for name in (added + already).filter(name => lost.has(name)) {
-    warn("not stored: {name}: its mirrors are damaged. Add it again")
+    warn("not stored: {name}: its mirrors are missing or damaged. Add it again")
     skipped += 1
   }
 
@@ -132,7 +133,7 @@ fn mirror(edit pool: Pool, file: io.File, wedding: Str, name: Str) -> Item {
     homes = spread.place(pool.rooms(), count, size)
       else fail Refusal { message: "fewer than {count} drives have room for it. {room_advice}" }
     digest = mirrors.write(
-      pool.root,
+      pool.drives,
       file,
       size,
       homes,

@@ -12,15 +12,11 @@ pub data Version { catalog: Catalog, drives: List<DriveName> }
 // Returns the versions that can be read, newest first. A copy that's missing or damaged is left
 // out, and the pool decides whether too many were. One that can't be read may be sound, and may
 // list anything, so `on_unreadable` is given its folder's name.
-pub fn read_versions<E>(
-  root: Path,
-  drives: Drives,
-  on_unreadable: fn(Str, io.Error) fails E,
-) -> List<Version> {
+pub fn read_versions<E>(drives: Drives, on_unreadable: fn(Str, io.Error) fails E) -> List<Version> {
   for name, cause in drives.unopened { on_unreadable(name, cause) }
   var by_bytes = Map<List<u8>, Version>()
   for name in drives.names() {
-    saved = io.read(drive.catalog_path(root, name)) catch cause {
+    saved = drives.read_catalog(name) catch cause {
       if cause.reason is not :missing { on_unreadable(name, cause) }
       continue
     }

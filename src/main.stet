@@ -7,11 +7,11 @@ import io
 import settings
 import ./adding
 import ./catalog { ByteCount, Drive, Settings }
-import ./drive
+import ./drive { Drives }
 import ./pieces
 import ./messages { Refusal, warn }
 import ./moving
-import ./pool
+import ./pool { Pool }
 import ./rebalancing
 import ./reed_solomon { Code, Count }
 import ./renaming
@@ -38,18 +38,18 @@ claim never uses io.rename
 claim never uses io.remove
 
 // Apart from drafts, only the sweep that follows a saved catalog removes anything.
-claim never uses io.remove except [drive.remove_part, drive.Draft.new]
-claim never uses drive.remove_part except [pool.Pool.commit]
+claim never uses io.Folder.remove except [Drives.remove_part, drive.Draft.new]
+claim never uses Drives.remove_part except [pool.Pool.commit]
 
 // Nor is there another way to harm a part, such as removing a tree or renaming over it.
 claim never uses files except [
   files.read,
-  drive.Drives.hold,
-  drive.Drives.prepare,
+  Drives.hold,
+  Drives.prepare,
   drive.Draft.new,
   drive.Draft.add,
   drive.Draft.finish,
-  drive.remove_part,
+  Drives.remove_part,
   pool.Pool.save_catalog,
   restoring.restore,
 ]
@@ -134,6 +134,14 @@ spec fn speaks_for_whole_wedding(command: Command) -> Bool {
   }
 }
 
+// Runs a command that only reads, and then warns of any drive that has left meanwhile.
+fn read_pool<E>(root: Path, command: fn(Pool) -> Bool fails E) -> Bool {
+  var opened = pool.open_to_read(root)
+  is_well = command(opened)
+  opened.drop_departed()
+  is_well
+}
+
 // Returns false if the command has told the user of something that needs attention.
 fn run(root: Path, command: Command) -> Bool {
   claim if succeeds and result and speaks_for_whole_wedding(command) {
@@ -152,15 +160,15 @@ fn run(root: Path, command: Command) -> Bool {
     }
     :seal => sealing.seal_all(pool.open_to_change(root))
     :restore(wedding, photos, restore) => {
-      restoring.restore(pool.open_to_read(root), wedding, photos, restore.to.path())
+      read_pool(root, opened => restoring.restore(opened, wedding, photos, restore.to.path()))
     }
     :scrub => scrubbing.scrub(pool.open_to_change(root))
     :repair(repair) => repairing.repair(pool.open_to_change(root), repair.limit)
     :rebalance(rebalance) => {
       rebalancing.rebalance(pool.open_to_change(root, needs_every_drive: true), rebalance.limit)
     }
-    :report => report.print_weddings(pool.open_to_read(root))
-    :list(wedding) => report.print_photos(pool.open_to_read(root), wedding)
+    :report => read_pool(root, opened => report.print_weddings(opened))
+    :list(wedding) => read_pool(root, opened => report.print_photos(opened, wedding))
     :add_drive(text) => {
       roster.add_drive(root, parse_drive(text), keeps_capacity: not text.has('='))
       true
@@ -169,10 +177,10 @@ fn run(root: Path, command: Command) -> Bool {
       roster.retire(root, drives)
       true
     }
-    :drives => {
-      report.print_drives(pool.open_to_read(root))
+    :drives => read_pool(root, opened => {
+      report.print_drives(opened)
       true
-    }
+    })
   }
 }
 

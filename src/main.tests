@@ -1220,7 +1220,9 @@ test "a photo that an add finds to be lost isn't called stored" with scenarios {
     result = stripes("add lee lee")
     expect (result.exit_code, result.stdout)
       == (1, "lee: 1 added, 0 already stored, 1 not stored\n")
-    expect result.stderr.ends_with("not stored: 0.jpg: its mirrors are damaged. Add it again\n")
+    expect result.stderr.ends_with(
+      "not stored: 0.jpg: its mirrors are missing or damaged. Add it again\n"
+    )
     _ = ok("add lee lee")
     expect_restores("lee", [50, 50])
   })
@@ -2030,6 +2032,26 @@ test "a drive is safe from an add that seals, at whichever point it's swapped in
   scene(() => {
     was_running = swapped.expect_swap_is_harmless(:add, operation, [:b])
     if operation == 500 { expect not was_running }  // So no operation was left out.
+  })
+}
+
+test "add-drive doesn't take a drive that's swapped for the blank one that it was given"
+    with scenarios {
+  scene(() => {
+    start_two_pools()
+    remove_file("second/a/a.stripes/catalog")
+    unplug("a")
+    make_folder("p/a")
+    (result, _) = sim.pause_at_file_operation(
+      100,
+      1m,
+      () => stripes("add-drive a"),
+      _ => { move("second/a/a.stripes", "p/a/a.stripes") },
+    )
+
+    expect result
+      == refused("drive a was swapped in or started during this run, so it's left alone")
+    expect parts_on("a") == ["volume-000001"]
   })
 }
 

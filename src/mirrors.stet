@@ -2,7 +2,7 @@
 import io
 import sha256 { Sha256 }
 import ./catalog { Digest, Item }
-import ./drive { Draft }
+import ./drive { Draft, Drives }
 import ./spread { Spread }
 
 // Passes the file on in chunks, and returns the digest of what was passed.
@@ -17,8 +17,14 @@ pub fn read_hashing<E>(file: io.File, emit: fn([u8]) fails E) -> Digest {
 }
 
 // Copies a photo of `size` bytes to each of its homes, and returns its digest.
-pub fn write(root: Path, source: io.File, size: Size, spread: Spread, file_name: Str) -> Digest {
-  drafts = spread.homes.map(home => Draft.new(root, home.drive, file_name))
+pub fn write(
+  drives: Drives,
+  source: io.File,
+  size: Size,
+  spread: Spread,
+  file_name: Str,
+) -> Digest {
+  drafts = spread.homes.map(home => Draft.new(drives, home.drive, file_name))
   var copied = 0
   digest = source.fail_if_changed(() => read_hashing(source, chunk => {
     copied += chunk.size
@@ -36,11 +42,10 @@ pub data BadMirror { number: Int, part: Size }
 const chunk_size = 1 << 18
 
 // Passes a mirror on in chunks, for a caller that checks their digest itself.
-pub fn read_unchecked<E>(root: Path, item: Item, part: Size, emit: fn([u8]) fails E) {
+pub fn read_unchecked<E>(drives: Drives, item: Item, part: Size, emit: fn([u8]) fails E) {
   size = item.photos[0].size
   bad = BadMirror { number: item.number, part }
-  path = drive.part_path(root, item.spread.homes[part].drive, item.file_name())
-  file = io.open(path) catch _ { fail bad }
+  file = drives.open_part(item.spread.homes[part].drive, item.file_name()) catch _ { fail bad }
   if (file.size() catch _ { fail bad }) != size { fail bad }
   for at in 0..size by chunk_size {
     emit((file.read_exact(at, min(chunk_size, size - at)) catch _ { none }) else fail bad)
@@ -48,9 +53,9 @@ pub fn read_unchecked<E>(root: Path, item: Item, part: Size, emit: fn([u8]) fail
 }
 
 // Passes a mirror on in chunks. They can't be trusted until this has succeeded.
-pub fn read<E>(root: Path, item: Item, part: Size, emit: fn([u8]) fails E) {
+pub fn read<E>(drives: Drives, item: Item, part: Size, emit: fn([u8]) fails E) {
   var hash = Sha256.new()
-  read_unchecked(root, item, part, chunk => {
+  read_unchecked(drives, item, part, chunk => {
     hash.add(chunk)
     emit(chunk)
   })

@@ -72,7 +72,10 @@ pub fn move_part(edit pool: Pool, move: Move) -> Bool {
       and checked.spread.homes.get(part)?.drive == target
   }
 
-  claim before scrubbing.is_intact(_, _, _) { io.File.sync returned _ and io.rename returned _ }
+  claim before scrubbing.is_intact(_, _, _) {
+    io.File.sync returned _ and io.Folder.rename returned _
+  }
+
   claim before Draft.new(_, drive, _) { drive == move.target }
 
   // A move is saved before it's printed.
@@ -107,14 +110,14 @@ pub fn move_part(edit pool: Pool, move: Move) -> Bool {
 
 // Checks the part as it's read, and returns false if it's damaged.
 fn copy_part(pool: Pool, item: Item, part: Size, target: Str) -> Bool {
-  draft = Draft.new(pool.root, target, item.file_name())
+  draft = Draft.new(pool.drives, target, item.file_name())
   match item.kind {
     :mirror => {
-      mirrors.read(pool.root, item, part, chunk => draft.add(chunk)) catch BadMirror(_) {
+      mirrors.read(pool.drives, item, part, chunk => draft.add(chunk)) catch BadMirror(_) {
         return false
       }
     }
-    :volume => if not pieces.copy_to(pool.root, pool.layout(item), item, part, draft) {
+    :volume => if not pieces.copy_to(pool.drives, pool.layout(item), item, part, draft) {
       return false
     }
   }

@@ -2,7 +2,7 @@
 import io
 import sha256 { Sha256, sha256_of }
 import ./catalog { Digest, Item, Photo }
-import ./drive { Draft, WriteFailed }
+import ./drive { Draft, Drives, WriteFailed }
 import ./layout { Layout, checksum_size }
 import ./reed_solomon { Block, Code, is_grid }
 
@@ -12,8 +12,8 @@ pub type Writer { layout: Layout, drafts: List<Draft>, row: Int = 0, blocks: Lis
   claim @row >= 0 and (@row == 0 or @layout.has_row(@row - 1))
   claim every at in 0..@blocks.size - 1 { @blocks[at].size == @layout.row_width(@row) }
 
-pub fn Writer.new(root: Path, layout: Layout, volume: Item) -> Writer {
-  drafts = volume.spread.homes.map(home => Draft.new(root, home.drive, volume.file_name()))
+pub fn Writer.new(drives: Drives, layout: Layout, volume: Item) -> Writer {
+  drafts = volume.spread.homes.map(home => Draft.new(drives, home.drive, volume.file_name()))
   Writer { layout, drafts }
 }
 
@@ -103,17 +103,19 @@ spec fn Reader.finds(self, volume: [u8]) -> Bool {
   volume.size >= @layout.volume_size and @remembers(volume) and blocks_are_of(@layout, volume)
 }
 
-pub fn Reader.new(root: Path, layout: Layout, volume: Item) -> Reader {
+pub fn Reader.new(drives: Drives, layout: Layout, volume: Item) -> Reader {
   claim result.layout == layout and result.loaded_row is none
   claim result.files.size == volume.spread.homes.size
   claim every piece, home in volume.spread.homes {
     if result.files[piece] is some(file) {
-      file.name == drive.part_path(root, home.drive, volume.file_name()).display()
+      any Drives.open_part(_, from, named) returned opened {
+        from == home.drive and named == volume.file_name() and opened.name == file.name
+      }
     }
   }
 
   files = volume.spread.homes.map(home => {
-    some(io.open(drive.part_path(root, home.drive, volume.file_name()))) catch _ { none }
+    some(drives.open_part(home.drive, volume.file_name())) catch _ { none }
   })
 
   Reader { layout, files }
@@ -282,19 +284,21 @@ pub fn Reader.rebuild(edit self, piece: Int, draft: Draft) -> Bool {
 }
 
 // Returns none unless the piece is there, at its full size.
-fn open_whole(root: Path, layout: Layout, volume: Item, piece: Size) -> io.File? {
-  path = drive.part_path(root, volume.spread.homes[piece].drive, volume.file_name())
-  file = io.open(path) catch _ { return none }
+fn open_whole(drives: Drives, layout: Layout, volume: Item, piece: Size) -> io.File? {
+  file = drives.open_part(volume.spread.homes[piece].drive, volume.file_name()) catch _ {
+    return none
+  }
+
   if (file.size() catch _ { return none }) == layout.file_size() { file } else { none }
 }
 
 // Returns true if a piece has its full size, and every block passes its checksum.
-pub fn is_intact(root: Path, layout: Layout, volume: Item, piece: Size) -> Bool {
+pub fn is_intact(drives: Drives, layout: Layout, volume: Item, piece: Size) -> Bool {
   claim if result {
     every row in 0..layout.rows() { read_block(_, layout, piece, row) returned some(_) }
   }
 
-  file = open_whole(root, layout, volume, piece) else return false
+  file = open_whole(drives, layout, volume, piece) else return false
   for row in 0..layout.rows() {
     if read_block(file, layout, piece, row) is none { return false }
   }
@@ -303,8 +307,8 @@ pub fn is_intact(root: Path, layout: Layout, volume: Item, piece: Size) -> Bool 
 }
 
 // Copies a piece into `draft`. Returns false, having copied only some, if it isn't intact.
-pub fn copy_to(root: Path, layout: Layout, volume: Item, piece: Size, draft: Draft) -> Bool {
-  file = open_whole(root, layout, volume, piece) else return false
+pub fn copy_to(drives: Drives, layout: Layout, volume: Item, piece: Size, draft: Draft) -> Bool {
+  file = open_whole(drives, layout, volume, piece) else return false
   for row in 0..layout.rows() {
     var block = read_block(file, layout, piece, row) else return false
     block.extend(layout.checksum(piece, row, block))

@@ -10,6 +10,8 @@ with Fs, Disk, FileInfo, FileControl = FakeDisk.new()
 type Small = Int where 1 <= it <= 4
 type Length = Int where 0 <= it <= 70
 
+fn held() -> Drives { Drives.hold("p", is_read_only: false) }
+
 fn path_of(piece: Int) -> Text { "p/d{piece}/d{piece}.stripes/parts/volume-000001" }
 
 // Writes a volume of one photo, in two calls that split it at `split`.
@@ -25,7 +27,8 @@ fn write_volume(layout: Layout, contents: [u8], split: Size) -> Item {
     spread: spread.place(rooms, rooms.size, 0) else panic("there's room"),
   }
 
-  var writer = Writer.new("p", layout, volume)
+  drives = held()
+  var writer = Writer.new(drives, layout, volume)
   writer.add(contents[..split])
   writer.add(contents[split..])
   writer.finish()
@@ -59,7 +62,7 @@ test "any range reads back, with as many blocks of each row damaged as there's p
     }
   }
 
-  var reader = Reader.new("p", layout, volume)
+  var reader = Reader.new(held(), layout, volume)
   from = rng.below(size + 1)
   count = rng.below(size - from + 1)
   expect read_range(edit reader, from, count) == contents[from..from + count]
@@ -82,23 +85,23 @@ test "data pieces hold the bytes as they are, and the last row is padded" {
 test "a piece in another's place is damaged, and one more loss is too many" {
   volume = write_volume(two_and_one, "abcdefghijk", 0)
   Fs.files[path_of(0)] = Fs.files[path_of(1)]
-  var reader = Reader.new("p", two_and_one, volume)
+  var reader = Reader.new(held(), two_and_one, volume)
   expect read_range(edit reader, 0, 11) == "abcdefghijk".bytes
   expect reader.damaged == Set.of([0])
 
   Fs.files[path_of(2)].truncate(15)
-  reader = Reader.new("p", two_and_one, volume)
+  reader = Reader.new(held(), two_and_one, volume)
   expect read_range(edit reader, 0, 8) == "abcdefgh".bytes
   expect read_range(edit reader, 8, 1) fails TooFewPieces {}
 }
 
 test "a volume doesn't verify if any byte of any piece is wrong" {
   volume = write_volume(two_and_one, "abcdefghijk", 0)
-  expect verify("p", two_and_one, volume)
+  expect verify(held(), two_and_one, volume)
   for piece in 0..3 {
     for at in 0..two_and_one.file_size() {
       Fs.files[path_of(piece)][at] ^= 1
-      expect verify("p", two_and_one, volume) fails bad_write("d{piece}", volume, piece)
+      expect verify(held(), two_and_one, volume) fails bad_write("d{piece}", volume, piece)
       Fs.files[path_of(piece)][at] ^= 1
     }
   }
@@ -107,7 +110,7 @@ test "a volume doesn't verify if any byte of any piece is wrong" {
 test "a volume doesn't verify if wrong parity or wrong photos were given good checksums" {
   volume = write_volume(two_and_one, "abcdefghijk", 0)
   Fs.files[path_of(2)][..12].copy_from(concat(["oops", two_and_one.checksum(2, 0, "oops")]))
-  expect not verify("p", two_and_one, volume)
+  expect not verify(held(), two_and_one, volume)
   _ = write_volume(two_and_one, "abcdefghijK", 0)
-  expect not verify("p", two_and_one, volume)
+  expect not verify(held(), two_and_one, volume)
 }

@@ -13,7 +13,7 @@ data Attached { files: Map<Text, Int>, has_catalog: Bool, is_writable: Bool = tr
 fn Attached.used_bytes(self) -> Int { @files.values().sum() }
 
 pub type Pool {
-  pub readonly root: Path,
+  pub drives: Drives,
   pub catalog: Catalog,
   attached: Map<DriveName, Attached>,
   diverged: Set<DriveName> = Set(),
@@ -22,20 +22,18 @@ pub type Pool {
   pub readonly unlisted: Set<Photo> = Set(),  // the photos that only an older catalog lists
   pub readonly catalog_copies: Int = 0,       // how many drives have this version
   catalog_bytes: Int,
-  pub drives: Drives,
 }
 
 // Readers share the pool, and any other run waits for its turn.
 fn open(root: Path, is_read_only: Bool, taking_back: DriveName? = none) -> Pool {
   drives = Drives.hold(root, is_read_only)
   var unreadable = Map<DriveName, Text>()
-  versions =
-    copies.read_versions(root, drives, (name, cause) => unreadable[name] = cause.unquoted())
+  versions = copies.read_versions(drives, (name, cause) => unreadable[name] = cause.unquoted())
   newest = versions.first() else fail Refusal {
     message: "no drive here has a catalog. Plug one in, or start a pool with init",
   }
 
-  var pool = Pool.new(root, drives, newest.catalog)
+  var pool = Pool.new(drives, newest.catalog)
   pool.unreadable = unreadable
   pool.taking_back = taking_back
   pool.catalog_copies = newest.drives.size
@@ -137,8 +135,8 @@ pub fn Pool.has_newest_catalog(self) -> Bool {
   @catalog.drives_in_service() - seen <= @catalog.settings.code.parity
 }
 
-pub fn Pool.new(root: Path, take drives: Drives, take catalog: Catalog) -> Pool {
-  Pool { root, catalog_bytes: catalog.to_copy().size, catalog, attached: Map(), drives }
+pub fn Pool.new(take drives: Drives, take catalog: Catalog) -> Pool {
+  Pool { drives, catalog_bytes: catalog.to_copy().size, catalog, attached: Map() }
 }
 
 // A drive that was used apart from the others is kept out, or a commit would sweep its photos away.
@@ -146,7 +144,7 @@ pub fn Pool.new(root: Path, take drives: Drives, take catalog: Catalog) -> Pool 
 pub fn Pool.attach(edit self, name: Str, has_catalog: Bool) {
   claim if fails { identical(self, old self) }
   claim if succeeds and not has_catalog and @taking_back != name {
-    last drive.list_part_names(_, name) returned files and every file in files {
+    last Drives.list_part_names(_, name) returned files and every file in files {
       not catalog.is_part_name(file) or any item in @catalog.items {
         item.file_name() == file and item.spread.uses_drive(name) and @has_file(name, item)
       }
@@ -163,7 +161,7 @@ pub fn Pool.attach(edit self, name: Str, has_catalog: Bool) {
     fail Refusal { message: "drive {name} is left alone, since its catalog can't be read: {why}" }
   }
 
-  files = drive.list_parts(@root, name)
+  files = @drives.list_parts(name)
   if not has_catalog and @taking_back != name and @holds_unlisted_parts(name, files) {
     fail Refusal {
       message: "drive {name} has no sound copy of the catalog, and holds mirrors or pieces that this pool doesn't list there, so it's left alone. `add-drive {name}` takes it back, and erases what isn't this pool's",
@@ -191,8 +189,7 @@ fn Pool.holds_unlisted_parts(self, name: Str, sizes: Map<Text, Int>) -> Bool {
     }
   }
 
-  drive.list_part_names(@root, name)
-    .any(file => catalog.is_part_name(file) and not listed.has(file))
+  @drives.list_part_names(name).any(file => catalog.is_part_name(file) and not listed.has(file))
 }
 
 pub fn Pool.is_attached(self, name: Str) -> Bool { @attached.has(name) }
@@ -218,7 +215,7 @@ pub fn Pool.rooms(self, replacing: Str? = none, even_unwritable: Bool = false) -
     if not attached.is_writable and not even_unwritable { continue }
     replaced = if replacing is some(file) { attached.files.get(file) else 0 } else { 0 }
     used = attached.used_bytes() - replaced
-    available = drive.available_bytes(@root, each.name) catch e {
+    available = @drives.available_bytes(each.name) catch e {
       warn("drive {each.name} can't say how much space it has: {e.unquoted()}")
       continue
     }
@@ -238,6 +235,15 @@ pub fn Pool.stop_writing_to(edit self, name: Str, why: Str) {
   warn("drive {name} can't be written to: {why}")
   edit attached = @attached.get(name) else panic("only attached drives are written to")
   attached.is_writable = false
+}
+
+// Gives up on the drives that have been unplugged or swapped since the run began. Until it's
+// called, they just fail each read and write.
+pub fn Pool.drop_departed(edit self) {
+  for name in @drives.forget_departed() {
+    warn("drive {name} was unplugged or swapped during this run, so it counts as failed")
+    _ = @attached.swap_remove(name)
+  }
 }
 
 pub fn Pool.layout(self, volume: Item) -> Layout {
@@ -327,6 +333,14 @@ pub fn Pool.note_damage(edit self, position: Size, part: Size) {
   @catalog.set_damaged(position, part, true)
 }
 
+// Marks a part that has failed a check, unless its drive has left. Returns true if it marked it.
+pub fn Pool.note_bad_read(edit self, position: Size, part: Size) -> Bool {
+  @drop_departed()
+  if not @is_attached(@catalog.items[position].spread.homes[part].drive) { return false }
+  @note_damage(position, part)
+  true
+}
+
 // Records that a part is now on its drive.
 pub fn Pool.note_written(edit self, item: Item, part: Size) {
   claim identical(@catalog, old @catalog)
@@ -353,7 +367,7 @@ fn Pool.copies_needed(self) -> Int {
 fn Pool.save_catalog(edit self) {
   // It only succeeds once more drives have it than may fail, or all of those that are in service.
   claim if succeeds {
-    io.save.calls.count(call => call.result is not none) >= min(
+    io.Folder.save.calls.count(call => call.result is not none) >= min(
       @catalog.settings.code.parity + 1,
       @catalog.drives.count(each => each.retired_after is none),
     )
@@ -367,10 +381,10 @@ fn Pool.save_catalog(edit self) {
   var written = 0
   for name in @attached.keys() {
     invariant @keeps_items(old self, none)
-    invariant written == io.save.calls.count(call => call.result is not none)
+    invariant written == io.Folder.save.calls.count(call => call.result is not none)
 
     if not @is_writable(name) { continue }
-    io.save(drive.catalog_path(@root, name), saved) catch e {
+    @drives.save_catalog(name, saved) catch e {
       @stop_writing_to(name, e.unquoted())
       continue
     }
@@ -413,8 +427,7 @@ pub fn Pool.commit_or_undo(edit self, was: Catalog) {
   @commit() catch refusal {
     // Even a save that failed may have replaced the file.
     saved = was.to_copy()
-    reached =
-      tried.filter(name => (io.read(drive.catalog_path(@root, name)) != saved) catch _ { true })
+    reached = tried.filter(name => (@drives.read_catalog(name) != saved) catch _ { true })
     for name in reached { @attached[name].is_writable = true }
     @catalog = was
     @save_catalog() catch _ {}  // It only has to reach the drives that took the change.
@@ -431,16 +444,16 @@ pub fn Pool.commit_or_undo(edit self, was: Catalog) {
 
 fn Pool.sweep(edit self, name: Str) {
   // No file is removed from a drive that the catalog expects it on.
-  claim before drive.remove_part(_, from, file) {
+  claim before Drives.remove_part(_, from, file) {
     every item in (old @catalog).items {
       not (item.spread.uses_drive(from) and item.file_name() == file)
     }
   }
 
   // It tries to remove every other, whichever of them it fails on.
-  claim after drive.list_part_names(_, _) returned files {
+  claim after Drives.list_part_names(_, _) returned files {
     every file in files {
-      (old @catalog).lists(name, file) or drive.remove_part(_, name, file) called
+      (old @catalog).lists(name, file) or Drives.remove_part(_, name, file) called
     }
   }
 
@@ -449,14 +462,14 @@ fn Pool.sweep(edit self, name: Str) {
   wanted = @catalog.files_on(name)
   edit attached = @attached.get(name) else panic("only attached drives are swept")
   var failure: io.Error? = none
-  files = drive.list_part_names(@root, name)
+  files = @drives.list_part_names(name)
   for at, file in files {
     invariant every done in files[..at] {
-      wanted.has(done) or drive.remove_part(_, name, done) called
+      wanted.has(done) or Drives.remove_part(_, name, done) called
     }
 
     if wanted.has(file) { continue }
-    drive.remove_part(@root, name, file) catch cause {
+    @drives.remove_part(name, file) catch cause {
       failure = failure else cause
       continue
     }

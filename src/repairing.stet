@@ -265,8 +265,8 @@ fn write_part(pool: Pool, item: Item, part: Size, target: Str, edit damaged: Lis
   match item.kind {
     :mirror => {
       for source in 0..item.spread.homes.size {
-        draft = Draft.new(pool.root, target, item.file_name())
-        mirrors.read(pool.root, item, source, chunk => draft.add(chunk)) catch BadMirror(_) {
+        draft = Draft.new(pool.drives, target, item.file_name())
+        mirrors.read(pool.drives, item, source, chunk => draft.add(chunk)) catch BadMirror(_) {
           damaged.push(source)
           continue
         }
@@ -278,8 +278,8 @@ fn write_part(pool: Pool, item: Item, part: Size, target: Str, edit damaged: Lis
       false
     }
     :volume => {
-      draft = Draft.new(pool.root, target, item.file_name())
-      var reader = Reader.new(pool.root, pool.layout(item), item)
+      draft = Draft.new(pool.drives, target, item.file_name())
+      var reader = Reader.new(pool.drives, pool.layout(item), item)
       is_whole = reader.rebuild(part, draft)
       damaged.extend(reader.damaged.keys())
       if is_whole { draft.finish() }

@@ -114,7 +114,7 @@ fn Job.restore_volume(edit self, pool: Pool, volume: Item) {
     }
   }
 
-  var reader = Reader.new(pool.root, pool.layout(volume), volume), at = 0
+  var reader = Reader.new(pool.drives, pool.layout(volume), volume), at = 0
   for number, photo in volume.photos {
     invariant @failed > old @failed or (old self).has_delivered(volume.photos[..number])
 
@@ -166,7 +166,7 @@ fn save_from_mirrors(pool: Pool, item: Item, photo: Photo, path: Path) {
     exact_file.save(
       path,
       photo,
-      add => mirrors.read_unchecked(pool.root, item, part, add),
+      add => mirrors.read_unchecked(pool.drives, item, part, add),
     ) catch e {
       match e {
         BadMirror(_) | WrongBytes(_) => if pool.holders(item).has(home.drive) {

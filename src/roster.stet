@@ -1,7 +1,7 @@
 // The commands that choose a pool's drives.
 import ./catalog { ByteCount, Catalog, Drive, Settings }
 import ./copies
-import ./drive { Drives }
+import ./drive { Drives, Overtaken }
 import ./messages { Refusal, say, size_text }
 import ./pool { Pool }
 
@@ -20,7 +20,7 @@ pub fn init(root: Path, settings: Settings, drives: [Drive]) {
 
   var first = Catalog.new(Random.bytes(8).load_le64(0), settings, drives)
   first.reserved = copies.first_version([], Clock.now())
-  versions = copies.read_versions(root, held, (name, cause) => {
+  versions = copies.read_versions(held, (name, cause) => {
     if drives.any(each => each.name == name) { fail cause }
   })
 
@@ -33,7 +33,7 @@ pub fn init(root: Path, settings: Settings, drives: [Drive]) {
     first = found
   }
 
-  var started = Pool.new(root, held, first)
+  var started = Pool.new(held, first)
   for each in drives {
     started.drives.prepare(each.name, is_new: true)
     started.attach(each.name, has_catalog: false)
@@ -51,7 +51,12 @@ pub fn init(root: Path, settings: Settings, drives: [Drive]) {
 pub fn add_drive(root: Path, added: Drive, keeps_capacity: Bool) {
   var opened = pool.open_to_change(root, taking_back: added.name)
   known = opened.catalog.drives.find_where(each => each.name == added.name)
-  opened.drives.prepare(added.name, is_new: known is none)
+  opened.drives.prepare(added.name, is_new: known is none) catch Overtaken { has_files: true } {
+    fail Refusal {
+      message: "drive {added.name} was swapped in or started during this run, so it's left alone",
+    }
+  }
+
   opened.attach(added.name, has_catalog: false)
   var kept: ByteCount? = none
   if known is some(at) {

@@ -9,10 +9,10 @@ import ./pool { Pool }
 pub fn is_intact(pool: Pool, item: Item, part: Size) -> Bool {
   match item.kind {
     :mirror => {
-      mirrors.read(pool.root, item, part, _ => {}) catch _ { return false }
+      mirrors.read(pool.drives, item, part, _ => {}) catch _ { return false }
       true
     }
-    :volume => pieces.is_intact(pool.root, pool.layout(item), item, part)
+    :volume => pieces.is_intact(pool.drives, pool.layout(item), item, part)
   }
 }
 
@@ -24,20 +24,23 @@ pub fn scrub(take pool: Pool) -> Bool {
     item = copy pool.catalog.items[position]
     for part, home in item.spread.homes {
       if not pool.is_attached(home.drive) { continue }
-      checked += 1
-      bytes += pool.part_size(item)
       if is_intact(pool, item, part) {
         pool.catalog.set_damaged(position, part, false)
-      } else {
-        pool.note_damage(position, part)
+      } else if pool.note_bad_read(position, part) {
         bad += 1
+      } else {
+        continue
       }
+
+      checked += 1
+      bytes += pool.part_size(item)
     }
 
     // A scrub takes hours, so one that's stopped keeps what it has found.
     if pool.catalog.items[position].spread != item.spread { pool.commit() }
   }
 
+  pool.drop_departed()
   for name in pool.missing_drives() { warn("drive {name} is missing, and wasn't checked") }
   say("checked {checked} pieces and mirrors ({size_text(bytes)}): {bad} damaged")
   bad == 0 and pool.missing_drives().is_empty()

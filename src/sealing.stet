@@ -51,7 +51,7 @@ pub fn seal_next(edit pool: Pool, even_unfilled: Bool, edit are_mirrors_checked:
     match e {
       WriteFailed(failure) => pool.stop_writing_to(failure.drive, failure.why)
       BadMirror(bad) => {
-        pool.note_damage(pool.catalog.position_of(:mirror, bad.number), bad.part)
+        _ = pool.note_bad_read(pool.catalog.position_of(:mirror, bad.number), bad.part)
         if not are_mirrors_checked { check_mirrors(edit pool) }
         are_mirrors_checked = true
       }
@@ -82,7 +82,7 @@ fn check_mirrors(edit pool: Pool) {
     holders = pool.holders(item)
     for part, home in item.spread.homes {
       if home.is_sound(holders) and not scrubbing.is_intact(pool, item, part) {
-        pool.note_damage(position, part)
+        _ = pool.note_bad_read(position, part)
       }
     }
   }
@@ -118,7 +118,7 @@ fn next_batch(pool: Pool, even_unfilled: Bool) -> List<Item>? {
 fn write_volume(pool: Pool, batch: [Item]) -> Item {
   // It's verified in the place and with the layout that later commands will read it by.
   claim if succeeds {
-    last pieces.verify(pool.root, pool.layout(result), result) returned true
+    last pieces.verify(pool.drives, pool.layout(result), result) returned true
   }
 
   number = pool.catalog.volumes_sealed + 1
@@ -127,16 +127,16 @@ fn write_volume(pool: Pool, batch: [Item]) -> Item {
   homes = spread.place(pool.rooms(), layout.code.pieces(), layout.file_size()) else fail NoRoom {}
   volume = Item { kind: :volume, number, photos, spread: homes }
 
-  var writer = pieces.Writer.new(pool.root, layout, volume)
+  var writer = pieces.Writer.new(pool.drives, layout, volume)
   for item in batch {
     holders = pool.holders(item)
     part = item.spread.homes.find_where(home => home.is_sound(holders))
       else panic("a photo in the batch has a sound mirror")
-    mirrors.read(pool.root, item, part, chunk => writer.add(chunk))
+    mirrors.read(pool.drives, item, part, chunk => writer.add(chunk))
   }
 
   writer.finish()
-  if not pieces.verify(pool.root, layout, volume) {
+  if not pieces.verify(pool.drives, layout, volume) {
     fail Refusal { message: "the pieces of {volume.title()} don't give its photos back" }
   }
 

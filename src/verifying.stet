@@ -28,11 +28,11 @@ spec fn has_photo(volume: [u8], photos: [Photo], number: Int) -> Bool {
 
 // Reads all of a new volume back. Returns true if its parity matches its data, and its data gives
 // every photo exactly. A piece that doesn't read back as it was written is its drive's failure.
-pub fn verify(root: Path, layout: Layout, volume: Item) -> Bool {
+pub fn verify(drives: Drives, layout: Layout, volume: Item) -> Bool {
   spec pieces = layout.code.data + layout.code.parity
   claim never uses files except [files.read]
   claim before Reader.new(from, with_layout, of) {
-    from == root and with_layout == layout and of == volume
+    identical(from, drives) and with_layout == layout and of == volume
   }
 
   // Every block of every piece has been read, and has passed its checksum.
@@ -58,7 +58,7 @@ pub fn verify(root: Path, layout: Layout, volume: Item) -> Bool {
     }
   }
 
-  var reader = Reader.new(root, layout, volume)
+  var reader = Reader.new(drives, layout, volume)
   for row in 0..layout.rows() {
     // The rows so far have been read from every piece.
     invariant every done in 0..row {

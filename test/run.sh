@@ -93,3 +93,23 @@ stripes 1 add-drive usb
 export STRIPES_DRIVES="$PWD/mounted"
 stripes 0 add-drive usb
 test -f mounted/usb/usb.stripes/catalog
+
+# While a command waits for a drive that's in use through another folder, one is swapped.
+mkdir -p media/x media/y media/z other/x other/y links
+ln -s "$PWD"/media/* links/
+export STRIPES_DRIVES="$PWD/media"
+"$PROGRAM" media init --data 1 --parity 1 x y z > log
+"$PROGRAM" other init --data 1 --parity 1 x y > log
+"$PROGRAM" other add lee lee/empty > log
+cp -r other/x x_before
+exec 9< media/y/y.stripes
+flock 9
+"$PROGRAM" links add kim kim/1.jpg > log 2>&1 9<&- &
+until grep -q 'waiting for the lock' log; do kill -0 $!; sleep 0.2; done
+mv media/x x_away
+mv other/x media/x
+exec 9<&-
+wait $!
+printed 'drive x was unplugged or swapped'
+printed '1 added'
+diff -r x_before media/x
