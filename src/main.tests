@@ -1209,6 +1209,46 @@ test "a photo that the pool has lost is stored again, and not called stored" wit
   })
 }
 
+test "a card that's added again replaces the photos that have rotted unseen" with scenarios {
+  scene(() => {
+    start_small_pool("a=900 b=800 c=700")
+    photos = [
+      ("1.jpg", "the rings..........\n"),
+      ("2.jpg", "the vows...........\n"),
+      ("3.jpg", "the cake.\n"),
+    ]
+    for (name, contents) in photos { write_file("card/{name}", contents) }
+    expect ok("add Lee card")
+      == "sealed volume 1: 2 photos, 40 B\nLee: 3 added, 0 already stored, 0 not stored\n"
+
+    for drive in ["a", "b"] { write_file(part_path(drive, "mirror-000003"), "rot......\n") }
+    expect stripes("add Lee card") == CommandResult {
+      stdout: "Lee: 1 added, 2 already stored, 0 not stored\n",
+      stderr: """
+        stripes: mirror 1 of Lee/3.jpg is damaged, on drive a
+        stripes: mirror 2 of Lee/3.jpg is damaged, on drive b
+
+        """,
+    }
+
+    for drive in ["a", "b", "c"] {
+      write_file(part_path(drive, "volume-000001"), "rot........................\n")
+    }
+
+    again = stripes("add Lee card")
+    expect (again.exit_code, again.stderr.count("of volume 1 is damaged")) == (0, 3)
+    expect again.stdout
+      == "sealed volume 2: 3 photos, 50 B\nLee: 2 added, 1 already stored, 0 not stored\n"
+
+    write_file(part_path("a", "volume-000002"), "rot.............................\n")
+    last = stripes("add Lee card")
+    expect (last.exit_code, last.stdout) == (0, "Lee: 0 added, 3 already stored, 0 not stored\n")
+    whole = stripes("restore Lee --to out")
+    expect (whole.exit_code, whole.stdout) == (0, "Lee: 3 restored, 0 not restored\n")
+    for (name, contents) in photos { expect read_file_bytes("out/{name}") == contents.bytes }
+  })
+}
+
 test "a photo that an add finds to be lost isn't called stored" with scenarios {
   scene(() => {
     start_pool("a=900 b=900 c=900 d=800")
