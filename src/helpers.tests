@@ -45,6 +45,10 @@ pub fn make_read_only(folder: Str) {
   main_host().run_function(() => file_details.chmod(inside(folder), 0x16d))  // r-x for all
 }
 
+pub fn make_unreadable(path: Str) {
+  main_host().run_function(() => file_details.chmod(inside(path), 0))
+}
+
 pub fn unplug(drive: Str) {
   make_folder("away")
   move("p/{drive}", "away/{drive}")

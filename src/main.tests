@@ -16,6 +16,7 @@ import ./helpers {
   stripes, unplug,
 }
 import ./history { History, Shape, Steps }
+import ./rotten
 import ./strange
 import ./swapped { run_with_swap, swap_warning }
 import ./weddings
@@ -1247,6 +1248,16 @@ test "a card that's added again replaces the photos that have rotted unseen" wit
     expect (whole.exit_code, whole.stdout) == (0, "Lee: 3 restored, 0 not restored\n")
     for (name, contents) in photos { expect read_file_bytes("out/{name}") == contents.bytes }
   })
+}
+
+test "whatever has become of the pool's copies, a photo that add vouches for restores" (
+  harms: rotten.Harms,
+  card: rotten.Card,
+  is_scrubbed: Bool,
+  is_full: Bool,
+) with scenarios {
+  set_time_limit(300s)
+  scene(() => rotten.expect_stored_means_restorable(harms, card, is_scrubbed, is_full))
 }
 
 test "a photo that an add finds to be lost isn't called stored" with scenarios {
