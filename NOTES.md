@@ -31,6 +31,7 @@
 17. No command erases a piece or mirror that's another pool's, or that another command has just
     stored, beyond the limits that README.md states. A drive that's swapped in during a run stays
     unchanged.
+18. If `add` says that a photo is already stored, it restores exactly.
 
 ## Other rules
 - A pool's pieces, volume size and block size are fixed by `init`, which needs a drive for each
@@ -39,9 +40,11 @@
   kept, and not its times or permissions. Links and pipes in a folder are reported and left out.
 - A new photo has one more mirror than there are parity pieces.
 - Photos aren't replaced or deleted.
-- Adding the same photo again does nothing, unless the pool has lost it, and then it's stored again.
-  A different photo with that name is refused, and the rest are still added. `add` doesn't look for
-  silent damage, but if its own seal finds one of its photos lost, that counts as not stored.
+- A different photo with a stored one's name is refused, and the rest are still added.
+- `add` first reads the pool's copy of each photo whose name is on the card. Like a restore, it stops
+  at the first sound mirror, and only reads parity if it has to. A photo with too few sound parts is
+  stored again even if it could be read. If its own seal then finds one of its photos lost, that
+  counts as not stored.
 - `rename` is also refused if a photo in one wedding has the name of a folder in the other.
 - A photo that both weddings have, with the same name and bytes, becomes one, and is in the count
   that `rename` prints. The copy with more margin stays, with ties to a sealed one, and then to

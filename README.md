@@ -32,14 +32,19 @@ catalog, so the drives are all that you need. This example expects some photos i
     stripes pool rebalance             # moves parts from full drives to those with more space
     stripes pool drives                # ends with how many more volumes fit
 
-`report` sees missing drives and files at once, but silent damage only after a `scrub`, so scrub
-and repair now and then. `stripes pool init --help` lists the settings. For a drive that's a link to
+`report` sees missing drives and files at once, but silent damage only once it's marked, so `scrub`
+and `repair` now and then. `stripes pool init --help` lists the settings. For a drive that's a link to
 somewhere else, set STRIPES_DRIVES to the folder that it leads into.
 
 Commands that reach any of the same drives take turns, whichever folder each is given. `restore`,
 `report`, `list` and `drives` only read, so they share the drives, which may be read-only. An earlier
 release only takes turns with commands that are given the same folder, and two computers that share
 drives over a network may not take turns at all.
+
+`add` only counts a photo as already stored once it has read the pool's copy, and got the exact bytes.
+Otherwise it stores the photo again and counts it as added, or as not stored if it can't. It warns of
+the damage that it meets and marks it, but that alone doesn't fail it, and it's no substitute for a
+scrub.
 
 `rename OLD NEW` gives all of OLD's photos to NEW, which they join if it's already a wedding. OLD is
 then free for another. Names are compared exactly, and the photos keep theirs, so it's refused if
@@ -100,7 +105,7 @@ if nothing turns out to be left out.
 A *part* is a mirror or a piece. A *margin* is how many more drives can fail. Several of the rules
 share these limits:
 - A margin counts each part that's on a drive in service, at the right size, unless the catalog
-  marks it as damaged. `scrub` marks damage. **`restore` and `rename` only warn of it,** so the
+  marks it as damaged. `scrub` and `add` mark damage. **`restore` and `rename` only warn of it,** so the
   report doesn't show what they find until you scrub.
 - When a new, rebuilt or moved part is read back, the system may answer from its cache. A later
   `scrub` is the test of the drive itself. For a rebuild or a move, it's proved that the check is
@@ -221,7 +226,8 @@ Saving:
 - That a drive which is swapped in during a run is unchanged, and that the run warns of it.
 - That a drive without a catalog is taken back if all that it holds is listed.
 - That a drive's capacity is always the last that it was given.
-- That `add` names every file on a card that it doesn't store.
+- That `add` names every file on a card that it doesn't store, and that a photo which it calls
+  already stored restores.
 - That commands at once take turns and all finish, through one folder or several, and that a drive
   which comes back catches up.
 - That thousands of waiting photos, or a drive of rotten mirrors, don't multiply the work. But

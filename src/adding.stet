@@ -6,6 +6,7 @@ import ./drive { WriteFailed }
 import ./messages { Refusal, room_advice, say, warn }
 import ./mirrors
 import ./pool { Pool }
+import ./scrubbing
 import ./sealing
 import ./sources { Source }
 import ./spread
@@ -31,6 +32,14 @@ pub fn Album.of(pool: Pool, wedding: Str) -> Album {
   album
 }
 
+// Like `Album.of`, but any of `names` that isn't lost has just been read, and is exact.
+fn read_album(edit pool: Pool, wedding: Str, names: Set<Text>) -> Album {
+  unreadable = scrubbing.find_unreadable(edit pool, wedding, names)
+  var album = Album.of(pool, wedding)
+  album.lost.extend(unreadable)
+  album
+}
+
 // For a/b/c, these are a and a/b.
 fn folders_of(name: Str) -> List<Text> {
   var folders = List<Text>()
@@ -53,12 +62,13 @@ pub fn Album.clashes_with(self, name: Str) -> Bool {
 
 // Returns true if every photo is now stored.
 pub fn add(take pool: Pool, wedding: Str, named: [cli.File]) -> Bool {
-  var album = Album.of(pool, wedding), added = List<Text>(), already = List<Text>(), skipped = 0
+  var added = List<Text>(), already = List<Text>(), skipped = 0
   found = sources.gather(named, cause => {
     warn("not stored: {cause.unquoted()}")
     skipped += 1
   })
 
+  var album = read_album(edit pool, wedding, Set.of(found.map(source => source.name)))
   var can_seal = true, waiting = sealing.waiting_bytes(pool)
   for source in found {
     new_bytes = add_photo(edit pool, edit album, wedding, source) catch e {
@@ -79,11 +89,14 @@ pub fn add(take pool: Pool, wedding: Str, named: [cli.File]) -> Bool {
     }
   }
 
+  // A photo that was named twice is already stored by this run, so it has yet to be read.
+  unreadable =
+    scrubbing.find_unreadable(edit pool, wedding, Set.of(added).intersection(Set.of(already)))
   pool.commit()
 
   // A photo may have no sound mirror after all, if sealing found damage or its drives have left.
   pool.drop_departed()
-  lost = Album.of(pool, wedding).lost
+  lost = Album.of(pool, wedding).lost.union(Set.of(unreadable))
   for name in (added + already).filter(name => lost.has(name)) {
     warn("not stored: {name}: its mirrors are missing or damaged. Add it again")
     skipped += 1

@@ -1260,26 +1260,47 @@ test "whatever has become of the pool's copies, a photo that add vouches for res
   scene(() => rotten.expect_stored_means_restorable(harms, card, is_scrubbed, is_full))
 }
 
-test "a photo that an add finds to be lost isn't called stored" with scenarios {
+test "a photo that an add finds to be lost is stored again before its seal" with scenarios {
   scene(() => {
     start_pool("a=900 b=900 c=900 d=800")
     shoot("lee", [50, 50])
     _ = ok("add lee lee/0.jpg")
     for drive in ["a", "b", "c"] { damage(part_path(drive, "mirror-000001"), 0) }
 
-    // The second photo fills a volume, and sealing that finds the damage.
     result = stripes("add lee lee")
     expect (result.exit_code, result.stdout)
-      == (1, "lee: 1 added, 0 already stored, 1 not stored\n")
-    expect result.stderr.ends_with(
-      "not stored: 0.jpg: its mirrors are missing or damaged. Add it again\n"
-    )
-    _ = ok("add lee lee")
+      == (0, "sealed volume 1: 2 photos, 100 B\nlee: 2 added, 0 already stored, 0 not stored\n")
     expect_restores("lee", [50, 50])
   })
 }
 
-test "whatever has rotted, an add only succeeds if none of its photos is known to be lost" (
+test "a photo that rots just after an add has stored it isn't called stored" with scenarios {
+  // Either its seal reads it, or it's named twice.
+  (card, counts) = each(
+    ("lee", "20 added, 0 already stored, 1"),
+    ("lee/0.jpg lee/0.jpg kim", "19 added, 0 already stored, 2"),
+  )
+  scene(() => {
+    start_pool("a=9000 b=9000 c=9000 d=900")
+    shoot("lee", [50] + List.filled(19, 1) + [50])
+    for number in 1..=19 { write_file("kim/{number}.jpg", "x") }
+    (result, _) = sim.pause_at_file_operation(
+      600,
+      1m,
+      () => stripes("add lee {card}"),
+      _ => {
+        for drive in ["a", "b", "c"] { damage(part_path(drive, "mirror-000001"), 0) }
+      },
+    )
+
+    expect (result.exit_code, result.stdout) == (1, "lee: {counts} not stored\n")
+    expect result.stderr.ends_with(
+      "not stored: 0.jpg: its mirrors are missing or damaged. Add it again\n"
+    )
+  })
+}
+
+test "whatever has rotted, one add of the whole card brings every photo back" (
   is_rotten: [[Bool; 3]; 2],
   is_scrubbed: Bool,
   order: [u8; 4],
@@ -1296,9 +1317,8 @@ test "whatever has rotted, an add only succeeds if none of its photos is known t
 
     if is_scrubbed { _ = stripes("scrub") }
     card = [0, 1, 2, 3].sorted_by(number => order[number]).map(number => "lee/{number}.jpg")
-    is_stored = stripes("add lee {card.join(" ")}").exit_code == 0
-    expect is_stored == not outlook("lee").ends_with("may be lost")
-    if not is_stored { _ = stripes("add lee lee") }
+    expect stripes("add lee {card.join(" ")}").exit_code == 0
+    expect not outlook("lee").ends_with("may be lost")
     expect_restores("lee", [30, 30, 50, 50])
   })
 }

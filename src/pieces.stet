@@ -121,6 +121,8 @@ pub fn Reader.new(drives: Drives, layout: Layout, volume: Item) -> Reader {
   Reader { layout, files }
 }
 
+pub fn Reader.is_open(self, piece: Size) -> Bool { @files[piece] is not none }
+
 // Returns none if the piece is missing, or this block can't be read or fails its checksum.
 fn Reader.block(edit self, piece: Int, row: Int) -> Block? {
   proved require @layout.has_row(row)

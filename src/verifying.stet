@@ -172,7 +172,7 @@ fn Reader.gives_photos(edit self, photos: [Photo]) -> Bool {
 }
 
 // This has a loop of its own, since a proof can't tell what `read` passes to a closure.
-fn Reader.digest_of(edit self, from: Size, size: Size) -> Digest {
+pub fn Reader.digest_of(edit self, from: Size, size: Size) -> Digest {
   require from + size <= @layout.volume_size
   claim every volume: List<u8> {
     if succeeds and (old self).finds(volume) {
