@@ -866,6 +866,39 @@ test "a retired drive adds no margin, but a repair still reads it" with scenario
   })
 }
 
+// Rebuilds a's piece on g while a is away. Then b, c and g die, and a comes back.
+fn lose_three_and_regain_a() {
+  for drive in "a b c d e f g".words() { make_folder("p/{drive}") }
+  _ = ok("init a=7M b=6M c=5M d=4M e=3M f=2M g=1M")
+  shoot("lee", [100])
+  for command in ["add lee lee", "seal"] { _ = ok(command) }
+  unplug("a")
+  expect ok("repair").starts_with("rebuilt piece 1 of volume 1 on g")
+  for drive in ["b", "c", "g"] { unplug(drive) }
+  plug_in("a")
+}
+
+test "a piece that was rebuilt elsewhere saves the photo when its drive comes back" with scenarios {
+  scene(() => {
+    lose_three_and_regain_a()
+    expect_restores("lee", [100], is_doubtful: true)
+    _ = ok("retire b c g")
+    expect_restores("lee", [100])
+    add_drives("h=1M i=1M j=1M")
+    expect ok("repair") == """
+      rebuilt piece 1 of volume 1 on a (margin was -1)
+      rebuilt piece 2 of volume 1 on h (margin was 0)
+      rebuilt piece 3 of volume 1 on i (margin was 1)
+      3 rebuilt, 0 still short of full margin, 0 beyond repair
+
+      """
+
+    expect outlook("lee") == "2 more failures"
+    for drive in ["d", "e"] { unplug(drive) }
+    expect_restores("lee", [100])
+  })
+}
+
 test "drives that were away catch up, and can't change the pool by themselves" with scenarios {
   scene(() => {
     start_pool("a b c d e f")
