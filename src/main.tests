@@ -16,6 +16,7 @@ import ./helpers {
   stripes, unplug,
 }
 import ./history { History, Shape, Steps }
+import ./returning
 import ./rotten
 import ./strange
 import ./swapped { run_with_swap, swap_warning }
@@ -897,6 +898,13 @@ test "a piece that was rebuilt elsewhere saves the photo when its drive comes ba
     for drive in ["d", "e"] { unplug(drive) }
     expect_restores("lee", [100])
   })
+}
+
+test "whatever was lost while drives were away, the sound parts that they bring back count" (
+  story: returning.Story,
+) with scenarios {
+  set_time_limit(300s)
+  scene(() => returning.expect_every_sound_part_counts(story))
 }
 
 test "drives that were away catch up, and can't change the pool by themselves" with scenarios {
