@@ -32,6 +32,9 @@
     stored, beyond the limits that README.md states. A drive that's swapped in during a run stays
     unchanged.
 18. If `add` says that a photo is already stored, it restores exactly.
+19. When a drive comes back, retired or not, with a sound part that has since been rebuilt elsewhere,
+    `restore` and `repair` use that *spare* if they need it. No command removes it while its
+    replacement is missing or marked as damaged.
 
 ## Other rules
 - A pool's pieces, volume size and block size are fixed by `init`, which needs a drive for each
@@ -107,6 +110,12 @@
 - Any change removes the files that the catalog doesn't list there from the parts folder of each
   drive that's in service and doesn't count as missing. A file with a listed name and the wrong size
   stays until `repair` has rebuilt that part.
+- A spare mirror stays while any of its photo's mirrors is missing or marked, and so does a spare
+  piece whose first block can't be read. If a volume has no margin, a spare's replacement is read
+  before the spare is removed. Spares also go once their photos have been sealed, added again or
+  joined to other copies.
+- `repair` takes a sound spare on a drive in service back where it is, needs no room for that, and
+  prints it as rebuilt.
 - Drafts, and files that aren't named like a mirror or a piece, don't keep a drive without a catalog
   from being taken back. A blank drive is one whose parts folder is empty. An empty mount point has
   no such folder, so it's missing until `add-drive` names it.

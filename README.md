@@ -54,6 +54,11 @@ photo that both weddings have becomes one. The copy that stays is read first, wh
 scrubbing it. A rename that's refused renames nothing. If drives fail so badly that one can be
 neither finished nor taken back, it says so, and `report` shows which name the wedding has.
 
+A drive may come back with a piece or mirror that has since been rebuilt elsewhere. `restore` and
+`repair` use such a *spare* if they need it, even on a retired drive. It's only tidied away while its
+replacement is there and isn't marked as damaged. `report` doesn't count it until `repair` has taken
+it back.
+
 A volume needs room on as many drives as it has pieces, so a new drive doesn't help a full pool until
 you run `rebalance`. That keeps taking the first of these steps that's possible: rebuild a lost or
 damaged piece or mirror, seal a full volume, or move one piece or mirror from a fuller drive to one
@@ -127,7 +132,7 @@ Reading with pieces lost:
   lost than there are parity pieces. A rebuilt piece has the blocks that it had at first. Both
   suppose that a block which passes its 64-bit checksum is the one that was written. That the
   checksum notices damage is only tested.
-- Opening the pieces, giving the reader the same layout as when they were sealed, and handing each
+- Opening the pieces and their spares, giving the reader the same layout as when they were sealed, and handing each
   chunk on to the restored file are only tested. So is finding a sound mirror.
 
 Restoring:
@@ -201,8 +206,10 @@ The report:
 Saving:
 - Files are only tidied off a drive once the catalog has been saved. That takes one more save than
   there are parity pieces, or one for each drive in service if that's fewer.
-- Tidying removes no part that the catalog expects on that drive, and tries to remove every other
-  file that it finds in the drive's parts folder.
+- Tidying removes no part that the catalog expects on that drive, and no known spare whose
+  replacement is missing or marked as damaged. It tries to remove every other file that it finds in
+  the drive's parts folder. Finding the spares, and that repair doesn't write another piece over
+  one, are only tested.
 - Apart from the one that's named to `add-drive`, a drive that's found without a sound catalog is
   only let in if the catalog lists each mirror and piece on it there, at that size. Finding which
   drives those are, telling parts from other files, and that nothing changes on a drive that isn't
@@ -238,5 +245,5 @@ Saving:
 reed_solomon, layout and spread in src/ have the arithmetic, and catalog has the saved state. drive
 locks the drives and holds their folders open, pool reads the catalog and commits changes, mirrors and pieces read and write the files, and main hands
 each command to a module such as adding, renaming, sealing, repairing or rebalancing. moving chooses
-and makes a move, and space works out the room line. verifying checks a new volume, and exact_file a
+and makes a move, and space works out the room line. spares finds what a drive has brought back, verifying checks a new volume, and exact_file a
 restored photo. src/proofs/ says why decoding works.

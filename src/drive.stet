@@ -144,6 +144,15 @@ pub fn Drives.list_part_names(self, name: Str) -> List<Text> { @parts_of(name).l
 
 pub fn Drives.open_part(self, name: Str, file: Str) -> io.File { @parts_of(name).open(file) }
 
+pub fn Drives.has_part(self, name: Str, file: Str) -> Bool {
+  @parts_of(name).exists(file) catch _ { false }
+}
+
+// The run that gave a part its name may have been killed before that was durable.
+pub fn Drives.sync_parts(self, name: Str) {
+  @parts_of(name).sync() catch cause { fail WriteFailed { drive: name, why: cause.unquoted() } }
+}
+
 // If a power cut brings the file back, it's just removed again.
 pub fn Drives.remove_part(self, name: Str, file: Str) {
   @parts_of(name).remove(file, durable: false)

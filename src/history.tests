@@ -1,7 +1,9 @@
-// A model of the spec's promises, which follows a pool through a generated history. It shares no
-// code with the program: it knows what was done, and looks at the files on the drives.
+// A model of the spec's promises, which follows a pool through a generated history. It knows what
+// was done, and looks at the files on the drives. It only asks the program's catalog which of them
+// are spares.
 import io
 import server/scenarios { main_host, read_file_bytes, remove_file }
+import ./catalog
 import ./helpers {
   catalog_path, damage, expect_restores, make_folder, ok, outlook, part_path, parts_on, photo,
   plug_in, shoot, stripes, unplug,
@@ -238,6 +240,11 @@ fn History.mend(edit self) {
   if @accepts_changes() { expect stripes("repair").stdout.starts_with("0 rebuilt") }
   if is_mended {
     for edit drive in @drives { drive.is_harmed = false }
+
+    // No spare is needed any more, so none is left.
+    for drive in @usable_drives() {
+      for file in parts_on(drive.name) { expect @homes(file).has(drive) }
+    }
   }
 }
 
@@ -264,9 +271,18 @@ fn History.note_new_volumes(edit self) {
   }
 }
 
+// Returns the drives in service that have this file, unless it's a spare there.
+fn History.homes(self, file: Str) -> List<Drive> {
+  copies = @drives.filter_map(
+    drive => catalog.from_copy(try read_file_bytes(catalog_path(drive.name))) catch _ { none }
+  )
+  newest = copies.max_by(each => each.version) else panic("some drive has a catalog")
+  @usable_drives()
+    .filter(drive => drive.part(file) is not none and newest.files_on(drive.name).has(file))
+}
+
 // Counts the exact parts on the drives, to find how many more failures each photo can survive.
 fn History.margins(self, wedding: Wedding) -> List<Int> {
-  drives = @usable_drives()
   listing =
     stripes("list {@name(wedding)}").stdout.lines().map(line => line.words().map(w => "{w}"))
   var margins = List<Int>()
@@ -275,13 +291,15 @@ fn History.margins(self, wedding: Wedding) -> List<Int> {
     row = listing.first_where(words => words[0] == "{shot.number}.jpg") else panic("it's listed")
     if row[row.size - 1].to_int() is some(volume) {
       file = "volume-{volume.zero_pad(6)}"
+      drives = @homes(file)
       found = @pieces[file].count(piece => drives.any(drive => drive.part(file) == piece))
 
       // An empty volume's pieces are all alike, so one drive mustn't pass for several.
-      margins.push(min(found, drives.count(drive => drive.part(file) is not none)) - @data)
+      margins.push(min(found, drives.size) - @data)
     } else {
       exact = photo("{wedding.name}/{shot.number}", shot.size)
-      margins.push(drives.count(drive => drive.part("mirror-{(at + 1).zero_pad(6)}") == exact) - 1)
+      file = "mirror-{(at + 1).zero_pad(6)}"
+      margins.push(@homes(file).count(drive => drive.part(file) == exact) - 1)
     }
   }
 

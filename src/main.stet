@@ -50,6 +50,7 @@ claim never uses files except [
   drive.Draft.add,
   drive.Draft.finish,
   Drives.remove_part,
+  Drives.sync_parts,
   pool.Pool.save_catalog,
   restoring.restore,
 ]

@@ -867,21 +867,21 @@ test "a retired drive adds no margin, but a repair still reads it" with scenario
   })
 }
 
-// Rebuilds a's piece on g while a is away. Then b, c and g die, and a comes back.
-fn lose_three_and_regain_a() {
+// Rebuilds a's piece on g while a is away. Then the `lost` drives die, and a comes back.
+fn lose_and_regain_a(lost: Str) {
   for drive in "a b c d e f g".words() { make_folder("p/{drive}") }
   _ = ok("init a=7M b=6M c=5M d=4M e=3M f=2M g=1M")
   shoot("lee", [100])
   for command in ["add lee lee", "seal"] { _ = ok(command) }
   unplug("a")
   expect ok("repair").starts_with("rebuilt piece 1 of volume 1 on g")
-  for drive in ["b", "c", "g"] { unplug(drive) }
+  for drive in lost.words() { unplug(drive) }
   plug_in("a")
 }
 
 test "a piece that was rebuilt elsewhere saves the photo when its drive comes back" with scenarios {
   scene(() => {
-    lose_three_and_regain_a()
+    lose_and_regain_a("b c g")
     expect_restores("lee", [100], is_doubtful: true)
     _ = ok("retire b c g")
     expect_restores("lee", [100])
@@ -896,6 +896,54 @@ test "a piece that was rebuilt elsewhere saves the photo when its drive comes ba
 
     expect outlook("lee") == "2 more failures"
     for drive in ["d", "e"] { unplug(drive) }
+    expect_restores("lee", [100])
+  })
+}
+
+test "a spare goes once its replacement is sound, though another piece is missing" with scenarios {
+  scene(() => {
+    lose_and_regain_a(each("b", "b c"))
+    _ = stripes("scrub")
+    expect parts_on("a").is_empty()
+  })
+}
+
+test "a spare stays if it's the last hope, though its replacement's damage is silent"
+    with scenarios {
+  scene(() => {
+    lose_and_regain_a("b c")
+    damage(part_path("g", "volume-000001"), 0)
+    expect stripes("retire b c").stderr == "stripes: piece 1 of volume 1 is damaged, on drive g\n"
+    expect stripes("repair").stdout
+      .ends_with("2 rebuilt, 1 still short of full margin, 0 beyond repair\n")
+    expect_restores("lee", [100])
+  })
+}
+
+test "whatever fails while drives are retired and repaired, a spare that's needed stays"
+    with scenarios {
+  set_time_limit(300s)
+  command = each("retire b c g", "repair --limit 2")
+  scene(() => {
+    lose_and_regain_a("b c g")
+    if command != "retire b c g" {
+      _ = ok("retire b c g")
+      add_drives("h=1M")
+    }
+
+    spare = read_file_bytes(part_path("a", "volume-000001"))
+    _ = simulate(() => stripes(command))
+    power_loss()
+    expect read_file_bytes(part_path("a", "volume-000001")) == spare
+    _ = stripes("restore lee --to out")
+    expect read_file_bytes("out/0.jpg") == photo("lee/0", 100)
+  })
+}
+
+test "an earlier disk of the same name gives the piece that it does have" with scenarios {
+  scene(() => {
+    bring_back_first_disk(["a", "b"], returning: "a")
+    unplug("d")
     expect_restores("lee", [100])
   })
 }
@@ -2191,6 +2239,12 @@ test "with a spare drive and room to spare, every repair in a history succeeds" 
   set_time_limit(300s)
   shape = Shape { data: each(2, 3), parity: 2, has_spare: true, capacities: [none; 7] }
   follow_history(shape, steps, doomed)
+}
+
+test "a spare adds no margin until a repair has taken it back" with scenarios {
+  shape = Shape { data: 2, parity: 2, has_spare: true, capacities: [none; 7] }
+  (first, second) = (each(u8(0), 1, 2, 3, 4), each(u8(0), 1, 2, 3, 4))
+  follow_history(shape, [:retire(first), :mend, :wipe(second), :put_in_service(first)], [])
 }
 
 test "a volume of empty photos loses margin like any other" with scenarios {

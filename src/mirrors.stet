@@ -36,16 +36,23 @@ pub fn write(
   digest
 }
 
-// This mirror of the photo with this number is missing, unreadable or changed.
-pub data BadMirror { number: Int, part: Size }
+// Returns the drives to try for a mirror: its homes, and then any others that have a spare.
+pub fn sources(drives: Drives, item: Item) -> List<Text> {
+  others = drives.names().filter(name => not item.spread.uses_drive(name))
+  item.spread.homes.map(home => home.drive)
+    + others.filter(name => drives.has_part(name, item.file_name()))
+}
+
+// This drive's mirror of the photo with this number is missing, unreadable or changed.
+pub data BadMirror { number: Int, drive: Text }
 
 const chunk_size = 1 << 18
 
 // Passes a mirror on in chunks, for a caller that checks their digest itself.
-pub fn read_unchecked<E>(drives: Drives, item: Item, part: Size, emit: fn([u8]) fails E) {
+pub fn read_unchecked<E>(drives: Drives, item: Item, from: Str, emit: fn([u8]) fails E) {
   size = item.photos[0].size
-  bad = BadMirror { number: item.number, part }
-  file = drives.open_part(item.spread.homes[part].drive, item.file_name()) catch _ { fail bad }
+  bad = BadMirror { number: item.number, drive: from }
+  file = drives.open_part(from, item.file_name()) catch _ { fail bad }
   if (file.size() catch _ { fail bad }) != size { fail bad }
   for at in 0..size by chunk_size {
     emit((file.read_exact(at, min(chunk_size, size - at)) catch _ { none }) else fail bad)
@@ -53,12 +60,12 @@ pub fn read_unchecked<E>(drives: Drives, item: Item, part: Size, emit: fn([u8]) 
 }
 
 // Passes a mirror on in chunks. They can't be trusted until this has succeeded.
-pub fn read<E>(drives: Drives, item: Item, part: Size, emit: fn([u8]) fails E) {
+pub fn read<E>(drives: Drives, item: Item, from: Str, emit: fn([u8]) fails E) {
   var hash = Sha256.new()
-  read_unchecked(drives, item, part, chunk => {
+  read_unchecked(drives, item, from, chunk => {
     hash.add(chunk)
     emit(chunk)
   })
 
-  if hash.digest() != item.photos[0].digest { fail BadMirror { number: item.number, part } }
+  if hash.digest() != item.photos[0].digest { fail BadMirror { number: item.number, drive: from } }
 }

@@ -47,7 +47,7 @@ fn largest_move(pool: Pool, source: Room, targets: [Room], moved: Set<PartId>) -
 
   var best: Move? = none
   for position, item in pool.catalog.items {
-    part = item.spread.homes.find_where(home => home.drive == source.drive) else continue
+    part = item.spread.part_on(source.drive) else continue
     size = pool.part_size(item)
     if size <= (best?.size else 0) { continue }
     target = item.spread.better_room(targets, size, source.free) else continue
@@ -113,7 +113,8 @@ fn copy_part(pool: Pool, item: Item, part: Size, target: Str) -> Bool {
   draft = Draft.new(pool.drives, target, item.file_name())
   match item.kind {
     :mirror => {
-      mirrors.read(pool.drives, item, part, chunk => draft.add(chunk)) catch BadMirror(_) {
+      from = item.spread.homes[part].drive
+      mirrors.read(pool.drives, item, from, chunk => draft.add(chunk)) catch BadMirror(_) {
         return false
       }
     }

@@ -69,6 +69,7 @@ pub data TooFewPieces {}
 pub type Reader {
   layout: Layout,
   files: List<io.File?>,
+  spares: List<io.File> = [],  // each may be any piece, and a block's checksum says which
   pub readonly damaged: Set<Int> = Set(),
   loaded_row: Int? = none,
   loaded: List<Block> = [],
@@ -104,7 +105,7 @@ spec fn Reader.finds(self, volume: [u8]) -> Bool {
 }
 
 pub fn Reader.new(drives: Drives, layout: Layout, volume: Item) -> Reader {
-  claim result.layout == layout and result.loaded_row is none
+  claim result.layout == layout and result.loaded_row is none and result.spares.is_empty()
   claim result.files.size == volume.spread.homes.size
   claim every piece, home in volume.spread.homes {
     if result.files[piece] is some(file) {
@@ -121,6 +122,20 @@ pub fn Reader.new(drives: Drives, layout: Layout, volume: Item) -> Reader {
   Reader { layout, files }
 }
 
+// This one falls back on the volume's files on other drives. So it does on those that are marked as
+// damaged, since an earlier disk of the same name may have another piece there.
+pub fn Reader.with_spares(drives: Drives, layout: Layout, volume: Item) -> Reader {
+  claim result.layout == layout and result.loaded_row is none
+
+  var reader = Reader.new(drives, layout, volume)
+  for name in drives.names() {
+    if volume.spread.homes.any(home => home.drive == name and not home.is_damaged) { continue }
+    reader.spares.push(drives.open_part(name, volume.file_name()) catch _ { continue })
+  }
+
+  reader
+}
+
 pub fn Reader.is_open(self, piece: Size) -> Bool { @files[piece] is not none }
 
 // Returns none if the piece is missing, or this block can't be read or fails its checksum.
@@ -128,18 +143,42 @@ fn Reader.block(edit self, piece: Int, row: Int) -> Block? {
   proved require @layout.has_row(row)
   claim @loaded_row == old @loaded_row and @loaded == old @loaded
   claim if result is some(block) { block.size == @layout.row_width(row) }
+
+  // It gives what the piece's own file has, and failing that, only what a spare has.
   claim if (old @files).get(piece) is some(some(file)) {
-    last read_block(from, @layout, piece, row) returned got
-      and from.name == file.name
-      and result == got
-  } else {
-    result is none
+    any read_block(from, layout, read_piece, read_row) returned got {
+      (from.name, layout, read_piece, read_row) == (file.name, @layout, piece, row)
+        and (got is none or result == got)
+    }
   }
 
-  if @files[piece] is none { return none }
-  block = read_block(@files[piece] else panic("it's open"), @layout, piece, row)
-  if block is none { @damaged.add(piece) }
-  block
+  claim if result is not none {
+    last read_block(from, @layout, piece, row) returned got
+      and result == got
+      and (((old @files).get(piece) is some(some(file)) and from.name == file.name)
+        or (old @spares).any(spare => from.name == spare.name))
+  }
+
+  if @files[piece] is some(file) {
+    if read_block(file, @layout, piece, row) is some(block) { return block }
+    @damaged.add(piece)
+  }
+
+  for spare in @spares {
+    if read_block(spare, @layout, piece, row) is some(block) { return block }
+  }
+
+  none
+}
+
+// Returns which piece of the volume a file is, by the checksum of its first block.
+pub fn identify(file: io.File, layout: Layout) -> Size? {
+  if layout.rows() == 0 { return none }
+  for piece in 0..layout.code.pieces() {
+    if read_block(file, layout, piece, 0) is not none { return piece }
+  }
+
+  none
 }
 
 fn read_block(file: io.File, layout: Layout, piece: Int, row: Int) -> Block? {

@@ -5,10 +5,17 @@ import ./copies
 import ./drive { Drives }
 import ./layout { Layout }
 import ./messages { Refusal, warn }
+import ./spares
 import ./spread { DriveName, Room, unknown_space }
 
 // A drive that's in service and plugged in. After a failed write, it gets no more in this run.
-data Attached { files: Map<Text, Int>, has_catalog: Bool, is_writable: Bool = true }
+// `spares` has the parts that each of its spares may stand in for, by the file's name.
+data Attached {
+  files: Map<Text, Int>,
+  has_catalog: Bool,
+  is_writable: Bool = true,
+  spares: Map<Text, List<Size>> = Map(),
+}
 
 fn Attached.used_bytes(self) -> Int { @files.values().sum() }
 
@@ -123,6 +130,7 @@ pub fn open_to_change(
     }
   }
 
+  for name in pool.attached.keys() { spares.survey(edit pool, name) }
   pool.save_catalog()
   pool.commit()
   pool
@@ -326,6 +334,65 @@ pub fn Pool.margin(self, item: Item) -> Int {
   item.spread.margin(@holders(item), item.needed(@catalog.settings))
 }
 
+// Returns the positions of the items that a drive has a file for, but isn't a home of.
+pub fn Pool.unlisted_parts(self, name: Str) -> List<Size> {
+  var positions = List<Size>()
+  files = @attached[name].files
+  for position, item in @catalog.items {
+    if not item.spread.uses_drive(name)
+        and files.get(item.file_name()) is some(size)
+        and size == @part_size(item) {
+      positions.push(position)
+    }
+  }
+
+  positions
+}
+
+pub fn Pool.note_spare(edit self, name: Str, item: Item, take parts: List<Size>) {
+  @attached[name].spares[item.file_name()] = parts
+}
+
+// The drive has a spare that may be this part, and the one that took its place is missing or marked
+// as damaged.
+spec fn Pool.needs_spare(self, name: Str, item: Item, part: Int) -> Bool {
+  @attached.get(name) is some(attached)
+    and attached.spares.get(item.file_name()) is some(parts)
+    and parts.any(each => each == part)
+    and not item.spread.uses_drive(name)
+    and item.spread.homes.get(part) is some(home)
+    and (home.is_damaged or not @has_file(home.drive, item))
+}
+
+// Returns the item's lost and damaged parts that a spare on this drive may stand in for.
+pub fn Pool.needed_from(self, name: Str, item: Item) -> List<Size> {
+  claim every part: Size { result.has(part) == @needs_spare(name, item, part) }
+
+  attached = @attached.get(name) else return []
+  if attached.spares.is_empty() or item.spread.uses_drive(name) { return [] }
+  parts = attached.spares.get(item.file_name()) else return []
+  holders = @holders(item)
+  parts.filter(part => not item.spread.homes[part].is_sound(holders))
+}
+
+// Returns the files that tidying leaves on a drive.
+fn Pool.files_to_keep(self, name: Str) -> Set<Text> {
+  claim every file: Text { result.has(file) == @keeps_file(name, file) }
+
+  var files = @catalog.files_on(name)
+  for item in @catalog.items {
+    if not @needed_from(name, item).is_empty() { files.add(item.file_name()) }
+  }
+
+  files
+}
+
+spec fn Pool.keeps_file(self, name: Str, file: Text) -> Bool {
+  @catalog.lists(name, file) or any item in @catalog.items {
+    item.file_name() == file and any part: Size { @needs_spare(name, item, part) }
+  }
+}
+
 pub fn Pool.note_damage(edit self, position: Size, part: Size) {
   claim @keeps_items(old self, position)
 
@@ -401,7 +468,8 @@ fn Pool.save_catalog(edit self) {
 }
 
 // Saves the catalog, and only then removes the files that it no longer lists: the mirrors of sealed
-// photos, parts that were rebuilt elsewhere, and what a failed run left behind.
+// photos, parts that were rebuilt elsewhere, and what a failed run left behind. Spares stay for as
+// long as they're needed.
 pub fn Pool.commit(edit self) {
   claim if succeeds {
     Pool.save_catalog returned _ and @catalog.version > (old @catalog).version
@@ -450,16 +518,19 @@ fn Pool.sweep(edit self, name: Str) {
     }
   }
 
+  // Nor is a spare whose replacement is missing or marked as damaged.
+  claim before Drives.remove_part(_, from, file) { not (old self).keeps_file(from, file) }
+
   // It tries to remove every other, whichever of them it fails on.
   claim after Drives.list_part_names(_, _) returned files {
     every file in files {
-      (old @catalog).lists(name, file) or Drives.remove_part(_, name, file) called
+      (old self).keeps_file(name, file) or Drives.remove_part(_, name, file) called
     }
   }
 
   claim @keeps_items(old self, none)
 
-  wanted = @catalog.files_on(name)
+  wanted = @files_to_keep(name)
   edit attached = @attached.get(name) else panic("only attached drives are swept")
   var failure: io.Error? = none
   files = @drives.list_part_names(name)

@@ -10,6 +10,7 @@ import ./mirrors { BadMirror }
 import ./pieces { Reader }
 import ./pool { Pool, margins_are_kept }
 import ./scrubbing
+import ./spares
 import ./spread { DriveName }
 
 // An item that's short of its full margin, by its position in the catalog. `no_room_in` is the
@@ -209,10 +210,14 @@ fn rebuild_one_part(edit pool: Pool, position: Size) -> Outcome {
 
   item = copy pool.catalog.items[position]
   margin = pool.margin(item)
-  (part, target) = choose_target(pool, item) else return :no_room
+  spare = spares.find_sound(pool, item)
+  (part, target) = (spare else choose_target(pool, item)) else return :no_room
 
   var damaged = List<Int>()
-  is_written = write_part(pool, item, part, target, edit damaged) catch WriteFailed(failure) {
+  is_written = {
+    if spare is not none { pool.drives.sync_parts(target) }
+    spare is not none or write_part(pool, item, part, target, edit damaged)
+  } catch WriteFailed(failure) {
     pool.stop_writing_to(failure.drive, failure.why)
     return :try_again
   }
@@ -246,13 +251,18 @@ fn rebuild_one_part(edit pool: Pool, position: Size) -> Outcome {
   :rebuilt
 }
 
-// Returns the first lost or damaged part that some drive has a place for, and that drive.
+// Returns the first lost or damaged part that some drive has a place for, and that drive. A drive
+// whose spare is needed for another part has none, since they'd have one name.
 fn choose_target(pool: Pool, item: Item) -> (Size, DriveName)? {
   holders = pool.holders(item)
   size = pool.part_size(item)
   for part, home in item.spread.homes {
     if home.is_sound(holders) { continue }
-    rooms = pool.rooms(replacing: item.file_name())
+    rooms = pool.rooms(replacing: item.file_name()).filter(room => {
+      needed = pool.needed_from(room.drive, item)
+      needed.is_empty() or needed.has(part)
+    })
+
     if item.spread.roomiest(rooms, part, size) is some(room) { return (part, room.drive) }
   }
 
@@ -264,10 +274,10 @@ fn choose_target(pool: Pool, item: Item) -> (Size, DriveName)? {
 fn write_part(pool: Pool, item: Item, part: Size, target: Str, edit damaged: List<Int>) -> Bool {
   match item.kind {
     :mirror => {
-      for source in 0..item.spread.homes.size {
+      for source in mirrors.sources(pool.drives, item) {
         draft = Draft.new(pool.drives, target, item.file_name())
         mirrors.read(pool.drives, item, source, chunk => draft.add(chunk)) catch BadMirror(_) {
-          damaged.push(source)
+          if item.spread.part_on(source) is some(bad) { damaged.push(bad) }
           continue
         }
 
@@ -279,7 +289,7 @@ fn write_part(pool: Pool, item: Item, part: Size, target: Str, edit damaged: Lis
     }
     :volume => {
       draft = Draft.new(pool.drives, target, item.file_name())
-      var reader = Reader.new(pool.drives, pool.layout(item), item)
+      var reader = Reader.with_spares(pool.drives, pool.layout(item), item)
       is_whole = reader.rebuild(part, draft)
       damaged.extend(reader.damaged.keys())
       if is_whole { draft.finish() }

@@ -114,7 +114,7 @@ fn Job.restore_volume(edit self, pool: Pool, volume: Item) {
     }
   }
 
-  var reader = Reader.new(pool.drives, pool.layout(volume), volume), at = 0
+  var reader = Reader.with_spares(pool.drives, pool.layout(volume), volume), at = 0
   for number, photo in volume.photos {
     invariant @failed > old @failed or (old self).has_delivered(volume.photos[..number])
 
@@ -162,14 +162,15 @@ fn inside(folder: Path, name: Str) -> Path {
 fn save_from_mirrors(pool: Pool, item: Item, photo: Photo, path: Path) {
   claim if succeeds { exact_file.save(path, photo) returned _ }
 
-  for part, home in item.spread.homes {
+  for from in mirrors.sources(pool.drives, item) {
     exact_file.save(
       path,
       photo,
-      add => mirrors.read_unchecked(pool.drives, item, part, add),
+      add => mirrors.read_unchecked(pool.drives, item, from, add),
     ) catch e {
       match e {
-        BadMirror(_) | WrongBytes(_) => if pool.holders(item).has(home.drive) {
+        BadMirror(_) | WrongBytes(_) => if item.spread.part_on(from) is some(part)
+            and pool.holders(item).has(from) {
           warn_of_bad_part(item, part)
         }
         io.Error(cause) => fail cause

@@ -9,7 +9,10 @@ import ./pool { Pool }
 pub fn is_intact(pool: Pool, item: Item, part: Size) -> Bool {
   match item.kind {
     :mirror => {
-      mirrors.read(pool.drives, item, part, _ => {}) catch _ { return false }
+      mirrors.read(pool.drives, item, item.spread.homes[part].drive, _ => {}) catch _ {
+        return false
+      }
+
       true
     }
     :volume => pieces.is_intact(pool.drives, pool.layout(item), item, part)

@@ -51,7 +51,10 @@ pub fn seal_next(edit pool: Pool, even_unfilled: Bool, edit are_mirrors_checked:
     match e {
       WriteFailed(failure) => pool.stop_writing_to(failure.drive, failure.why)
       BadMirror(bad) => {
-        _ = pool.note_bad_read(pool.catalog.position_of(:mirror, bad.number), bad.part)
+        position = pool.catalog.position_of(:mirror, bad.number)
+        part =
+          pool.catalog.items[position].spread.part_on(bad.drive) else panic("a seal reads no spare")
+        _ = pool.note_bad_read(position, part)
         if not are_mirrors_checked { check_mirrors(edit pool) }
         are_mirrors_checked = true
       }
@@ -130,9 +133,9 @@ fn write_volume(pool: Pool, batch: [Item]) -> Item {
   var writer = pieces.Writer.new(pool.drives, layout, volume)
   for item in batch {
     holders = pool.holders(item)
-    part = item.spread.homes.find_where(home => home.is_sound(holders))
+    source = item.spread.homes.first_where(home => home.is_sound(holders))
       else panic("a photo in the batch has a sound mirror")
-    mirrors.read(pool.drives, item, part, chunk => writer.add(chunk))
+    mirrors.read(pool.drives, item, source.drive, chunk => writer.add(chunk))
   }
 
   writer.finish()

@@ -26,6 +26,8 @@ pub const unknown_space = Int.max_value()
 
 pub fn Spread.uses_drive(self, drive: Str) -> Bool { @homes.any(home => home.drive == drive) }
 
+pub fn Spread.part_on(self, drive: Str) -> Size? { @homes.find_where(home => home.drive == drive) }
+
 // Chooses a drive for each of `count` parts of `size` bytes, by free space.
 pub fn place(rooms: [Room], count: Size, size: Int) -> Spread? {
   claim if result is some(spread) { spread.homes.size == count }

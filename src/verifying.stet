@@ -31,6 +31,7 @@ spec fn has_photo(volume: [u8], photos: [Photo], number: Int) -> Bool {
 pub fn verify(drives: Drives, layout: Layout, volume: Item) -> Bool {
   spec pieces = layout.code.data + layout.code.parity
   claim never uses files except [files.read]
+  claim never uses Reader.with_spares
   claim before Reader.new(from, with_layout, of) {
     identical(from, drives) and with_layout == layout and of == volume
   }
