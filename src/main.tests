@@ -998,6 +998,24 @@ test "half a wedding from a catalog that's out of date isn't called complete" wi
   })
 }
 
+test "a photo from a wedding that had the name before doesn't pass for the right one"
+    with scenarios {
+  scene(() => {
+    for drive in ["a", "b", "c"] { make_folder("p/{drive}") }
+    _ = ok("init --data 1 --parity 1 a=900 b=800 c=700")
+    write_file("first/1.jpg", "Lee and Kim's")
+    write_file("second/1.jpg", "the new Lee's")
+    _ = ok("add Lee first")
+    unplug("a")
+    _ = ok("rename Lee 'Lee and Kim'")
+    _ = ok("add Lee second")
+    plug_in("a")
+    for drive in ["b", "c"] { unplug(drive) }
+    expect stripes("restore Lee 1.jpg --to out")
+      == CommandResult { ..refused(out_of_date), stdout: "Lee: 1 restored, 0 not restored\n" }
+  })
+}
+
 test "the report doesn't give the all-clear from a catalog that may be out of date" with scenarios {
   scene(() => {
     for drive in ["a", "b", "c", "d"] { make_folder("p/{drive}") }
