@@ -89,7 +89,7 @@ pub type Parity = Int where 1 <= it <= 3
 pub type Choices = List<Choice> where it.size <= 4
 
 // Adds a photo with each choice of drives, and retires none. Then it reads with `reading` alone.
-// An answer about a whole wedding succeeds just if too few are away to hide a photo.
+// An answer about a wedding succeeds just if too few are away to hide a photo.
 pub fn expect_doubt_is_failure(parity: Parity, adding: Choices, reading: Choice) {
   for drive in drives { make_folder("p/{drive}") }
   _ = ok("init --data 1 --parity {parity} {drives.join(" ")}")
@@ -105,7 +105,9 @@ pub fn expect_doubt_is_failure(parity: Parity, adding: Choices, reading: Choice)
   with_only(reading, (_, away) => {
     is_doubtful = away.size > parity
     named = stripes("restore lee 0.jpg --to out")
-    expect (named.exit_code == 0) == is_restored(0)
+    expect named.stdout.contains("1 restored") == is_restored(0)
+    expect named.exit_code == if is_doubtful { 1 } else { 0 }
+    expect named.stderr.contains(out_of_date) == is_doubtful
     for command in ["restore lee --to out", "list lee"] {
       result = stripes(command)
       expect result.exit_code == if is_doubtful { 1 } else { 0 }

@@ -125,11 +125,10 @@ fn Init.settings(self) -> Settings {
   }
 }
 
-// Its answer would be wrong if the catalog lacked some photos.
-spec fn speaks_for_whole_wedding(command: Command) -> Bool {
+// Its answer could be wrong if the catalog had missed a photo or a rename.
+spec fn speaks_for_a_wedding(command: Command) -> Bool {
   match command {
-    :report | :list(_) => true
-    :restore(_, photos, _) => photos.is_empty()
+    :report | :list(_) | :restore(_, _, _) => true
     :init(_, _) | :add(_, _) | :seal | :scrub | :repair(_) | :rebalance(_) => false
     :rename(_, _) | :add_drive(_) | :retire(_) | :drives => false
   }
@@ -145,7 +144,7 @@ fn read_pool<E>(root: Path, command: fn(Pool) -> Bool fails E) -> Bool {
 
 // Returns false if the command has told the user of something that needs attention.
 fn run(root: Path, command: Command) -> Bool {
-  claim if succeeds and result and speaks_for_whole_wedding(command) {
+  claim if succeeds and result and speaks_for_a_wedding(command) {
     any pool.open_to_read(_) returned opened { opened.has_newest_catalog() }
   }
 

@@ -1035,7 +1035,7 @@ test "the report doesn't give the all-clear from a catalog that may be out of da
   })
 }
 
-test "whichever drives missed which photos, a whole wedding is only vouched for if it's known" (
+test "whichever drives missed which photos, a wedding is only vouched for if it's known" (
   parity: apart.Parity,
   adding: apart.Choices,
   reading: apart.Choice,
