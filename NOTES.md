@@ -1,24 +1,20 @@
 # Notes
 
 ## Open questions
-- Should `rename` join two weddings that have different photos by one name, as when a camera's
-  numbers start again? It's refused for now, since photos keep their names, and only one of the two
-  could be restored.
-- Is it all right that `rename` isn't quick when both weddings have the very same photos? It keeps
-  one copy of each, and reads that first, or silent damage to it could cost the photo (rule 2).
+None.
 
 ## Rules that must always hold
 1. No drive holds two pieces of the same volume, or two mirrors of the same photo.
 2. Any photo restores exactly if no more pieces are lost than there are parity pieces.
-3. A restore never gives me a wrong photo. If it can't give me the right one, it says so.
+3. A restore never gives me a wrong photo. If it can't give me the right one, or can't be sure of
+   it (rule 9), it says so.
 4. A photo's mirrors stay until the pieces of its volume have been read back and verified.
 5. Repair begins with the volumes that have the least margin.
 6. If the report says that a wedding survives N more failures, any N drives can fail.
 7. A crash or a power cut never costs me a photo that was stored, whatever the clock says.
 8. A drive that has no sound catalog, and holds parts that this pool doesn't list there, is never
    changed until I name it to `add-drive`.
-9. A restore of a whole wedding never exits with 0 while so many drives are missing that the catalog
-   may be out of date.
+9. A restore never exits with 0 while so many drives are missing that the catalog may be out of date.
 10. A drive's capacity changes only when I give a new one.
 11. A part that's moved stays on its old drive until its copy has been read back and verified, crash
     or no crash.
@@ -48,7 +44,7 @@
   at the first sound mirror, and only reads parity if it has to. A photo with too few sound parts is
   stored again even if it could be read. If its own seal then finds one of its photos lost, that
   counts as not stored.
-- `rename` is also refused if a photo in one wedding has the name of a folder in the other.
+- `rename` is refused if a photo in one wedding has the name of a folder in the other.
 - A photo that both weddings have, with the same name and bytes, becomes one, and is in the count
   that `rename` prints. The copy with more margin stays, with ties to a sealed one, and then to
   NEW's. Damage that's found in checking them is warned of, and left for `scrub` to mark. If neither

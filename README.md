@@ -100,8 +100,9 @@ The exit code is 0 if the command did all its work, 2 for a bad command line, an
 or a missing drive. `rebalance` does if anything is still short of its full margin, a full volume
 still waits in mirrors, a drive is still over its capacity, or the limit left a move undone. If more
 drives are missing or lack a catalog than there are parity pieces, the catalog may be out of date.
-`report`, `list` and a `restore` of a whole wedding then do their work, warn and exit with 1, even
-if nothing turns out to be left out.
+`report`, `list` and every `restore` then do their work, warn and exit with 1, even if nothing turns
+out to be wrong. That includes a restore of photos that you name. **Such a photo may be from a
+wedding that had the name before,** if the drives that are there have missed a rename.
 
 ## What you can rely on
 
@@ -144,9 +145,8 @@ Restoring:
   way, or was already there. It fails if you asked for one that it has found only in an older
   catalog. Finding those, refusing a wedding or photo that the pool doesn't have, and hashing a file
   that's already there are only tested.
-- A restore of a whole wedding, `list` and `report` only succeed if the pool has judged that its
-  catalog can't be out of date. That judgment, which counts the drives with a catalog, is only
-  tested.
+- A restore, `list` and `report` only succeed if the pool has judged that its catalog can't be out
+  of date. That judgment, which counts the drives with a catalog, is only tested.
 
 Sealing:
 - A volume only replaces mirrors in the catalog after its verification has passed, and only the

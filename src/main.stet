@@ -134,12 +134,14 @@ spec fn speaks_for_a_wedding(command: Command) -> Bool {
   }
 }
 
-// Runs a command that only reads, and then warns of any drive that has left meanwhile.
+// Runs a command that only reads. A drive that leaves meanwhile counts as missing too.
 fn read_pool<E>(root: Path, command: fn(Pool) -> Bool fails E) -> Bool {
   var opened = pool.open_to_read(root)
   is_well = command(opened)
+  was_newest = opened.has_newest_catalog()
   opened.drop_departed()
-  is_well
+  if was_newest and not opened.has_newest_catalog() { warn(pool.out_of_date) }
+  is_well and opened.has_newest_catalog()
 }
 
 // Returns false if the command has told the user of something that needs attention.
@@ -177,10 +179,14 @@ fn run(root: Path, command: Command) -> Bool {
       roster.retire(root, drives)
       true
     }
-    :drives => read_pool(root, opened => {
-      report.print_drives(opened)
+    :drives => {
+      _ = read_pool(root, opened => {
+        report.print_drives(opened)
+        true
+      })
+
       true
-    })
+    }
   }
 }
 

@@ -994,7 +994,7 @@ test "half a wedding from a catalog that's out of date isn't called complete" wi
     expect stripes("list lee")
       == CommandResult { ..doubted, stdout: "PHOTO  SIZE  KEPT IN\n0.jpg   9 B  mirrors\n" }
     expect stripes("restore lee 0.jpg --to one")
-      == CommandResult { ..doubted, exit_code: 0, stdout: "lee: 1 restored, 0 not restored\n" }
+      == CommandResult { ..doubted, stdout: "lee: 1 restored, 0 not restored\n" }
   })
 }
 
@@ -1080,7 +1080,7 @@ test "a strange drive, a kept capacity and a doubtful catalog meet in one pool" 
     for (command, exit_code, stdout) in [
       ("report", 1, standings),
       ("restore Lee --to all", 1, "Lee: 2 restored, 0 not restored\n"),
-      ("restore Lee 2.jpg --to one", 0, "Lee: 1 restored, 0 not restored\n"),
+      ("restore Lee 2.jpg --to one", 1, "Lee: 1 restored, 0 not restored\n"),
     ] {
       result = stripes(command)
       expect (result.exit_code, result.stdout) == (exit_code, stdout)
@@ -1354,6 +1354,14 @@ test "a card that's added again replaces the photos that have rotted unseen" wit
     whole = stripes("restore Lee --to out")
     expect (whole.exit_code, whole.stdout) == (0, "Lee: 3 restored, 0 not restored\n")
     for (name, contents) in photos { expect read_file_bytes("out/{name}") == contents.bytes }
+
+    write_file(catalog_path("b"), "rot\n")
+    one = stripes("restore Lee 1.jpg --to one")
+    expect (one.exit_code, one.stdout) == (0, "Lee: 1 restored, 0 not restored\n")
+    write_file(catalog_path("c"), "rot\n")
+    two = stripes("restore Lee 1.jpg 3.jpg --to two")
+    expect (two.exit_code, two.stdout) == (1, "Lee: 2 restored, 0 not restored\n")
+    expect two.stderr.contains(out_of_date)
   })
 }
 
@@ -2213,6 +2221,23 @@ test "a drive is safe from an add that seals, at whichever point it's swapped in
   })
 }
 
+test "a restore that loses too many drives on its way doesn't succeed" with scenarios {
+  scene(() => {
+    start_two_pools()
+    for drive in ["a", "b", "c"] { _ = ok("add-drive {drive}=1") }
+    shoot("lee", List.filled(20, 9))
+    _ = ok("add lee lee")
+    result =
+      run_with_swap("restore lee --to out", 300, ["a", "b", "c"]) else panic("it's still running")
+    expect result == CommandResult {
+      exit_code: 1,
+      stdout: "lee: 20 restored, 0 not restored\n",
+      stderr: ["a", "b", "c"].map(drive => swap_warning(drive)).join("")
+        + refused(out_of_date).stderr,
+    }
+  })
+}
+
 test "add-drive doesn't take a drive that's swapped for the blank one that it was given"
     with scenarios {
   scene(() => {
@@ -2285,11 +2310,14 @@ test "drives that an earlier version wrote still restore" with scenarios {
       """)
     write_hex(part_path("a", "volume-000001"), "656667688c819fe053480bc36b0006f8b4b4582bc294")
     write_hex(part_path("b", "volume-000001"), "9d1369e10e186436304e30a568357afcbd0beec00b61")
-    expect stripes("restore lee 1 --to out").exit_code == 0
-    expect read_file_bytes("out/1") == "abcdefghijk".bytes
 
-    // Only a has a catalog, so the wedding may have more.
-    whole = stripes("restore lee --to all")
-    expect (whole.exit_code, whole.stdout) == (1, "lee: 1 restored, 0 not restored\n")
+    // Only a has a catalog, so it may be out of date.
+    for command in ["restore lee 1 --to out", "restore lee --to all"] {
+      result = stripes(command)
+      expect (result.exit_code, result.stdout) == (1, "lee: 1 restored, 0 not restored\n")
+      expect result.stderr.contains(out_of_date)
+    }
+
+    expect read_file_bytes("out/1") == "abcdefghijk".bytes
   })
 }

@@ -86,12 +86,11 @@ fn open(root: Path, is_read_only: Bool, taking_back: DriveName? = none) -> Pool 
   pool
 }
 
+pub const out_of_date = "so many drives are missing that the catalog may be out of date"
+
 pub fn open_to_read(root: Path) -> Pool {
   pool = open(root, is_read_only: true)
-  if not pool.has_newest_catalog() {
-    warn("so many drives are missing that the catalog may be out of date")
-  }
-
+  if not pool.has_newest_catalog() { warn(out_of_date) }
   pool
 }
 

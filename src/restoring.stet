@@ -26,7 +26,8 @@ spec fn Job.has_delivered(self, photos: [Photo]) -> Bool {
   every photo in photos { not @wants(photo) or is_delivered(@folder, photo) }
 }
 
-// Returns true if every photo that was asked for is known to be in the folder.
+// Returns true if every photo that was asked for is known to be in the folder. That takes the
+// newest catalog, since an older one may lack photos, or have another wedding under this name.
 pub fn restore(pool: Pool, wedding: Str, names: [Text], folder: Path) -> Bool {
   // No file is written but one that's checked, and that has the name of the photo that it is.
   claim never uses files except [files.read, io.make_folders, exact_file.save]
@@ -85,7 +86,7 @@ pub fn restore(pool: Pool, wedding: Str, names: [Text], folder: Path) -> Bool {
 
   failed = job.failed + left_out.size
   say("{wedding}: {job.restored} restored, {failed} not restored")
-  failed == 0 and (not names.is_empty() or pool.has_newest_catalog())
+  failed == 0 and pool.has_newest_catalog()
 }
 
 spec fn Job.is_later_than(self, was: Job) -> Bool {
