@@ -366,6 +366,8 @@ spec fn Pool.needs_spare(self, name: Str, item: Item, part: Int) -> Bool {
 // Returns the item's lost and damaged parts that a spare on this drive may stand in for.
 pub fn Pool.needed_from(self, name: Str, item: Item) -> List<Size> {
   claim every part: Size { result.has(part) == @needs_spare(name, item, part) }
+  claim result.is_empty()
+    == every part in 0..item.spread.homes.size { not @needs_spare(name, item, part) }
 
   attached = @attached.get(name) else return []
   if attached.spares.is_empty() or item.spread.uses_drive(name) { return [] }
@@ -379,7 +381,12 @@ fn Pool.files_to_keep(self, name: Str) -> Set<Text> {
   claim every file: Text { result.has(file) == @keeps_file(name, file) }
 
   var files = @catalog.files_on(name)
-  for item in @catalog.items {
+  for at, item in @catalog.items {
+    invariant every file: Text {
+      files.has(file)
+        == (@catalog.lists(name, file) or @has_needed_spare(name, @catalog.items[..at], file))
+    }
+
     if not @needed_from(name, item).is_empty() { files.add(item.file_name()) }
   }
 
@@ -387,8 +394,13 @@ fn Pool.files_to_keep(self, name: Str) -> Set<Text> {
 }
 
 spec fn Pool.keeps_file(self, name: Str, file: Text) -> Bool {
-  @catalog.lists(name, file) or any item in @catalog.items {
-    item.file_name() == file and any part: Size { @needs_spare(name, item, part) }
+  @catalog.lists(name, file) or @has_needed_spare(name, @catalog.items, file)
+}
+
+spec fn Pool.has_needed_spare(self, name: Str, items: [Item], file: Text) -> Bool {
+  any item in items {
+    item.file_name() == file
+      and any part in 0..item.spread.homes.size { @needs_spare(name, item, part) }
   }
 }
 
