@@ -134,7 +134,7 @@ spec fn speaks_for_a_wedding(command: Command) -> Bool {
   }
 }
 
-// Runs a command that only reads. A drive that leaves meanwhile counts as missing too.
+// Runs a command that answers from the catalog. A drive that leaves meanwhile counts as missing too.
 fn read_pool<E>(root: Path, command: fn(Pool) -> Bool fails E) -> Bool {
   var opened = pool.open_to_read(root)
   is_well = command(opened)
@@ -180,11 +180,9 @@ fn run(root: Path, command: Command) -> Bool {
       true
     }
     :drives => {
-      _ = read_pool(root, opened => {
-        report.print_drives(opened)
-        true
-      })
-
+      var opened = pool.open_to_read(root)
+      report.print_drives(opened)
+      opened.drop_departed()
       true
     }
   }
