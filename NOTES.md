@@ -104,8 +104,8 @@ None.
 - A wedding's margin is also limited by how many drives have the newest catalog.
 - A retired drive is still read, is never written to and adds no margin. `add-drive` takes it back.
 - Any change removes the files that the catalog doesn't list there from the parts folder of each
-  drive that's in service and doesn't count as missing. A file with a listed name and the wrong size
-  stays until `repair` has rebuilt that part.
+  drive that's in service and doesn't count as missing. Spares may stay (rule 19), and a file with a
+  listed name and the wrong size stays until `repair` has rebuilt that part.
 - A spare mirror stays while any of its photo's mirrors is missing or marked, and so does a spare
   piece whose first block can't be read. If a volume has no margin, a spare's replacement is read
   before the spare is removed. Spares also go once their photos have been sealed, added again or
@@ -127,5 +127,6 @@ None.
 - Every earlier release's pools are still read, but a release from before `rename` refuses a pool
   that a later one has changed.
 - A drive is known by its folder's name, so it has to be mounted under the same one each time. If an
-  earlier disk of that name comes back with other pieces, they count as damaged. Otherwise it passes
-  for the one that took its name, which is a limit on rule 9 that README.md warns of.
+  earlier disk of that name comes back with other pieces, they count as damaged, though they're
+  still read. Otherwise it passes for the one that took its name, which is a limit on rule 9 that
+  README.md warns of.

@@ -33,18 +33,18 @@ catalog, so the drives are all that you need. This example expects some photos i
     stripes pool drives                # ends with how many more volumes fit
 
 `report` sees missing drives and files at once, but silent damage only once it's marked, so `scrub`
-and `repair` now and then. `stripes pool init --help` lists the settings. For a drive that's a link to
-somewhere else, set STRIPES_DRIVES to the folder that it leads into.
+and `repair` now and then. `stripes pool init --help` lists the settings. For a drive that's a link
+to somewhere else, set STRIPES_DRIVES to the folder that it leads into.
 
 Commands that reach any of the same drives take turns, whichever folder each is given. `restore`,
-`report`, `list` and `drives` only read, so they share the drives, which may be read-only. An earlier
-release only takes turns with commands that are given the same folder, and two computers that share
-drives over a network may not take turns at all.
+`report`, `list` and `drives` only read, so they share the drives, which may be read-only. A run
+holds every drive open until it ends. An earlier release only takes turns with commands that are
+given the same folder, and two computers that share drives over a network may not take turns at all.
 
-`add` only counts a photo as already stored once it has read the pool's copy, and got the exact bytes.
-Otherwise it stores the photo again and counts it as added, or as not stored if it can't. It warns of
-the damage that it meets and marks it, but that alone doesn't fail it, and it's no substitute for a
-scrub.
+`add` only counts a photo as already stored once it has read the pool's copy, and got the exact
+bytes. Otherwise it stores the photo again and counts it as added, or as not stored if it can't. It
+warns of the damage that it meets and marks it, but that alone doesn't fail it, and it's no
+substitute for a scrub.
 
 `rename OLD NEW` gives all of OLD's photos to NEW, which they join if it's already a wedding. OLD is
 then free for another. Names are compared exactly, and the photos keep theirs, so it's refused if
@@ -83,11 +83,12 @@ warns of it. `add-drive NAME` takes it back, and erases what isn't this pool's. 
 match by chance.** If all of them do, another pool's drive is taken for this one's, and its parts
 can be erased or written over. Giving each pool's drives different names rules that out.
 
-A run keeps to the drives that it found as it began. If one is unplugged or swapped meanwhile, the run
-warns, and goes on as if that drive had failed. The one that took its place isn't touched. **There
-are two limits.** A swap in the moment before the run has opened a drive's folders counts as made
-before the run. And a swap can't be noticed if those folders stay the same ones, as when files are
-copied over theirs, or when the system takes a disk that was changed during its sleep for the old one.
+A run keeps to the drives that it found as it began. If one is unplugged or swapped meanwhile, the
+run warns, and goes on as if that drive had failed. The one that took its place isn't touched.
+**There are two limits.** A swap in the moment before the run has opened a drive's folders counts as
+made before the run. And a swap can't be noticed if those folders stay the same ones, as when files
+are copied over theirs, or when the system takes a disk that was changed during its sleep for the
+old one.
 
 **Don't use retired drives without the rest of the pool.** A retired drive is never written to, so it
 doesn't know that it's retired. Enough of them, plugged in alone, pass for the pool. A restore from
@@ -110,9 +111,9 @@ wedding that had the name before,** if the drives that are there have missed a r
 
 A *part* is a mirror or a piece. A *margin* is how many more drives can fail. Several of the rules
 share these limits:
-- A margin counts each part that's on a drive in service, at the right size, unless the catalog
-  marks it as damaged. `scrub` and `add` mark damage. **`restore` and `rename` only warn of it,** so the
-  report doesn't show what they find until you scrub.
+- A margin counts each part that's on a drive in service where the catalog lists it, at the right
+  size, unless the catalog marks it as damaged. `scrub` and `add` mark damage. **`restore` and
+  `rename` only warn of it,** so the report doesn't show what they find until you scrub.
 - When a new, rebuilt or moved part is read back, the system may answer from its cache. A later
   `scrub` is the test of the drive itself. For a rebuild or a move, it's proved that the check is
   made and has to pass. That it notices a bad part is only tested.
@@ -133,8 +134,8 @@ Reading with pieces lost:
   lost than there are parity pieces. A rebuilt piece has the blocks that it had at first. Both
   suppose that a block which passes its 64-bit checksum is the one that was written. That the
   checksum notices damage is only tested.
-- Opening the pieces and their spares, giving the reader the same layout as when they were sealed, and handing each
-  chunk on to the restored file are only tested. So is finding a sound mirror.
+- Opening the pieces and their spares, giving the reader the same layout as when they were sealed,
+  and handing each chunk on to the restored file are only tested. So is finding a sound mirror.
 
 Restoring:
 - A restore only writes a file under its photo's name, and only succeeds in that if the bytes have
@@ -229,6 +230,7 @@ Saving:
   are full and have rotten or lost parts.
 - That each wedding has just the photos that a model says, through generated adds, renames and joins,
   while drives miss some of them.
+- That a restore and a repair use every sound part that a returning drive has, if they need it.
 - That drives which were used apart keep their photos, and that a restore says if it leaves any out.
 - That a drive which is swapped in during a run is unchanged, and that the run warns of it.
 - That a drive without a catalog is taken back if all that it holds is listed.
@@ -243,7 +245,8 @@ Saving:
 ## The code
 
 reed_solomon, layout and spread in src/ have the arithmetic, and catalog has the saved state. drive
-locks the drives and holds their folders open, pool reads the catalog and commits changes, mirrors and pieces read and write the files, and main hands
-each command to a module such as adding, renaming, sealing, repairing or rebalancing. moving chooses
-and makes a move, and space works out the room line. spares finds what a drive has brought back, verifying checks a new volume, and exact_file a
-restored photo. src/proofs/ says why decoding works.
+locks the drives and holds their folders open, pool reads the catalog and commits changes, mirrors
+and pieces read and write the files, and main hands each command to a module such as adding,
+renaming, sealing, repairing or rebalancing. moving chooses and makes a move, and space works out
+the room line. spares finds what a drive has brought back, verifying checks a new volume, and
+exact_file a restored photo. src/proofs/ says why decoding works.

@@ -44,13 +44,15 @@ claim never uses Drives.remove_part except [pool.Pool.commit]
 // Nor is there another way to harm a part, such as removing a tree or renaming over it.
 claim never uses files except [
   files.read,
-  Drives.hold,
+  io.lock,
+  io.Folder.lock,
+  io.Folder.open_to_edit,
+  io.Folder.sync,
   Drives.prepare,
   drive.Draft.new,
   drive.Draft.add,
   drive.Draft.finish,
   Drives.remove_part,
-  Drives.sync_parts,
   pool.Pool.save_catalog,
   restoring.restore,
 ]
@@ -134,7 +136,8 @@ spec fn speaks_for_a_wedding(command: Command) -> Bool {
   }
 }
 
-// Runs a command that answers from the catalog. A drive that leaves meanwhile counts as missing too.
+// Runs a command that answers from the catalog. A drive that leaves meanwhile counts as missing
+// too.
 fn read_pool<E>(root: Path, command: fn(Pool) -> Bool fails E) -> Bool {
   var opened = pool.open_to_read(root)
   is_well = command(opened)

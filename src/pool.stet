@@ -370,7 +370,7 @@ pub fn Pool.needed_from(self, name: Str, item: Item) -> List<Size> {
     == every part in 0..item.spread.homes.size { not @needs_spare(name, item, part) }
 
   attached = @attached.get(name) else return []
-  if attached.spares.is_empty() or item.spread.uses_drive(name) { return [] }
+  if item.spread.uses_drive(name) { return [] }
   parts = attached.spares.get(item.file_name()) else return []
   holders = @holders(item)
   parts.filter(part => not item.spread.homes[part].is_sound(holders))
@@ -381,6 +381,7 @@ fn Pool.files_to_keep(self, name: Str) -> Set<Text> {
   claim every file: Text { result.has(file) == @keeps_file(name, file) }
 
   var files = @catalog.files_on(name)
+  if @attached.get(name) is some(attached) and attached.spares.is_empty() { return files }
   for at, item in @catalog.items {
     invariant every file: Text {
       files.has(file)
