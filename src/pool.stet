@@ -459,7 +459,6 @@ fn Pool.save_catalog(edit self) {
 
   var written = 0
   for name in @attached.keys() {
-    invariant @keeps_items(old self, none)
     invariant written == io.Folder.save.calls.count(call => call.result is not none)
 
     if not @is_writable(name) { continue }

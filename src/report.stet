@@ -110,8 +110,6 @@ fn standings(pool: Pool) -> Map<Text, Standing> {
 
   var weddings = Map<Text, Standing>()
   for position, item in pool.catalog.items {
-    invariant has_only_real_margins(weddings, pool)
-
     margin = min(pool.margin(item), pool.catalog_copies - 1)
     for number, photo in item.photos {
       invariant has_only_real_margins(weddings, pool)

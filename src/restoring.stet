@@ -69,6 +69,8 @@ pub fn restore(pool: Pool, wedding: Str, names: [Text], folder: Path) -> Bool {
   spec order = job
   for position, item in pool.catalog.items {
     invariant job.is_later_than(order)
+
+    // Until one fails, every photo that was asked for so far is in the folder.
     invariant job.failed > 0
       or every done in pool.catalog.items[..position] { order.has_delivered(done.photos) }
 
