@@ -88,7 +88,7 @@ run warns, and goes on as if that drive had failed. The one that took its place 
 **There are two limits.** A swap in the moment before the run has opened a drive's folders counts as
 made before the run. And a swap can't be noticed if those folders stay the same ones, as when files
 are copied over theirs, or when the system takes a disk that was changed during its sleep for the
-old one.
+old one. A swap after the run has finished with a drive is harmless, and gets no warning.
 
 **Don't use retired drives without the rest of the pool.** A retired drive is never written to, so it
 doesn't know that it's retired. Enough of them, plugged in alone, pass for the pool. A restore from

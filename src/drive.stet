@@ -98,7 +98,7 @@ fn Drives.lock_all(edit self, is_read_only: Bool) {
 pub fn Drives.names(self) -> List<Text> { @own.keys().sorted() }
 
 // Whether a drive has been unplugged, or swapped for another, since the run opened it.
-fn Drives.has_left(self, name: Str) -> Bool {
+pub fn Drives.has_left(self, name: Str) -> Bool {
   (@own.get(name) is some(own) and not own.is_in_place())
     or (@parts.get(name) is some(parts) and not parts.is_in_place())
 }

@@ -2212,6 +2212,12 @@ test "whenever drives are swapped under a command, it warns, and neither pool lo
   })
 }
 
+test "a swap between a move and its read-back isn't taken for a bad write" with scenarios {
+  scene(() => {
+    expect swapped.expect_swap_is_harmless(:rebalance, 365, [:a, :b, :c])
+  })
+}
+
 test "a drive is safe from an add that seals, at whichever point it's swapped in" with scenarios {
   set_time_limit(300s)
   operation = each(1..=500)

@@ -239,7 +239,9 @@ pub fn Pool.rooms(self, replacing: Str? = none, even_unwritable: Bool = false) -
 pub fn Pool.stop_writing_to(edit self, name: Str, why: Str) {
   claim @keeps_items(old self, none)
 
-  warn("drive {name} can't be written to: {why}")
+  has_left = @drives.has_left(name) catch _ { false }
+  cause = if has_left { "it was unplugged or swapped during this run" } else { why }
+  warn("drive {name} can't be written to: {cause}")
   edit attached = @attached.get(name) else panic("only attached drives are written to")
   attached.is_writable = false
 }

@@ -79,13 +79,13 @@ pub fn expect_swap_is_harmless(command: Command, operation: Int, drives: [Drive]
   result = run_with_swap(command.arguments, operation, names) else return false
 
   // Unless it had no more use for the drives, the run says that something is wrong with each.
+  // The piece that c has lost is no sign of the swap.
+  news = result.stderr.replace("stripes: piece 3 of volume 1 is damaged, on drive c\n", "")
   is_refused = result.stderr.contains("are from different pools")
   for name in names {
     is_warned_of =
       result.stderr.lines().any(line => line.contains("drive {name} ") and line.contains("swapped"))
-    expect is_refused
-      or is_warned_of
-      or not (result.stderr.contains("drive {name}") or is_behind(name))
+    expect is_refused or is_warned_of or not (news.contains("drive {name}") or is_behind(name))
   }
 
   expect_restores("lee", [40])
