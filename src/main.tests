@@ -900,6 +900,52 @@ test "a piece that was rebuilt elsewhere saves the photo when its drive comes ba
   })
 }
 
+test "a spare mirror saves a photo, and repair takes it back before it rebuilds" with scenarios {
+  scene(() => {
+    for drive in ["a", "b", "c", "d"] { write_file("p/{drive}/label", "{drive}\n") }
+    expect ok("init --data 2 --parity 1 --volume-size 40 a=900 b=800 c=700 d=600")
+      == "started a pool of 4 drives, with 2 data and 1 parity pieces in a volume\n"
+    write_file("card/1.jpg", "the rings..........\n")
+    write_file("card/2.jpg", "the vows...........\n")
+    write_file("card/3.jpg", "the cake.\n")
+    expect ok("add Lee card")
+      == "sealed volume 1: 2 photos, 40 B\nLee: 3 added, 0 already stored, 0 not stored\n"
+    expect ok("list Lee") == """
+      PHOTO  SIZE  KEPT IN
+      1.jpg  20 B  volume 1
+      2.jpg  20 B  volume 1
+      3.jpg  10 B  mirrors
+
+      """
+
+    write_file(part_path("b", "volume-000001"), "rot........................\n")
+    write_file(part_path("a", "mirror-000003"), "rot......\n")
+    scrubbed = stripes("scrub")
+    expect (scrubbed.exit_code, scrubbed.stderr.count("is damaged")) == (1, 2)
+    expect scrubbed.stdout == "checked 5 pieces and mirrors (104 B): 2 damaged\n"
+
+    write_file(part_path("d", "mirror-000003"), "the cake.\n")
+    expect ok("retire b") == "retired b. Run repair to restore the margin\n"
+    expect stripes("repair --limit 1") == CommandResult {
+      exit_code: 1,
+      stdout: """
+        rebuilt mirror 1 of Lee/3.jpg on d (margin was -1)
+        1 rebuilt, 2 still short of full margin, 0 beyond repair
+
+        """,
+    }
+
+    expect ok("repair") == """
+      rebuilt piece 2 of volume 1 on d (margin was 0)
+      rebuilt mirror 2 of Lee/3.jpg on a (margin was 0)
+      2 rebuilt, 0 still short of full margin, 0 beyond repair
+
+      """
+
+    expect ok("seal") == "sealed volume 2: 1 photo, 10 B\n"
+  })
+}
+
 test "a spare goes once its replacement is sound, though another piece is missing" with scenarios {
   scene(() => {
     lose_and_regain_a(each("b", "b c"))
