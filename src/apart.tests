@@ -1,7 +1,10 @@
 // Histories in which any of the drives may be used without the others, and the rest retired, as by
 // someone who takes drives that are only elsewhere to be lost.
-import server/scenarios { main_host, move_clock, read_file_bytes }
-import ./helpers { make_folder, ok, out_of_date, photo, plug_in, shoot, stripes, unplug }
+import server/scenarios { move_clock, read_file_bytes }
+import ./helpers {
+  make_drive_folders, ok, one_and_one, out_of_date, photo, plug_in, shoot, start_pool, stripes,
+  unplug,
+}
 
 // The pool starts with the first four.
 const drives: List<Text> = ["a", "b", "c", "d", "e"]
@@ -68,8 +71,8 @@ fn is_restored(number: Int) -> Bool {
 
 // With every drive back, a restore gives all the stored photos or fails, and none has been erased.
 pub fn expect_nothing_hidden(sessions: Sessions) {
-  for drive in drives { make_folder("p/{drive}") }
-  _ = ok("init --data 1 --parity 1 a b c d")
+  start_pool("a b c d", one_and_one)
+  make_drive_folders("e")
   shoot("lee", List.filled(sessions.size + 1, 9))
   _ = ok("add lee lee/0.jpg")
   stored = [0] + follow(sessions)
@@ -91,8 +94,7 @@ pub type Choices = List<Choice> where it.size <= 4
 // Adds a photo with each choice of drives, and retires none. Then it reads with `reading` alone.
 // An answer about a wedding succeeds just if too few are away to hide a photo.
 pub fn expect_doubt_is_failure(parity: Parity, adding: Choices, reading: Choice) {
-  for drive in drives { make_folder("p/{drive}") }
-  _ = ok("init --data 1 --parity {parity} {drives.join(" ")}")
+  start_pool(drives.join(" "), "--data 1 --parity {parity}")
   shoot("lee", List.filled(adding.size + 1, 9))
   _ = ok("add lee lee/0.jpg")
   var stored: List<Int> = [0]

@@ -3,7 +3,7 @@
 // of its pieces is one block.
 import printf
 import server/scenarios { read_file_bytes, remove_file, write_file }
-import ./helpers { damage, make_folder, ok, part_path, parts_on, photo, stripes }
+import ./helpers { add_drives, damage, part_path, parts_on, photo, start_pool, stripes }
 
 // There are few sizes, so that ties are common. 28 is also the size of a piece.
 pub table PhotoSize | bytes: Int {
@@ -269,8 +269,7 @@ fn Model.harm(edit self, at: u8, number: u8, is_removed: Bool) {
 }
 
 fn Model.set_capacity(edit self, drive: Size, capacity: Capacity) {
-  make_folder("p/d{drive}")
-  _ = ok("add-drive d{drive}={capacity.bytes}")
+  add_drives("d{drive}={capacity.bytes}")
   @capacities.grow_to(drive + 1, 0)
   @capacities[drive] = capacity.bytes
 }
@@ -300,9 +299,8 @@ fn Model.follow(edit self, step: Step) {
 pub fn expect_same_as_model(shape: Shape, steps: Steps) {
   capacities = shape.capacities[..shape.data + shape.parity].map(capacity => capacity.bytes)
   var model = Model { data: shape.data, parity: shape.parity, capacities }
-  for drive in model.drives() { make_folder("p/d{drive}") }
   drives = model.drives().map(drive => "d{drive}={capacities[drive]}").join(" ")
-  _ = ok("init --data {shape.data} --parity {shape.parity} --volume-size 40 {drives}")
+  start_pool(drives, "--data {shape.data} --parity {shape.parity} --volume-size 40")
   for size in shape.photos { model.follow(:add(size)) }
   model.follow(:add_drive(:large))
   for step in steps { model.follow(step) }

@@ -58,10 +58,27 @@ pub fn plug_in(drive: Str) { move("away/{drive}", "p/{drive}") }
 
 pub fn catalog_path(drive: Str) -> Text { "p/{drive}/{drive}.stripes/catalog" }
 
-// Starts a pool with 2 data and 2 parity pieces, whose volumes fill at 100 bytes.
-pub fn start_pool(drives: Str) {
+// Settings for init, named by their data and parity pieces. A full volume's pieces have 82 bytes in
+// four rows with the first, and 28 bytes in one row with the second. The others' never fill.
+pub const two_and_two = "--data 2 --parity 2 --volume-size 100 --block-size 16"
+pub const two_and_one = "--data 2 --parity 1 --volume-size 40"
+pub const one_and_one = "--data 1 --parity 1"
+pub const default_settings = ""  // 4 data and 2 parity pieces
+
+// Here and below, `drives` are written as for init, such as "a=900 b".
+pub fn make_drive_folders(drives: Str) {
   for drive in drives.words() { make_folder("p/{drive.cut('=').0}") }
-  _ = ok("init --data 2 --parity 2 --volume-size 100 --block-size 16 {drives}")
+}
+
+pub fn start_pool(drives: Str, settings: Str = two_and_two) {
+  make_drive_folders(drives)
+  _ = ok("init {settings} {drives}")
+}
+
+// This also gives a drive that's in service a new capacity.
+pub fn add_drives(drives: Str) {
+  make_drive_folders(drives)
+  for drive in drives.words() { _ = ok("add-drive {drive}") }
 }
 
 // A photo's bytes depend only on its name and size.
@@ -83,6 +100,12 @@ pub fn parts_on(drive: Str) -> List<Text> {
 }
 
 pub fn part_path(drive: Str, file: Str) -> Text { "p/{drive}/{drive}.stripes/parts/{file}" }
+
+// Returns the files on a drive, by their paths.
+pub fn drive_contents(drive: Str) -> Map<Text, List<u8>?> {
+  paths = [catalog_path(drive)] + parts_on(drive).map(file => part_path(drive, file))
+  Map.of(paths, path => (path, read_file_bytes(path)))
+}
 
 // Returns those of `drives` that have this file.
 pub fn holders(file: Str, drives: Str) -> Text {

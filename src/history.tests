@@ -5,8 +5,8 @@ import io
 import server/scenarios { main_host, read_file_bytes, remove_file }
 import ./catalog
 import ./helpers {
-  catalog_path, damage, expect_restores, make_folder, ok, outlook, part_path, parts_on, photo,
-  plug_in, shoot, stripes, unplug,
+  catalog_path, damage, expect_restores, make_folder, outlook, part_path, parts_on, photo, plug_in,
+  shoot, start_pool, stripes, unplug,
 }
 
 type Few = Int where 1 <= it <= 3
@@ -80,9 +80,8 @@ fn History.name(self, wedding: Wedding) -> Text { "{wedding.name}{@renames.get(w
 pub fn History.start(shape: Shape) -> History {
   count = shape.data + shape.parity + if shape.has_spare { 1 } else { 0 }
   drives = List.filled_by(count, at => Drive { name: "d{at}", capacity: shape.capacities[at] })
-  for drive in drives { make_folder("p/{drive.name}") }
   settings = "--data {shape.data} --parity {shape.parity} --volume-size 100 --block-size 16"
-  _ = ok("init {settings} {drives.map(drive => drive.argument()).join(" ")}")
+  start_pool(drives.map(drive => drive.argument()).join(" "), settings)
 
   var history = History { data: shape.data, parity: shape.parity, drives }
   for step in [Step.add(:lee, 130), :add(:kim, 40)] { history.follow(step) }

@@ -11,9 +11,10 @@ import ./apart
 import ./balance
 import ./capacities
 import ./helpers {
-  catalog_path, damage, expect_restores, plug_in, holders, link, make_folder, make_read_only, move,
-  ok, out_of_date, outlook, part_path, parts_on, photo, refused, shoot, start_pool, strange_warning,
-  stripes, unplug,
+  add_drives, catalog_path, damage, default_settings, drive_contents, expect_restores, holders,
+  link, make_drive_folders, make_folder, make_read_only, move, ok, one_and_one, out_of_date,
+  outlook, part_path, parts_on, photo, plug_in, refused, shoot, start_pool, strange_warning,
+  stripes, two_and_one, two_and_two, unplug,
 }
 import ./history { History, Shape, Steps }
 import ./returning
@@ -59,7 +60,7 @@ test "drives ends with the room on those that are in service and not missing" wi
 
 test "init refuses what it can't use" with scenarios {
   scene(() => {
-    for drive in ["a", "b", "c"] { make_folder("p/{drive}") }
+    make_drive_folders("a b c")
     expect stripes("drives")
       == refused("no drive here has a catalog. Plug one in, or start a pool with init")
     expect stripes("init a b c") == refused("4 data and 2 parity pieces need 6 drives")
@@ -343,8 +344,7 @@ test "a wedding is no safer than the catalog that lists it" with scenarios {
 // Takes a volume of 2 + 1 pieces on a, b and c through the loss and repair of each of `lost`. Then
 // the disk that had the name `returning` at first is mounted in place of the one that has it now.
 fn bring_back_first_disk(lost: [Str], returning: Str) {
-  for drive in ["a", "b", "c", "d"] { make_folder("p/{drive}") }
-  _ = ok("init --data 2 --parity 1 --volume-size 100 a=900 b=800 c=700 d=600")
+  start_pool("a=900 b=800 c=700 d=600", "--data 2 --parity 1 --volume-size 100")
   shoot("lee", [100])
   _ = ok("add lee lee")
   paths = [catalog_path(returning), part_path(returning, "volume-000001")]
@@ -553,8 +553,7 @@ test "the room that a repair frees goes to the volume with the least margin" wit
 
 test "a volume that's beyond repair doesn't keep the room that another needs" with scenarios {
   scene(() => {
-    for drive in ["a", "b"] { make_folder("p/{drive}") }
-    _ = ok("init --data 1 --parity 1 --volume-size 10K --block-size 1K a b")
+    start_pool("a b", "--data 1 --parity 1 --volume-size 10K --block-size 1K")
     shoot("lee", [10_000, 10_000])
     _ = ok("add lee lee")
     for file in parts_on("a") { remove_file(part_path("a", file)) }
@@ -565,20 +564,6 @@ test "a volume that's beyond repair doesn't keep the room that another needs" wi
     expect stripes("repair").stdout
       .ends_with("1 rebuilt, 0 still short of full margin, 1 beyond repair\n")
   })
-}
-
-// Starts a pool with 2 data pieces and 1 parity piece. Its volumes fill at 40 bytes, and then have
-// pieces of 28.
-fn start_small_pool(drives: Str) {
-  for drive in drives.words() { make_folder("p/{drive.cut('=').0}") }
-  _ = ok("init --data 2 --parity 1 --volume-size 40 {drives}")
-}
-
-fn add_drives(drives: Str) {
-  for drive in drives.words() {
-    make_folder("p/{drive.cut('=').0}")
-    _ = ok("add-drive {drive}")
-  }
 }
 
 fn some_missing(drives: Str) -> CommandResult {
@@ -592,9 +577,9 @@ test "rebalance is refused, and changes nothing, while a drive in service is mis
   scene(() => {
     start_pool("a=900 b=900 c=900 d=900 e=900")
     unplug("e")
-    was = strange.contents("a")
+    was = drive_contents("a")
     expect stripes("rebalance") == some_missing("e")
-    expect strange.contents("a") == was
+    expect drive_contents("a") == was
     _ = ok("retire e")
     expect ok("rebalance")
       == "0 rebuilt, 0 sealed, 0 moved (0 B)\nroom for 10 more volumes (1.0 kB)\n"
@@ -603,7 +588,7 @@ test "rebalance is refused, and changes nothing, while a drive in service is mis
 
 test "the room that a seal frees goes to a rebuild before the next seal" with scenarios {
   scene(() => {
-    start_small_pool("a=48 b=900 c=900")
+    start_pool("a=48 b=900 c=900", two_and_one)
     shoot("lee", [80, 40, 40])
     _ = stripes("add lee lee")
 
@@ -625,7 +610,7 @@ test "the room that a seal frees goes to a rebuild before the next seal" with sc
 
 test "a bad mirror that a seal meets is rebuilt before the seal goes on" with scenarios {
   scene(() => {
-    start_small_pool("a=1 b=900 c=900")
+    start_pool("a=1 b=900 c=900", two_and_one)
     shoot("lee", [40])
     _ = stripes("add lee lee")
     damage(part_path("b", "mirror-000001"), 0)
@@ -645,7 +630,7 @@ test "a bad mirror that a seal meets is rebuilt before the seal goes on" with sc
 
 test "rebalance tries what's beyond repair once, and names all that's still wrong" with scenarios {
   scene(() => {
-    start_small_pool("a=56 b=900 c=900")
+    start_pool("a=56 b=900 c=900", two_and_one)
     shoot("lee", [40, 40, 40])
     _ = stripes("add lee lee")
     for drive in ["b", "c"] { damage(part_path(drive, "volume-000001"), 0) }
@@ -672,7 +657,7 @@ test "rebalance tries what's beyond repair once, and names all that's still wron
 test "a new drive takes parts from a full one, so that the waiting photos are sealed"
     with scenarios {
   scene(() => {
-    start_small_pool("a=60 b=150 c=150")
+    start_pool("a=60 b=150 c=150", two_and_one)
     for number in 1..=8 { write_file("card/{number}.jpg", photo("{number}", 20)) }
     write_file("card/9.jpg", "the dress\n")
     added = stripes("add Lee card")
@@ -758,7 +743,7 @@ test "a drive is emptied with no loss of margin, largest part first, but for emp
 
 test "a drive that fails a write gets no more, and the part goes to the next" with scenarios {
   scene(() => {
-    start_small_pool("a=900 b=900 c=900")
+    start_pool("a=900 b=900 c=900", two_and_one)
     shoot("lee", [40, 40])
     _ = ok("add lee lee")
     add_drives("a=1 d=950 e=900")
@@ -772,7 +757,7 @@ test "a drive that fails a write gets no more, and the part goes to the next" wi
 
 test "parts still move off a drive that can't be written to" with scenarios {
   scene(() => {
-    start_small_pool("a=900 b=900 c=900")
+    start_pool("a=900 b=900 c=900", two_and_one)
     shoot("lee", [40])
     _ = ok("add lee lee")
     add_drives("a=1 d=900")
@@ -786,7 +771,7 @@ test "parts still move off a drive that can't be written to" with scenarios {
 test "what's beyond repair stays put, and a drive that's just full isn't over its capacity"
     with scenarios {
   scene(() => {
-    start_small_pool("a=900 b=900 c=900")
+    start_pool("a=900 b=900 c=900", two_and_one)
     shoot("lee", [40])
     _ = ok("add lee lee")
     add_drives("a=28")
@@ -820,11 +805,7 @@ test "after two drives die, new ones take their place" with scenarios {
     expect stripes("retire z") == refused("the pool has no drive called z")
     expect stripes("retire a b c d") == refused("a pool needs a drive")
     _ = ok("retire a b")
-    for drive in ["a", "e"] {
-      make_folder("p/{drive}")
-      _ = ok("add-drive {drive}=1K")
-    }
-
+    add_drives("a=1K e=1K")
     _ = ok("repair")
     expect ok("drives").contains("b      retired")
     for drive in ["c", "d"] { unplug(drive) }
@@ -856,11 +837,7 @@ test "a retired drive adds no margin, but a repair still reads it" with scenario
     _ = ok("add lee lee")
     _ = ok("retire a b c")
     expect outlook("lee") == "1 photo may be lost"
-    for drive in ["e", "f", "g"] {
-      make_folder("p/{drive}")
-      _ = ok("add-drive {drive}")
-    }
-
+    add_drives("e f g")
     _ = ok("repair")
     for drive in ["a", "b", "c", "d"] { unplug(drive) }
     expect_restores("lee", [100])
@@ -869,8 +846,7 @@ test "a retired drive adds no margin, but a repair still reads it" with scenario
 
 // Rebuilds a's piece on g while a is away. Then the `lost` drives die, and a comes back.
 fn lose_and_regain_a(lost: Str) {
-  for drive in "a b c d e f g".words() { make_folder("p/{drive}") }
-  _ = ok("init a=7M b=6M c=5M d=4M e=3M f=2M g=1M")
+  start_pool("a=7M b=6M c=5M d=4M e=3M f=2M g=1M", default_settings)
   shoot("lee", [100])
   for command in ["add lee lee", "seal"] { _ = ok(command) }
   unplug("a")
@@ -1024,8 +1000,7 @@ test "drives that were away catch up, and can't change the pool by themselves" w
 
 test "half a wedding from a catalog that's out of date isn't called complete" with scenarios {
   scene(() => {
-    for drive in ["a", "b", "c"] { make_folder("p/{drive}") }
-    _ = ok("init --data 1 --parity 1 a=900 b=800 c=700")
+    start_pool("a=900 b=800 c=700", one_and_one)
     shoot("lee", [9, 9])
     _ = ok("add lee lee/0.jpg")
     unplug("a")
@@ -1047,8 +1022,7 @@ test "half a wedding from a catalog that's out of date isn't called complete" wi
 test "a photo from a wedding that had the name before doesn't pass for the right one"
     with scenarios {
   scene(() => {
-    for drive in ["a", "b", "c"] { make_folder("p/{drive}") }
-    _ = ok("init --data 1 --parity 1 a=900 b=800 c=700")
+    start_pool("a=900 b=800 c=700", one_and_one)
     write_file("first/1.jpg", "Lee and Kim's")
     write_file("second/1.jpg", "the new Lee's")
     _ = ok("add Lee first")
@@ -1064,8 +1038,7 @@ test "a photo from a wedding that had the name before doesn't pass for the right
 
 test "the report doesn't give the all-clear from a catalog that may be out of date" with scenarios {
   scene(() => {
-    for drive in ["a", "b", "c", "d"] { make_folder("p/{drive}") }
-    _ = ok("init --data 1 --parity 1 a=900 b=800 c=700 d=600")
+    start_pool("a=900 b=800 c=700 d=600", one_and_one)
     shoot("lee", [9])
     _ = ok("add lee lee")
     for drive in ["c", "d"] { unplug(drive) }
@@ -1095,7 +1068,7 @@ test "a strange drive, a kept capacity and a doubtful catalog meet in one pool" 
     for drive in ["a", "b", "c", "d"] { write_file("p/{drive}/label", drive) }
     write_file("card/1.jpg", "the rings\n")
     write_file("card/2.jpg", "the first dance\n")
-    _ = ok("init --data 1 --parity 1 a=900 b=800 c=500 d=400")
+    start_pool("a=900 b=800 c=500 d=400", one_and_one)
     expect ok("add Lee card") == "Lee: 2 added, 0 already stored, 0 not stored\n"
 
     write_file(catalog_path("d"), "rot\n")
@@ -1242,8 +1215,7 @@ test "another pool's drive isn't cleared because its catalog has rotted" with sc
 test "a drive that's left alone is still read, and can be taken back though it's needed"
     with scenarios {
   scene(() => {
-    for drive in ["a", "b"] { make_folder("p/{drive}") }
-    _ = ok("init --data 1 --parity 1 a b")
+    start_pool("a b", one_and_one)
     shoot("lee", [9])
     _ = ok("add lee lee")
     remove_file(catalog_path("a"))
@@ -1259,8 +1231,7 @@ test "a drive that's left alone is still read, and can be taken back though it's
 
 test "taking one drive back doesn't touch another, even if it can't do without it" with scenarios {
   scene(() => {
-    for drive in ["a", "b", "c"] { make_folder("p/{drive}") }
-    _ = ok("init --data 1 --parity 2 a b c")
+    start_pool("a b c", "--data 1 --parity 2")
     for drive in ["b", "c"] {
       remove_file(catalog_path(drive))
       write_file(part_path(drive, "mirror-000001"), "another pool's photo")
@@ -1301,9 +1272,9 @@ test "whatever fails, another pool's drive isn't changed" with scenarios {
   set_time_limit(300s)
   scene(() => {
     plug_in_strange_a()
-    was = strange.contents("a")
+    was = drive_contents("a")
     _ = simulate(() => stripes("scrub"))
-    expect strange.contents("a") == was
+    expect drive_contents("a") == was
   })
 }
 
@@ -1365,7 +1336,7 @@ test "a photo that the pool has lost is stored again, and not called stored" wit
 
 test "a card that's added again replaces the photos that have rotted unseen" with scenarios {
   scene(() => {
-    start_small_pool("a=900 b=800 c=700")
+    start_pool("a=900 b=800 c=700", two_and_one)
     photos = [
       ("1.jpg", "the rings..........\n"),
       ("2.jpg", "the vows...........\n"),
@@ -1486,7 +1457,7 @@ test "whatever has rotted, one add of the whole card brings every photo back" (
 
 test "a mistyped wedding joins the right one, which then gets a longer name" with scenarios {
   scene(() => {
-    start_small_pool("a=900 b=800 c=700")
+    start_pool("a=900 b=800 c=700", two_and_one)
     photos = [
       ("card1", "1.jpg", "the rings..........\n"),
       ("card1", "2.jpg", "the vows...........\n"),
@@ -1521,7 +1492,7 @@ fn all_parts(drives: Str) -> List<(Text, List<u8>?)> {
 
 test "a rename touches no part, works on a full pool, and frees the old name" with scenarios {
   scene(() => {
-    start_small_pool("a=900 b=900 c=900")
+    start_pool("a=900 b=900 c=900", two_and_one)
     shoot("lee", [40, 9])
     _ = ok("add lee lee")
     add_drives("a=1 b=1 c=1")
@@ -1862,8 +1833,7 @@ test "a drive that was away after a crash in a rename catches up, either way" wi
 // Renames lee to kim on a failing disk, in a pool that needs every one of its drives for a change.
 // Returns the result, and the name that the wedding has after a power cut.
 fn rename_while_failing(failing_changes: [Int]) -> (CommandResult, Text) {
-  for drive in ["a", "b", "c"] { make_folder("p/{drive}") }
-  _ = ok("init --data 1 --parity 2 a b c")
+  start_pool("a b c", "--data 1 --parity 2")
   shoot("lee", [9])
   _ = ok("add lee lee")
   main_host().edit_disk(disk => disk.failing_changes = failing_changes)
@@ -2009,9 +1979,8 @@ test "whatever fails during a restore, a file with a photo's name is that photo"
 
 test "whatever fails during an init, the next one finishes it" with scenarios {
   scene(() => {
-    for drive in ["a", "b", "c", "d"] { make_folder("p/{drive}") }
-    result =
-      simulate(() => stripes("init --data 2 --parity 2 --volume-size 100 --block-size 16 a b c d"))
+    make_drive_folders("a b c d")
+    result = simulate(() => stripes("init {two_and_two} a b c d"))
     power_loss()
     if result.exit_code != 0 { start_pool("a b c d") }
     shoot("lee", [5])
@@ -2042,8 +2011,7 @@ test "a catalog that a crash left on one drive doesn't outrank later ones" with 
 test "two commands at once act as if one ran after the other" with scenarios {
   set_time_limit(300s)
   scene(() => {
-    for drive in ["a", "b"] { make_folder("p/{drive}") }
-    _ = ok("init --data 1 --parity 1 a=900 b=900")
+    start_pool("a=900 b=900", one_and_one)
     shoot("lee", [70])
     shoot("kim", [20])
     _ = ok("add lee lee")
@@ -2055,8 +2023,7 @@ test "two commands at once act as if one ran after the other" with scenarios {
 test "a rebalance takes turns with an add or a restore" with scenarios {
   set_time_limit(300s)
   scene(() => {
-    for drive in ["a", "b"] { make_folder("p/{drive}") }
-    _ = ok("init --data 1 --parity 1 a=900 b=900")
+    start_pool("a=900 b=900", one_and_one)
     shoot("lee", [70])
     shoot("kim", [20])
     _ = ok("add lee lee")
@@ -2069,8 +2036,7 @@ test "a rebalance takes turns with an add or a restore" with scenarios {
 test "a rename takes turns with an add, a restore or another rename" with scenarios {
   set_time_limit(300s)
   scene(() => {
-    for drive in ["a", "b"] { make_folder("p/{drive}") }
-    _ = ok("init --data 1 --parity 1 a=900 b=900")
+    start_pool("a=900 b=900", one_and_one)
     shoot("lee", [20, 9])
     _ = ok("add lee lee/0.jpg")
     other = each("p add lee lee/1.jpg", "p restore lee --to out", "p rename lee ada")
@@ -2081,8 +2047,7 @@ test "a rename takes turns with an add, a restore or another rename" with scenar
 test "two restores to one folder act as if one ran after the other" with scenarios {
   set_time_limit(300s)
   scene(() => {
-    for drive in ["a", "b"] { make_folder("p/{drive}") }
-    _ = ok("init --data 1 --parity 1 a b")
+    start_pool("a b", one_and_one)
     for wedding in ["lee", "kim"] {
       shoot(wedding, [9])
       _ = ok("add {wedding} {wedding}")
@@ -2104,7 +2069,7 @@ fn mount_with_links(drives: Str) {
 test "a seal through one folder waits for a scrub through another" with scenarios {
   scene(() => {
     mount_with_links("a b c d e f")
-    _ = ok("init a b c d e f")
+    start_pool("a b c d e f", default_settings)
     sizes = List.filled(100, 9)
     shoot("lee", sizes)
     _ = ok("add lee lee")
@@ -2119,7 +2084,7 @@ test "a seal through one folder waits for a scrub through another" with scenario
 // Starts a pool with one photo on a and b, and a blank folder for c.
 fn start_linked_pool() {
   mount_with_links("a b c")
-  _ = ok("init --data 1 --parity 1 a=900 b=900")
+  start_pool("a=900 b=900", one_and_one)
   shoot("lee", [70])
   shoot("kim", [20])
   _ = ok("add lee lee")
@@ -2204,16 +2169,11 @@ test "a reader waits for no other, and works on drives that can't be written to"
 
 // Leaves a pool with a sealed photo in the folder `second`, and an empty one in p.
 fn start_two_pools() {
-  for drive in ["a", "b", "c", "d", "e", "f"] {
-    for folder in ["p", "second"] { make_folder("{folder}/{drive}") }
-  }
-
+  start_pool("a b c d e f", default_settings)
   shoot("kim", [9])
-  for command in ["init a b c d e f", "add kim kim", "seal"] {
-    expect run_command("second {command}").exit_code == 0
-  }
-
-  _ = ok("init a=9K b=9K c=9K d=9K e=9K f=9K")
+  for command in ["add kim kim", "seal"] { _ = ok(command) }
+  move("p", "second")
+  start_pool("a=9K b=9K c=9K d=9K e=9K f=9K", default_settings)
 }
 
 test "a scrub leaves another pool's drives alone, and goes on without those that left"

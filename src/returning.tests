@@ -2,8 +2,8 @@
 // others. What can be saved is worked out from the bytes of the files that are plugged in.
 import server/scenarios { read_file_bytes, remove_file }
 import ./helpers {
-  catalog_path, damage, make_folder, ok, outlook, part_path, parts_on, photo, plug_in, shoot,
-  stripes, unplug,
+  catalog_path, damage, make_drive_folders, ok, outlook, part_path, parts_on, photo, plug_in, shoot,
+  start_pool, stripes, unplug,
 }
 
 // The photo starts on the first four drives if it's sealed, or else on the first three.
@@ -69,8 +69,8 @@ fn restores(folder: Str) -> Bool {
 // photo restores throughout, and new drives bring back its full margin.
 pub fn expect_every_sound_part_counts(story: Story) {
   all_drives = drives + ["w", "x", "y", "z"]
-  for drive in all_drives { make_folder("p/{drive}") }
-  _ = ok("init --data 2 --parity 2 a=9000 b=8000 c=7000 d=6000 e=5000 f=4000")
+  start_pool("a=9000 b=8000 c=7000 d=6000 e=5000 f=4000", "--data 2 --parity 2")
+  make_drive_folders("w x y z")
   shoot("lee", [50])
   shoot("kim", [5])
   _ = ok("add lee lee")

@@ -1,9 +1,9 @@
 // A drive in service loses its catalog, and may hold anything. What the pool lists there is known
 // from what the drive held before that.
-import server/scenarios { main_host, read_file_bytes, remove_file, write_file }
+import server/scenarios { read_file_bytes, remove_file, write_file }
 import ./helpers {
-  catalog_path, damage, expect_restores, make_folder, ok, part_path, parts_on, photo, shoot,
-  start_pool, strange_warning, stripes,
+  catalog_path, damage, drive_contents, expect_restores, make_folder, ok, part_path, parts_on,
+  photo, shoot, start_pool, strange_warning, stripes,
 }
 
 pub type DriveLetter = a | b | c | d | e
@@ -44,12 +44,6 @@ pub type Commands = List<Command> where it.size <= 4
 
 const sizes: List<Int> = [100, 9, 0]
 
-// Returns the files on a drive, by their paths.
-pub fn contents(drive: Str) -> Map<Text, List<u8>?> {
-  paths = [catalog_path(drive)] + parts_on(drive).map(file => part_path(drive, file))
-  Map.of(paths, path => (path, read_file_bytes(path)))
-}
-
 fn part_sizes(drive: Str) -> List<(Text, Int?)> {
   parts_on(drive)
     .filter(name => File.all.any(each => each.is_part and each.file == name))
@@ -79,16 +73,16 @@ fn expect_state(drive: Str, state: Str) {
 }
 
 fn expect_left_alone(drive: Str, commands: [Command], is_retired: Bool) {
-  was = contents(drive)
+  was = drive_contents(drive)
   expect_state(drive, "missing")
   lines = commands.map(command => "{command.arguments}")
   for line in lines + if is_retired { ["retire {drive}"] } else { [] } {
     expect stripes(line).stderr.starts_with(strange_warning(drive))
-    expect contents(drive) == was
+    expect drive_contents(drive) == was
   }
 
   _ = stripes("scrub")
-  expect contents(drive) == was
+  expect drive_contents(drive) == was
 }
 
 // The drive is left alone until it's named, just if it has a part that the pool didn't put there.

@@ -3,22 +3,22 @@
 import sim
 import server/scenarios { CommandResult, read_file_bytes, remove_file }
 import ./helpers {
-  catalog_path, expect_restores, make_folder, move, ok, part_path, plug_in, shoot, stripes, unplug,
+  catalog_path, drive_contents, expect_restores, move, ok, part_path, plug_in, shoot, start_pool,
+  stripes, two_and_one, unplug,
 }
-import ./strange { contents }
 
 // Runs a command, and swaps `drives` just before one of its file operations. They're swapped back
 // afterwards, and those of the pool in `second` have to be unchanged. Returns none if the command
 // ended first.
 pub fn run_with_swap(command: Str, operation: Int, drives: [Str]) -> CommandResult? {
   swap_in(drives)
-  was = drives.map(drive => contents(drive))
+  was = drives.map(drive => drive_contents(drive))
   swap_back(drives)
 
   (result, swap) =
     sim.pause_at_file_operation(operation, 1m, () => stripes(command), _ => swap_in(drives))
   if swap is none { return none }
-  expect drives.map(drive => contents(drive)) == was
+  expect drives.map(drive => drive_contents(drive)) == was
   swap_back(drives)
   result
 }
@@ -60,8 +60,7 @@ pub table Command | arguments: Str {
 
 // The pool has a volume and a mirrored photo, a piece to rebuild, and parts to move off a.
 fn start_pool_with_work() {
-  for drive in ["a", "b", "c", "d"] { make_folder("p/{drive}") }
-  _ = ok("init --data 2 --parity 1 --volume-size 40 a=900 b=800 c=700 d=600")
+  start_pool("a=900 b=800 c=700 d=600", two_and_one)
   shoot("lee", [40])
   shoot("kim", [9])
   shoot("ada", [35])
