@@ -1416,8 +1416,12 @@ test "a photo that rots just after an add has stored it isn't called stored" wit
     start_pool("a=9000 b=9000 c=9000 d=900")
     shoot("lee", [50] + List.filled(19, 1) + [50])
     for number in 1..=19 { write_file("kim/{number}.jpg", "x") }
+
+    // At this file operation, the add is mirroring its eighth photo. So it has written the first,
+    // and has yet to read it back.
+    after_first_photo = 600
     (result, _) = sim.pause_at_file_operation(
-      600,
+      after_first_photo,
       1m,
       () => stripes("add lee {card}"),
       _ => {
@@ -2073,8 +2077,17 @@ test "a seal through one folder waits for a scrub through another" with scenario
     sizes = List.filled(100, 9)
     shoot("lee", sizes)
     _ = ok("add lee lee")
-    (scrub, seal) =
-      sim.pause_at_file_operation(900, 9s, () => stripes("scrub"), _ => run_command("p/media seal"))
+
+    // At this file operation, the scrub has read about a third of the mirrors. A seal that didn't
+    // wait would remove the rest from under it.
+    while_reading = 900
+    (scrub, seal) = sim.pause_at_file_operation(
+      while_reading,
+      9s,
+      () => stripes("scrub"),
+      _ => run_command("p/media seal"),
+    )
+
     expect_restores("lee", sizes)
     expect scrub == CommandResult { stdout: "checked 300 pieces and mirrors (2.7 kB): 0 damaged\n" }
     expect seal == CommandResult { stdout: "sealed volume 1: 100 photos, 900 B\n" }
@@ -2182,7 +2195,11 @@ test "a scrub leaves another pool's drives alone, and goes on without those that
     start_two_pools()
     shoot("lee", List.filled(100, 9))
     _ = ok("add lee lee")
-    result = run_with_swap("scrub", 700, ["a", "b", "c"]) else panic("it's still running")
+
+    // At this file operation, the scrub has read about a fifth of the mirrors, so it still has some
+    // to read on each drive that leaves.
+    while_reading = 700
+    result = run_with_swap("scrub", while_reading, ["a", "b", "c"]) else panic("it's still running")
     expect result.exit_code == 1 and result.stdout.ends_with(": 0 damaged\n")
     for drive in ["a", "b", "c"] { expect result.stderr.count(swap_warning(drive)) == 1 }
     expect outlook("lee") == "2 more failures"
@@ -2195,7 +2212,11 @@ test "an add puts no photo on another pool's drives, and doesn't count on those 
   scene(() => {
     start_two_pools()
     shoot("lee", List.filled(20, 9))
-    result = run_with_swap("add lee lee", 600, ["a", "b", "c"]) else panic("it's still running")
+
+    // At this file operation, the add has mirrored six photos, which no saved catalog lists yet.
+    while_mirroring = 600
+    result = run_with_swap("add lee lee", while_mirroring, ["a", "b", "c"])
+      else panic("it's still running")
     expect_restores("lee", List.filled(20, 9))
 
     // The first photo has all its mirrors on those three.
@@ -2212,6 +2233,8 @@ test "whenever drives are swapped under a command, it warns, and neither pool lo
   set_time_limit(300s)
   var rng = random.new(seed)
   command = swapped.Command.all[rng.below(swapped.Command.all.size)]
+
+  // The swap is at any early file operation. Readers save no catalog, so they make fewer.
   operation = 1 + rng.below(if command is :restore | :report { 100 } else { 400 })
   scene(() => {
     _ = swapped.expect_swap_is_harmless(command, operation, [first] + others)
@@ -2220,7 +2243,10 @@ test "whenever drives are swapped under a command, it warns, and neither pool lo
 
 test "a swap between a move and its read-back isn't taken for a bad write" with scenarios {
   scene(() => {
-    expect swapped.expect_swap_is_harmless(:rebalance, 365, [:a, :b, :c])
+    // At this file operation, the mirror that's moving from a to c has just got its name on c.
+    before_read_back = 365
+    expect swapped.expect_swap_is_harmless(:rebalance, before_read_back, [:a, :b, :c])
+    expect holders("mirror-000002", "a c") == "a c"  // So the swap came during that move.
   })
 }
 
@@ -2239,8 +2265,12 @@ test "a restore that loses too many drives on its way doesn't succeed" with scen
     for drive in ["a", "b", "c"] { _ = ok("add-drive {drive}=1") }
     shoot("lee", List.filled(20, 9))
     _ = ok("add lee lee")
-    result =
-      run_with_swap("restore lee --to out", 300, ["a", "b", "c"]) else panic("it's still running")
+
+    // At this file operation, the restore has judged the catalog to be the newest, and has written
+    // six photos.
+    while_restoring = 300
+    result = run_with_swap("restore lee --to out", while_restoring, ["a", "b", "c"])
+      else panic("it's still running")
     expect result == CommandResult {
       exit_code: 1,
       stdout: "lee: 20 restored, 0 not restored\n",
@@ -2257,8 +2287,12 @@ test "add-drive doesn't take a drive that's swapped for the blank one that it wa
     remove_file("second/a/a.stripes/catalog")
     unplug("a")
     make_folder("p/a")
+
+    // At this file operation, the run has found a to be blank, and is first saving the catalog on
+    // the others. It has yet to make a's folders.
+    before_preparing = 100
     (result, _) = sim.pause_at_file_operation(
-      100,
+      before_preparing,
       1m,
       () => stripes("add-drive a"),
       _ => { move("second/a/a.stripes", "p/a/a.stripes") },
