@@ -7,21 +7,21 @@ import server/scenarios {
 }
 import sim
 import tasks
-import ./apart
-import ./balance
-import ./capacities
-import ./helpers {
-  add_drives, catalog_path, damage, default_settings, drive_contents, expect_restores, holders,
-  link, make_drive_folders, make_folder, make_read_only, move, ok, one_and_one, out_of_date,
-  outlook, part_path, parts_on, photo, plug_in, refused, shoot, start_pool, strange_warning,
-  stripes, two_and_one, two_and_two, unplug,
+import ./tests/models/apart
+import ./tests/models/balance
+import ./tests/models/capacities
+import ./tests/helpers {
+  add_drives, catalog_path, damage, default_settings, drive_contents, expect_restores,
+  expect_survives_two_failures, holders, link, make_drive_folders, make_folder, make_read_only,
+  move, ok, one_and_one, out_of_date, outlook, part_path, parts_on, photo, plug_in, refused, shoot,
+  start_pool, strange_warning, stripes, too_many_missing, two_and_one, two_and_two, unplug,
 }
-import ./history { History, Shape, Steps }
-import ./returning
-import ./rotten
-import ./strange
-import ./swapped { run_with_swap, swap_warning }
-import ./weddings
+import ./tests/models/history { History, Shape, Steps }
+import ./tests/models/returning
+import ./tests/models/rotten
+import ./tests/models/strange
+import ./tests/models/swapped { run_with_swap, swap_warning }
+import ./tests/models/weddings
 
 fn scene(body: fn()) { scenarios.run(main, autostart: false, body) }
 
@@ -791,9 +791,6 @@ test "however a pool is filled and harmed, rebalance does just what its model do
   set_time_limit(300s)
   scene(() => balance.expect_same_as_model(shape, steps))
 }
-
-const too_many_missing =
-  "too many drives are missing to change the pool. Plug them in, or retire the ones that are gone"
 
 test "after two drives die, new ones take their place" with scenarios {
   scene(() => {
@@ -1652,15 +1649,6 @@ test "however weddings are renamed and joined, each has just the photos that its
 ) with scenarios {
   set_time_limit(300s)
   scene(() => weddings.expect_same_as_model(first, steps))
-}
-
-// Unplugs each pair of drives that together cover them all.
-fn expect_survives_two_failures(wedding: Str, sizes: [Int]) {
-  for pair in [["a", "b"], ["c", "d"], ["e", "a"]] {
-    for drive in pair { unplug(drive) }
-    expect_restores(wedding, sizes)
-    for drive in pair { plug_in(drive) }
-  }
 }
 
 test "whatever fails during an add, stored photos keep their margin" with scenarios {

@@ -2,7 +2,7 @@
 // pool through adds, seals and renames, while its drives take turns at being away.
 import io
 import server/scenarios { CommandResult, main_host, read_file_bytes, write_file }
-import ./helpers { ok, photo, plug_in, refused, start_pool, stripes, unplug }
+import ../helpers { ok, photo, plug_in, refused, start_pool, stripes, unplug }
 
 pub type Wedding = lee | leee | kim
 

@@ -2,7 +2,7 @@
 // given. The pool has no photos, so a drive's free space is its capacity.
 import io
 import server/scenarios { main_host, remove_file }
-import ./helpers { catalog_path, make_folder, ok, plug_in, start_pool, stripes, unplug }
+import ../helpers { catalog_path, make_folder, ok, plug_in, start_pool, stripes, unplug }
 
 // The pool starts with a, and with w, x, y and z, which nothing happens to.
 pub type Name = a | b

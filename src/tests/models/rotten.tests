@@ -1,7 +1,7 @@
 // A card is added again to a pool whose copies may have come to any harm. Restores say which photos
 // the pool really has.
 import server/scenarios { read_file_bytes, remove_file }
-import ./helpers {
+import ../helpers {
   damage, make_unreadable, ok, outlook, part_path, parts_on, photo, shoot, start_pool, stripes,
 }
 

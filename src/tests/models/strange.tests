@@ -1,7 +1,7 @@
 // A drive in service loses its catalog, and may hold anything. What the pool lists there is known
 // from what the drive held before that.
 import server/scenarios { read_file_bytes, remove_file, write_file }
-import ./helpers {
+import ../helpers {
   catalog_path, damage, drive_contents, expect_restores, make_folder, ok, part_path, parts_on,
   photo, shoot, start_pool, strange_warning, stripes,
 }

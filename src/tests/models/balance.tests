@@ -3,7 +3,7 @@
 // of its pieces is one block.
 import printf
 import server/scenarios { read_file_bytes, remove_file, write_file }
-import ./helpers { add_drives, damage, part_path, parts_on, photo, start_pool, stripes }
+import ../helpers { add_drives, damage, part_path, parts_on, photo, start_pool, stripes }
 
 // There are few sizes, so that ties are common. 28 is also the size of a piece.
 pub table PhotoSize | bytes: Int {

@@ -21,6 +21,9 @@ pub fn refused(message: Str) -> CommandResult {
 
 pub const out_of_date = "so many drives are missing that the catalog may be out of date"
 
+pub const too_many_missing =
+  "too many drives are missing to change the pool. Plug them in, or retire the ones that are gone"
+
 pub fn strange_warning(drive: Str) -> Text {
   "stripes: drive {drive} has no sound copy of the catalog, and holds mirrors or pieces that this pool doesn't list there, so it's left alone. `add-drive {drive}` takes it back, and erases what isn't this pool's\n"
 }
@@ -135,6 +138,15 @@ pub fn expect_restores(
   expect result.stderr.contains(out_of_date) == is_doubtful
   for number, size in sizes {
     expect read_file_bytes("out/{number}.jpg") == photo("{wedding}/{number}", size)
+  }
+}
+
+// Unplugs pairs of drives that together cover a to e.
+pub fn expect_survives_two_failures(wedding: Str, sizes: [Int]) {
+  for pair in [["a", "b"], ["c", "d"], ["e", "a"]] {
+    for drive in pair { unplug(drive) }
+    expect_restores(wedding, sizes)
+    for drive in pair { plug_in(drive) }
   }
 }
 

@@ -3,8 +3,8 @@
 // are spares.
 import io
 import server/scenarios { main_host, read_file_bytes, remove_file }
-import ./catalog
-import ./helpers {
+import ../../catalog
+import ../helpers {
   catalog_path, damage, expect_restores, make_folder, outlook, part_path, parts_on, photo, plug_in,
   shoot, start_pool, stripes, unplug,
 }

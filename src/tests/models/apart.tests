@@ -1,7 +1,7 @@
 // Histories in which any of the drives may be used without the others, and the rest retired, as by
 // someone who takes drives that are only elsewhere to be lost.
 import server/scenarios { move_clock, read_file_bytes }
-import ./helpers {
+import ../helpers {
   make_drive_folders, ok, one_and_one, out_of_date, photo, plug_in, shoot, start_pool, stripes,
   unplug,
 }

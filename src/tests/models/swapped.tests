@@ -2,7 +2,7 @@
 // while a command is running.
 import sim
 import server/scenarios { CommandResult, read_file_bytes, remove_file }
-import ./helpers {
+import ../helpers {
   catalog_path, drive_contents, expect_restores, move, ok, part_path, plug_in, shoot, start_pool,
   stripes, two_and_one, unplug,
 }

@@ -1,7 +1,7 @@
 // Drives go away, their parts are rebuilt elsewhere, and they come back to a pool that has lost
 // others. What can be saved is worked out from the bytes of the files that are plugged in.
 import server/scenarios { read_file_bytes, remove_file }
-import ./helpers {
+import ../helpers {
   catalog_path, damage, make_drive_folders, ok, outlook, part_path, parts_on, photo, plug_in, shoot,
   start_pool, stripes, unplug,
 }
