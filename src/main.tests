@@ -1,4 +1,14 @@
-// These tests run the real main on a simulated machine.
+// The tests that run the real main on a simulated machine are here and in tests/:
+//
+//     commands/init         init
+//     commands/drives       drives, add-drive and retire
+//     commands/report       report
+//     commands/scrub        scrub
+//     models/               the slow models and generated stories that those tests follow
+//     helpers               what several files share, such as starting a pool
+//
+// A file's own helpers come before its tests. Tests of crashes and failing disks have titles that
+// begin with "whatever fails". Tests of a single module are beside it, as pieces.tests is.
 import codec
 import random
 import server/scenarios {
@@ -7,15 +17,14 @@ import server/scenarios {
 }
 import sim
 import tasks
-import ./tests/models/apart
-import ./tests/models/balance
-import ./tests/models/capacities
 import ./tests/helpers {
   add_drives, catalog_path, damage, default_settings, drive_contents, expect_restores,
-  expect_survives_two_failures, holders, link, make_drive_folders, make_folder, make_read_only,
-  move, ok, one_and_one, out_of_date, outlook, part_path, parts_on, photo, plug_in, refused, shoot,
-  start_pool, strange_warning, stripes, too_many_missing, two_and_one, two_and_two, unplug,
+  expect_survives_two_failures, holders, link, make_folder, make_read_only, move, ok, one_and_one,
+  out_of_date, outlook, part_path, parts_on, photo, plug_in, refused, shoot, start_pool,
+  strange_warning, stripes, too_many_missing, two_and_one, unplug,
 }
+import ./tests/models/apart
+import ./tests/models/balance
 import ./tests/models/history { History, Shape, Steps }
 import ./tests/models/returning
 import ./tests/models/rotten
@@ -23,7 +32,7 @@ import ./tests/models/strange
 import ./tests/models/swapped { run_with_swap, swap_warning }
 import ./tests/models/weddings
 
-fn scene(body: fn()) { scenarios.run(main, autostart: false, body) }
+pub fn scene(body: fn()) { scenarios.run(main, autostart: false, body) }
 
 test "a pool is known from any one of its drives" with scenarios {
   scene(() => {
@@ -42,52 +51,6 @@ test "a pool is known from any one of its drives" with scenarios {
       room for 0 more volumes (0 B)
 
       """
-  })
-}
-
-test "drives ends with the room on those that are in service and not missing" with scenarios {
-  scene(() => {
-    start_pool("a=164 b=164 c=164 d=164 e=163 f=82 g=82")  // A full volume's pieces have 82 bytes.
-    expect ok("drives").ends_with("\nroom for 2 more volumes (200 B)\n")
-    _ = ok("add-drive e=164")
-    expect ok("drives").ends_with("\nroom for 3 more volumes (300 B)\n")
-    _ = ok("retire a")
-    expect ok("drives").ends_with("\nroom for 2 more volumes (200 B)\n")
-    for drive in ["b", "f"] { unplug(drive) }
-    expect ok("drives").ends_with("\nroom for 1 more volume (100 B)\n")
-  })
-}
-
-test "init refuses what it can't use" with scenarios {
-  scene(() => {
-    make_drive_folders("a b c")
-    expect stripes("drives")
-      == refused("no drive here has a catalog. Plug one in, or start a pool with init")
-    expect stripes("init a b c") == refused("4 data and 2 parity pieces need 6 drives")
-    expect stripes("init --data 1 a b a") == refused("a drive is named twice")
-    expect stripes("init --data 1 a b ../c")
-      == refused("there's no folder called ../c in the pool's folder")
-    for bad in [
-      "--data 0", "--parity 0", "--data 255", "--volume-size 0", "--volume-size none", "d=big",
-      "d=",
-    ] {
-      expect stripes("init {bad} a b c").exit_code == 2
-    }
-
-    write_file("p/c/c.stripes/parts/volume-000001", "someone's photos")
-    expect stripes("init --data 1 a b c") == refused("the folder c already holds photos")
-    write_file("p/c/e.stripes/parts/volume-000001", "someone's photos")
-    expect stripes("init --data 1 a b c") == refused("the folder c already holds the drive e")
-  })
-}
-
-test "the same init finishes one that was cut short, and no other replaces it" with scenarios {
-  scene(() => {
-    start_pool("a b c d")
-    for drive in ["b", "c", "d"] { remove_file(catalog_path(drive)) }
-    expect stripes("init --data 1 a b c d") == refused("there's a pool here already")
-    start_pool("a b c d")
-    expect read_file_bytes(catalog_path("d")) == read_file_bytes(catalog_path("a"))
   })
 }
 
@@ -296,51 +259,6 @@ test "a restore takes names, makes folders and replaces no file" with scenarios 
   })
 }
 
-test "the report gives each wedding the margin of its weakest photo" with scenarios {
-  scene(() => {
-    start_pool("a=900 b=900 c=900 d=900 e=900")
-    shoot("lee", [60, 60])
-    shoot("kim", [5])
-    shoot("ada", [5, 5])
-    for wedding in ["lee", "kim", "ada"] { _ = ok("add {wedding} {wedding}") }
-    expect holders("volume-000001", "a b c d e") == "b c d e"
-    _ = ok("report")
-
-    unplug("b")
-    remove_file(part_path("d", "volume-000001"))
-    expect stripes("report") == CommandResult {
-      exit_code: 1,
-      stdout: """
-        WEDDING  PHOTOS  MIRRORED   SIZE  CAN SURVIVE
-        lee           2         0  120 B  no more failures
-        ada           2         2   10 B  1 more failure
-        kim           1         1    5 B  1 more failure
-        missing drives: b
-
-        """,
-    }
-
-    write_file(part_path("e", "volume-000001"), "cut short")
-    expect outlook("lee") == "2 photos may be lost"
-    plug_in("b")
-    expect (outlook("lee"), outlook("kim")) == ("no more failures", "2 more failures")
-  })
-}
-
-test "a wedding is no safer than the catalog that lists it" with scenarios {
-  scene(() => {
-    start_pool("a b c d")
-    shoot("lee", [100])
-    _ = ok("add lee lee")
-    for drive in ["a", "b"] { damage(catalog_path(drive), 30) }
-    expect outlook("lee") == "1 more failure"
-    expect stripes("report").stdout
-      .ends_with("the newest catalog is on only 2 drives. Run repair\n")
-    expect stripes("repair").exit_code == 0
-    expect outlook("lee") == "2 more failures"
-  })
-}
-
 // Takes a volume of 2 + 1 pieces on a, b and c through the loss and repair of each of `lost`. Then
 // the disk that had the name `returning` at first is mounted in place of the one that has it now.
 fn bring_back_first_disk(lost: [Str], returning: Str) {
@@ -383,37 +301,6 @@ test "wherever pieces have moved, the report is true when an earlier disk comes 
     })
 
     expect outlook("lee") == if survives_any { "1 more failure" } else { "no more failures" }
-  })
-}
-
-test "a scrub finds silent damage, and the report counts it until it's gone" with scenarios {
-  scene(() => {
-    start_pool("a=900 b=900 c=900 d=900")
-    shoot("lee", [100])
-    shoot("kim", [9])
-    for wedding in ["lee", "kim"] { _ = ok("add {wedding} {wedding}") }
-    expect ok("scrub") == "checked 7 pieces and mirrors (355 B): 0 damaged\n"
-
-    damage(part_path("d", "volume-000001"), 81)
-    damage(part_path("c", "mirror-000002"), 8)
-    remove_file(part_path("a", "mirror-000002"))
-    expect outlook("lee") == "2 more failures"
-    expect stripes("scrub") == CommandResult {
-      exit_code: 1,
-      stdout: "checked 7 pieces and mirrors (355 B): 3 damaged\n",
-      stderr: """
-        stripes: piece 1 of volume 1 is damaged, on drive d
-        stripes: mirror 1 of kim/0.jpg is damaged, on drive a
-        stripes: mirror 3 of kim/0.jpg is damaged, on drive c
-
-        """,
-    }
-
-    expect (outlook("lee"), outlook("kim")) == ("1 more failure", "no more failures")
-
-    damage(part_path("d", "volume-000001"), 81)  // This flips the bit back.
-    _ = stripes("scrub")
-    expect outlook("lee") == "2 more failures"
   })
 }
 
@@ -790,55 +677,6 @@ test "however a pool is filled and harmed, rebalance does just what its model do
 ) with scenarios {
   set_time_limit(300s)
   scene(() => balance.expect_same_as_model(shape, steps))
-}
-
-test "after two drives die, new ones take their place" with scenarios {
-  scene(() => {
-    start_pool("a b c d")
-    shoot("lee", [100, 9])
-    _ = ok("add lee lee")
-    for drive in ["a", "b"] { unplug(drive) }
-    expect stripes("repair") == refused(too_many_missing)
-    expect stripes("retire z") == refused("the pool has no drive called z")
-    expect stripes("retire a b c d") == refused("a pool needs a drive")
-    _ = ok("retire a b")
-    add_drives("a=1K e=1K")
-    _ = ok("repair")
-    expect ok("drives").contains("b      retired")
-    for drive in ["c", "d"] { unplug(drive) }
-    expect_restores("lee", [100, 9])
-  })
-}
-
-test "a drive that's taken back keeps its capacity, and says so" with scenarios {
-  scene(() => {
-    start_pool("a=900 b=800 c=500 d=4M")
-    expect ok("add-drive c") == "drive c is in service, with its capacity of 500 B\n"
-    expect ok("drives").contains("c      ok      0 B   500 B\n")
-    expect ok("add-drive d") == "drive d is in service, with its capacity of 4.0 MB\n"
-  })
-}
-
-test "whatever becomes of a drive, its capacity is the last that it was given" (
-  first: capacities.Given,
-  steps: capacities.Steps,
-) with scenarios {
-  set_time_limit(300s)
-  scene(() => capacities.expect_only_given_changes(first, steps))
-}
-
-test "a retired drive adds no margin, but a repair still reads it" with scenarios {
-  scene(() => {
-    start_pool("a b c d")
-    shoot("lee", [100])
-    _ = ok("add lee lee")
-    _ = ok("retire a b c")
-    expect outlook("lee") == "1 photo may be lost"
-    add_drives("e f g")
-    _ = ok("repair")
-    for drive in ["a", "b", "c", "d"] { unplug(drive) }
-    expect_restores("lee", [100])
-  })
 }
 
 // Rebuilds a's piece on g while a is away. Then the `lost` drives die, and a comes back.
@@ -1858,80 +1696,6 @@ test "a rename that can't be taken back doesn't pass for a refused one" with sce
   })
 }
 
-test "whatever fails during a scrub, nothing is lost, and what it reported is kept" with scenarios {
-  set_time_limit(300s)
-  scene(() => {
-    start_pool("a=900 b=900 c=900 d=900 e=800")
-    shoot("lee", [100, 5])
-    _ = ok("add lee lee")
-    damage(part_path("a", "volume-000001"), 0)
-    result = simulate(() => stripes("scrub"))
-    power_loss()
-    is_finished = result.stdout.contains("checked")
-    if is_finished and result.stderr.contains("of volume 1 is damaged, on drive a") {
-      expect outlook("lee") != "2 more failures"
-    }
-
-    unplug("b")
-    expect_restores("lee", [100, 5])
-
-    plug_in("b")
-    expect stripes("scrub").stdout.ends_with(" 1 damaged\n")
-    _ = ok("repair")
-    expect_survives_two_failures("lee", [100, 5])
-  })
-}
-
-test "whatever fails while a drive is retired, nothing is lost" with scenarios {
-  set_time_limit(300s)
-  scene(() => {
-    start_pool("a=900 b=900 c=900 d=900 e=800")
-    shoot("lee", [100, 5])
-    _ = ok("add lee lee")
-    result = simulate(() => stripes("retire a"))
-    power_loss()
-    expect_survives_two_failures("lee", [100, 5])
-    if result.exit_code != 0 { expect stripes("retire a").exit_code == 0 }
-    expect stripes("drives").stdout.contains("a      retired")
-    expect stripes("repair").exit_code == 0
-    expect outlook("lee") == "2 more failures"
-    expect_survives_two_failures("lee", [100, 5])
-  })
-}
-
-type Newcomer = new | blank_replacement | retired
-
-test "whatever fails while a drive is added, nothing is lost, and it can then be used"
-    with scenarios {
-  set_time_limit(300s)
-  newcomer = each(Newcomer.all)
-  scene(() => {
-    start_pool("a=900 b=900 c=900 d=900")
-    shoot("lee", [100])
-    _ = ok("add lee lee")
-    name = if newcomer is :new { "e" } else { "a" }
-    if newcomer is :retired { _ = ok("retire a") } else { unplug("a") }
-    make_folder("p/{name}")
-    result = simulate(() => stripes("add-drive {name}"))
-    power_loss()
-    unplug("b")
-
-    // With a and b away, e is one too many if it's in service and its catalog never reached it.
-    is_e_listed = stripes("drives").stdout.contains("\ne ")
-    expect_restores(
-      "lee",
-      [100],
-      is_doubtful: is_e_listed and read_file_bytes(catalog_path("e")) is none,
-    )
-
-    plug_in("b")
-    if result.exit_code != 0 { expect stripes("add-drive {name}").exit_code == 0 }
-    expect stripes("repair").exit_code == 0
-    for drive in ["b", "c"] { unplug(drive) }
-    expect_restores("lee", [100], is_doubtful: newcomer is :new)
-  })
-}
-
 test "whatever fails while a lost photo is added again, what could be restored still can"
     with scenarios {
   set_time_limit(300s)
@@ -1966,17 +1730,6 @@ test "whatever fails during a restore, a file with a photo's name is that photo"
       restored = read_file_bytes("out/{number}.jpg")
       expect restored == photo("lee/{number}", size) or (restored is none and result.exit_code != 0)
     }
-  })
-}
-
-test "whatever fails during an init, the next one finishes it" with scenarios {
-  scene(() => {
-    make_drive_folders("a b c d")
-    result = simulate(() => stripes("init {two_and_two} a b c d"))
-    power_loss()
-    if result.exit_code != 0 { start_pool("a b c d") }
-    shoot("lee", [5])
-    expect stripes("add lee lee").exit_code == 0
   })
 }
 
