@@ -4,14 +4,15 @@
 //     commands/drives       drives, add-drive and retire
 //     commands/add          add and list, and storing a lost photo again
 //     commands/seal         seal, and the sealing that add does
+//     commands/restore      restore
 //     commands/report       report
 //     commands/scrub        scrub
+//     commands/repair       repair
 //     models/               the slow models and generated stories that those tests follow
 //     helpers               what several files share, such as starting a pool
 //
 // A file's own helpers come before its tests. Tests of crashes and failing disks have titles that
 // begin with "whatever fails". Tests of a single module are beside it, as pieces.tests is.
-import codec
 import random
 import server/scenarios {
   CommandResult, check_concurrent, main_host, move_clock, power_loss, read_file_bytes, remove_file,
@@ -65,66 +66,6 @@ test "drives from two pools aren't mixed" with scenarios {
   })
 }
 
-test "every photo restores with any two drives gone" with scenarios {
-  scene(() => {
-    start_pool("a=900 b=900 c=900 d=900 e=900")
-    sizes = [33, 0, 70, 250, 1, 20]
-    shoot("lee", sizes)
-    _ = ok("add lee lee")
-    drives = ["a", "b", "c", "d", "e"]
-    for first in 0..5 {
-      for second in 0..first {
-        for at in [first, second] { unplug(drives[at]) }
-        expect_restores("lee", sizes)
-        for at in [first, second] { plug_in(drives[at]) }
-      }
-    }
-  })
-}
-
-test "a restore works around damage, and leaves no file for a photo it can't give" with scenarios {
-  scene(() => {
-    start_pool("a=900 b=900 c=900 d=900")
-    shoot("lee", [32, 68, 9])
-    _ = ok("add lee lee")
-    for drive in ["a", "b"] {
-      damage(part_path(drive, "volume-000001"), 3)
-      damage(part_path(drive, "mirror-000003"), 3)
-    }
-
-    expect_restores("lee", [32, 68, 9])
-    damage(part_path("c", "volume-000001"), 3)
-    damage(part_path("c", "mirror-000003"), 3)
-    result = stripes("restore lee --to again")
-    expect (result.exit_code, result.stdout) == (1, "lee: 1 restored, 2 not restored\n")
-    expect result.stderr.contains("0.jpg: too many of its pieces are missing or damaged")
-    expect result.stderr.contains("2.jpg: all of its mirrors are missing or damaged")
-    expect read_file_bytes("again/1.jpg") == photo("lee/1", 68)
-    for name in ["0.jpg", "2.jpg"] { expect read_file_bytes("again/{name}") is none }
-  })
-}
-
-test "a restore takes names, makes folders and replaces no file" with scenarios {
-  scene(() => {
-    start_pool("a b c d")
-    for name in ["church/day/1", "2", "3"] { write_file("card/{name}", name) }
-    _ = ok("add lee card")
-    expect ok("restore lee church/day/1 --to out") == "lee: 1 restored, 0 not restored\n"
-    expect read_file_bytes("out/church/day/1") == "church/day/1".bytes
-    expect read_file_bytes("out/2") is none
-
-    write_file("out/2", "retouched")
-    expect stripes("restore lee --to out") == CommandResult {
-      ..refused("not restored: 2: a different file is in the way"),
-      stdout: "lee: 2 restored, 1 not restored\n",
-    }
-
-    expect read_file_bytes("out/2") == "retouched".bytes
-    expect stripes("restore lee 4 --to out") == refused("lee has no photo called 4")
-    expect stripes("restore kim --to out") == refused("there's no wedding called kim")
-  })
-}
-
 // Takes a volume of 2 + 1 pieces on a, b and c through the loss and repair of each of `lost`. Then
 // the disk that had the name `returning` at first is mounted in place of the one that has it now.
 fn bring_back_first_disk(lost: [Str], returning: Str) {
@@ -167,155 +108,6 @@ test "wherever pieces have moved, the report is true when an earlier disk comes 
     })
 
     expect outlook("lee") == if survives_any { "1 more failure" } else { "no more failures" }
-  })
-}
-
-test "repair always takes the item with the least margin next" with scenarios {
-  scene(() => {
-    start_pool("a=900 b=900 c=900 d=900")
-    shoot("lee", [100, 100, 100, 9])
-    _ = ok("add lee lee")
-    was = read_file_bytes(part_path("a", "volume-000003"))
-    remove_file(part_path("a", "volume-000001"))
-    for drive in ["a", "b"] {
-      remove_file(part_path(drive, "volume-000003"))
-      damage(part_path(drive, "mirror-000004"), 0)
-    }
-
-    _ = stripes("scrub")
-    expect stripes("repair --limit 2") == CommandResult {
-      exit_code: 1,
-      stdout: """
-        rebuilt piece 2 of volume 3 on a (margin was 0)
-        rebuilt mirror 1 of lee/3.jpg on a (margin was 0)
-        2 rebuilt, 3 still short of full margin, 0 beyond repair
-
-        """,
-    }
-
-    expect outlook("lee") == "1 more failure"
-    expect ok("repair").ends_with("3 rebuilt, 0 still short of full margin, 0 beyond repair\n")
-    expect read_file_bytes(part_path("a", "volume-000003")) == was
-    expect ok("scrub").ends_with(" 0 damaged\n")
-  })
-}
-
-test "a lost drive is rebuilt on the others, and is cleared if it comes back" with scenarios {
-  scene(() => {
-    start_pool("a=900 b=900 c=900 d=900 e=900")
-    sizes = [100, 120, 150, 9]
-    shoot("lee", sizes)
-    _ = ok("add lee lee")
-    unplug("b")
-    _ = ok("repair")
-    expect outlook("lee") == "2 more failures"
-    for drive in ["c", "d"] { unplug(drive) }
-    expect_restores("lee", sizes, is_doubtful: true)
-
-    for drive in ["b", "c", "d"] { plug_in(drive) }
-    expect not parts_on("b").is_empty()
-    _ = ok("scrub")
-    expect parts_on("b").is_empty()
-  })
-}
-
-test "repair never doubles up pieces on a drive, however much room it has" with scenarios {
-  scene(() => {
-    start_pool("a b c d")
-    shoot("lee", [100])
-    _ = ok("add lee lee")
-    unplug("a")
-    expect stripes("repair") == CommandResult {
-      ..refused(
-        "no drive has a place for what some volumes or photos lack. Add a drive, and run rebalance"
-      ),
-      stdout: "0 rebuilt, 1 still short of full margin, 0 beyond repair\n",
-    }
-  })
-}
-
-test "a damaged piece is rebuilt in place on a drive that it fills" with scenarios {
-  scene(() => {
-    start_pool("a=82 b=900 c=900 d=900")
-    shoot("lee", [100])
-    _ = ok("add lee lee")
-    damage(part_path("a", "volume-000001"), 0)
-    _ = stripes("scrub")
-    expect ok("repair").starts_with("rebuilt piece 4 of volume 1 on a (margin was 1)")
-  })
-}
-
-test "three damaged pieces are repaired if no row has lost three, and else are kept"
-    with scenarios {
-  scene(() => {
-    start_pool("a=900 b=900 c=900 d=900")
-    for wedding in ["lee", "kim"] {
-      shoot(wedding, [100])
-      _ = ok("add {wedding} {wedding}")
-    }
-
-    for row, drive in ["a", "b", "c"] {
-      damage(part_path(drive, "volume-000001"), 0)
-      damage(part_path(drive, "volume-000002"), row * 24)
-    }
-
-    _ = stripes("scrub")
-    result = stripes("repair")
-    expect result.stderr == "stripes: volume 1 can't be rebuilt from what's left of it\n"
-    expect result.stdout.ends_with("3 rebuilt, 0 still short of full margin, 1 beyond repair\n")
-    expect (outlook("lee"), outlook("kim")) == ("1 photo may be lost", "2 more failures")
-    expect holders("volume-000001", "a b c d") == "a b c d"
-    expect_restores("kim", [100])
-  })
-}
-
-test "repair mends the damage that it meets on its way" with scenarios {
-  scene(() => {
-    start_pool("a=900 b=900 c=900 d=900")
-    shoot("lee", [100])
-    _ = ok("add lee lee")
-    remove_file(part_path("a", "volume-000001"))
-    damage(part_path("b", "volume-000001"), 0)
-    expect stripes("repair").stdout
-      .ends_with("2 rebuilt, 0 still short of full margin, 0 beyond repair\n")
-    expect ok("scrub").ends_with(" 0 damaged\n")
-  })
-}
-
-test "the room that a repair frees goes to the volume with the least margin" with scenarios {
-  scene(() => {
-    start_pool("a b c d e")
-    shoot("lee", [100, 100, 100])
-    for number, left_out in ["a", "e", "a"] {
-      _ = ok("add-drive {left_out}=1")
-      _ = ok("add lee lee/{number}.jpg")
-      _ = ok("add-drive {left_out}=none")
-    }
-
-    // Volumes 1 and 3 can only go to a, which is full until volume 2 has moved its piece to e.
-    for drive in ["a=82", "b=1", "c=1"] { _ = ok("add-drive {drive}") }
-    for drive in ["b", "c"] { remove_file(part_path(drive, "volume-000001")) }
-    damage(part_path("a", "volume-000002"), 0)
-    remove_file(part_path("b", "volume-000003"))
-    _ = stripes("scrub")
-    expect stripes("repair").stdout
-      .ends_with("on a (margin was 0)\n2 rebuilt, 2 still short of full margin, 0 beyond repair\n")
-    expect parts_on("a") == ["volume-000001"]
-  })
-}
-
-test "a volume that's beyond repair doesn't keep the room that another needs" with scenarios {
-  scene(() => {
-    start_pool("a b", "--data 1 --parity 1 --volume-size 10K --block-size 1K")
-    shoot("lee", [10_000, 10_000])
-    _ = ok("add lee lee")
-    for file in parts_on("a") { remove_file(part_path("a", file)) }
-    damage(part_path("b", "volume-000001"), 9_999)
-
-    // That's room for one piece, beside what's kept for the catalog.
-    main_host().edit_disk(disk => disk.free_bytes = 1_015_000)
-    expect stripes("repair").stdout
-      .ends_with("1 rebuilt, 0 still short of full margin, 1 beyond repair\n")
   })
 }
 
@@ -1212,29 +1004,6 @@ test "however weddings are renamed and joined, each has just the photos that its
   scene(() => weddings.expect_same_as_model(first, steps))
 }
 
-test "whatever fails during a repair, nothing more is lost, and the next one finishes"
-    with scenarios {
-  set_time_limit(300s)
-  scene(() => {
-    start_pool("a=900 b=900 c=900 d=900 e=800")
-    shoot("lee", [100, 5])
-    _ = ok("add lee lee")
-    damage(part_path("a", "volume-000001"), 0)
-    _ = stripes("scrub")
-    unplug("b")
-    result = simulate(() => stripes("repair"))
-    power_loss()
-    expect_restores("lee", [100, 5])
-    if result.exit_code != 0 {
-      _ = stripes("scrub")
-      expect stripes("repair").exit_code == 0
-    }
-
-    plug_in("b")
-    expect_survives_two_failures("lee", [100, 5])
-  })
-}
-
 test "whatever fails during a rebalance, no margin is lost, and the moves it printed are kept"
     with scenarios {
   set_time_limit(300s)
@@ -1382,23 +1151,6 @@ test "a rename that can't be taken back doesn't pass for a refused one" with sce
     (result, name) = rename_while_failing([42] + List.filled(99, 0))
     why = "the catalog reached 1 of the 3 drives it needs, and couldn't be taken back off a, so the change may have been made"
     expect (result.exit_code, name) == (1, "kim") and result.stderr.ends_with(refused(why).stderr)
-  })
-}
-
-test "whatever fails during a restore, a file with a photo's name is that photo" with scenarios {
-  set_time_limit(300s)
-  scene(() => {
-    start_pool("a=900 b=900 c=900 d=900")
-    sizes = [100, 5]
-    shoot("lee", sizes)
-    _ = ok("add lee lee")
-    for file in ["volume-000001", "mirror-000002"] { damage(part_path("a", file), 0) }
-    result = simulate(() => stripes("restore lee --to out"))
-    power_loss()
-    for number, size in sizes {
-      restored = read_file_bytes("out/{number}.jpg")
-      expect restored == photo("lee/{number}", size) or (restored is none and result.exit_code != 0)
-    }
   })
 }
 
@@ -1749,31 +1501,4 @@ test "a spare adds no margin until a repair has taken it back" with scenarios {
 test "a volume of empty photos loses margin like any other" with scenarios {
   shape = Shape { data: 2, parity: 2, has_spare: true, capacities: [none; 7] }
   follow_history(shape, [:seal, :add(:kim, 0), :seal, :retire(1)], [])
-}
-
-fn write_hex(path: Str, hex: Str) {
-  write_file(path, codec.from_hex(hex.words().list().join("")) else panic("it's hex"))
-}
-
-// These files are from the first version, with 2 data pieces, 1 parity piece and blocks of 4 bytes.
-test "drives that an earlier version wrote still restore" with scenarios {
-  scene(() => {
-    write_hex(catalog_path("a"), """
-      737472697065733197eb322dc072630087f6090e135e554e613e79e6e818fca104503b84493864766bc06f47
-      814d3ba302388bd9f9004163004161004162a105f52bdf30f9ac8cdcfcfa0041315820ca2f2069ea0c6e4658
-      222e06f8dd639659cbb5e67cbbba6734bc334a3799bc68436c65650b01837a05c5951ea60482d73ae3860201
-      1b00ca9a3b1fb27590e3d587c95901011ed5f9b93b776406a303df3091a582ca4161e0e04162e0e04163e0e0
-      """)
-    write_hex(part_path("a", "volume-000001"), "656667688c819fe053480bc36b0006f8b4b4582bc294")
-    write_hex(part_path("b", "volume-000001"), "9d1369e10e186436304e30a568357afcbd0beec00b61")
-
-    // Only a has a catalog, so it may be out of date.
-    for command in ["restore lee 1 --to out", "restore lee --to all"] {
-      result = stripes(command)
-      expect (result.exit_code, result.stdout) == (1, "lee: 1 restored, 0 not restored\n")
-      expect result.stderr.contains(out_of_date)
-    }
-
-    expect read_file_bytes("out/1") == "abcdefghijk".bytes
-  })
 }
