@@ -10,6 +10,8 @@
 //     commands/repair       repair
 //     commands/rebalance    rebalance
 //     commands/rename       rename
+//     rules/spares          what a returning drive brings back
+//     rules/newest_catalog  which catalog wins, and when it's doubted
 //     models/               the slow models and generated stories that those tests follow
 //     helpers               what several files share, such as starting a pool
 //
@@ -17,44 +19,22 @@
 // begin with "whatever fails". Tests of a single module are beside it, as pieces.tests is.
 import random
 import server/scenarios {
-  CommandResult, check_concurrent, main_host, move_clock, power_loss, read_file_bytes, remove_file,
-  run_command, start_command, write_file,
+  CommandResult, check_concurrent, main_host, read_file_bytes, remove_file, run_command,
+  start_command, write_file,
 }
 import sim
 import tasks
 import ./tests/helpers {
-  add_drives, catalog_path, damage, default_settings, drive_contents, expect_restores,
-  expect_survives_two_failures, holders, link, make_folder, make_read_only, move, ok, one_and_one,
-  out_of_date, outlook, part_path, parts_on, photo, plug_in, refused, shoot, start_pool,
-  strange_warning, stripes, too_many_missing, unplug,
+  add_drives, catalog_path, damage, default_settings, drive_contents, expect_restores, holders,
+  link, make_folder, make_read_only, move, ok, one_and_one, out_of_date, outlook, part_path,
+  parts_on, plug_in, refused, shoot, start_pool, strange_warning, stripes, too_many_missing, unplug,
 }
 import ./tests/models/apart
 import ./tests/models/history { History, Shape, Steps }
-import ./tests/models/returning
 import ./tests/models/strange
 import ./tests/models/swapped { run_with_swap, swap_warning }
 
 pub fn scene(body: fn()) { scenarios.run(main, autostart: false, body) }
-
-test "a pool is known from any one of its drives" with scenarios {
-  scene(() => {
-    start_pool("a=1K b=2K c=3K d=4M")
-    for drive in ["a", "b", "c"] { unplug(drive) }
-    make_folder("p/a")  // An empty mount point isn't the drive.
-    result = stripes("drives")
-    expect result.stderr
-      == "stripes: so many drives are missing that the catalog may be out of date\n"
-    expect result.stdout == """
-      DRIVE  STATE    USED    FREE
-      a      missing     -       -
-      b      missing     -       -
-      c      missing     -       -
-      d      ok        0 B  4.0 MB
-      room for 0 more volumes (0 B)
-
-      """
-  })
-}
 
 test "drives from two pools aren't mixed" with scenarios {
   scene(() => {
@@ -64,270 +44,6 @@ test "drives from two pools aren't mixed" with scenarios {
     move("first/a", "p/a")
     expect stripes("drives") == refused("the drives e and a are from different pools")
   })
-}
-
-// Takes a volume of 2 + 1 pieces on a, b and c through the loss and repair of each of `lost`. Then
-// the disk that had the name `returning` at first is mounted in place of the one that has it now.
-fn bring_back_first_disk(lost: [Str], returning: Str) {
-  start_pool("a=900 b=800 c=700 d=600", "--data 2 --parity 1 --volume-size 100")
-  shoot("lee", [100])
-  _ = ok("add lee lee")
-  paths = [catalog_path(returning), part_path(returning, "volume-000001")]
-  first_disk = paths.map(path => read_file_bytes(path) else panic("it has a piece"))
-  for drive in lost {
-    unplug(drive)
-    _ = ok("repair")
-    plug_in(drive)
-    _ = ok("scrub")
-  }
-
-  for at, path in paths { write_file(path, first_disk[at]) }
-}
-
-test "an earlier disk of the same name isn't counted for a piece that it never had" with scenarios {
-  scene(() => {
-    bring_back_first_disk(["a", "b"], returning: "a")
-    expect outlook("lee") == "no more failures"
-    expect ok("repair").starts_with("rebuilt piece 3 of volume 1 on a")
-    expect ok("scrub").ends_with(" 0 damaged\n")
-  })
-}
-
-test "wherever pieces have moved, the report is true when an earlier disk comes back"
-    with scenarios {
-  set_time_limit(300s)
-  drives: List<Str> = ["a", "b", "c", "d"]
-  lost = [each(drives[..3]), each(drives), each(drives)]
-  scene(() => {
-    bring_back_first_disk(lost, returning: lost[0])
-    survives_any = drives.all(drive => {
-      unplug(drive)
-      is_restored = stripes("restore lee --to without_{drive}").exit_code == 0
-      plug_in(drive)
-      is_restored
-    })
-
-    expect outlook("lee") == if survives_any { "1 more failure" } else { "no more failures" }
-  })
-}
-
-// Rebuilds a's piece on g while a is away. Then the `lost` drives die, and a comes back.
-fn lose_and_regain_a(lost: Str) {
-  start_pool("a=7M b=6M c=5M d=4M e=3M f=2M g=1M", default_settings)
-  shoot("lee", [100])
-  for command in ["add lee lee", "seal"] { _ = ok(command) }
-  unplug("a")
-  expect ok("repair").starts_with("rebuilt piece 1 of volume 1 on g")
-  for drive in lost.words() { unplug(drive) }
-  plug_in("a")
-}
-
-test "a piece that was rebuilt elsewhere saves the photo when its drive comes back" with scenarios {
-  scene(() => {
-    lose_and_regain_a("b c g")
-    expect_restores("lee", [100], is_doubtful: true)
-    _ = ok("retire b c g")
-    expect_restores("lee", [100])
-    add_drives("h=1M i=1M j=1M")
-    expect ok("repair") == """
-      rebuilt piece 1 of volume 1 on a (margin was -1)
-      rebuilt piece 2 of volume 1 on h (margin was 0)
-      rebuilt piece 3 of volume 1 on i (margin was 1)
-      3 rebuilt, 0 still short of full margin, 0 beyond repair
-
-      """
-
-    expect outlook("lee") == "2 more failures"
-    for drive in ["d", "e"] { unplug(drive) }
-    expect_restores("lee", [100])
-  })
-}
-
-test "a spare mirror saves a photo, and repair takes it back before it rebuilds" with scenarios {
-  scene(() => {
-    for drive in ["a", "b", "c", "d"] { write_file("p/{drive}/label", "{drive}\n") }
-    expect ok("init --data 2 --parity 1 --volume-size 40 a=900 b=800 c=700 d=600")
-      == "started a pool of 4 drives, with 2 data and 1 parity pieces in a volume\n"
-    write_file("card/1.jpg", "the rings..........\n")
-    write_file("card/2.jpg", "the vows...........\n")
-    write_file("card/3.jpg", "the cake.\n")
-    expect ok("add Lee card")
-      == "sealed volume 1: 2 photos, 40 B\nLee: 3 added, 0 already stored, 0 not stored\n"
-    expect ok("list Lee") == """
-      PHOTO  SIZE  KEPT IN
-      1.jpg  20 B  volume 1
-      2.jpg  20 B  volume 1
-      3.jpg  10 B  mirrors
-
-      """
-
-    write_file(part_path("b", "volume-000001"), "rot........................\n")
-    write_file(part_path("a", "mirror-000003"), "rot......\n")
-    scrubbed = stripes("scrub")
-    expect (scrubbed.exit_code, scrubbed.stderr.count("is damaged")) == (1, 2)
-    expect scrubbed.stdout == "checked 5 pieces and mirrors (104 B): 2 damaged\n"
-
-    write_file(part_path("d", "mirror-000003"), "the cake.\n")
-    expect ok("retire b") == "retired b. Run repair to restore the margin\n"
-    expect stripes("repair --limit 1") == CommandResult {
-      exit_code: 1,
-      stdout: """
-        rebuilt mirror 1 of Lee/3.jpg on d (margin was -1)
-        1 rebuilt, 2 still short of full margin, 0 beyond repair
-
-        """,
-    }
-
-    expect ok("repair") == """
-      rebuilt piece 2 of volume 1 on d (margin was 0)
-      rebuilt mirror 2 of Lee/3.jpg on a (margin was 0)
-      2 rebuilt, 0 still short of full margin, 0 beyond repair
-
-      """
-
-    expect ok("seal") == "sealed volume 2: 1 photo, 10 B\n"
-  })
-}
-
-test "a spare goes once its replacement is sound, though another piece is missing" with scenarios {
-  scene(() => {
-    lose_and_regain_a(each("b", "b c"))
-    _ = stripes("scrub")
-    expect parts_on("a").is_empty()
-  })
-}
-
-test "a spare stays if it's the last hope, though its replacement's damage is silent"
-    with scenarios {
-  scene(() => {
-    lose_and_regain_a("b c")
-    damage(part_path("g", "volume-000001"), 0)
-    expect stripes("retire b c").stderr == "stripes: piece 1 of volume 1 is damaged, on drive g\n"
-    expect stripes("repair").stdout
-      .ends_with("2 rebuilt, 1 still short of full margin, 0 beyond repair\n")
-    expect_restores("lee", [100])
-  })
-}
-
-test "whatever fails while drives are retired and repaired, a spare that's needed stays"
-    with scenarios {
-  set_time_limit(300s)
-  command = each("retire b c g", "repair --limit 2")
-  scene(() => {
-    lose_and_regain_a("b c g")
-    if command != "retire b c g" {
-      _ = ok("retire b c g")
-      add_drives("h=1M")
-    }
-
-    spare = read_file_bytes(part_path("a", "volume-000001"))
-    _ = simulate(() => stripes(command))
-    power_loss()
-    expect read_file_bytes(part_path("a", "volume-000001")) == spare
-    _ = stripes("restore lee --to out")
-    expect read_file_bytes("out/0.jpg") == photo("lee/0", 100)
-  })
-}
-
-test "an earlier disk of the same name gives the piece that it does have" with scenarios {
-  scene(() => {
-    bring_back_first_disk(["a", "b"], returning: "a")
-    unplug("d")
-    expect_restores("lee", [100])
-  })
-}
-
-test "whatever was lost while drives were away, the sound parts that they bring back count" (
-  story: returning.Story,
-) with scenarios {
-  set_time_limit(300s)
-  scene(() => returning.expect_every_sound_part_counts(story))
-}
-
-test "drives that were away catch up, and can't change the pool by themselves" with scenarios {
-  scene(() => {
-    start_pool("a b c d e f")
-    shoot("lee", [9])
-    for drive in ["a", "b"] { unplug(drive) }
-    _ = ok("add lee lee")
-    for drive in ["c", "d", "e"] { unplug(drive) }
-    for drive in ["a", "b"] { plug_in(drive) }
-    expect stripes("scrub") == refused(too_many_missing)
-
-    for drive in ["c", "d", "e"] { plug_in(drive) }
-    damage(catalog_path("f"), 20)
-    expect stripes("scrub").stderr == "stripes: drive f has no sound copy of the catalog\n"
-    for drive in ["a", "f"] {
-      expect read_file_bytes(catalog_path(drive)) == read_file_bytes(catalog_path("c"))
-    }
-
-    expect_restores("lee", [9])
-  })
-}
-
-test "half a wedding from a catalog that's out of date isn't called complete" with scenarios {
-  scene(() => {
-    start_pool("a=900 b=800 c=700", one_and_one)
-    shoot("lee", [9, 9])
-    _ = ok("add lee lee/0.jpg")
-    unplug("a")
-    _ = ok("add lee lee/1.jpg")
-    plug_in("a")
-    for drive in ["b", "c"] { unplug(drive) }
-
-    doubted = refused(out_of_date)
-    expect stripes("restore lee --to out")
-      == CommandResult { ..doubted, stdout: "lee: 1 restored, 0 not restored\n" }
-    expect read_file_bytes("out/0.jpg") == photo("lee/0", 9)
-    expect stripes("list lee")
-      == CommandResult { ..doubted, stdout: "PHOTO  SIZE  KEPT IN\n0.jpg   9 B  mirrors\n" }
-    expect stripes("restore lee 0.jpg --to one")
-      == CommandResult { ..doubted, stdout: "lee: 1 restored, 0 not restored\n" }
-  })
-}
-
-test "a photo from a wedding that had the name before doesn't pass for the right one"
-    with scenarios {
-  scene(() => {
-    start_pool("a=900 b=800 c=700", one_and_one)
-    write_file("first/1.jpg", "Lee and Kim's")
-    write_file("second/1.jpg", "the new Lee's")
-    _ = ok("add Lee first")
-    unplug("a")
-    _ = ok("rename Lee 'Lee and Kim'")
-    _ = ok("add Lee second")
-    plug_in("a")
-    for drive in ["b", "c"] { unplug(drive) }
-    expect stripes("restore Lee 1.jpg --to out")
-      == CommandResult { ..refused(out_of_date), stdout: "Lee: 1 restored, 0 not restored\n" }
-  })
-}
-
-test "the report doesn't give the all-clear from a catalog that may be out of date" with scenarios {
-  scene(() => {
-    start_pool("a=900 b=800 c=700 d=600", one_and_one)
-    shoot("lee", [9])
-    _ = ok("add lee lee")
-    for drive in ["c", "d"] { unplug(drive) }
-    expect stripes("report") == CommandResult {
-      ..refused(out_of_date),
-      stdout: """
-        WEDDING  PHOTOS  MIRRORED  SIZE  CAN SURVIVE
-        lee           1         1   9 B  1 more failure
-        missing drives: c, d
-
-        """,
-    }
-  })
-}
-
-test "whichever drives missed which photos, a wedding is only vouched for if it's known" (
-  parity: apart.Parity,
-  adding: apart.Choices,
-  reading: apart.Choice,
-) with scenarios {
-  set_time_limit(300s)
-  scene(() => apart.expect_doubt_is_failure(parity, adding, reading))
 }
 
 test "a strange drive, a kept capacity and a doubtful catalog meet in one pool" with scenarios {
@@ -593,26 +309,6 @@ test "a photo that only an older catalog lists follows its wedding's new name" w
     expect (result.exit_code, result.stdout) == (1, "kim: 1 restored, 1 not restored\n")
     expect stripes("restore lee --to out").stderr.ends_with("there's no wedding called lee\n")
     expect parts_on("d") == ["mirror-000001"]
-  })
-}
-
-// The first drive may be the only one with the catalog that was being saved. The others go on
-// without it, on a computer whose clock is behind.
-test "a catalog that a crash left on one drive doesn't outrank later ones" with scenarios {
-  set_time_limit(300s)
-  next = each("scrub", "seal")
-  scene(() => {
-    start_pool("a=900 b=900 c=900 d=900 e=900")
-    shoot("lee", [30])
-    _ = ok("add lee lee")
-    _ = simulate(only: [:crash], () => stripes("seal"))
-    unplug("a")
-    move_clock(-24h)
-    _ = stripes(next)
-    plug_in("a")
-    expect_restores("lee", [30])
-    _ = ok("scrub")
-    expect_survives_two_failures("lee", [30])
   })
 }
 
