@@ -199,36 +199,38 @@ spec fn Item.differs_only_in(self, was: Item, from: Str, to: Str) -> Bool {
     }
 }
 
-fn Item.renamed(self, from: Str, to: Str, spares: Set<Photo>) -> Item {
+fn Item.renamed(self, from: Str, to: Str, duplicates: Set<Photo>) -> Item {
   photos = @photos.map(photo => Photo {
     ..photo,
     wedding: if photo.wedding == from { to } else { photo.wedding },
-    is_replaced: photo.is_replaced or spares.has(photo),
+    is_replaced: photo.is_replaced or duplicates.has(photo),
   })
 
   Item { ..self, photos }
 }
 
-// Gives all of one wedding's photos to another, which may be new. `spares` has one copy of each
+// Gives all of one wedding's photos to another, which may be new. `duplicates` has one copy of each
 // photo that both have. Those are given up, along with any item that no photo needs any more.
-pub fn Catalog.rename(edit self, from: Str, to: Str, spares: Set<Photo>) {
-  proved require every spare in spares { spare.wedding == from or spare.wedding == to }
+pub fn Catalog.rename(edit self, from: Str, to: Str, duplicates: Set<Photo>) {
+  proved require every duplicate in duplicates {
+    duplicate.wedding == from or duplicate.wedding == to
+  }
 
   // No other wedding gains a photo, and no photo is left with the old name.
   claim every now in @items {
     any was in old @items { now.differs_only_in(was, from, to) }
   }
 
-  // No wedding loses a photo, apart from the spares.
+  // No wedding loses a photo, apart from the duplicates.
   claim every was in old @items {
     every at, photo in was.photos {
-      photo.is_replaced or spares.has(photo) or any now in @items {
+      photo.is_replaced or duplicates.has(photo) or any now in @items {
         now.differs_only_in(was, from, to) and not now.photos[at].is_replaced
       }
     }
   }
 
-  renamed = @items.map(item => item.renamed(from, to, spares))
+  renamed = @items.map(item => item.renamed(from, to, duplicates))
   prove every at, was in @items { renamed[at].differs_only_in(was, from, to) }
   @items = renamed.filter(item => item.photos.any(photo => not photo.is_replaced))
   @renames.push(Rename { from, to })

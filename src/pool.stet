@@ -26,7 +26,7 @@ pub type Pool {
   diverged: Set<DriveName> = Set(),
   unreadable: Map<DriveName, Text> = Map(),   // why a drive's catalog couldn't be read
   taking_back: DriveName? = none,             // the drive that was named to add-drive
-  pub readonly unlisted: Set<Photo> = Set(),  // the photos that only an older catalog lists
+  pub readonly stranded: Set<Photo> = Set(),  // the photos that only an older catalog lists
   pub readonly catalog_copies: Int = 0,       // how many drives have this version
   catalog_bytes: Int,
 }
@@ -54,15 +54,15 @@ fn open(root: Path, is_read_only: Bool, taking_back: DriveName? = none) -> Pool 
       pool.catalog.set_damaged(position, piece, true)
     }
 
-    unlisted = version.photos_missing_from(newest.catalog).filter(photo => not photo.is_replaced)
-    if unlisted.is_empty() { continue }
-    for photo in unlisted {
+    stranded = version.photos_missing_from(newest.catalog).filter(photo => not photo.is_replaced)
+    if stranded.is_empty() { continue }
+    for photo in stranded {
       names = version.names_in(newest.catalog, photo.wedding)
-      pool.unlisted.extend(names.map(wedding => Photo { ..photo, wedding }))
+      pool.stranded.extend(names.map(wedding => Photo { ..photo, wedding }))
     }
 
     warn(
-      "the catalog on {version.drives.join(", ")} has {unlisted.size.with_noun("photo", "photos")} that the newest lacks. To get such photos, restore without the newer drives"
+      "the catalog on {version.drives.join(", ")} has {stranded.size.with_noun("photo", "photos")} that the newest lacks. To get such photos, restore without the newer drives"
     )
   }
 
@@ -169,7 +169,7 @@ pub fn Pool.attach(edit self, name: Str, has_catalog: Bool) {
   }
 
   files = @drives.list_parts(name)
-  if not has_catalog and @taking_back != name and @holds_unlisted_parts(name, files) {
+  if not has_catalog and @taking_back != name and @holds_strange_parts(name, files) {
     fail Refusal {
       message: "drive {name} has no sound copy of the catalog, and holds mirrors or pieces that this pool doesn't list there, so it's left alone. `add-drive {name}` takes it back, and erases what isn't this pool's",
     }
@@ -178,9 +178,9 @@ pub fn Pool.attach(edit self, name: Str, has_catalog: Bool) {
   @attached[name] = Attached { files, has_catalog }
 }
 
-// This goes by the names that a sweep would see, since `sizes` lacks any that a damaged drive lists
-// but can't find.
-fn Pool.holds_unlisted_parts(self, name: Str, sizes: Map<Text, Int>) -> Bool {
+// A part is strange unless the catalog lists it on this drive, at that size. This goes by the names
+// that a sweep would see, since `sizes` lacks any that a damaged drive lists but can't find.
+fn Pool.holds_strange_parts(self, name: Str, sizes: Map<Text, Int>) -> Bool {
   var listed = Set<Text>()
   for item in @catalog.items {
     invariant every file in listed {
@@ -270,9 +270,9 @@ spec fn Pool.has_file(self, name: Str, item: Item) -> Bool {
     and attached.files.get(item.file_name()) == part_size_of(item, @catalog.settings)
 }
 
-// How many parts the item would have to spare if these drives failed. A part counts if its file is
-// there, and no check has found it damaged.
-pub spec fn Pool.spare_parts(self, item: Item, failed: [DriveName]) -> Int {
+// The margin that the item would have if these drives failed. A part counts if its file is there,
+// and no check has found it damaged.
+pub spec fn Pool.margin_without(self, item: Item, failed: [DriveName]) -> Int {
   left = item.spread.homes.count(home => {
     not home.is_damaged and @has_file(home.drive, item) and not failed.has(home.drive)
   })
@@ -280,7 +280,7 @@ pub spec fn Pool.spare_parts(self, item: Item, failed: [DriveName]) -> Int {
   left - if item.kind is :mirror { 1 } else { @catalog.settings.code.data }
 }
 
-pub spec fn Pool.margin_of(self, item: Item) -> Int { @spare_parts(item, []) }
+pub spec fn Pool.margin_of(self, item: Item) -> Int { @margin_without(item, []) }
 
 // No item or file of one has changed, except perhaps for the item at `position`.
 pub spec fn Pool.keeps_items(self, was: Pool, position: Int?) -> Bool {
@@ -306,7 +306,7 @@ pub proof fn margins_are_kept(pool: Pool, was: Pool, position: Int?) {
 
 // Whichever drives fail, each costs an item at most one of its margin.
 pub proof fn failures_cost_one_each(pool: Pool, item: Item, failed: [DriveName]) {
-  claim pool.spare_parts(item, failed) >= pool.margin_of(item) - failed.size
+  claim pool.margin_without(item, failed) >= pool.margin_of(item) - failed.size
 
   pigeonhole(item.spread.homes.filter(home => failed.has(home.drive)), home => home.drive, failed)
 }
@@ -336,7 +336,7 @@ pub fn Pool.margin(self, item: Item) -> Int {
 }
 
 // Returns the positions of the items that a drive has a file for, but isn't a home of.
-pub fn Pool.unlisted_parts(self, name: Str) -> List<Size> {
+pub fn Pool.spare_positions(self, name: Str) -> List<Size> {
   var positions = List<Size>()
   files = @attached[name].files
   for position, item in @catalog.items {

@@ -21,9 +21,9 @@ pub fn rename(take pool: Pool, from: Str, to: Str) {
 
   refuse_clashes(pool, photos, to)
 
-  spares = choose_spares(pool, from, to)
+  duplicates = choose_duplicates(pool, from, to)
   was = copy pool.catalog
-  pool.catalog.rename(from, to, spares)
+  pool.catalog.rename(from, to, duplicates)
   pool.commit_or_undo(was)
   say("renamed {from} to {to}: {photos.size.with_noun("photo", "photos")}")
 }
@@ -62,13 +62,13 @@ fn find_photos(pool: Pool, wedding: Str) -> List<Kept> {
 
 // Of each photo that both weddings have, returns the copy to give up. The one that stays is read
 // first, since silent damage to it would otherwise cost the photo.
-fn choose_spares(pool: Pool, from: Str, to: Str) -> Set<Photo> {
+fn choose_duplicates(pool: Pool, from: Str, to: Str) -> Set<Photo> {
   claim if succeeds {
-    every spare in result { spare.wedding == from or spare.wedding == to }
+    every duplicate in result { duplicate.wedding == from or duplicate.wedding == to }
   }
 
   residents = Map.of(find_photos(pool, to), kept => (kept.photo.name, kept))
-  var spares = Set<Photo>(), margins = Map<Size, Int>()
+  var duplicates = Set<Photo>(), margins = Map<Size, Int>()
   for arrival in find_photos(pool, from) {
     resident = residents.get(arrival.photo.name) else continue
     (first, second) = if is_sealed(pool, arrival) and not is_sealed(pool, resident) {
@@ -80,17 +80,17 @@ fn choose_spares(pool: Pool, from: Str, to: Str) -> Set<Photo> {
     margin = checked_margin(pool, edit margins, first)
     is_second_safer = margin < pool.catalog.settings.code.parity
       and checked_margin(pool, edit margins, second) > margin
-    (keeper, spare) = if is_second_safer { (second, first) } else { (first, second) }
+    (keeper, duplicate) = if is_second_safer { (second, first) } else { (first, second) }
     if margins[keeper.position] < 0 {
       fail Refusal {
         message: "nothing was renamed: both weddings have {keeper.photo.name}, and both copies may be lost. Plug in any missing drives, or run scrub and add it again",
       }
     }
 
-    spares.add(spare.photo)
+    duplicates.add(duplicate.photo)
   }
 
-  spares
+  duplicates
 }
 
 fn is_sealed(pool: Pool, kept: Kept) -> Bool { pool.catalog.items[kept.position].kind is :volume }

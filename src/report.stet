@@ -79,7 +79,7 @@ pub proof fn figure_is_safe(pool: Pool, wedding: Text, margin: Int, failed: [Dri
   require is_wedding_margin(pool, wedding, margin), failed.size <= margin
   claim pool.catalog_copies > failed.size
   claim every item in pool.catalog.items {
-    if has_wedding(item, wedding) { pool.spare_parts(item, failed) >= 0 }
+    if has_wedding(item, wedding) { pool.margin_without(item, failed) >= 0 }
   } by {
     failures_cost_one_each(pool, item, failed)
   }
@@ -140,7 +140,7 @@ spec fn states_margin(text: [u8], margin: Int) -> Bool {
   }
 }
 
-// Damage may spare a photo in a volume that has too few sound pieces, so only a restore can tell.
+// Damage may miss a photo in a volume that has too few sound pieces, so only a restore can tell.
 fn Standing.outlook(self) -> Text {
   claim states_margin(result, @margin)
 

@@ -48,14 +48,14 @@ pub fn restore(pool: Pool, wedding: Str, names: [Text], folder: Path) -> Bool {
 
   // That includes one that's on the drives, but isn't in this catalog.
   claim if succeeds and result {
-    every photo in pool.unlisted.keys() {
+    every photo in pool.stranded.keys() {
       photo.wedding != wedding or not (names.is_empty() or names.has(photo.name))
     }
   }
 
   listed = pool.catalog.items.flat_map(item => item.photos_of(wedding))
-  unlisted = pool.unlisted.keys().filter(photo => photo.wedding == wedding)
-  known = Set.of((listed + unlisted).map(photo => photo.name))
+  stranded = pool.stranded.keys().filter(photo => photo.wedding == wedding)
+  known = Set.of((listed + stranded).map(photo => photo.name))
   if known.is_empty() {
     fail Refusal { message: "there's no wedding called {wedding}" }
   }
@@ -81,7 +81,7 @@ pub fn restore(pool: Pool, wedding: Str, names: [Text], folder: Path) -> Bool {
     }
   }
 
-  left_out = unlisted.filter(photo => names.is_empty() or job.names.has(photo.name))
+  left_out = stranded.filter(photo => names.is_empty() or job.names.has(photo.name))
   for photo in left_out {
     warn("not restored: {photo.name}: only an older catalog lists it")
   }

@@ -9,7 +9,7 @@ import ./spread { DriveName }
 // Finds the spares on a drive that's just been attached, so that tidying keeps those that are
 // needed.
 pub fn survey(edit pool: Pool, name: Str) {
-  for position in pool.unlisted_parts(name) {
+  for position in pool.spare_positions(name) {
     item = copy pool.catalog.items[position]
     margin = pool.margin(item)
     if margin >= pool.catalog.settings.code.parity { continue }

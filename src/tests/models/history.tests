@@ -15,7 +15,7 @@ type Few = Int where 1 <= it <= 3
 type Capacity = Int where 250 <= it <= 800
 
 // A drive that has no capacity never fills.
-pub data Shape { data: Few, parity: Few, has_spare: Bool, capacities: [Capacity?; 7] }
+pub data Shape { data: Few, parity: Few, has_extra_drive: Bool, capacities: [Capacity?; 7] }
 
 pub type Wedding = lee | kim
 
@@ -78,7 +78,7 @@ pub type History {
 fn History.name(self, wedding: Wedding) -> Text { "{wedding.name}{@renames.get(wedding) else 0}" }
 
 pub fn History.start(shape: Shape) -> History {
-  count = shape.data + shape.parity + if shape.has_spare { 1 } else { 0 }
+  count = shape.data + shape.parity + if shape.has_extra_drive { 1 } else { 0 }
   drives = List.filled_by(count, at => Drive { name: "d{at}", capacity: shape.capacities[at] })
   settings = "--data {shape.data} --parity {shape.parity} --volume-size 100 --block-size 16"
   start_pool(drives.map(drive => drive.argument()).join(" "), settings)

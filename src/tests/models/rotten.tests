@@ -9,7 +9,7 @@ import ../helpers {
 const sizes: List<Int> = [30, 30, 50, 20, 9]
 
 // `rot` is at a position in the file, counted round.
-pub type Harm = rot(u8) | spared | remove | deny
+pub type Harm = rot(u8) | untouched | remove | deny
 
 // What happens to each file on each drive.
 pub type Harms = [[Harm; 3]; 4]
@@ -25,7 +25,7 @@ fn apply(harms: Harms) {
       path = part_path(drive, file)
       match harms[at][number] {
         :rot(pick) => damage(path, Int(pick) % (read_file_bytes(path)?.size else 1))
-        :spared => {}
+        :untouched => {}
         :remove => remove_file(path)
         :deny => make_unreadable(path)
       }
