@@ -6,7 +6,6 @@ import ./messages { say }
 import ./mirrors { BadMirror }
 import ./pieces
 import ./pool { Pool }
-import ./scrubbing
 import ./spread { DriveName, Room }
 
 // A part, by its item's file name and its number. Unlike a position, that outlasts a seal.
@@ -67,12 +66,11 @@ pub fn move_part(edit pool: Pool, move: Move) -> Bool {
   // its copy has been made durable, and has then been read back from the target.
   claim before catalog.Catalog.rehome(_, at, part, target) {
     (at, part, target) == (move.position, move.part, move.target)
-      and last scrubbing.is_intact(_, checked, part) returned true
+      and last Pool.is_intact_on(_, checked, part, target) returned true
       and checked.file_name() == (old pool).catalog.items[at].file_name()
-      and checked.spread.homes.get(part)?.drive == target
   }
 
-  claim before scrubbing.is_intact(_, _, _) {
+  claim before Pool.is_intact_on(_, _, _, _) {
     io.File.sync returned _ and io.Folder.rename returned _
   }
 
@@ -94,15 +92,13 @@ pub fn move_part(edit pool: Pool, move: Move) -> Bool {
     return false
   }
 
-  var moved = copy item
-  moved.spread.rehome(part, target)
-  if not scrubbing.is_intact(pool, moved, part) {
+  if not pool.is_intact_on(item, part, target) {
     pool.stop_writing_to(target, "{item.part_title(part)} didn't read back")
     return false
   }
 
   pool.catalog.rehome(position, part, target)
-  pool.note_written(moved, part)
+  pool.note_written(item, target)
   pool.commit()  // Its sweep is what removes the part from its old drive.
   say("moved {item.part_title(part)} from {item.spread.homes[part].drive} to {target}")
   true

@@ -324,22 +324,19 @@ pub fn Reader.rebuild(edit self, piece: Int, draft: Draft) -> Bool {
   true
 }
 
-// Returns none unless the piece is there, at its full size.
-fn open_whole(drives: Drives, layout: Layout, volume: Item, piece: Size) -> io.File? {
-  file = drives.open_part(volume.spread.homes[piece].drive, volume.file_name()) catch _ {
-    return none
-  }
-
+// Returns none unless the drive has a piece of the volume, at its full size.
+fn open_whole(drives: Drives, layout: Layout, volume: Item, from: Str) -> io.File? {
+  file = drives.open_part(from, volume.file_name()) catch _ { return none }
   if (file.size() catch _ { return none }) == layout.file_size() { file } else { none }
 }
 
-// Returns true if a piece has its full size, and every block passes its checksum.
-pub fn is_intact(drives: Drives, layout: Layout, volume: Item, piece: Size) -> Bool {
+// Returns true if the drive has this piece at its full size, and every block passes its checksum.
+pub fn is_intact(drives: Drives, layout: Layout, volume: Item, piece: Size, from: Str) -> Bool {
   claim if result {
     every row in 0..layout.rows() { read_block(_, layout, piece, row) returned some(_) }
   }
 
-  file = open_whole(drives, layout, volume, piece) else return false
+  file = open_whole(drives, layout, volume, from) else return false
   for row in 0..layout.rows() {
     if read_block(file, layout, piece, row) is none { return false }
   }
@@ -349,7 +346,7 @@ pub fn is_intact(drives: Drives, layout: Layout, volume: Item, piece: Size) -> B
 
 // Copies a piece into `draft`. Returns false, having copied only some, if it isn't intact.
 pub fn copy_to(drives: Drives, layout: Layout, volume: Item, piece: Size, draft: Draft) -> Bool {
-  file = open_whole(drives, layout, volume, piece) else return false
+  file = open_whole(drives, layout, volume, volume.spread.homes[piece].drive) else return false
   for row in 0..layout.rows() {
     var block = read_block(file, layout, piece, row) else return false
     block.extend(layout.checksum(piece, row, block))

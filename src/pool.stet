@@ -5,10 +5,12 @@ import ./copies
 import ./drive { Drives }
 import ./layout { Layout }
 import ./messages { Refusal, warn }
+import ./mirrors
+import ./pieces
 import ./spares
 import ./spread { DriveName, Room, unknown_space }
 
-part pool/opening, pool/room, pool/margins, pool/saving
+part pool/opening, pool/room, pool/margins, pool/checking, pool/saving
 
 // A drive that's in service and plugged in. After a failed write, it gets no more in this run.
 // `spares` has the parts that each of its spares may stand in for, by the file's name.
@@ -155,19 +157,18 @@ pub fn Pool.note_bad_read(edit self, position: Size, part: Size) -> Bool {
   true
 }
 
-// Records that a part is now on its drive.
-pub fn Pool.note_written(edit self, item: Item, part: Size) {
+// Records that a drive now has a part of this item.
+pub fn Pool.note_written(edit self, item: Item, name: Str) {
   claim identical(@catalog, old @catalog)
   claim every other in @catalog.items {
     other.file_name() == item.file_name() or @has_same_files(old self, other)
   }
 
   size = @part_size(item)
-  edit attached =
-    @attached.get(item.spread.homes[part].drive) else panic("only attached drives are written to")
+  edit attached = @attached.get(name) else panic("only attached drives are written to")
   attached.files[item.file_name()] = size
 }
 
 pub fn Pool.note_all_written(edit self, item: Item) {
-  for part in 0..item.spread.homes.size { @note_written(item, part) }
+  for home in item.spread.homes { @note_written(item, home.drive) }
 }

@@ -4,7 +4,6 @@ import ./catalog { Photo }
 import ./messages { Refusal, say }
 import ./pool { Pool }
 import ./restoring { warn_of_bad_part }
-import ./scrubbing
 
 pub fn rename(take pool: Pool, from: Str, to: Str) {
   // The whole rename is made in memory, and then saved as one change. No part is written.
@@ -103,7 +102,7 @@ fn checked_margin(pool: Pool, edit margins: Map<Size, Int>, kept: Kept) -> Int {
   holders = pool.holders(item)
   var margin = pool.margin(item)
   for part, home in item.spread.homes {
-    if home.is_sound(holders) and not scrubbing.is_intact(pool, item, part) {
+    if home.is_sound(holders) and not pool.is_intact(item, part) {
       warn_of_bad_part(item, part)
       margin -= 1
     }

@@ -9,7 +9,6 @@ import ./messages { room_advice, say, warn }
 import ./mirrors { BadMirror }
 import ./pieces { Reader }
 import ./pool { Pool, margins_are_kept }
-import ./scrubbing
 import ./spares
 import ./spread { DriveName }
 
@@ -203,9 +202,8 @@ fn rebuild_one_part(edit pool: Pool, position: Size) -> Outcome {
   // The catalog only counts on a rebuilt part once it has been read back from its new drive.
   claim before catalog.Catalog.rehome(_, at, part, target) {
     at == position
-      and last scrubbing.is_intact(_, checked, part) returned true
+      and last Pool.is_intact_on(_, checked, part, target) returned true
       and checked.file_name() == (old pool).catalog.items[position].file_name()
-      and checked.spread.homes.get(part)?.drive == target
   }
 
   item = copy pool.catalog.items[position]
@@ -235,9 +233,7 @@ fn rebuild_one_part(edit pool: Pool, position: Size) -> Outcome {
     return :beyond_repair
   }
 
-  var moved = copy item
-  moved.spread.rehome(part, target)
-  if not scrubbing.is_intact(pool, moved, part) {
+  if not pool.is_intact_on(item, part, target) {
     pool.stop_writing_to(target, "{item.part_title(part)} didn't read back")
     if item.spread.homes[part].drive == target { pool.note_damage(position, part) }
     return :try_again
@@ -245,7 +241,7 @@ fn rebuild_one_part(edit pool: Pool, position: Size) -> Outcome {
 
   pool.catalog.rehome(position, part, target)
   proof catalog.file_names_differ(pool.catalog, position)
-  pool.note_written(moved, part)
+  pool.note_written(item, target)
   pool.commit()
   say("rebuilt {item.part_title(part)} on {target} (margin was {margin})")
   :rebuilt

@@ -1,23 +1,8 @@
 // Looking for silent damage, in the whole pool or in some photos.
 import ./catalog { Item, Photo }
 import ./messages { say, size_text, warn }
-import ./mirrors
 import ./pieces { Reader, TooFewPieces }
 import ./pool { Pool }
-
-// Reads a mirror or a piece in full, and checks it.
-pub fn is_intact(pool: Pool, item: Item, part: Size) -> Bool {
-  match item.kind {
-    :mirror => {
-      mirrors.read(pool.drives, item, item.spread.homes[part].drive, _ => {}) catch _ {
-        return false
-      }
-
-      true
-    }
-    :volume => pieces.is_intact(pool.drives, pool.layout(item), item, part)
-  }
-}
 
 // Checks every part on the attached drives, and records what it finds. A part that failed before
 // and passes now, as after a loose cable, is sound again. Returns true if all were there and sound.
@@ -27,7 +12,7 @@ pub fn scrub(take pool: Pool) -> Bool {
     item = copy pool.catalog.items[position]
     for part, home in item.spread.homes {
       if not pool.is_attached(home.drive) { continue }
-      if is_intact(pool, item, part) {
+      if pool.is_intact(item, part) {
         pool.catalog.set_damaged(position, part, false)
       } else if pool.note_bad_read(position, part) {
         bad += 1
@@ -73,7 +58,7 @@ fn read_mirrored(edit pool: Pool, position: Size) -> Set<Photo> {
   holders = pool.holders(item)
   for part, home in item.spread.homes {
     if not home.is_sound(holders) { continue }
-    if is_intact(pool, item, part) { return Set.of(item.photos) }
+    if pool.is_intact(item, part) { return Set.of(item.photos) }
     _ = pool.note_bad_read(position, part)
   }
 

@@ -6,7 +6,6 @@ import ./messages { Refusal, room_advice, say, size_text, warn }
 import ./mirrors { BadMirror }
 import ./pieces
 import ./pool { Pool }
-import ./scrubbing
 import ./spread
 
 pub fn seal_all(take pool: Pool) -> Bool {
@@ -84,7 +83,7 @@ fn check_mirrors(edit pool: Pool) {
     item = copy pool.catalog.items[position]
     holders = pool.holders(item)
     for part, home in item.spread.homes {
-      if home.is_sound(holders) and not scrubbing.is_intact(pool, item, part) {
+      if home.is_sound(holders) and not pool.is_intact(item, part) {
         _ = pool.note_bad_read(position, part)
       }
     }

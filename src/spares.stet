@@ -3,7 +3,6 @@
 import ./catalog { Item }
 import ./pieces
 import ./pool { Pool }
-import ./scrubbing
 import ./spread { DriveName }
 
 // Finds the spares on a drive that's just been attached, so that tidying keeps those that are
@@ -22,7 +21,7 @@ pub fn survey(edit pool: Pool, name: Str) {
 
     // With no margin, silent damage to its replacement would leave the spare as the only hope.
     is_counted_on = item.spread.homes[piece].is_sound(pool.holders(item))
-    if margin <= 0 and is_counted_on and not scrubbing.is_intact(pool, item, piece) {
+    if margin <= 0 and is_counted_on and not pool.is_intact(item, piece) {
       pool.note_damage(position, piece)
     }
   }
@@ -40,9 +39,7 @@ pub fn find_sound(pool: Pool, item: Item) -> (Size, DriveName)? {
   for each in pool.catalog.drives {
     if not pool.is_writable(each.name) { continue }
     for part in pool.needed_from(each.name, item) {
-      var moved = copy item
-      moved.spread.rehome(part, each.name)
-      if scrubbing.is_intact(pool, moved, part) { return (part, each.name) }
+      if pool.is_intact_on(item, part, each.name) { return (part, each.name) }
     }
   }
 
