@@ -88,7 +88,7 @@ pub fn move_part(edit pool: Pool, move: Move) -> Bool {
   }
 
   if not is_sound {
-    pool.note_damage(position, part)
+    pool.mark_damaged(position, part)
     return false
   }
 

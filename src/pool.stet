@@ -142,21 +142,6 @@ spec fn Pool.has_needed_spare(self, name: Str, items: [Item], file: Text) -> Boo
   }
 }
 
-pub fn Pool.note_damage(edit self, position: Size, part: Size) {
-  claim @keeps_items(old self, position)
-
-  warn(@catalog.items[position].damage_text(part))
-  @catalog.set_damaged(position, part, true)
-}
-
-// Marks a part that has failed a check, unless its drive has left. Returns true if it marked it.
-pub fn Pool.note_bad_read(edit self, position: Size, part: Size) -> Bool {
-  @drop_departed()
-  if not @is_attached(@catalog.items[position].spread.homes[part].drive) { return false }
-  @note_damage(position, part)
-  true
-}
-
 // Records that a drive now has a part of this item.
 pub fn Pool.note_written(edit self, item: Item, name: Str) {
   claim identical(@catalog, old @catalog)

@@ -3,7 +3,6 @@ import ./adding { Album }
 import ./catalog { Photo }
 import ./messages { Refusal, say }
 import ./pool { Pool }
-import ./restoring { warn_of_bad_part }
 
 pub fn rename(take pool: Pool, from: Str, to: Str) {
   // The whole rename is made in memory, and then saved as one change. No part is written.
@@ -99,15 +98,8 @@ fn is_sealed(pool: Pool, kept: Kept) -> Bool { pool.catalog.items[kept.position]
 fn checked_margin(pool: Pool, edit margins: Map<Size, Int>, kept: Kept) -> Int {
   if margins.get(kept.position) is some(known) { return known }
   item = pool.catalog.items[kept.position]
-  holders = pool.holders(item)
-  var margin = pool.margin(item)
-  for part, home in item.spread.homes {
-    if home.is_sound(holders) and not pool.is_intact(item, part) {
-      warn_of_bad_part(item, part)
-      margin -= 1
-    }
-  }
-
+  intact = pool.counted_parts(item).count(part => pool.check_and_warn(item, part))
+  margin = intact - item.needed(pool.catalog.settings)
   margins[kept.position] = margin
   margin
 }

@@ -224,7 +224,7 @@ fn rebuild_one_part(edit pool: Pool, position: Size) -> Outcome {
   for source in damaged {
     invariant pool.keeps_items(old pool, position)
 
-    if item.spread.homes[source].is_sound(holders) { pool.note_damage(position, source) }
+    if item.spread.homes[source].is_sound(holders) { pool.mark_damaged(position, source) }
   }
 
   if not is_written {
@@ -235,7 +235,7 @@ fn rebuild_one_part(edit pool: Pool, position: Size) -> Outcome {
 
   if not pool.is_intact_on(item, part, target) {
     pool.stop_writing_to(target, "{item.part_title(part)} didn't read back")
-    if item.spread.homes[part].drive == target { pool.note_damage(position, part) }
+    if item.spread.homes[part].drive == target { pool.mark_damaged(position, part) }
     return :try_again
   }
 

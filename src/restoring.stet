@@ -5,7 +5,7 @@ import ./exact_file { WrongBytes }
 import ./messages { Refusal, say, warn }
 import ./mirrors { BadMirror }
 import ./pieces { Reader, TooFewPieces }
-import ./pool { Pool }
+import ./pool { Pool, warn_of_damage }
 
 type Job { wedding: Text, names: Set<Text>, folder: Path, restored: Int = 0, failed: Int = 0 }
 
@@ -128,7 +128,7 @@ fn Job.restore_volume(edit self, pool: Pool, volume: Item) {
     at += photo.size
   }
 
-  for piece in reader.damaged { warn_of_bad_part(volume, piece) }
+  for piece in reader.damaged { warn_of_damage(volume, piece) }
 }
 
 // A file that's already there is never replaced. If it's the same photo, it counts as restored.
@@ -174,7 +174,7 @@ fn save_from_mirrors(pool: Pool, item: Item, photo: Photo, path: Path) {
       match e {
         BadMirror(_) | WrongBytes(_) => if item.spread.part_on(from) is some(part)
             and pool.holders(item).has(from) {
-          warn_of_bad_part(item, part)
+          warn_of_damage(item, part)
         }
         io.Error(cause) => fail cause
       }
@@ -199,8 +199,4 @@ fn save_from_pieces(edit reader: Reader, at: Size, photo: Photo, path: Path) {
       io.Error(cause) => fail cause
     }
   }
-}
-
-pub fn warn_of_bad_part(item: Item, part: Size) {
-  warn("{item.damage_text(part)}. Run scrub and repair")
 }

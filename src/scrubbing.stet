@@ -12,12 +12,10 @@ pub fn scrub(take pool: Pool) -> Bool {
     item = copy pool.catalog.items[position]
     for part, home in item.spread.homes {
       if not pool.is_attached(home.drive) { continue }
-      if pool.is_intact(item, part) {
-        pool.catalog.set_damaged(position, part, false)
-      } else if pool.note_bad_read(position, part) {
-        bad += 1
-      } else {
-        continue
+      match pool.check_and_mark(position, part) {
+        :intact => pool.catalog.set_damaged(position, part, false)
+        :damaged => bad += 1
+        :departed => continue
       }
 
       checked += 1
@@ -54,15 +52,9 @@ pub fn find_unreadable(edit pool: Pool, wedding: Str, names: Set<Text>) -> List<
 
 // Returns the item's photo, if one of the mirrors that the pool counts on is exact.
 fn read_mirrored(edit pool: Pool, position: Size) -> Set<Photo> {
-  item = copy pool.catalog.items[position]
-  holders = pool.holders(item)
-  for part, home in item.spread.homes {
-    if not home.is_sound(holders) { continue }
-    if pool.is_intact(item, part) { return Set.of(item.photos) }
-    _ = pool.note_bad_read(position, part)
-  }
-
-  Set()
+  parts = pool.counted_parts(pool.catalog.items[position])
+  is_exact = parts.any(part => pool.check_and_mark(position, part) is :intact)
+  if is_exact { Set.of(pool.catalog.items[position].photos) } else { Set() }
 }
 
 // Returns those of `wanted` that the volume gives exactly.
@@ -80,7 +72,7 @@ fn read_sealed(edit pool: Pool, position: Size, wanted: Set<Photo>) -> Set<Photo
 
   for piece in 0..volume.spread.homes.size {
     if reader.damaged.has(piece) or not reader.is_open(piece) {
-      _ = pool.note_bad_read(position, piece)
+      _ = pool.mark_unless_departed(position, piece)
     }
   }
 

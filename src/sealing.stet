@@ -53,7 +53,7 @@ pub fn seal_next(edit pool: Pool, even_unfilled: Bool, edit are_mirrors_checked:
         position = pool.catalog.position_of(:mirror, bad.number)
         part =
           pool.catalog.items[position].spread.part_on(bad.drive) else panic("a seal reads no spare")
-        _ = pool.note_bad_read(position, part)
+        _ = pool.mark_unless_departed(position, part)
         if not are_mirrors_checked { check_mirrors(edit pool) }
         are_mirrors_checked = true
       }
@@ -80,12 +80,8 @@ pub fn seal_next(edit pool: Pool, even_unfilled: Bool, edit are_mirrors_checked:
 fn check_mirrors(edit pool: Pool) {
   for position in 0..pool.catalog.items.size {
     if pool.catalog.items[position].kind is not :mirror { continue }
-    item = copy pool.catalog.items[position]
-    holders = pool.holders(item)
-    for part, home in item.spread.homes {
-      if home.is_sound(holders) and not pool.is_intact(item, part) {
-        _ = pool.note_bad_read(position, part)
-      }
+    for part in pool.counted_parts(pool.catalog.items[position]) {
+      _ = pool.check_and_mark(position, part)
     }
   }
 }

@@ -20,9 +20,9 @@ pub fn survey(edit pool: Pool, name: Str) {
     pool.note_spare(name, item, [piece])
 
     // With no margin, silent damage to its replacement would leave the spare as the only hope.
-    is_counted_on = item.spread.homes[piece].is_sound(pool.holders(item))
+    is_counted_on = pool.counted_parts(item).has(piece)
     if margin <= 0 and is_counted_on and not pool.is_intact(item, piece) {
-      pool.note_damage(position, piece)
+      pool.mark_damaged(position, piece)
     }
   }
 }

@@ -70,6 +70,17 @@ pub fn Pool.holders(self, item: Item) -> List<DriveName> {
   @attached.keys().filter(each => @attached.get(each)?.files.get(name) == size)
 }
 
+// Returns the parts that the item's margin counts. They may still have silent damage.
+pub fn Pool.counted_parts(self, item: Item) -> List<Size> {
+  holders = @holders(item)
+  var parts = List<Size>()
+  for part, home in item.spread.homes {
+    if home.is_sound(holders) { parts.push(part) }
+  }
+
+  parts
+}
+
 // Returns how many more drives can fail before this item can't be read.
 pub fn Pool.margin(self, item: Item) -> Int {
   claim result == @margin_of(item)
