@@ -36,13 +36,6 @@ pub fn write(
   digest
 }
 
-// Returns the drives to try for a mirror: its homes, and then any others that have a spare.
-pub fn sources(drives: Drives, item: Item) -> List<Text> {
-  others = drives.names().filter(name => not item.spread.uses_drive(name))
-  item.spread.homes.map(home => home.drive)
-    + others.filter(name => drives.has_part(name, item.file_name()))
-}
-
 // This drive's mirror of the photo with this number is missing, unreadable or changed.
 pub data BadMirror { number: Int, drive: Text }
 

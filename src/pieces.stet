@@ -122,14 +122,12 @@ pub fn Reader.new(drives: Drives, layout: Layout, volume: Item) -> Reader {
   Reader { layout, files }
 }
 
-// This one falls back on the volume's files on other drives. So it does on those that are marked as
-// damaged, since an earlier disk of the same name may have another piece there.
-pub fn Reader.with_spares(drives: Drives, layout: Layout, volume: Item) -> Reader {
+// This one falls back on any file of the volume's that the drives in `others` have.
+pub fn Reader.with_spares(drives: Drives, layout: Layout, volume: Item, others: [Text]) -> Reader {
   claim result.layout == layout and result.loaded_row is none
 
   var reader = Reader.new(drives, layout, volume)
-  for name in drives.names() {
-    if volume.spread.homes.any(home => home.drive == name and not home.is_damaged) { continue }
+  for name in others {
     reader.spares.push(drives.open_part(name, volume.file_name()) catch _ { continue })
   }
 

@@ -1,4 +1,12 @@
-// An open pool: its catalog, and what's on the drives that are plugged in.
+// An open pool: its catalog, and what's on the drives that are plugged in. This file has its
+// state, and each file in pool/ has one job:
+//
+//     opening   chooses the catalog, and judges which drives to let in
+//     room      measures the drives' space
+//     margins   counts the parts that can be relied on
+//     checking  reads a part, and deals with damage
+//     spares    finds the parts that a drive has brought back
+//     saving    saves the catalog, and tidies the drives
 import io
 import ./catalog { Catalog, Item, Photo, Settings }
 import ./copies
@@ -6,11 +14,10 @@ import ./drive { Drives }
 import ./layout { Layout }
 import ./messages { Refusal, warn }
 import ./mirrors
-import ./pieces
-import ./spares
+import ./pieces { Reader }
 import ./spread { DriveName, Room, unknown_space }
 
-part pool/opening, pool/room, pool/margins, pool/checking, pool/saving
+part pool/opening, pool/room, pool/margins, pool/checking, pool/spares, pool/saving
 
 // A drive that's in service and plugged in. After a failed write, it gets no more in this run.
 // `spares` has the parts that each of its spares may stand in for, by the file's name.
@@ -68,78 +75,6 @@ pub fn Pool.drop_departed(edit self) {
 
 pub fn Pool.layout(self, volume: Item) -> Layout {
   Layout.of(@catalog, volume.number, volume.photos)
-}
-
-// Returns the positions of the items that a drive has a file for, but isn't a home of.
-pub fn Pool.spare_positions(self, name: Str) -> List<Size> {
-  var positions = List<Size>()
-  files = @attached[name].files
-  for position, item in @catalog.items {
-    if not item.spread.uses_drive(name)
-        and files.get(item.file_name()) is some(size)
-        and size == @part_size(item) {
-      positions.push(position)
-    }
-  }
-
-  positions
-}
-
-pub fn Pool.note_spare(edit self, name: Str, item: Item, take parts: List<Size>) {
-  @attached[name].spares[item.file_name()] = parts
-}
-
-// The drive has a spare that may be this part, and the one that took its place is missing or marked
-// as damaged.
-spec fn Pool.needs_spare(self, name: Str, item: Item, part: Int) -> Bool {
-  @attached.get(name) is some(attached)
-    and attached.spares.get(item.file_name()) is some(parts)
-    and parts.any(each => each == part)
-    and not item.spread.uses_drive(name)
-    and item.spread.homes.get(part) is some(home)
-    and (home.is_damaged or not @has_file(home.drive, item))
-}
-
-// Returns the item's lost and damaged parts that a spare on this drive may stand in for.
-pub fn Pool.needed_from(self, name: Str, item: Item) -> List<Size> {
-  claim every part: Size { result.has(part) == @needs_spare(name, item, part) }
-  claim result.is_empty()
-    == every part in 0..item.spread.homes.size { not @needs_spare(name, item, part) }
-
-  attached = @attached.get(name) else return []
-  if item.spread.uses_drive(name) { return [] }
-  parts = attached.spares.get(item.file_name()) else return []
-  holders = @holders(item)
-  parts.filter(part => not item.spread.homes[part].is_sound(holders))
-}
-
-// Returns the files that tidying leaves on a drive.
-fn Pool.files_to_keep(self, name: Str) -> Set<Text> {
-  claim every file: Text { result.has(file) == @keeps_file(name, file) }
-
-  var files = @catalog.files_on(name)
-  if @attached.get(name) is some(attached) and attached.spares.is_empty() { return files }
-  for at, item in @catalog.items {
-    invariant every file: Text {
-      files.has(file)
-        == (@catalog.lists(name, file) or @has_needed_spare(name, @catalog.items[..at], file))
-    }
-
-    if not @needed_from(name, item).is_empty() { files.add(item.file_name()) }
-  }
-
-  files
-}
-
-spec fn Pool.keeps_file(self, name: Str, file: Text) -> Bool {
-  @catalog.lists(name, file) or @has_needed_spare(name, @catalog.items, file)
-}
-
-spec fn Pool.has_needed_spare(self, name: Str, items: [Item], file: Text) -> Bool {
-  any item in items {
-    item.file_name() == file
-      and any part in 0..item.spread.homes.size { @needs_spare(name, item, part) }
-  }
 }
 
 // Records that a drive now has a part of this item.

@@ -7,9 +7,7 @@ import ./catalog { Item }
 import ./drive { Draft, WriteFailed }
 import ./messages { room_advice, say, warn }
 import ./mirrors { BadMirror }
-import ./pieces { Reader }
 import ./pool { Pool, margins_are_kept }
-import ./spares
 import ./spread { DriveName }
 
 // An item that's short of its full margin, by its position in the catalog. `no_room_in` is the
@@ -208,7 +206,7 @@ fn rebuild_one_part(edit pool: Pool, position: Size) -> Outcome {
 
   item = copy pool.catalog.items[position]
   margin = pool.margin(item)
-  spare = spares.find_sound(pool, item)
+  spare = pool.find_sound_spare(item)
   (part, target) = (spare else choose_target(pool, item)) else return :no_room
 
   var damaged = List<Int>()
@@ -270,7 +268,7 @@ fn choose_target(pool: Pool, item: Item) -> (Size, DriveName)? {
 fn write_part(pool: Pool, item: Item, part: Size, target: Str, edit damaged: List<Int>) -> Bool {
   match item.kind {
     :mirror => {
-      for source in mirrors.sources(pool.drives, item) {
+      for source in pool.mirror_sources(item) {
         draft = Draft.new(pool.drives, target, item.file_name())
         mirrors.read(pool.drives, item, source, chunk => draft.add(chunk)) catch BadMirror(_) {
           if item.spread.part_on(source) is some(bad) { damaged.push(bad) }
@@ -285,7 +283,7 @@ fn write_part(pool: Pool, item: Item, part: Size, target: Str, edit damaged: Lis
     }
     :volume => {
       draft = Draft.new(pool.drives, target, item.file_name())
-      var reader = Reader.with_spares(pool.drives, pool.layout(item), item)
+      var reader = pool.reader_with_spares(item)
       is_whole = reader.rebuild(part, draft)
       damaged.extend(reader.damaged.keys())
       if is_whole { draft.finish() }

@@ -117,7 +117,7 @@ fn Job.restore_volume(edit self, pool: Pool, volume: Item) {
     }
   }
 
-  var reader = Reader.with_spares(pool.drives, pool.layout(volume), volume), at = 0
+  var reader = pool.reader_with_spares(volume), at = 0
   for number, photo in volume.photos {
     invariant @failed > old @failed or (old self).has_delivered(volume.photos[..number])
 
@@ -165,7 +165,7 @@ fn inside(folder: Path, name: Str) -> Path {
 fn save_from_mirrors(pool: Pool, item: Item, photo: Photo, path: Path) {
   claim if succeeds { exact_file.save(path, photo) returned _ }
 
-  for from in mirrors.sources(pool.drives, item) {
+  for from in pool.mirror_sources(item) {
     exact_file.save(
       path,
       photo,

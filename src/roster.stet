@@ -4,7 +4,6 @@ import ./copies
 import ./drive { Drives, Overtaken }
 import ./messages { Refusal, say, size_text }
 import ./pool { Pool }
-import ./spares
 
 pub fn init(root: Path, settings: Settings, drives: [Drive]) {
   held = Drives.hold(root, is_read_only: false)
@@ -67,7 +66,7 @@ pub fn add_drive(root: Path, added: Drive, keeps_capacity: Bool) {
     opened.catalog.drives.push(added)
   }
 
-  spares.survey(edit opened, added.name)
+  opened.survey_spares(added.name)
   opened.commit()
   ending = kept.map(bytes => ", with its capacity of {size_text(bytes)}") else ""
   say("drive {added.name} is in service{ending}")

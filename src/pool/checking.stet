@@ -20,7 +20,7 @@ pub fn Pool.is_intact_on(self, item: Item, part: Size, from: Str) -> Bool {
   }
 }
 
-pub fn Pool.is_intact(self, item: Item, part: Size) -> Bool {
+fn Pool.is_intact(self, item: Item, part: Size) -> Bool {
   @is_intact_on(item, part, item.spread.homes[part].drive)
 }
 

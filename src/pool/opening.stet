@@ -99,7 +99,7 @@ pub fn open_to_change(
     }
   }
 
-  for name in pool.attached.keys() { spares.survey(edit pool, name) }
+  for name in pool.attached.keys() { pool.survey_spares(name) }
   pool.save_catalog()
   pool.commit()
   pool

@@ -85,6 +85,28 @@ pub fn Pool.commit_or_undo(edit self, was: Catalog) {
   }
 }
 
+// Returns the files that tidying leaves on a drive.
+fn Pool.files_to_keep(self, name: Str) -> Set<Text> {
+  claim every file: Text { result.has(file) == @keeps_file(name, file) }
+
+  var files = @catalog.files_on(name)
+  if @attached.get(name) is some(attached) and attached.spares.is_empty() { return files }
+  for at, item in @catalog.items {
+    invariant every file: Text {
+      files.has(file)
+        == (@catalog.lists(name, file) or @has_needed_spare(name, @catalog.items[..at], file))
+    }
+
+    if not @needed_from(name, item).is_empty() { files.add(item.file_name()) }
+  }
+
+  files
+}
+
+spec fn Pool.keeps_file(self, name: Str, file: Text) -> Bool {
+  @catalog.lists(name, file) or @has_needed_spare(name, @catalog.items, file)
+}
+
 fn Pool.sweep(edit self, name: Str) {
   // No file is removed from a drive that the catalog expects it on.
   claim before Drives.remove_part(_, from, file) {
