@@ -193,6 +193,7 @@ fn most_endangered(waiting: [Patient], version: Int) -> Size? {
   if waiting[first].no_room_in == version { none } else { first }
 }
 
+// Takes a sound spare back if there is one, and otherwise writes a part afresh.
 fn rebuild_one_part(edit pool: Pool, position: Size) -> Outcome {
   claim pool.keeps_items(old pool, position)
   claim if succeeds and result is :no_room { pool.catalog.version == (old pool).catalog.version }
@@ -209,26 +210,17 @@ fn rebuild_one_part(edit pool: Pool, position: Size) -> Outcome {
   spare = pool.find_sound_spare(item)
   (part, target) = (spare else choose_target(pool, item)) else return :no_room
 
-  var damaged = List<Int>()
-  is_written = {
-    if spare is not none { pool.drives.sync_parts(target) }
-    spare is not none or write_part(pool, item, part, target, edit damaged)
+  {
+    if spare is not none {
+      pool.drives.sync_parts(target)  // It's in place already, and only has to be durable.
+    } else if not write_and_mark(edit pool, position, part, target) {
+      warn("{item.title()} can't be rebuilt from what's left of it")
+      pool.commit()  // This clears the draft away, since another item may need its room.
+      return :beyond_repair
+    }
   } catch WriteFailed(failure) {
     pool.stop_writing_to(failure.drive, failure.why)
     return :try_again
-  }
-
-  holders = pool.holders(item)
-  for source in damaged {
-    invariant pool.keeps_items(old pool, position)
-
-    if item.spread.homes[source].is_sound(holders) { pool.mark_damaged(position, source) }
-  }
-
-  if not is_written {
-    warn("{item.title()} can't be rebuilt from what's left of it")
-    pool.commit()  // This clears the draft away, since another item may need its room.
-    return :beyond_repair
   }
 
   if not pool.is_intact_on(item, part, target) {
@@ -261,6 +253,22 @@ fn choose_target(pool: Pool, item: Item) -> (Size, DriveName)? {
   }
 
   none
+}
+
+// Like `write_part`, and marks the damage that it meets in the parts that the pool counted on.
+fn write_and_mark(edit pool: Pool, position: Size, part: Size, target: Str) -> Bool {
+  claim pool.keeps_items(old pool, position)
+
+  var damaged = List<Int>()
+  is_written = write_part(pool, pool.catalog.items[position], part, target, edit damaged)
+  counted = pool.counted_parts(pool.catalog.items[position])
+  for source in damaged {
+    invariant pool.keeps_items(old pool, position)
+
+    if counted.has(source) { pool.mark_damaged(position, source) }
+  }
+
+  is_written
 }
 
 // Writes a part from what's left of its item, or returns false if that's too little. It adds the
