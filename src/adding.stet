@@ -1,115 +1,101 @@
 // The command that stores new photos.
 import cli
 import io
-import ./catalog { Digest, Item, Photo }
+import ./album { Album }
+import ./catalog { Item, Photo }
 import ./drive { WriteFailed }
+import ./losses
 import ./messages { Refusal, room_advice, say, warn }
 import ./mirrors
 import ./pool { Pool }
-import ./scrubbing
 import ./sealing
 import ./sources { Source }
 import ./spread
 
-// The names that a wedding has used, for photos and for the folders that they're in. `lost` are the
-// photos that the pool can't count on restoring.
-pub type Album {
-  pub readonly digests: Map<Text, Digest> = Map(),
-  folders: Set<Text> = Set(),
-  lost: Set<Text> = Set(),
-}
+type Outcome = added(bytes: Size) | already_stored
 
-pub fn Album.of(pool: Pool, wedding: Str) -> Album {
-  var album = Album {}
-  for item in pool.catalog.items {
-    photos = item.photos_of(wedding)
-    for photo in photos { album.add(photo) }
-    if not photos.is_empty() and pool.margin(item) < 0 {
-      album.lost.extend(photos.map(photo => photo.name))
-    }
-  }
-
-  album
-}
-
-// Like `Album.of`, but any of `names` that isn't lost has just been read, and is exact.
-fn read_album(edit pool: Pool, wedding: Str, names: Set<Text>) -> Album {
-  unreadable = scrubbing.find_unreadable(edit pool, wedding, names)
-  var album = Album.of(pool, wedding)
-  album.lost.extend(unreadable)
-  album
-}
-
-// For a/b/c, these are a and a/b.
-fn folders_of(name: Str) -> List<Text> {
-  var folders = List<Text>()
-  for at, byte in name.bytes {
-    if byte == '/' { folders.push(name[..at]) }
-  }
-
-  folders
-}
-
-fn Album.add(edit self, photo: Photo) {
-  @digests[photo.name] = photo.digest
-  @folders.extend(folders_of(photo.name))
-}
-
-// A file and a folder with one name couldn't both be restored.
-pub fn Album.clashes_with(self, name: Str) -> Bool {
-  @folders.has(name) or folders_of(name).any(folder => @digests.has(folder))
-}
+// A photo that the pool has taken, or had already.
+data Receipt { name: Text, outcome: Outcome }
 
 // Returns true if every photo is now stored.
 pub fn add(take pool: Pool, wedding: Str, named: [cli.File]) -> Bool {
-  var added = List<Text>(), already = List<Text>(), skipped = 0
+  var skipped = 0
   found = sources.gather(named, cause => {
     warn("not stored: {cause.unquoted()}")
     skipped += 1
   })
 
-  var album = read_album(edit pool, wedding, Set.of(found.map(source => source.name)))
+  receipts = add_photos(edit pool, wedding, found)
+  stored = commit_and_confirm(edit pool, wedding, receipts)
+
+  added = stored.count(receipt => receipt.outcome is :added(_))
+  not_stored = skipped + found.size - stored.size
+  say("{wedding}: {added} added, {stored.size - added} already stored, {not_stored} not stored")
+  not_stored == 0
+}
+
+// Seals each volume as it fills. It warns of each photo that it returns no receipt for.
+fn add_photos(edit pool: Pool, wedding: Str, found: [Source]) -> List<Receipt> {
+  unreadable = losses.find_unreadable(edit pool, wedding, Set.of(found.map(source => source.name)))
+  var lost = losses.lost_photos(pool, wedding, unreadable)
+  var album = Album.of(pool.catalog, wedding), receipts = List<Receipt>()
   var can_seal = true, waiting = sealing.waiting_bytes(pool)
   for source in found {
-    new_bytes = add_photo(edit pool, edit album, wedding, source) catch e {
+    outcome = add_photo(edit pool, edit album, edit lost, wedding, source) catch e {
       match e {
         Refusal(refusal) => warn("not stored: {source.name}: {refusal.message}")
         io.Error(cause) => warn("not stored: {cause.unquoted()}")
       }
 
-      skipped += 1
       continue
     }
 
-    if new_bytes is none { already.push(source.name) } else { added.push(source.name) }
-    waiting += new_bytes else 0
+    receipts.push(Receipt { name: source.name, outcome })
+    if outcome is :added(size) { waiting += size }
     if can_seal and waiting >= pool.catalog.settings.volume_size {
       can_seal = sealing.seal_volumes(edit pool, even_unfilled: false)
       waiting = sealing.waiting_bytes(pool)
     }
   }
 
-  // A photo that was named twice is already stored by this run, so it has yet to be read.
-  unreadable =
-    scrubbing.find_unreadable(edit pool, wedding, Set.of(added).intersection(Set.of(already)))
-  pool.commit()
-
-  // A photo may have no sound mirror after all, if sealing found damage or its drives have left.
-  pool.drop_departed()
-  lost = Album.of(pool, wedding).lost.union(Set.of(unreadable))
-  for name in (added + already).filter(name => lost.has(name)) {
-    warn("not stored: {name}: its mirrors are missing or damaged. Add it again")
-    skipped += 1
-  }
-
-  added.retain(name => not lost.has(name))
-  already.retain(name => not lost.has(name))
-  say("{wedding}: {added.size} added, {already.size} already stored, {skipped} not stored")
-  skipped == 0
+  receipts
 }
 
-// Returns the photo's size, or none if the pool had it already. One that's lost is stored again.
-fn add_photo(edit pool: Pool, edit album: Album, wedding: Str, source: Source) -> Size? {
+// Saves the catalog, and returns the receipts that still hold. A photo may have no sound mirror
+// after all, if sealing found damage or its drives have left. It warns of each of those.
+fn commit_and_confirm(edit pool: Pool, wedding: Str, receipts: [Receipt]) -> List<Receipt> {
+  added = receipts.filter(receipt => receipt.outcome is :added(_))
+  already = receipts.filter(receipt => receipt.outcome is :already_stored)
+
+  // A photo that was named twice is already stored by this run, so it has yet to be read.
+  named_twice = names_of(added).intersection(names_of(already))
+  unreadable = losses.find_unreadable(edit pool, wedding, named_twice)
+  pool.commit()
+  pool.drop_departed()
+
+  lost = losses.lost_photos(pool, wedding, unreadable)
+  var confirmed = List<Receipt>()
+  for receipt in added + already {
+    if lost.has(receipt.name) {
+      warn("not stored: {receipt.name}: its mirrors are missing or damaged. Add it again")
+    } else {
+      confirmed.push(receipt)
+    }
+  }
+
+  confirmed
+}
+
+fn names_of(receipts: [Receipt]) -> Set<Text> { Set.of(receipts.map(receipt => receipt.name)) }
+
+// A photo that's in `lost` is stored again, and taken out of it.
+fn add_photo(
+  edit pool: Pool,
+  edit album: Album,
+  edit lost: Set<Text>,
+  wedding: Str,
+  source: Source,
+) -> Outcome {
   file = io.open(source.path)
   if album.clashes_with(source.name) {
     fail Refusal { message: "a photo and a folder can't have the same name" }
@@ -120,13 +106,13 @@ fn add_photo(edit pool: Pool, edit album: Album, wedding: Str, source: Source) -
       fail Refusal { message: "the wedding has a different photo by that name" }
     }
 
-    if not album.lost.has(source.name) { return none }
+    if not lost.has(source.name) { return :already_stored }
   }
 
   item = mirror(edit pool, file, wedding, source.name)
-  if album.lost.has(source.name) {
+  if lost.has(source.name) {
     if album.digests[source.name] != item.photos[0].digest { fail file.error(:changed) }
-    _ = album.lost.swap_remove(source.name)
+    _ = lost.swap_remove(source.name)
     pool.catalog.add_again(item)
   } else {
     pool.catalog.add_mirrored(item)
@@ -134,7 +120,7 @@ fn add_photo(edit pool: Pool, edit album: Album, wedding: Str, source: Source) -
 
   album.add(item.photos[0])
   pool.note_all_written(item)
-  item.size()
+  :added(item.size())
 }
 
 // Writes a photo's mirrors, and tries other drives for as long as one of them fails.

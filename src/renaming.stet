@@ -1,5 +1,5 @@
 // The command that gives a wedding's photos to another, which may be new.
-import ./adding { Album }
+import ./album { Album }
 import ./catalog { Photo }
 import ./messages { Refusal, say }
 import ./pool { Pool }
@@ -28,7 +28,7 @@ pub fn rename(take pool: Pool, from: Str, to: Str) {
 
 // A wedding is restored to one folder, so it only takes the photos that `add` would let in.
 fn refuse_clashes(pool: Pool, photos: [Photo], wedding: Str) {
-  album = Album.of(pool, wedding)
+  album = Album.of(pool.catalog, wedding)
   for photo in photos {
     if album.clashes_with(photo.name) {
       fail Refusal {
