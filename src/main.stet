@@ -136,15 +136,22 @@ spec fn speaks_for_a_wedding(command: Command) -> Bool {
   }
 }
 
-// Runs a command that answers from the catalog. A drive that leaves meanwhile counts as missing
-// too.
-fn read_pool<E>(root: Path, command: fn(Pool) -> Bool fails E) -> Bool {
+const out_of_date = "so many drives are missing that the catalog may be out of date"
+
+// Runs a command that only reads. An older catalog may lack photos, or have another wedding under a
+// name. So a command that `needs_newest` still answers from a doubtful one, but doesn't succeed. A
+// drive that leaves meanwhile counts as missing too.
+fn read_pool<E>(root: Path, needs_newest: Bool, command: fn(Pool) -> Bool fails E) -> Bool {
   var opened = pool.open_to_read(root)
-  is_well = command(opened)
   was_newest = opened.has_newest_catalog()
+  if not was_newest { warn(out_of_date) }
+  is_well = command(opened)
   opened.drop_departed()
-  if was_newest and not opened.has_newest_catalog() { warn(pool.out_of_date) }
-  is_well and opened.has_newest_catalog()
+  if not needs_newest { return is_well }
+
+  is_newest = opened.has_newest_catalog()
+  if was_newest and not is_newest { warn(out_of_date) }
+  is_well and was_newest and is_newest
 }
 
 // Returns false if the command has told the user of something that needs attention.
@@ -164,16 +171,19 @@ fn run(root: Path, command: Command) -> Bool {
       true
     }
     :seal => sealing.seal_all(pool.open_to_change(root))
-    :restore(wedding, photos, restore) => {
-      read_pool(root, opened => restoring.restore(opened, wedding, photos, restore.to.path()))
-    }
+    :restore(wedding, photos, restore) => read_pool(root, needs_newest: true, opened => {
+      restoring.restore(opened, wedding, photos, restore.to.path())
+    })
     :scrub => scrubbing.scrub(pool.open_to_change(root))
     :repair(repair) => repairing.repair(pool.open_to_change(root), repair.limit)
     :rebalance(rebalance) => {
       rebalancing.rebalance(pool.open_to_change(root, needs_every_drive: true), rebalance.limit)
     }
-    :report => read_pool(root, opened => report.print_weddings(opened))
-    :list(wedding) => read_pool(root, opened => report.print_photos(opened, wedding))
+    :report => read_pool(root, needs_newest: true, opened => report.print_weddings(opened))
+    :list(wedding) => read_pool(root, needs_newest: true, opened => {
+      report.print_photos(opened, wedding)
+      true
+    })
     :add_drive(text) => {
       roster.add_drive(root, parse_drive(text), keeps_capacity: not text.has('='))
       true
@@ -182,12 +192,10 @@ fn run(root: Path, command: Command) -> Bool {
       roster.retire(root, drives)
       true
     }
-    :drives => {
-      var opened = pool.open_to_read(root)
+    :drives => read_pool(root, needs_newest: false, opened => {
       report.print_drives(opened)
-      opened.drop_departed()
       true
-    }
+    })
   }
 }
 

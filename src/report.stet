@@ -34,8 +34,7 @@ pub fn print_drives(pool: Pool) {
   say(space.room_line(rooms, pool.catalog.settings))
 }
 
-// Returns true if the list is known to be complete.
-pub fn print_photos(pool: Pool, wedding: Str) -> Bool {
+pub fn print_photos(pool: Pool, wedding: Str) {
   var rows: List<List<Text>> = [["PHOTO", "SIZE", "KEPT IN"]]
   for item in pool.catalog.items {
     kept_in = if item.kind is :mirror { "mirrors" } else { item.title() }
@@ -48,7 +47,6 @@ pub fn print_photos(pool: Pool, wedding: Str) -> Bool {
 
   rows[1..].sort()
   print_table(rows, [:left, :right, :left])
-  pool.has_newest_catalog()
 }
 
 // A wedding is as safe as the least safe of its photos, and no safer than the catalog that lists
@@ -155,7 +153,7 @@ spec fn is_true_row(pool: Pool, row: [Text]) -> Bool {
   }
 }
 
-// Lists the most endangered wedding first. Returns true if all are known to have their full margin.
+// Lists the most endangered wedding first. Returns true if all have their full margin.
 pub fn print_weddings(pool: Pool) -> Bool {
   // Every wedding has a row, and each row ends with the true figure of the wedding that it names.
   claim if succeeds { print_table.calls.size == 1 }
@@ -197,6 +195,5 @@ pub fn print_weddings(pool: Pool) -> Bool {
     )
   }
 
-  pool.has_newest_catalog()
-    and weddings.all((_, standing) => standing.margin == pool.catalog.settings.code.parity)
+  weddings.all((_, standing) => standing.margin == pool.catalog.settings.code.parity)
 }

@@ -26,8 +26,7 @@ spec fn Job.has_delivered(self, photos: [Photo]) -> Bool {
   every photo in photos { not @wants(photo) or is_delivered(@folder, photo) }
 }
 
-// Returns true if every photo that was asked for is known to be in the folder. That takes the
-// newest catalog, since an older one may lack photos, or have another wedding under this name.
+// Returns true if every photo that was asked for is in the folder.
 pub fn restore(pool: Pool, wedding: Str, names: [Text], folder: Path) -> Bool {
   // No file is written but one that's checked, and that has the name of the photo that it is.
   claim never uses files except [files.read, io.make_folders, exact_file.save]
@@ -88,7 +87,7 @@ pub fn restore(pool: Pool, wedding: Str, names: [Text], folder: Path) -> Bool {
 
   failed = job.failed + left_out.size
   say("{wedding}: {job.restored} restored, {failed} not restored")
-  failed == 0 and pool.has_newest_catalog()
+  failed == 0
 }
 
 spec fn Job.is_later_than(self, was: Job) -> Bool {

@@ -56,13 +56,7 @@ fn open(root: Path, is_read_only: Bool, taking_back: DriveName? = none) -> Pool 
   pool
 }
 
-pub const out_of_date = "so many drives are missing that the catalog may be out of date"
-
-pub fn open_to_read(root: Path) -> Pool {
-  pool = open(root, is_read_only: true)
-  if not pool.has_newest_catalog() { warn(out_of_date) }
-  pool
-}
+pub fn open_to_read(root: Path) -> Pool { open(root, is_read_only: true) }
 
 // The commit finishes whatever an earlier run left half done, so that nothing is built on a catalog
 // that only one drive has. `retiring` are drives that are given up, and so aren't waited for.
