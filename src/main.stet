@@ -199,6 +199,8 @@ fn run(root: Path, command: Command) -> Bool {
   }
 }
 
+// init and add-drive may find that another command has reached a blank drive first. Waiting for it
+// while holding other drives could deadlock, so the run lets go of them all and begins again.
 fn run_in_turn(root: Path, command: Command) -> Bool {
   loop {
     return run(root, command) catch drive.Overtaken(_) { continue }

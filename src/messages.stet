@@ -5,6 +5,10 @@ import printf
 // A command can't go on, for a reason that the user can act on.
 pub data Refusal { message: Text }
 
+pub fn no_such_wedding(name: Str) -> Refusal {
+  Refusal { message: "there's no wedding called {name}" }
+}
+
 // This ends a warning that there's too little room.
 pub const room_advice = "Add a drive, and run rebalance"
 

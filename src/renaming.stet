@@ -1,7 +1,7 @@
 // The command that gives a wedding's photos to another, which may be new.
 import ./album { Album }
 import ./catalog { Photo }
-import ./messages { Refusal, say }
+import ./messages { Refusal, no_such_wedding, say }
 import ./pool { Pool }
 
 pub fn rename(take pool: Pool, from: Str, to: Str) {
@@ -12,7 +12,7 @@ pub fn rename(take pool: Pool, from: Str, to: Str) {
   claim never uses files except [files.read, Pool.commit_or_undo]
 
   photos = pool.catalog.items.flat_map(item => item.photos_of(from))
-  if photos.is_empty() { fail Refusal { message: "there's no wedding called {from}" } }
+  if photos.is_empty() { fail no_such_wedding(from) }
   if from == to {
     fail Refusal { message: "the wedding is already called {to}" }
   }

@@ -2,7 +2,7 @@
 import printf
 import unicode
 import ./catalog { Item, Photo }
-import ./messages { Refusal, say, size_text }
+import ./messages { no_such_wedding, say, size_text }
 import ./pool { Pool, failures_cost_one_each }
 import ./space
 import ./spread { DriveName }
@@ -41,9 +41,7 @@ pub fn print_photos(pool: Pool, wedding: Str) {
     for photo in item.photos_of(wedding) { rows.push([photo.name, size_text(photo.size), kept_in]) }
   }
 
-  if rows.size == 1 {
-    fail Refusal { message: "there's no wedding called {wedding}" }
-  }
+  if rows.size == 1 { fail no_such_wedding(wedding) }
 
   rows[1..].sort()
   print_table(rows, [:left, :right, :left])

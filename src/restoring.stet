@@ -2,7 +2,7 @@
 import io
 import ./catalog { Item, Photo }
 import ./exact_file { WrongBytes }
-import ./messages { Refusal, say, warn }
+import ./messages { Refusal, no_such_wedding, say, warn }
 import ./mirrors { BadMirror }
 import ./pieces { Reader, TooFewPieces }
 import ./pool { Pool, warn_of_damage }
@@ -55,9 +55,7 @@ pub fn restore(pool: Pool, wedding: Str, names: [Text], folder: Path) -> Bool {
   listed = pool.catalog.items.flat_map(item => item.photos_of(wedding))
   stranded = pool.stranded.keys().filter(photo => photo.wedding == wedding)
   known = Set.of((listed + stranded).map(photo => photo.name))
-  if known.is_empty() {
-    fail Refusal { message: "there's no wedding called {wedding}" }
-  }
+  if known.is_empty() { fail no_such_wedding(wedding) }
 
   if names.first_where(name => not known.has(name)) is some(name) {
     fail Refusal { message: "{wedding} has no photo called {name}" }

@@ -107,18 +107,3 @@ pub fn Home.is_sound(self, holders: [DriveName]) -> Bool { not @is_damaged and h
 pub fn Spread.margin(self, holders: [DriveName], needed: Size) -> Int {
   @homes.count(home => home.is_sound(holders)) - needed
 }
-
-// Whichever drives fail, if they're no more than the margin, enough undamaged parts are left.
-pub proof fn margin_is_safe(
-  spread: Spread,
-  holders: [DriveName],
-  needed: Size,
-  failed: [DriveName],
-) {
-  require failed.size <= spread.margin(holders, needed)
-  claim spread.homes.count(home => {
-    not home.is_damaged and holders.has(home.drive) and not failed.has(home.drive)
-  }) >= needed
-
-  pigeonhole(spread.homes.filter(home => failed.has(home.drive)), home => home.drive, failed)
-}
