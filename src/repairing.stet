@@ -259,7 +259,7 @@ fn choose_target(pool: Pool, item: Item) -> (Size, DriveName)? {
 fn write_and_mark(edit pool: Pool, position: Size, part: Size, target: Str) -> Bool {
   claim pool.keeps_items(old pool, position)
 
-  var damaged = List<Int>()
+  var damaged = List<Size>()
   is_written = write_part(pool, pool.catalog.items[position], part, target, edit damaged)
   counted = pool.counted_parts(pool.catalog.items[position])
   for source in damaged {
@@ -273,7 +273,7 @@ fn write_and_mark(edit pool: Pool, position: Size, part: Size, target: Str) -> B
 
 // Writes a part from what's left of its item, or returns false if that's too little. It adds the
 // parts that it finds to be bad to `damaged`.
-fn write_part(pool: Pool, item: Item, part: Size, target: Str, edit damaged: List<Int>) -> Bool {
+fn write_part(pool: Pool, item: Item, part: Size, target: Str, edit damaged: List<Size>) -> Bool {
   match item.kind {
     :mirror => {
       for source in pool.mirror_sources(item) {
@@ -293,7 +293,7 @@ fn write_part(pool: Pool, item: Item, part: Size, target: Str, edit damaged: Lis
       draft = Draft.new(pool.drives, target, item.file_name())
       var reader = pool.reader_with_spares(item)
       is_whole = reader.rebuild(part, draft)
-      damaged.extend(reader.damaged.keys())
+      damaged.extend(reader.damaged.map(piece => Size(piece)))
       if is_whole { draft.finish() }
       is_whole
     }
