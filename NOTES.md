@@ -36,8 +36,7 @@ Adding and sealing:
 - A photo is named by its file, or by its path below the folder that was added. Only its bytes are
   kept, and not its times or permissions. Links and pipes in a folder are reported and left out.
 - A new photo has one more mirror than there are parity pieces.
-- Photos aren't replaced or deleted. A different photo with a stored one's name is refused, and the
-  rest are still added.
+- A different photo with a stored one's name is refused, and the rest are still added.
 - `add` first reads the pool's copy of each photo whose name is on the card. Like a restore, it stops
   at the first sound mirror, and only reads parity if it has to. A photo with too few sound parts is
   stored again even if it could be read. If its own seal then finds one of its photos lost, that

@@ -1,119 +1,182 @@
 # stripes
 
-Keeps wedding photos on a handful of mismatched drives, so that they outlive the loss of a few.
+stripes is a command that keeps wedding photos on a handful of mismatched drives, so that they
+outlive the loss of a few.
 
-A new photo is mirrored. When the mirrored photos fill a volume, it's cut into data pieces and
-Reed-Solomon parity pieces, each on a different drive, chosen by free space. With the default of 4
-data and 2 parity pieces, any two drives can fail, and sealed photos take 1.5 times their size.
+A new photo is first copied to several drives, and each copy is called a *mirror*. When the mirrored
+photos fill a *volume*, that's *sealed*: it's cut into data *pieces* and Reed-Solomon parity pieces,
+from which lost ones can be calculated. Each goes on a different drive, chosen by free space. With
+the default of 4 data and 2 parity pieces, any two drives can fail, and sealed photos take 1.5 times
+their size.
 
-## Using it
+This page uses four more words:
+- A *pool* is a folder, and its drives are folders or mount points in it.
+- A *part* is a mirror or a piece.
+- A *margin* is how many more drives can fail without the loss of a photo. The full margin is the
+  number of parity pieces.
+- The *catalog* lists the photos, and where their parts are. Each drive has a copy, so the drives
+  are all that you need.
 
-`stet build` writes the program to tmp/main. Copy that to your PATH as `stripes`.
+## Trying it
 
-A pool is a folder, and its drives are folders or mount points in it. Each drive has a copy of the
-catalog, so the drives are all that you need. This example expects some photos in `card`.
+`stet build` writes the program to tmp/main. Copy that to your PATH as `stripes`. Then run this in
+an empty folder, where seven plain folders stand in for drives.
 
-    mkdir -p pool/a pool/b pool/c pool/d pool/e pool/f pool/g
-    stripes pool init a=500G b=1T c=1T d=2T e=2T f=4T g   # capacities are optional
-    stripes pool add Lee card
-    stripes pool rename Lee "Lee and Kim"
+    mkdir -p card pool/a pool/b pool/c pool/d pool/e pool/f pool/g
+    echo "the rings" > card/1.jpg
+    echo "the first dance" > card/2.jpg
+
+    stripes pool init a=1G b=1G c=1G d=2G e=2G f=4G g   # capacities are optional
+    stripes pool add Lee card          # store the card's photos as the wedding Lee
     stripes pool seal                  # don't wait for the volume to fill
-    stripes pool list "Lee and Kim"
+    stripes pool list Lee
 
     rm -r pool/f                       # a drive dies
-    stripes pool report                # how many more failures each wedding can survive
-    stripes pool restore "Lee and Kim" --to restored
+    stripes pool report                # Lee can survive only 1 more failure, so this exits with 1
+    stripes pool restore Lee --to restored
+    diff -r card restored              # the photos are exact
 
-    stripes pool retire f
+    stripes pool retire f              # stop counting on the dead drive
     mkdir pool/h
-    stripes pool add-drive h=4T
-    stripes pool repair                # rebuilds pieces, the least margin first
-    stripes pool scrub                 # reads everything, to find silent damage
-    stripes pool rebalance             # moves parts from full drives to those with more space
-    stripes pool drives                # ends with how many more volumes fit
+    stripes pool add-drive h=4G
+    stripes pool repair                # rebuild the piece that f had
+    stripes pool report                # Lee can survive 2 more failures again
 
-`report` sees missing drives and files at once, but silent damage only once it's marked, so `scrub`
-and `repair` now and then. `stripes pool init --help` lists the settings. For a drive that's a link
-to somewhere else, set STRIPES_DRIVES to the folder that it leads into.
+## Everyday use
 
-Commands that reach any of the same drives take turns, whichever folder each is given. `restore`,
-`report`, `list` and `drives` only read, so they share the drives, which may be read-only. A run
-holds every drive open until it ends. An earlier release only takes turns with commands that are
-given the same folder, and two computers that share drives over a network may not take turns at all.
+### Storing and restoring
 
-`add` only counts a photo as already stored once it has read the pool's copy, and got the exact
-bytes. Otherwise it stores the photo again and counts it as added, or as not stored if it can't. It
-warns of the damage that it meets and marks it, but that alone doesn't fail it, and it's no
-substitute for a scrub.
+`init` starts a pool, and `stripes pool init --help` lists its settings. `add WEDDING PATH...` stores
+photos, or the folders that they're in, and seals each volume as it fills. `list WEDDING` shows them.
+`restore WEDDING --to FOLDER` copies them back out, and you can name some after the wedding to get
+only those. It never replaces a file, and no command replaces or deletes a stored photo.
+
+It's safe to add a card again. `add` only counts a photo as already stored once it has read the
+pool's copy, and got the exact bytes. Otherwise it stores the photo again and counts it as added, or
+as not stored if it can't. It warns of the damage that it meets and marks it in the catalog, but
+that alone doesn't fail it, and it's no substitute for a scrub.
+
+### Checking and repairing
+
+`report` shows each wedding's margin. It sees missing drives and files at once, but silent damage
+only once that's marked. So now and then, run `scrub`, which reads everything and marks what's
+damaged. Then run `repair`, which rebuilds lost and damaged parts, those with the least margin first.
+
+### Changing drives
+
+`retire NAME` stops counting on a drive that's gone or failing, and `add-drive NAME` puts one in
+service. That keeps any capacity that the pool has for the name, and says so, whether the drive is
+in service, missing or retired. `NAME=CAPACITY` sets a new one, and `NAME=none`, there or in `init`,
+means no capacity. For a drive that's a link to somewhere else, set STRIPES_DRIVES to the folder
+that it leads into.
+
+A drive may come back with a part that has since been rebuilt elsewhere. `restore` and `repair` use
+such a *spare* if they need it, even on a retired drive. It's only tidied away while its replacement
+is there and isn't marked as damaged. `report` doesn't count it until `repair` has taken it back.
+
+A drive whose catalog is damaged or deleted could be another pool's. It's only taken back unasked if
+every part on it is one that the newest catalog lists there, at that size, as on a blank one.
+Otherwise it's *left alone*: it counts as missing, restores still read it, and every command warns
+of it. `add-drive NAME` takes it back, and erases what isn't this pool's.
+
+A run keeps to the drives that it found as it began. If one is unplugged or swapped meanwhile, the
+run warns, and goes on as if that drive had failed. The one that took its place isn't touched.
+
+### Making room
+
+`drives` lists the drives and their space. It ends with the *room line*, such as `room for 2 more
+volumes (2.0 GB)`, and so does `rebalance`. That's the most volumes, of exactly the volume size,
+whose pieces would all have places on the drives that are in service and not missing.
+
+A volume needs room on as many drives as it has pieces, so a new drive doesn't help a full pool until
+you run `rebalance`. That keeps taking the first of these steps that's possible: rebuild a lost or
+damaged part, seal a full volume, or move one part from a fuller drive to one with more space. It's
+refused, and changes nothing, if any drive in service is missing. `--limit N` allows N moves at most,
+and a run that's stopped keeps the moves that it has printed. To empty a drive with no loss of
+margin, run `add-drive NAME=1` and then `rebalance`. Empty files stay on it.
+
+### Renaming a wedding
 
 `rename OLD NEW` gives all of OLD's photos to NEW, which they join if it's already a wedding. OLD is
 then free for another. Names are compared exactly, and the photos keep theirs, so it's refused if
 the two weddings have different photos by one name, or a photo and a folder. It seals and moves
 nothing, so it's quick and works on a full pool, and it needs only the drives that `add` does. A
 photo that both weddings have becomes one. The copy that stays is read first, which takes as long as
-scrubbing it. A rename that's refused renames nothing. If drives fail so badly that one can be
-neither finished nor taken back, it says so, and `report` shows which name the wedding has.
+scrubbing it. A rename that's refused renames nothing.
 
-A drive may come back with a piece or mirror that has since been rebuilt elsewhere. `restore` and
-`repair` use such a *spare* if they need it, even on a retired drive. It's only tidied away while its
-replacement is there and isn't marked as damaged. `report` doesn't count it until `repair` has taken
-it back.
+### Running it from scripts
 
-A volume needs room on as many drives as it has pieces, so a new drive doesn't help a full pool until
-you run `rebalance`. That keeps taking the first of these steps that's possible: rebuild a lost or
-damaged piece or mirror, seal a full volume, or move one piece or mirror from a fuller drive to one
-with more space. It's refused if any drive in service is missing. `--limit N` allows N moves at most,
-and a run that's stopped keeps the moves that it has printed. To empty a drive with no loss of
-margin, run `add-drive NAME=1` and then `rebalance`. Empty files stay on it.
+The exit code is 0 if the command did all its work, 2 for a bad command line, and otherwise 1. These
+also exit with 1:
+- `report` does if a wedding is short of its full margin.
+- `scrub` does if it finds damage or a missing drive.
+- `rebalance` does if anything is still short of its full margin, a full volume still waits in
+  mirrors, a drive is still over its capacity, or the limit left a move undone.
+- `report`, `list` and every `restore` do if more drives are missing or lack a catalog than there are
+  parity pieces, since the catalog may then be out of date. They still do their work, and they warn,
+  even if nothing turns out to be wrong.
 
-`drives` and `rebalance` end with the room line, such as `room for 2 more volumes (80 B)`. That's
-the most volumes, of exactly the volume size, whose pieces would all have places on the drives that
-are in service and not missing. **It doesn't allow for mirrors, or for drives that share a file
-system,** so fewer photos may fit. If a drive's file system doesn't say how much is free, give it a
-capacity, or the line counts no room on it.
+Commands that reach any of the same drives take turns, whichever folder each is given. `restore`,
+`report`, `list` and `drives` only read, so they share the drives, which may be read-only.
 
-`add-drive NAME` keeps any capacity that the pool has for that name, and says so, whether the drive
-is in service, missing or retired. `NAME=CAPACITY` sets a new one, and `NAME=none`, there or in
-`init`, means no capacity.
+## Limits
 
-A drive whose catalog is damaged or deleted could be another pool's. It's only taken back unasked if
-every mirror and piece on it is one that the newest catalog lists there, at that size, as on a blank
-one. Otherwise it's left alone: it counts as missing, restores still read it, and every command
-warns of it. `add-drive NAME` takes it back, and erases what isn't this pool's. **Names and sizes can
-match by chance.** If all of them do, another pool's drive is taken for this one's, and its parts
-can be erased or written over. Giving each pool's drives different names rules that out.
+These can cost you a photo, or give you a wrong answer:
+- **Don't use retired drives without the rest of the pool.** A retired drive is never written to, so
+  it doesn't know that it's retired. Enough of them, plugged in alone, pass for the pool. A restore
+  from them can then leave out newer photos with no warning, and a change splits the pool in two,
+  which no command joins again.
+- **Don't plug in a disk once another has taken its name.** It passes for that one, so a restore may
+  miss that the catalog is out of date.
+- **Give each pool's drives different names.** A drive without a sound catalog is judged by its
+  parts' names and sizes, which can match by chance. If all of them do, another pool's drive is taken
+  for this one's, and its parts can be erased or written over.
+- **Two kinds of swap go unnoticed.** One in the moment before the run has opened a drive's folders
+  counts as made before the run. The other leaves those folders the same ones, as when files are
+  copied over theirs, or when the system takes a disk that was changed during its sleep for the old
+  one. A swap after the run has finished with a drive gets no warning either, but is harmless.
+- **A restore that warns that the catalog may be out of date can give a photo from a wedding that had
+  the name before,** if the drives that are there have missed a rename. That's so even of a photo
+  that you name.
+- Two computers that share drives over a network may not take turns at all. An earlier release only
+  takes turns with commands that are given the same folder.
+- `restore` and `rename` only warn of the damage that they meet, so the report doesn't show it until
+  you scrub.
+- If drives fail so badly that a rename can be neither finished nor taken back, it says so, and
+  `report` shows which name the wedding has.
 
-A run keeps to the drives that it found as it began. If one is unplugged or swapped meanwhile, the
-run warns, and goes on as if that drive had failed. The one that took its place isn't touched.
-**There are two limits.** A swap in the moment before the run has opened a drive's folders counts as
-made before the run. And a swap can't be noticed if those folders stay the same ones, as when files
-are copied over theirs, or when the system takes a disk that was changed during its sleep for the
-old one. A swap after the run has finished with a drive is harmless, and gets no warning.
+These are limits on room:
+- The room line doesn't allow for mirrors, or for drives that share a file system, so fewer photos
+  may fit. If a drive's file system doesn't say how much is free, give it a capacity, or the line
+  counts no room on it.
+- A file that's too large for the drives' file systems, as one over 4 GB is for FAT32, stops the rest
+  of its card. Each drive that refuses it gets no more in that run, so the photos after it aren't
+  stored, the catalog reaches too few drives, and `add` exits with 1. Add the card again without
+  that file.
+- Photos are sealed in the order that they were added. So a video whose pieces don't fit keeps every
+  later photo in mirrors, even while the room line shows room for more volumes.
 
-**Don't use retired drives without the rest of the pool.** A retired drive is never written to, so it
-doesn't know that it's retired. Enough of them, plugged in alone, pass for the pool. A restore from
-them can then leave out newer photos with no warning, and a change splits the pool in two, which no
-command joins again. Nor should a disk be plugged in once another has taken its name. It passes for
-that one, so a restore may miss that the catalog is out of date.
-
-The exit code is 0 if the command did all its work, 2 for a bad command line, and otherwise 1.
-`report` also exits with 1 if a wedding is short of its full margin, and `scrub` if it finds damage
-or a missing drive. `rebalance` does if anything is still short of its full margin, a full volume
-still waits in mirrors, a drive is still over its capacity, or the limit left a move undone. If more
-drives are missing or lack a catalog than there are parity pieces, the catalog may be out of date.
-`report`, `list` and every `restore` then do their work, warn and exit with 1, even if nothing turns
-out to be wrong. That includes a restore of photos that you name. **Such a photo may be from a
-wedding that had the name before,** if the drives that are there have missed a rename.
+These take a long time. A run holds every drive open until it ends, and other commands wait for one
+that changes the pool.
+- Each rebuild, seal or move saves the whole catalog, so those take longer as a pool grows.
+- `scrub` saves it for each volume or mirrored photo in which it finds new damage. A scrub of 4,000
+  mirrored photos took 0.1 s, and 11 s once one drive's mirrors had rotted.
+- After each rebuild, `repair` tries again every volume that it has no place for. With 4,000 such
+  volumes, rebuilding 950 mirrors took 237 s, against about 25 s with another drive. So add a drive
+  before you repair a pool that has too few.
+- Storing many lost photos again is slow, since `add` goes through the catalog for each. It took 16 s
+  for 20,000 photos whose mirrors had all rotted.
 
 ## What you can rely on
 
+A rule that's *proved* has been checked by `stet prove` for every input. One that's *only tested*
+has been tried on examples, on generated histories or under simulated failures.
+
 ### Proved, and where each proof stops
 
-A *part* is a mirror or a piece. A *margin* is how many more drives can fail. Several of the rules
-share these limits:
+Several of the proofs stop at the same places:
 - A margin counts each part that's on a drive in service where the catalog lists it, at the right
-  size, unless the catalog marks it as damaged. `scrub` and `add` mark damage. **`restore` and
-  `rename` only warn of it,** so the report doesn't show what they find until you scrub.
+  size, unless the catalog marks it as damaged.
 - When a new, rebuilt or moved part is read back, the system may answer from its cache. A later
   `scrub` is the test of the drive itself. For a rebuild or a move, it's proved that the check is
   made and has to pass. That it notices a bad part is only tested.
@@ -239,14 +302,22 @@ Saving:
   already stored restores.
 - That commands at once take turns and all finish, through one folder or several, and that a drive
   which comes back catches up.
-- That thousands of waiting photos, or a drive of rotten mirrors, don't multiply the work. But
-  each rebuild, seal or move saves the whole catalog, so those take longer as a pool grows.
+- That commands stay quick on 4,000 mirrored photos, so long as none is damaged, and that rotten
+  mirrors make a seal begin its volume at most twice.
 
 ## The code
 
-reed_solomon, layout and spread in src/ have the arithmetic, and catalog has the saved state. drive
-locks the drives and holds their folders open, pool reads the catalog and commits changes, mirrors
-and pieces read and write the files, and main hands each command to a module such as adding,
-renaming, sealing, repairing or rebalancing. moving chooses and makes a move, and space works out
-the room line. spares finds what a drive has brought back, verifying checks a new volume, and
-exact_file a restored photo. src/proofs/ says why decoding works.
+src/main.stet hands each command to a module, such as adding, sealing, repairing or roster. Those
+build on these:
+- pool is an open pool. Its files in src/pool/ choose the catalog, measure room, count margins, check
+  parts, find spares and save changes. copies compares the catalog's copies for it.
+- catalog has the saved state, and drive locks the drives and holds their folders open.
+- mirrors and pieces read and write the parts. verifying checks a new volume, and exact_file checks
+  a restored photo.
+- sources finds the photos on a card, album knows the names that a wedding has used, and losses finds
+  the photos that the pool has lost.
+- moving chooses and makes a move, and space works out the room line.
+- reed_solomon, layout and spread have the arithmetic, and src/proofs/ says why decoding works.
+
+src/main.tests is a map of the tests, and the scripts in test/ try the built program. A change has to
+pass `stet prove --thorough` and `stet test --thorough --scripts`.

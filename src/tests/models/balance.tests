@@ -1,4 +1,4 @@
-// A slow model of rebalance, from the rules in NOTES.md. It shares no code with the program, and
+// A slow model of rebalance, from the rules in README.md and NOTES.md. It shares no code with the program, and
 // predicts each line that's printed and where every part is. A volume fills at 40 bytes, and each
 // of its pieces is one block.
 import printf
