@@ -1,15 +1,15 @@
 // The tests that run the real main on a simulated machine are in tests/:
 //
-//     commands/init         init
+//     commands/init         starting a pool
 //     commands/drives       drives, add-drive and retire
 //     commands/add          add and list, and storing a lost photo again
 //     commands/seal         seal, and the sealing that add does
-//     commands/restore      restore
-//     commands/report       report
-//     commands/scrub        scrub
-//     commands/repair       repair
-//     commands/rebalance    rebalance
-//     commands/rename       rename
+//     commands/restore      restoring, also from an earlier release's drives
+//     commands/report       each wedding's margin
+//     commands/scrub        finding silent damage
+//     commands/repair       what is rebuilt, where, and in which order
+//     commands/rebalance    making room
+//     commands/rename       renaming and joining weddings
 //     rules/spares          what a returning drive brings back
 //     rules/newest_catalog  which catalog wins, and when it's doubted
 //     rules/left_alone      drives that were used apart, or may be another pool's

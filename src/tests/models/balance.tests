@@ -1,6 +1,6 @@
-// A slow model of rebalance, from the rules in README.md and NOTES.md. It shares no code with the program, and
-// predicts each line that's printed and where every part is. A volume fills at 40 bytes, and each
-// of its pieces is one block.
+// A slow model of rebalance, from the rules in README.md and NOTES.md. It shares no code with the
+// program, and predicts each line that's printed and where every part is. A volume fills at 40
+// bytes, and each of its pieces is one block.
 import printf
 import server/scenarios { read_file_bytes, remove_file, write_file }
 import ../helpers { add_drives, damage, part_path, parts_on, photo, start_pool, stripes }
