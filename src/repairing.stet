@@ -263,8 +263,6 @@ fn write_and_mark(edit pool: Pool, position: Size, part: Size, target: Str) -> B
   is_written = write_part(pool, pool.catalog.items[position], part, target, edit damaged)
   counted = pool.counted_parts(pool.catalog.items[position])
   for source in damaged {
-    invariant pool.keeps_items(old pool, position)
-
     if counted.has(source) { pool.mark_damaged(position, source) }
   }
 
